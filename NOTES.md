@@ -1,0 +1,33 @@
+# Notes
+
+## Open questions about the spec
+- **What is "remaining work"?** We take it to be the unticked sewing before a garment's next fitting, and not all that's left of the garment. The fitting's own minutes are spent during the visit, so they don't come out of the sewing time.
+- **What if several people come on one day?** We plan for the day, so their garments share the same sewing time.
+- **May a fitting be recorded early?** The spec only holds back the steps after one. We also refuse to record a fitting until the steps before it are ticked.
+- **How many sewers are there?** A server holds one work list. The sewer can make someone else a sewer, and they then share all of it.
+
+## Rules that must always hold
+1. No step after a fitting is ticked until that fitting is recorded, however the steps are ticked, unticked, added or moved.
+2. No fitting is recorded while a step before it is unticked.
+3. The suggested work never takes more minutes than the sewer has left.
+4. A garment is only suggested for a fitting if its wearer comes that day. The shortest goes first, and none is left out that would still fit.
+5. A wearer sees only their own garments and visits, and never the sewer's notes.
+6. A wearer can add, change and cancel only their own visits.
+7. Only the sewer can change garments, people or her sewing time.
+8. Every garment and every visit belongs to someone on the list of people.
+
+| Who | Sees | Can change |
+|-|-|-|
+| The sewer | Everything | Garments, steps, fittings, people, her sewing time, and anyone's visits, since some will phone |
+| A wearer | Their own garments, with the steps and what was said at each fitting, and their own visits | Their own visits and password |
+| Anyone else | The sign-in form | Nothing |
+
+## Other rules
+- Nobody joins by themselves. The sewer adds people, and invites those who have an email address. A child can be on the list without one.
+- The sewing steps between two fittings can be ticked in any order.
+- A fitting that hasn't been recorded can be removed, moved, or changed to a sewing step. That frees the steps after it.
+- A fitting can be recorded without a visit, since people drop in, but not for a day that's still to come.
+- A visit is for a whole day, from today to a year ahead. Each person has at most one on a day.
+- Sewing time counts down. Each sewing step that's ticked after the time was entered comes off it, and unticking or removing the step gives that back. Entering the time again starts afresh.
+- Of two garments with the same work left, the one that was added first goes first.
+- Any time to spare goes to finishing garments that need no more fittings, again shortest first.
