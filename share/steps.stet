@@ -1,0 +1,94 @@
+// A garment's steps, and what can be read from them. The server decides by these functions, and the
+// page draws by them.
+import time { Date }
+
+// A form shows the message that follows each `where`.
+pub type Title = Text
+  where not it.is_blank() and it.char_count() <= 80, "Enter a name of up to 80 characters."
+
+pub type Note = Text where it.char_count() <= 500, "Keep this to 500 characters."
+pub type StepMinutes = Int where 1 <= it <= 1_440, "Enter from 1 to 1,440 minutes."
+
+// A tick, or the record of a fitting. `at` is when that was entered, which may be after its `day`.
+pub data Done { at: Moment, day: Date, note: Note = "" }
+
+pub data Step {
+  key id: Int,
+  title: Title,
+  minutes: StepMinutes,
+  is_fitting: Bool,
+  done: Done? = none,
+}
+
+pub fn Step.is_done(self) -> Bool { @done is not none }
+
+// A garment's steps are saved as this type, so no mutation can save them out of order.
+pub type Steps = List<Step> where is_in_order(it)
+
+// Nothing is done out of turn across a fitting. Between two fittings, any order will do.
+pub fn is_in_order(steps: [Step]) -> Bool {
+  claim result == (every later in 0..steps.size {
+    every earlier in 0..later {
+      if steps[later].done is not none and steps[earlier].done is none {
+        not steps[earlier].is_fitting and not steps[later].is_fitting
+      }
+    }
+  })
+
+  for at, step in steps {
+    if step.is_done() and holdup(steps, at) is not none { return false }
+  }
+
+  true
+}
+
+// Returns the first step that has to be done before the one at this position can be.
+pub fn holdup(steps: [Step], at: Size) -> Step? {
+  require at < steps.size
+
+  steps[..at].first_where(earlier => not earlier.is_done() and has_to_wait(steps[at], earlier))
+}
+
+// Returns the last step that has to be undone before the one at this position can be.
+pub fn dependent(steps: [Step], at: Size) -> Step? {
+  require at < steps.size
+
+  steps[at + 1..].last_where(later => later.is_done() and has_to_wait(later, steps[at]))
+}
+
+fn has_to_wait(later: Step, earlier: Step) -> Bool { earlier.is_fitting or later.is_fitting }
+
+// ## What's left
+
+pub fn next_fitting(steps: [Step]) -> Step? { steps.first_where(is_fitting_to_come) }
+
+fn is_fitting_to_come(step: Step) -> Bool { step.is_fitting and not step.is_done() }
+
+// The position of the next fitting, or the end if there's none.
+fn reach(steps: [Step]) -> Size { steps.find_where(is_fitting_to_come) else steps.size }
+
+// The sewing that can be done before the wearer has to come.
+pub fn open_steps(steps: [Step]) -> List<Step> { sewing_left(steps[..reach(steps)]) }
+
+// The sewing that can't.
+pub fn held_steps(steps: [Step]) -> List<Step> { sewing_left(steps[reach(steps)..]) }
+
+pub fn sewing_left(steps: [Step]) -> List<Step> {
+  steps.filter(step => not step.is_fitting and not step.is_done())
+}
+
+pub fn total_minutes(steps: [Step]) -> Int { steps.sum(step => step.minutes) }
+
+pub type Stage = no_steps | before_fitting | at_fitting | finishing | finished
+
+pub fn stage(steps: [Step]) -> Stage {
+  if steps.is_empty() { return :no_steps }
+  stage_by(has_fitting: next_fitting(steps) is not none, can_sew: not open_steps(steps).is_empty())
+}
+
+table stage_by(has_fitting: Bool, can_sew: Bool) -> Stage {
+  true  | true  => :before_fitting
+  true  | false => :at_fitting
+  false | true  => :finishing
+  false | false => :finished
+}

@@ -1,0 +1,39 @@
+// Builds steps from a sketch such as "x30 s45 f15 s60". An s is sewing and an f is a fitting, and
+// they're x and r once they're ticked or recorded. The number is the minutes. Ids count from 1.
+pub fn sketch(text: Str) -> List<Step> {
+  var steps = List<Step>()
+  for word in text.words() {
+    id = steps.size + 1
+    steps.push(Step {
+      id,
+      title: Title("Step {id}"),
+      minutes: StepMinutes(word[1..].to_int() else panic("that isn't a number")),
+      is_fitting: word[0] is 'f' | 'r',
+      done: if word[0] is 'x' | 'r' { some_tick() } else { none },
+    })
+  }
+
+  steps
+}
+
+pub fn some_tick() -> Done { Done { at: Moment.epoch(), day: time.date(Moment.epoch()) } }
+
+test "sewing may be done in any order, but not across a fitting" {
+  expect is_in_order(sketch(each("", "s1 x1 f1 s1", "x1 r1 s1 x1 f1", "r1 r1 x1")))
+  expect not is_in_order(sketch(each("f1 x1", "s1 r1", "x1 r1 f1 s1 x1", "f1 r1")))
+}
+
+test "the open steps are the unticked ones before the next fitting" {
+  steps = sketch("x10 r15 s20 x40 s80 f15 s160 f15 s320")
+  expect next_fitting(steps)?.id == 6
+  expect total_minutes(open_steps(steps)) == 100
+  expect total_minutes(held_steps(steps)) == 480
+}
+
+test "a garment's stage follows its steps" {
+  expect stage(sketch("")) is :no_steps
+  expect stage(sketch("s1 x1 f1 s1")) is :before_fitting
+  expect stage(sketch(each("x1 f1 s1", "f1", "x1 r1 f1"))) is :at_fitting
+  expect stage(sketch(each("s1", "x1 r1 s1"))) is :finishing
+  expect stage(sketch("x1 r1 x1")) is :finished
+}

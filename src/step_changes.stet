@@ -1,0 +1,122 @@
+// The ways that a garment's steps can change. Each takes steps that are in order, and either
+// returns steps that are in order too or says what's in the way. It's proved that none of them
+// panics, so the guard on `Steps` never has to step in.
+import calls
+import ../share/steps { Done, Step, StepMinutes, Steps, Title, dependent, holdup, is_in_order }
+
+const max_steps = 60
+
+// What the sewer types for a step.
+pub data Outline { title: Title, minutes: StepMinutes, is_fitting: Bool }
+
+pub fn Outline.of_step(step: Step) -> Outline {
+  Outline { title: step.title, minutes: step.minutes, is_fitting: step.is_fitting }
+}
+
+pub fn Outline.to_step(self, id: Int) -> Step {
+  Step { id, title: @title, minutes: @minutes, is_fitting: @is_fitting }
+}
+
+pub fn position(steps: [Step], id: Int) -> Size {
+  steps.find_where(step => step.id == id) else fail calls.invalid("That step has been removed.")
+}
+
+// Ticks a step, or records a fitting.
+pub fn with_done(steps: Steps, at: Size, done: Done) -> Steps {
+  require at < steps.size
+  claim never panics
+  claim if succeeds {
+    result == steps[..at] + [Step { ..steps[at], done }] + steps[at + 1..]
+  }
+
+  // Only an unrecorded fitting holds up sewing, but a fitting needs everything before it.
+  claim succeeds == (every earlier in steps[..at] {
+    earlier.done is not none or (not earlier.is_fitting and not steps[at].is_fitting)
+  })
+
+  if holdup(steps, at) is some(earlier) {
+    verb = if earlier.is_fitting { "recorded" } else { "ticked" }
+    fail calls.invalid("“{steps[at].title}” has to wait until “{earlier.title}” is {verb}.")
+  }
+
+  var changed: List<Step> = copy steps
+  changed[at].done = done
+  changed
+}
+
+// Takes back a tick, or the record of a fitting.
+pub fn with_undone(steps: Steps, at: Size) -> Steps {
+  require at < steps.size
+  claim never panics
+  claim if succeeds {
+    result == steps[..at] + [Step { ..steps[at], done: none }] + steps[at + 1..]
+  }
+
+  if dependent(steps, at) is some(later) {
+    fail calls.invalid("Undo “{later.title}” first, since that came after “{steps[at].title}”.")
+  }
+
+  var changed: List<Step> = copy steps
+  changed[at].done = none
+  changed
+}
+
+pub fn with_added(steps: Steps, at: Size, step: Step) -> Steps {
+  require at <= steps.size
+  claim never panics
+
+  if steps.size >= max_steps {
+    fail calls.invalid("A garment can have up to {max_steps} steps.")
+  }
+
+  var changed: List<Step> = copy steps
+  changed.insert(at, step)
+  checked(changed)
+}
+
+pub fn with_changed(steps: Steps, at: Size, outline: Outline) -> Steps {
+  require at < steps.size
+  claim never panics
+
+  // Otherwise a tick could pass for a fitting that never happened.
+  if steps[at].is_done() and outline.is_fitting != steps[at].is_fitting {
+    fail calls.invalid("Undo this step before you change whether it's a fitting.")
+  }
+
+  var changed: List<Step> = copy steps
+  changed[at] = Step { ..outline.to_step(steps[at].id), done: steps[at].done }
+  checked(changed)
+}
+
+pub fn with_removed(steps: Steps, at: Size) -> Steps {
+  require at < steps.size
+  claim never panics
+
+  var changed: List<Step> = copy steps
+  _ = changed.remove(at)
+  changed
+}
+
+// Moves a step to just before the one with the id `before`, or else to the end.
+pub fn with_moved(steps: Steps, at: Size, before: Int?) -> Steps {
+  require at < steps.size
+  claim never panics
+
+  if before == steps[at].id { return steps }
+  var changed: List<Step> = copy steps
+  step = changed.remove(at)
+  changed.insert(if before is some(id) { position(changed, id) } else { changed.size }, step)
+  checked(changed)
+}
+
+fn checked(take steps: List<Step>) -> Steps {
+  for at, step in steps {
+    if step.is_done() and holdup(steps, at) is some(earlier) {
+      fail calls.invalid(
+        "“{step.title}” is already done, so “{earlier.title}” can't come before it."
+      )
+    }
+  }
+
+  steps
+}

@@ -1,0 +1,52 @@
+import ../share/steps { sketch, some_tick }
+
+fn steps_like(text: Str) -> Steps { Steps(sketch(text)) }
+fn ids(steps: [Step]) -> List<Int> { steps.map(step => step.id) }
+
+const new_fitting = Step { id: 99, title: "New fitting", minutes: 15, is_fitting: true }
+const new_seam = Step { id: 99, title: "New seam", minutes: 15, is_fitting: false }
+
+test "a step after a fitting can't be ticked until that's recorded" {
+  expect with_done(steps_like("x1 f1 s1 s1"), 3, some_tick()) fails e
+    and e.message == "“Step 4” has to wait until “Step 2” is recorded."
+  expect with_done(steps_like("x1 r1 s1 s1"), 3, some_tick()) == sketch("x1 r1 s1 x1")
+}
+
+test "a fitting can't be recorded until the steps before it are ticked" {
+  expect with_done(steps_like("x1 s1 f1"), 2, some_tick()) fails e
+    and e.message == "“Step 3” has to wait until “Step 2” is ticked."
+}
+
+test "things are undone from the last one back" {
+  expect with_undone(steps_like("x1 r1 x1"), 1) fails e
+    and e.message == "Undo “Step 3” first, since that came after “Step 2”."
+  expect with_undone(steps_like("x1 r1 s1"), 0) fails e and e.message.starts_with("Undo “Step 2”")
+  expect with_undone(steps_like("x1 x1 f1"), 0) == sketch("s1 x1 f1")
+}
+
+test "a fitting can't be slipped in before a ticked step" {
+  expect with_added(steps_like("x1 x1"), 1, new_fitting) fails e
+    and e.message == "“Step 2” is already done, so “New fitting” can't come before it."
+  expect with_changed(steps_like("s1 x1"), 0, Outline.of_step(new_fitting)) fails _
+  expect with_moved(steps_like("x1 f1"), 1, before: 1) fails _
+  expect with_moved(steps_like("x1 f1"), 0, before: none) fails _
+}
+
+test "a tick can't be turned into a recorded fitting" {
+  expect with_changed(steps_like("x1 s1"), 0, Outline.of_step(new_fitting)) fails _
+  expect with_changed(steps_like("x1 s1"), 0, Outline.of_step(new_seam))[0].is_done()
+}
+
+test "a step moves to before another, or to the end" {
+  steps = steps_like("s1 s1 f1 s1")
+  expect ids(with_moved(steps, 0, before: 4)) == [2, 3, 1, 4]
+  expect ids(with_moved(steps, 3, before: 1)) == [4, 1, 2, 3]
+  expect ids(with_moved(steps, 1, before: none)) == [1, 3, 4, 2]
+  expect ids(with_moved(steps, 1, before: 2)) == [1, 2, 3, 4]
+  expect with_moved(steps, 1, before: 7) fails e and e.message == "That step has been removed."
+}
+
+test "a garment has up to 60 steps" {
+  full = with_added(steps_like("s1 ".repeat(59)), 59, new_seam)
+  expect with_added(full, 60, new_seam) fails e and e.message.contains("up to 60 steps")
+}
