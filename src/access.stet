@@ -1,16 +1,77 @@
 // Who may see and do what. Queries and mutations get their rows from these functions, and don't
 // test the user themselves. One that takes `Staff` can only be called by a sewer.
+//
+// Someone else's row gets the same answer as one that doesn't exist.
 import calls
 import server/backend { Staff, User }
-import ./state { Person, State }
+import server/private_rows { Private }
+import ./roles { Role }
+import ./state { Garment, Person, State }
+
+fn is_sewer(user: User) -> Bool { user.role >= Role.sewer.rank() }
+
+// The sewer acts for everyone, and a wearer only for themselves.
+fn acts_for(db: State, user: User, person_id: Str) -> Bool {
+  is_sewer(user) or db.people.get(person_id)?.account_id == user.id
+}
+
+// ## People
 
 // Returns the user's own entry on the list of people, with its id.
 pub fn own_person(db: State, user: User) -> (Text, Person) {
   db.people.find(it => it.account, user.id) else fail calls.forbidden("You aren't on the list.")
 }
 
-pub fn person(db: State, _sewer: Staff, id: Str) -> Person {
-  db.people.get(id) else fail calls.not_found("That person is no longer on your list.")
+pub fn person(db: State, user: User, id: Str) -> Person {
+  if acts_for(db, user, id) and db.people.get(id) is some(found) { return found }
+  fail calls.not_found("That person isn't on the list.")
 }
 
 pub fn everyone(db: State, _sewer: Staff) -> List<(Text, Person)> { db.people.all().to_list() }
+
+// ## Garments
+
+pub data Opened { id: Text, wearer_id: Text, garment: Garment }
+
+// This is the only function that can look inside a saved garment, as a claim in main.stet shows.
+pub fn open(db: State, user: User, stored: Private<Garment>) -> Garment? {
+  claim (result is not none)
+    == (user.role >= Role.sewer.rank()
+      or (db.people.row(stored.owner) is some(wearer) and wearer.account_id == user.id))
+
+  if not acts_for(db, user, stored.owner) { return none }
+  copy stored.read(private_rows.read_as(stored.owner))
+}
+
+pub fn garment(db: State, user: User, id: Str) -> Opened {
+  find_garment(db, user, id) else fail calls.not_found("That garment isn't on the list.")
+}
+
+fn find_garment(db: State, user: User, id: Str) -> Opened? {
+  stored = try db.garments.get(id)
+  Opened { id, wearer_id: stored.owner, garment: try open(db, user, stored) }
+}
+
+// Returns the garments that the user may see, in the order that they were added.
+pub fn garments(db: State, user: User) -> List<Opened> {
+  ids = if is_sewer(user) {
+    db.garments.all().keys()
+  } else {
+    db.garments.all_with_key(it => it.wearer, own_person(db, user).0).keys()
+  }
+
+  ids.filter_map(id => find_garment(db, user, id))
+}
+
+// Saves a change to a garment, and returns it as it was saved.
+pub fn change_garment(
+  edit db: State,
+  sewer: Staff,
+  id: Str,
+  change: fn(edit Garment) fails calls.CallError,
+) -> ignorable Garment {
+  var opened = garment(db, User.of_staff(sewer), id)
+  change(edit opened.garment)
+  db.garments.put(id, Private(opened.wearer_id, opened.garment))
+  opened.garment
+}

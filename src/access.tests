@@ -1,7 +1,10 @@
+import calls { Edit }
 import server/access_test { Customer }
 import server/scenarios { anonymous }
 import server/two_worlds
+import ../share/steps { Title }
 import ./account { as_sewer }
+import ./garments { add_skirt }
 import ./main { play }
 import ./people { Name, invited }
 
@@ -27,15 +30,45 @@ test "only the sewer can tell what someone's email address is" with scenarios {
   })
 }
 
+test "a wearer can't tell that someone else has a garment" with scenarios {
+  set_time_limit(5m)
+  two_worlds.run(play, worlds => {
+    (rosa, ann, bo) = (as_sewer(), invited("Ann"), invited("Bo"))
+    _ = add_skirt(rosa, bo.id, "Kilt")
+    adding = Server.garments.add(ann.id, garments.details_of("Wedding dress"), :usual_steps)
+    _ = worlds.secretly(
+      owner: rosa,
+      outsiders: [bo.client, anonymous()],
+      () => rosa.post_call(adding),
+    )
+  })
+}
+
+test "a wearer can't tell what's in the notes on their own garment" with scenarios {
+  set_time_limit(5m)
+  two_worlds.run(play, worlds => {
+    (rosa, ann) = (as_sewer(), invited("Ann"))
+    writing = Server.garments.change_notes(add_skirt(rosa, ann.id), Edit.of("", "A secret pocket"))
+    _ = worlds.secretly(owner: rosa, outsiders: [ann.client], () => rosa.post_call(writing))
+  })
+}
+
+// This lists what a wearer may use, so that a route that's added later has to refuse them too.
+const only_for_the_sewer = """
+  /_calls/* except /_calls/account/* /_calls/reset/* /_calls/sign_out /_calls/garments/list
+  /_calls/garments/one /_calls/session
+  """
+
 // This is called for each of two wearers, on one server.
 fn set_up_wearer(name: Str) -> Customer {
   (rosa, wearer) = (as_sewer(), invited(Name(name)))
   (signed_out, leaver) = (invited(Name("old-{name}")).client, invited(Name("left-{name}")))
   expect signed_out.post("/_calls/sign_out", "").status() == 204
+  for person in [copy wearer, copy leaver] { _ = add_skirt(rosa, person.id, Title("{name} skirt")) }
   Customer {
     people: [wearer.client],
     staff: [copy rosa],
-    staff_only: ["/_calls/people/*"],
+    staff_only: [only_for_the_sewer],
     refused: [(signed_out, "/_calls/account/me")],
     leavers: [(leaver.client, rosa.new_call(Server.people.set_locked_out(leaver.id, true)))],
   }

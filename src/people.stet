@@ -3,7 +3,7 @@
 //
 // Nothing here sets a password. People choose their own, by a link that's mailed to them.
 import calls { Edit }
-import server/backend { After, Staff, Tx }
+import server/backend { After, Staff, Tx, User }
 import server/members
 import server/password_reset
 import ./access
@@ -26,6 +26,8 @@ pub fn add_first_sewer() {
     database,
     Role.sewer.rank(),
     (draft, sewer) => {
+      // The proof of the rules needs to be told this.
+      if draft.tx.role < Role.sewer.rank() { panic("this change is made as the new sewer") }
       person = state.Person { name: "Me", account_id: sewer.id }
       draft.state.people.insert(draft.tx.new_id(), person)
     },
@@ -90,7 +92,7 @@ Invitation is backend.Change {
 }
 
 fn send_invitation(sewer: Staff, edit db: State, edit tx: Tx, id: Str, email: Str) {
-  person = access.person(db, sewer, id)
+  person = access.person(db, User.of_staff(sewer), id)
   member = password_reset.invite(edit tx, email, members.as_staff(sewer), database)
   if db.people.find(it => it.account, member.id) is some((other_id, other)) and other_id != id {
     fail calls.invalid("{other.name} already uses that address.", field: "email")
@@ -106,11 +108,14 @@ fn send_invitation(sewer: Staff, edit db: State, edit tx: Tx, id: Str, email: St
 // Ends the link of someone who hasn't used it, and frees their address. They stay on the list.
 export mutation withdraw(sewer: Staff, edit db: State, edit tx: Tx, id: Text) {
   members.withdraw_invitation(edit tx, account_id(db, sewer, id), members.as_staff(sewer), database)
-  db.people.put(id, state.Person { ..access.person(db, sewer, id), account_id: none })
+  db.people.put(id, state.Person {
+    ..access.person(db, User.of_staff(sewer), id),
+    account_id: none,
+  })
 }
 
 export mutation rename(sewer: Staff, edit db: State, id: Text, name: Edit<Name>) -> Name {
-  var person = access.person(db, sewer, id)
+  var person = access.person(db, User.of_staff(sewer), id)
   person.name = name.over(person.name)
   db.people.put(id, person)
   person.name
@@ -138,6 +143,6 @@ export mutation set_locked_out(
 }
 
 fn account_id(db: State, sewer: Staff, id: Str) -> Text {
-  person = access.person(db, sewer, id)
+  person = access.person(db, User.of_staff(sewer), id)
   person.account_id else fail calls.invalid("{person.name} doesn't have an account.")
 }

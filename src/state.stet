@@ -1,9 +1,14 @@
 // What the server saves, and the rules that every change has to follow. access.stet says who may
 // see what.
 import server/members
+import server/private_rows { Private }
 import server/saved_state
 import server/store
+import ../share/details { Details }
+import ../share/steps { Steps }
 import ./roles { Role }
+import ./step_changes
+import ./step_changes { Outline }
 
 // A form shows the message that follows each `where`.
 pub type Name = Text
@@ -21,8 +26,29 @@ pub PersonIndexes is store.Indexes<Text, Person> {
   }
 }
 
+pub type Notes = Text where it.char_count() <= 2_000, "Keep the notes to 2,000 characters."
+
+// `notes` are for the sewer's eyes only. `steps_added` gives each step an id that's never reused.
+pub data Garment { details: Details, steps: Steps = [], steps_added: Int = 0, notes: Notes = "" }
+
+pub fn Garment.add_step(edit self, at: Size, outline: Outline) {
+  require at <= @steps.size
+
+  @steps_added += 1
+  @steps = step_changes.with_added(@steps, at, outline.to_step(@steps_added))
+}
+
+pub data GarmentIndexes { wearer: store.Index<Text> }
+
+pub GarmentIndexes is store.Indexes<Text, Private<Garment>> {
+  fn add_keys(edit self, _id: Text, stored: Private<Garment>) { @wearer.add(stored.owner) }
+}
+
 pub type State {
   pub people: store.Table<Text, Person, store.InMemory, PersonIndexes> = store.Table(),  // by id
+
+  // The key is an id, and each garment's owner is the id of the person who will wear it.
+  pub garments: store.Table<Text, Private<Garment>, store.InMemory, GarmentIndexes> = store.Table(),
 }
 
 pub State is store.Tables
@@ -45,7 +71,7 @@ pub State is saved_state.Stored {
 
   // These run after every change, and are proved for every mutation.
   fn rules(before: State, after: State, edit tx: saved_state.Tx) {
-    State { people } = after
+    State { people, garments } = after
     is_sewer = tx.role >= Role.sewer.rank()
 
     kept_people = tx.keeps_rule(
@@ -53,5 +79,29 @@ pub State is saved_state.Stored {
       people.all_changes(before.people, (_, _, _) => is_sewer),
     )
     proved require kept_people
+
+    kept_garments = tx.keeps_rule(
+      "only the sewer can change a garment",
+      garments.all_changes(before.garments, (_, _, _) => is_sewer),
+    )
+    proved require kept_garments
+  }
+
+  // These are proved too, and a release tests them on the rows that it starts with.
+  fn invariants(before: State, after: State, edit checks: saved_state.Checks) {
+    State { people, garments } = after
+
+    kept_wearers = checks.keeps_rule(
+      "a garment's wearer is on the list",
+      garments.all_new_values(before.garments, stored => stored.owner, id => people.has(id)),
+    )
+    proved require kept_wearers
+
+    leaves_nothing = people.all_changes(before.people, (id, _, _) => {
+      people.has(id) or garments.count_by(it => it.wearer, id) == 0
+    })
+
+    kept_leavers = checks.keeps_rule("nobody is removed who has a garment", leaves_nothing)
+    proved require kept_leavers
   }
 }

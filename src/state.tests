@@ -1,12 +1,18 @@
 // These tests break each rule on purpose. The mutations never do, so nothing else would notice if
 // one were weakened.
 
-// Rosa is the sewer, and Ann and Bo are wearers. Each account's id is its owner's name.
+// Rosa is the sewer, and Ann and Bo are wearers. Each account's id is its owner's name. Ann has a
+// skirt.
 fn sample_state() -> State {
   var sample = State {}
   sample.people.insert("ann-id", Person { name: "Ann", account_id: "ann" })
   sample.people.insert("bo-id", Person { name: "Bo", account_id: "bo" })
+  sample.garments.insert("skirt", skirt_for("ann-id"))
   sample
+}
+
+fn skirt_for(wearer_id: Str) -> Private<Garment> {
+  Private(wearer_id, Garment { details: Details { title: "Skirt", kind: :skirt, color: :sage } })
 }
 
 fn is_allowed(user_id: Str, make_edit: fn(edit State)) -> Bool {
@@ -22,4 +28,15 @@ test "only the sewer can change the people" {
   child = Person { name: "Cy" }
   expect is_allowed("rosa", db => db.people.put("cy-id", child))
   expect not is_allowed("ann", db => db.people.put(each("cy-id", "ann-id", "bo-id"), child))
+}
+
+test "only the sewer can change a garment" {
+  expect is_allowed("rosa", db => db.garments.put("kilt", skirt_for("bo-id")))
+  expect not is_allowed("bo", db => db.garments.put(each("kilt", "skirt"), skirt_for("bo-id")))
+  expect not is_allowed("ann", db => db.garments.remove("skirt"))
+}
+
+test "every garment's wearer is on the list" {
+  expect not is_allowed("rosa", db => db.garments.put("kilt", skirt_for("nobody")))
+  expect not is_allowed("rosa", db => db.people.remove("ann-id"))
 }

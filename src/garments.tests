@@ -1,0 +1,71 @@
+import server/scenarios { TestClient, anonymous, kill, start }
+import ../share/details { Kind }
+import ../share/steps { Title }
+import ./account { as_sewer }
+import ./main { play }
+import ./people { invited }
+
+pub fn details_of(title: Title, kind: Kind = :skirt) -> Details {
+  Details { title, kind, color: :sage }
+}
+
+// Adds a skirt whose steps take 30 and 40 minutes, then 15 for a fitting, and then 70 and 30.
+pub fn add_skirt(sewer: TestClient, wearer_id: Str, title: Title = "Linen skirt") -> Text {
+  sewer.send(Server.garments.add(wearer_id, details_of(title), :usual_steps))
+}
+
+test "a wearer sees only their own garments, and the sewer sees them all" with scenarios {
+  play(() => {
+    (rosa, ann, bo) = (as_sewer(), invited("Ann"), invited("Bo"))
+    skirt = add_skirt(rosa, ann.id)
+    _ = add_skirt(rosa, bo.id, "Kilt")
+    expect rosa.send(Server.garments.list()).map(it => it.wearer) == ["Ann", "Bo"]
+    expect bo.client.send(Server.garments.list()).map(it => it.details.title) == ["Kilt"]
+    expect ann.client.send(Server.garments.one(skirt)).steps.size == 5
+    expect bo.client.send(Server.garments.one(skirt)) fails e and e.kind is :not_found
+    expect anonymous().send(Server.garments.one(skirt)) fails e and e.kind is :signed_out
+  })
+}
+
+test "a wearer can't add, change or remove even their own, or read its notes" with scenarios {
+  play(() => {
+    (rosa, ann) = (as_sewer(), invited("Ann"))
+    skirt = ann.client.send(Server.garments.one(add_skirt(rosa, ann.id)))
+    renaming = Server.garments.change(skirt.id, Edit.of(skirt.details, details_of("Ball gown")))
+    expect add_skirt(ann.client, ann.id) fails e and e.kind is :forbidden
+    expect ann.client.send(renaming) fails e and e.kind is :forbidden
+    expect ann.client.send(Server.garments.remove(Seen.of(skirt))) fails e and e.kind is :forbidden
+    expect ann.client.send(Server.garments.notes(skirt.id)) fails e and e.kind is :forbidden
+  })
+}
+
+test "a garment isn't changed or removed from a screen that's out of date" with scenarios {
+  play(() => {
+    rosa = as_sewer()
+    seen = rosa.send(Server.garments.one(add_skirt(rosa, invited("Ann").id)))
+    _ = rosa.send(Server.garments.change(seen.id, Edit.of(seen.details, details_of("Kilt"))))
+    late_change = Server.garments.change(seen.id, Edit.of(seen.details, details_of("Tutu")))
+    expect rosa.send(late_change) fails e and e.code == "changed_elsewhere"
+    expect rosa.send(Server.garments.remove(Seen.of(seen))) fails e
+      and e.code == "changed_elsewhere"
+    expect rosa.send(Server.garments.one(seen.id)).details.title == "Kilt"
+  })
+}
+
+test "a garment needs a wearer who is on the list" with scenarios {
+  play(() => {
+    expect add_skirt(as_sewer(), "nobody") fails e and e.message == "That person isn't on the list."
+  })
+}
+
+test "a garment is added once, even if it's sent again after a restart" with scenarios {
+  play(() => {
+    (rosa, ann) = (as_sewer(), invited("Ann"))
+    same_call = rosa.with_header("idempotency-key", "first-skirt")
+    id = add_skirt(same_call, ann.id)
+    kill()
+    start([])
+    expect add_skirt(same_call, ann.id) == id
+    expect rosa.send(Server.garments.list()).size == 1
+  })
+}
