@@ -56,7 +56,7 @@ test "a wearer can't tell what's in the notes on their own garment" with scenari
 // This lists what a wearer may use, so that a route that's added later has to refuse them too.
 const only_for_the_sewer = """
   /_calls/* except /_calls/account/* /_calls/reset/* /_calls/sign_out /_calls/garments/list
-  /_calls/garments/one /_calls/session
+  /_calls/garments/one /_calls/session /_calls/today/get
   """
 
 // This is called for each of two wearers, on one server.

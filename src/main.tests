@@ -1,4 +1,5 @@
 // Scenes run the real main on a simulated network, disk and clock.
+import time { Date }
 import server/scenarios
 import ./account { as_sewer }  // so that stet eval has it
 
@@ -14,3 +15,5 @@ pub fn play(scene: fn()) {
 
   scenarios.run(main, settings: settings, scene)
 }
+
+pub fn march(day: time.Day) -> Date { Date { year: 2027, month: 3, day } }

@@ -4,9 +4,12 @@ import server/http
 import ./account
 import ./account_mail
 import ./garments
+import ./outlines
 import ./people
+import ./progress
 import ./reset
 import ./state { database }
+import ./today
 
 pub fn config() -> http.Config {
   http.Config {
@@ -18,8 +21,11 @@ pub fn config() -> http.Config {
 pub fn add(edit router: backend.Router) {
   account.add_routes(edit router)
   garments.add_routes(edit router)
+  outlines.add_routes(edit router)
   people.add_routes(edit router)
+  progress.add_routes(edit router)
   reset.add_routes(edit router)
+  today.add_routes(edit router)
   backend.add_sign_out(edit router, database)
   router.background(() => account_mail.send_links(database))
 }

@@ -1,0 +1,111 @@
+import tasks
+import server/scenarios { TestClient }
+import ../share/steps { Step }
+import ./account { as_sewer }
+import ./garments { add_skirt, details_of }
+import ./main { march, play }
+import ./outlines
+import ./people { invited }
+
+pub fn tick(sewer: TestClient, garment_id: Str, step_ids: [Int]) {
+  for step_id in step_ids {
+    sewer.send(Server.progress.set_ticked(Place { garment_id, step_id }, true))
+  }
+}
+
+pub fn record(sewer: TestClient, garment_id: Str, step_id: Int, day: Date = march(1)) {
+  sewer.send(Server.progress.record_fitting(Place { garment_id, step_id }, Fitting { day }))
+}
+
+fn steps_of(client: TestClient, garment_id: Str) -> List<Step> {
+  client.send(Server.garments.one(garment_id)).steps
+}
+
+test "the steps after a fitting can be ticked once it's recorded, and not before" with scenarios {
+  play(() => {
+    rosa = as_sewer()
+    skirt = add_skirt(rosa, invited("Ann").id)
+    tick(rosa, skirt, [2, 1])
+    expect tick(rosa, skirt, [each(4, 5)]) fails e
+      and e.message.ends_with("until “Fit the waist and pin the hem” is recorded.")
+    expect tick(rosa, skirt, [3]) fails e and e.message == "That's a fitting, so record it instead."
+    record(rosa, skirt, 3)
+    tick(rosa, skirt, [5, 4])
+    expect steps_of(rosa, skirt).all(step => step.is_done())
+  })
+}
+
+test "a fitting is recorded once, in its turn, and for a day that has come" with scenarios {
+  play(() => {
+    rosa = as_sewer()
+    skirt = add_skirt(rosa, invited("Ann").id)
+    expect record(rosa, skirt, 3) fails e and e.message.ends_with("“Cut out the pieces” is ticked.")
+    expect record(rosa, skirt, 1) fails e and e.message == "That step isn't a fitting."
+    tick(rosa, skirt, [1, 2])
+    expect record(rosa, skirt, 3, march(2)) fails e and e.message == "That day hasn't come yet."
+    expect record(rosa, skirt, 3, Date { year: 27, month: 3, day: 1 }) fails e
+      and e.message == "That's over a year ago."
+    record(rosa, skirt, 3)
+    expect record(rosa, skirt, 3) fails e and e.message == "That fitting has already been recorded."
+  })
+}
+
+test "a wearer can't tick, record or rearrange their own garment" with scenarios {
+  play(() => {
+    (rosa, ann) = (as_sewer(), invited("Ann"))
+    skirt = add_skirt(rosa, ann.id)
+    tick(rosa, skirt, [1, 2])
+    moving = Server.outlines.move(Place { garment_id: skirt, step_id: 3 }, none)
+    expect tick(ann.client, skirt, [1]) fails e and e.kind is :forbidden
+    expect record(ann.client, skirt, 3) fails e and e.kind is :forbidden
+    expect ann.client.send(moving) fails e and e.kind is :forbidden
+  })
+}
+
+test "when one device undoes a fitting as another ticks past it, just one of them wins"
+    with scenarios {
+  play(() => {
+    rosa = as_sewer()
+    skirt = add_skirt(rosa, invited("Ann").id)
+    tick(rosa, skirt, [1, 2])
+    record(rosa, skirt, 3)
+    recorded = steps_of(rosa, skirt)[2].done else panic("it has just been recorded")
+    racing = [
+      Server.progress.undo_fitting(Place { garment_id: skirt, step_id: 3 }, Seen.of(recorded)),
+      Server.progress.set_ticked(Place { garment_id: skirt, step_id: 4 }, true),
+    ]
+    simulate(only: [], () => {
+      replies = tasks.map_index(2, i => rosa.post_call(racing[i]))
+      expect replies.count(reply => reply.status() == 200) == 1
+      steps = steps_of(rosa, skirt)
+      expect steps[2].is_done() == steps[3].is_done()
+    })
+  })
+}
+
+test "a step that has changed or gone isn't ticked or removed from an old screen" with scenarios {
+  play(() => {
+    rosa = as_sewer()
+    skirt = add_skirt(rosa, invited("Ann").id)
+    seen = steps_of(rosa, skirt)
+    tick(rosa, skirt, [1])
+    expect rosa.send(Server.outlines.remove(skirt, Seen.of(seen[0]))) fails e
+      and e.code == "changed_elsewhere"
+
+    // The new step mustn't get the id of the one that it replaces.
+    rosa.send(Server.outlines.remove(skirt, Seen.of(seen[4])))
+    rosa.send(Server.outlines.add(skirt, Outline { title: "Press", minutes: 5, is_fitting: false }))
+    expect tick(rosa, skirt, [5]) fails e and e.message == "That step has been removed."
+  })
+}
+
+test "a garment that's sewn again has the same steps, with none of them done" with scenarios {
+  play(() => {
+    (rosa, ann) = (as_sewer(), invited("Ann"))
+    first = add_skirt(rosa, ann.id)
+    tick(rosa, first, [1, 2])
+    second = rosa.send(Server.garments.add(ann.id, details_of("Kilt", :other), :same_as(first)))
+    expect steps_of(rosa, second).map(step => step.minutes) == [30, 40, 15, 70, 30]
+    expect not steps_of(rosa, second).any(step => step.is_done())
+  })
+}
