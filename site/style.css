@@ -7,11 +7,12 @@
   --font-heading: "Iowan Old Style", "Palatino Linotype", Palatino, Georgia, "Liberation Serif", serif;
   --font-size: 15px;
   --radius: 10px;
-  --calico: light-dark(#faf6ef, #191614);
+  --calico: color-mix(in srgb, var(--warning-soft) 25%, var(--sidebar));
 }
 
-body, .shell, .shell > main { background: var(--calico) }
+html, body, .shell, .shell > main { background: var(--calico) }
 h1 { font-size: 2.1rem; font-weight: 600; letter-spacing: -0.01em }
+h2, h3 { font-family: var(--font-heading) }
 h2 { font-size: 1.35rem; font-weight: 600 }
 
 /* The frame */
@@ -27,6 +28,21 @@ ul.list.card { padding-block: 0.25rem }
   .with-aside { grid-template-columns: minmax(0, 1fr) }
   h1 { font-size: 1.7rem }
 }
+
+.pair { display: grid; grid-template-columns: repeat(auto-fit, minmax(12rem, 1fr)); gap: 1rem; align-items: start }
+.groups { display: grid; gap: 2rem }
+.filters select { width: auto; max-width: 12rem }
+
+/* Garments in brief */
+.cards { display: grid; grid-template-columns: repeat(auto-fill, minmax(min(19rem, 100%), 1fr)); gap: 1rem; margin: 0; padding: 0; list-style: none }
+.garment-card { position: relative; display: grid; grid-template-columns: auto minmax(0, 1fr); gap: 0.9rem; align-items: center; align-content: space-between }
+.garment-card:hover { border-color: var(--ring) }
+.garment-card h3 { font-size: 1.15rem; overflow-wrap: anywhere }
+.garment-card h3 a { color: inherit; text-decoration: none }
+.garment-card h3 a::after { content: ""; position: absolute; inset: 0 }
+.garment-card .row { --gap: 0.25rem 0.5rem; margin-top: 0.2rem }
+.garment-card .progress { display: grid; grid-column: 1 / -1; gap: 0.4rem }
+.garment-card .next { font-weight: 500 }
 
 /* Signing in */
 .doorway { display: grid; gap: 1.5rem; max-width: 26rem; margin-inline: auto; padding: 10vh 1rem 2rem }

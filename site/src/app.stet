@@ -4,7 +4,9 @@ import router
 import site
 import ../../src/account
 import ./account_screen
-import ./layout { Doorway, Shell }
+import ./garment_forms
+import ./garments_screen
+import ./layout { Doorway, Layout, Shell }
 import ./people_screen
 import ./reset_screens
 import ./sign_in { SignInForm }
@@ -16,20 +18,22 @@ view Home() at "/" in Shell {
   live me = await Server.account.me()
 
   task go_on {
-    router.replace(if @me.role is :sewer { "/people" } else { "/account" })
+    router.replace(if @me.role is :sewer { "/garments" } else { "/account" })
   }
 }
 
 // This takes a screen's place if there's no such address, or if a query that the screen awaits is
 // refused.
-view ErrorPage(error: CallError) at else in Doorway {
-  // If a session has just ended, the layout is already offering a sign-in.
-  if error.kind is :signed_out and not Server.session_ended {
-    <SignInForm/>
-  } else {
-    <div class="card stack">
-      <h1>{error.message}</h1>
-      <a href="/">"Back to the start"</a>
-    </div>
-  }
+view ErrorPage(error: CallError) at else in Layout {
+  <Doorway>
+    // If a session has just ended, the layout is already offering a sign-in.
+    if error.kind is :signed_out and not Server.session_ended {
+      <SignInForm/>
+    } else {
+      <div class="card stack">
+        <h1>{error.message}</h1>
+        <a href="/">"Back to the start"</a>
+      </div>
+    }
+  </Doorway>
 }

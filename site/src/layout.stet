@@ -4,6 +4,7 @@ import icons { Icon }
 import router
 import widgets/dialog
 import widgets/toasts
+import widgets/tooltips
 import ../../src/account
 import ./sign_in { SignInAgain }
 
@@ -16,13 +17,14 @@ pub view Layout(children: view()) {
   <div class.signed-out={Server.session_ended}>children()</div>
   <dialog.ConfirmDialog/>
   <toasts.ToastList/>
+  <tooltips.Tooltips/>
 
   // The last title wins, and the screen's may be private.
   if Server.session_ended { <title>"Sign in again"</title> }
 }
 
-// Goes around the screens that need no account.
-pub view Doorway(children: view()) in Layout {
+// Frames a screen that needs no account.
+pub view Doorway(children: view()) {
   <main class="doorway">
     <header>
       <p class="brand"><Icon name={icons.scissors}/>"Ready for the Fitting"</p>
@@ -44,6 +46,9 @@ pub view Shell(children: view()) in Layout {
       <a class="brand" href="/"><Icon name={icons.scissors}/>"Ready for the Fitting"</a>
       <nav>
         if @me.role is :sewer {
+          <a href="/garments" aria-current={current("garments")}>
+            <Icon name={icons.shirt}/>"Garments"
+          </a>
           <a href="/people" aria-current={current("people")}><Icon name={icons.users}/>"People"</a>
         }
       </nav>

@@ -1,0 +1,37 @@
+// A garment in brief, as it's shown in lists.
+import locale
+import time { Date }
+import ../../share/steps { stage }
+import ../../src/garments { Garment }
+import ./drawings { Picture, Seam }
+import ./words
+
+pub view GarmentCard(garment: Garment, today: Date, shows_wearer: Bool = true) {
+  live details = garment.details
+
+  <li class="card garment-card">
+    <Picture kind={@details.kind} color={@details.color}/>
+    <div>
+      <h3><a href="/garments/{garment.id}">{@details.title}</a></h3>
+      <p class="row muted">
+        if shows_wearer { <span>"For {garment.wearer}"</span> }
+        <NeededBy garment={garment} today={today}/>
+      </p>
+    </div>
+    <div class="progress">
+      <Seam steps={garment.steps}/>
+      <p class="next">{words.status(garment.steps)}</p>
+    </div>
+  </li>
+}
+
+// The date stands out in its last week, and more once it has passed.
+pub view NeededBy(garment: Garment, today: Date) {
+  if garment.details.needed_by is some(day) and stage(garment.steps) is not :finished {
+    days_left = time.days_between(today, day)
+    <span class="badge" class.danger={days_left < 0} class.warning={0 <= days_left <= 7}>
+      if days_left < 0 { "Was needed " } else { "Needed " }
+      {locale.date(day, if days_left.abs() > 300 { :medium } else { :month_and_day })}
+    </span>
+  }
+}

@@ -1,0 +1,44 @@
+// How times, days and progress are put into words.
+import locale
+import time { Date }
+import ../../share/steps { Step, open_steps, stage, total_minutes }
+
+pub fn length(minutes: Int) -> Text {
+  match (minutes / 60, minutes % 60) {
+    (0, rest) => "{rest} min"
+    (hours, 0) => "{hours} h"
+    (hours, rest) => "{hours} h {rest} min"
+  }
+}
+
+expect [0, 59, 60, 135].map(length) == ["0 min", "59 min", "1 h", "2 h 15 min"]
+
+// Gives "Sat, Mar 6".
+pub fn short_day(day: Date) -> Text {
+  "{locale.date(day, :short_weekday)}, {locale.date(day, :month_and_day)}"
+}
+
+// Gives "Saturday, Mar 6".
+pub fn long_day(day: Date) -> Text {
+  "{locale.date(day, :weekday)}, {locale.date(day, :month_and_day)}"
+}
+
+pub fn how_soon(day: Date, today: Date) -> Text {
+  match time.days_between(today, day) {
+    0 => "today"
+    1 => "tomorrow"
+    else => "in {time.days_between(today, day)} days"
+  }
+}
+
+// Says what has to happen to a garment next.
+pub fn status(steps: [Step]) -> Text {
+  to_sew = length(total_minutes(open_steps(steps)))
+  match stage(steps) {
+    :no_steps => "No steps yet"
+    :before_fitting => "{to_sew} to the next fitting"
+    :at_fitting => "Ready to try on"
+    :finishing => "{to_sew} to finish"
+    :finished => "Finished"
+  }
+}
