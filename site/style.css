@@ -44,6 +44,32 @@ ul.list.card { padding-block: 0.25rem }
 .garment-card .progress { display: grid; grid-column: 1 / -1; gap: 0.4rem }
 .garment-card .next { font-weight: 500 }
 
+/* One garment */
+.garment-heading { --picture-size: 5.5rem; display: flex; align-items: center; gap: 1.2rem }
+.garment-heading > div { flex: 1; min-width: 0; overflow-wrap: anywhere }
+.figures { display: grid; grid-template-columns: 1fr auto; gap: 0.4rem 1rem; margin: 0 }
+.figures dt { color: var(--muted-foreground) }
+.figures dd { margin: 0; font-weight: 600; text-align: end }
+
+/* Steps */
+.steps { display: grid; gap: 2px; margin: 0; padding: 0; list-style: none }
+.steps > li { margin: 0 }
+.step-line, .fitting-step { display: flex; align-items: center; gap: 0.75rem; padding: 0.6rem 0.75rem; border-radius: var(--radius); font-weight: 400 }
+label.step-line:not(.held):hover { background: var(--muted); cursor: pointer }
+.step-line input, .mark { flex: none; width: 1.25rem; height: 1.25rem; margin: 0 }
+.mark { display: grid; place-items: center; color: var(--muted-foreground) }
+.step-title { flex: 1; min-width: 0; overflow-wrap: anywhere }
+.minutes { flex: none; color: var(--muted-foreground); font-variant-numeric: tabular-nums }
+.held, .ticked .step-title { color: var(--muted-foreground) }
+.ticked .step-title { text-decoration: line-through; text-decoration-color: var(--ring) }
+.ticked .mark { color: var(--primary-text) }
+.steps > .fitting-step { margin-block: 0.3rem; background: var(--warning-soft); outline: 1px dashed var(--warning-mark); outline-offset: -1px }
+.fitting-step .mark { color: var(--warning) }
+.fitting-step small, .fitting-step q { display: block; color: var(--muted-foreground) }
+.fitting-step q { margin-top: 0.2rem; color: inherit; font-style: italic; white-space: pre-wrap }
+.steps > .recorded { background: var(--success-soft); outline-color: var(--success-mark) }
+.recorded .mark { color: var(--success) }
+
 /* Signing in */
 .doorway { display: grid; gap: 1.5rem; max-width: 26rem; margin-inline: auto; padding: 10vh 1rem 2rem }
 .doorway > header { display: grid; gap: 0.5rem; justify-items: center; text-align: center }

@@ -5,6 +5,7 @@ import site
 import ../../src/account
 import ./account_screen
 import ./garment_forms
+import ./garment_screen
 import ./garments_screen
 import ./layout { Doorway, Layout, Shell }
 import ./people_screen

@@ -1,4 +1,5 @@
 .garment-form { max-width: 44rem; padding: 1.5rem }
+.roomy { width: 42rem }
 .choices { display: flex; flex-flow: row wrap; gap: 0.6rem }
 
 .kind { position: relative; display: grid; grid-template-columns: 1fr; justify-items: center; gap: 0.3rem; padding: 0.5rem 0.7rem; border: 2px solid transparent; border-radius: 14px; cursor: pointer }

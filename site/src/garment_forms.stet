@@ -1,11 +1,12 @@
 // Adding a garment, and changing its details.
 import editing { Draft }
 import router
+import widgets/dialog
 import ../../share/details { Color, Details, Kind }
-import ../../src/garments { Start }
+import ../../src/garments { Garment, Start }
 import ../../src/people
 import ./drawings { Picture }
-import ./layout { Field, Shell }
+import ./layout { DialogButtons, Field, Shell }
 import ./people_screen { by_name }
 
 view NewGarmentScreen() at "/new-garment" in Shell {
@@ -66,6 +67,25 @@ fn parse_start(choice: Str) -> Start {
     "none" => :no_steps
     else => :same_as(choice)
   }
+}
+
+pub view DetailsDialog(garment: Garment, on.close) {
+  var draft = Draft.of(garment.details)
+
+  <dialog.Dialog class="roomy" aria-label="Details" on.close={on.close()}>
+    <form
+      edits={edit @draft}
+      key={garment.id}
+      on.submit={
+        await Server.garments.change(garment.id, form)
+        on.close()
+      }
+    >
+      <h2>"Details"</h2>
+      <DetailFields details={edit @draft}/>
+      <DialogButtons accept="Save" on.cancel={on.close()}/>
+    </form>
+  </dialog.Dialog>
 }
 
 view DetailFields(edit details: Draft<Details>) {

@@ -1,0 +1,120 @@
+// One garment, for the sewer or for its wearer.
+import calls
+import editing { Draft }
+import icons { Icon }
+import router
+import widgets/dialog
+import widgets/menus { Menu, MenuItem }
+import widgets/toasts
+import ../../share/steps { held_steps, open_steps, total_minutes }
+import ../../src/account
+import ../../src/garments { Garment, Notes }
+import ../../src/today
+import ./drawings { Picture, Seam }
+import ./garment_card { NeededBy }
+import ./garment_forms { DetailsDialog }
+import ./layout { Shell }
+import ./step_list { StepList }
+import ./words
+
+view GarmentScreen(id: Text) at "/garments/{id}" in Shell {
+  live garment = await Server.garments.one(id)
+  live me = await Server.account.me()
+  live current_day = await Server.today.get()
+  live is_sewer = @me.role is :sewer
+
+  <title>{@garment.details.title}</title>
+  <div class="garment-heading">
+    <Picture kind={@garment.details.kind} color={@garment.details.color}/>
+    <div>
+      <h1>{@garment.details.title}</h1>
+      <p class="row muted">
+        <span>"For {@garment.wearer}"</span>
+        <NeededBy garment={@garment} today={@current_day}/>
+      </p>
+    </div>
+    if @is_sewer { <GarmentMenu garment={@garment}/> }
+  </div>
+  <div class="with-aside">
+    <div class="card stack">
+      <h2>"Steps"</h2>
+      <StepList garment={@garment} today={@current_day} may_change={@is_sewer}/>
+    </div>
+    <div class="stack">
+      <Standing garment={@garment}/>
+      if @is_sewer { <NotesCard id={id}/> }
+    </div>
+  </div>
+}
+
+view Standing(garment: Garment) {
+  live steps = garment.steps
+  live sewn = total_minutes(@steps.filter(step => step.is_done() and not step.is_fitting))
+
+  <div class="card stack">
+    <h2>{words.status(@steps)}</h2>
+    <Seam steps={@steps}/>
+    <dl class="figures">
+      <dt>"Sewn so far"</dt>
+      <dd>{words.length(@sewn)}</dd>
+      <dt>"Can be sewn now"</dt>
+      <dd>{words.length(total_minutes(open_steps(@steps)))}</dd>
+      <dt>"Waits for a fitting"</dt>
+      <dd>{words.length(total_minutes(held_steps(@steps)))}</dd>
+    </dl>
+  </div>
+}
+
+view GarmentMenu(garment: Garment) {
+  live decision = calls.deciding_on(garment)
+  var is_editing = false
+
+  action remove() {
+    skip if running
+
+    question = "Remove {garment.details.title}?"
+    detail = "Its steps, fittings and notes will be lost."
+    if await dialog.confirm(question, detail, accept: "Remove it", is_destructive: true) {
+      await Server.garments.remove(@decision.seen)
+      router.replace("/garments")
+    }
+  }
+
+  <Menu class="icon" aria-label="More for this garment">
+    view label() { <Icon name={icons.ellipsis}/> }
+    <MenuItem on.click={@is_editing = true}>"Change its details"</MenuItem>
+    <MenuItem on.click={remove()}>"Remove this garment"</MenuItem>
+  </Menu>
+  if @is_editing {
+    <DetailsDialog garment={garment} on.close={@is_editing = false}/>
+  }
+}
+
+// The screen can't await the notes, since a wearer would be refused them.
+view NotesCard(id: Text) {
+  live saved = Server.garments.notes(id)
+
+  if @saved is some(notes) { <NotesForm id={id} notes={notes}/> }
+}
+
+view NotesForm(id: Text, notes: Notes) {
+  var draft = Draft.of(notes)
+
+  <form
+    class="card"
+    edits={edit @draft}
+    key={id}
+    on.submit={
+      await Server.garments.change_notes(id, form)
+      toasts.show("Your notes are saved.", kind: :success)
+    }
+  >
+    <hgroup><h2>"Your notes"</h2><p>"The wearer can't see these."</p></hgroup>
+    <textarea
+      aria-label="Notes"
+      placeholder="Pattern, fabric, measurements"
+      value={edit @draft}
+    ></textarea>
+    <button>"Save notes"</button>
+  </form>
+}

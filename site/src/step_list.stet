@@ -1,0 +1,83 @@
+// A garment's steps in order. The sewer can work through them, and a wearer can read them.
+import calls
+import icons { Icon }
+import locale
+import time { Date }
+import widgets/dialog
+import ../../share/steps { Done, Step, dependent, holdup }
+import ../../src/garments { Garment }
+import ../../src/progress { Place }
+import ./ticking { RecordButton, TickBox }
+import ./words
+
+pub view StepList(garment: Garment, today: Date, may_change: Bool) {
+  <ol class="steps">
+    for at, step in garment.steps {
+      is_held = holdup(garment.steps, at) is not none
+      if step.is_fitting {
+        <li class="fitting-step" class.recorded={step.is_done()} tabindex="-1">
+          <FittingLine step={step}/>
+          if may_change and step.done is some(done) and dependent(garment.steps, at) is none {
+            <UndoButton garment={garment} step={step} done={done}/>
+          }
+          if may_change and not step.is_done() and not is_held {
+            <RecordButton garment={garment} step={step} today={today}/>
+          }
+          <span class="minutes">{words.length(step.minutes)}</span>
+        </li>
+      } else if may_change {
+        <li><TickBox garment={garment} step={step} is_held={is_held}/></li>
+      } else {
+        <li><PlainLine step={step}/></li>
+      }
+    }
+  </ol>
+}
+
+view PlainLine(step: Step) {
+  <div class="step-line" class.ticked={step.is_done()}>
+    <span class="mark" role="img" aria-label={if step.is_done() { "Done" } else { "To do" }}>
+      if step.is_done() { <Icon name={icons.check}/> } else { <Icon name={icons.circle_dashed}/> }
+    </span>
+    <span class="step-title">{step.title}</span>
+    <span class="minutes">{words.length(step.minutes)}</span>
+  </div>
+}
+
+view FittingLine(step: Step) {
+  <span class="mark">
+    if step.is_done() { <Icon name={icons.check}/> } else { <Icon name={icons.ruler}/> }
+  </span>
+  <div class="step-title">
+    <strong>{step.title}</strong>
+    if step.done is some(done) {
+      <small>"Fitted on {locale.date(done.day)}"</small>
+      if not done.note.is_blank() { <q>{done.note}</q> }
+    } else {
+      <small>"A fitting. The steps below wait for it."</small>
+    }
+  </div>
+}
+
+view UndoButton(garment: Garment, step: Step, done: Done) {
+  live decision = calls.deciding_on(done)
+
+  <button
+    class="small ghost"
+    aria-label="Undo {step.title}"
+    on.click={
+      detail = "Its date and its note will be lost."
+      if await dialog.confirm(
+        "Undo this fitting?",
+        detail,
+        accept: "Undo it",
+        is_destructive: true,
+      ) {
+        place = Place { garment_id: garment.id, step_id: step.id }
+        await Server.progress.undo_fitting(place, @decision.seen)
+      }
+    }
+  >
+    "Undo"
+  </button>
+}

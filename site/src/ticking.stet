@@ -1,0 +1,81 @@
+// The controls that tick a step and record a fitting.
+import icons { Icon }
+import time { Date }
+import widgets/dialog
+import widgets/toasts
+import ../../share/steps { Step }
+import ../../src/garments { Garment }
+import ../../src/progress { Fitting, Place }
+import ./layout { DialogButtons, Field }
+import ./words
+
+// The tick shows at once, and goes back if the server refuses it.
+pub view TickBox(garment: Garment, step: Step, is_held: Bool = false) {
+  live place = Place { garment_id: garment.id, step_id: step.id }
+  live is_ticked = Server.progress.set_ticked.pending_for(@place)?.is_ticked else step.is_done()
+
+  <label class="step-line" class.ticked={@is_ticked} class.held={is_held}>
+    <input
+      type="checkbox"
+      aria-label="{step.title}, {garment.details.title}"
+      checked={@is_ticked}
+      disabled={is_held}
+      on.change={Server.progress.set_ticked(@place, checked)}
+    />
+    <span class="step-title">{step.title}</span>
+    if is_held { <Icon name={icons.lock}/> }
+    <span class="minutes">{words.length(step.minutes)}</span>
+  </label>
+}
+
+pub view RecordButton(garment: Garment, step: Step, today: Date) {
+  var is_open = false
+
+  <button
+    class="small primary"
+    aria-label="Record fitting, {garment.details.title}"
+    on.click={@is_open = true}
+  >
+    "Record fitting"
+  </button>
+  if @is_open {
+    <dialog.Dialog aria-label="Record a fitting" on.close={@is_open = false}>
+      <FittingForm garment={garment} step={step} today={today} on.close={@is_open = false}/>
+    </dialog.Dialog>
+  }
+}
+
+view FittingForm(garment: Garment, step: Step, today: Date, on.close) {
+  <form
+    on.submit={
+      await Server.progress.record_fitting(Place { garment_id: garment.id, step_id: step.id }, form)
+      toasts.show("The fitting is recorded.", kind: :success)
+      on.close()
+    }
+  >
+    <hgroup>
+      <h2>{step.title}</h2>
+      <p>"{garment.details.title}, for {garment.wearer}"</p>
+    </hgroup>
+    <div class="pair">
+      <Field label="Tried on" name="day" type="date" value={today} required/>
+      <Field
+        label="Minutes of alterations"
+        name="alteration_minutes"
+        inputmode="numeric"
+        placeholder="None"
+      />
+    </div>
+    <label>
+      "How did it fit?"
+      <textarea
+        name="note"
+        aria-label="How did it fit?"
+        placeholder="Take in the waist by 2 cm"
+      ></textarea>
+      <small>"{garment.wearer} can read this."</small>
+    </label>
+    <label><input name="needs_another" type="checkbox"/> "It needs trying on again"</label>
+    <DialogButtons accept="Record it" on.cancel={on.close()}/>
+  </form>
+}
