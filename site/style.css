@@ -70,6 +70,14 @@ label.step-line:not(.held):hover { background: var(--muted); cursor: pointer }
 .steps > .recorded { background: var(--success-soft); outline-color: var(--success-mark) }
 .recorded .mark { color: var(--success) }
 
+/* Editing steps */
+.editable-step { display: flex; flex: 1; align-items: center; gap: 0.4rem; min-width: 0 }
+.editable-step.is-fitting .step-title { font-weight: 600 }
+.new-step { display: grid; grid-template-columns: minmax(0, 1fr) 7rem; gap: 0.75rem; align-items: start; padding: 1rem; border-radius: var(--radius); background: var(--muted) }
+.new-step > label { align-self: center }
+.new-step > button { width: 100% }
+.new-step > .form-error { grid-column: 1 / -1 }
+
 /* Signing in */
 .doorway { display: grid; gap: 1.5rem; max-width: 26rem; margin-inline: auto; padding: 10vh 1rem 2rem }
 .doorway > header { display: grid; gap: 0.5rem; justify-items: center; text-align: center }

@@ -3,6 +3,7 @@ import calls
 import editing { Draft }
 import icons { Icon }
 import router
+import time { Date }
 import widgets/dialog
 import widgets/menus { Menu, MenuItem }
 import widgets/toasts
@@ -14,6 +15,7 @@ import ./drawings { Picture, Seam }
 import ./garment_card { NeededBy }
 import ./garment_forms { DetailsDialog }
 import ./layout { Shell }
+import ./step_editor { StepEditor }
 import ./step_list { StepList }
 import ./words
 
@@ -36,14 +38,38 @@ view GarmentScreen(id: Text) at "/garments/{id}" in Shell {
     if @is_sewer { <GarmentMenu garment={@garment}/> }
   </div>
   <div class="with-aside">
-    <div class="card stack">
-      <h2>"Steps"</h2>
-      <StepList garment={@garment} today={@current_day} may_change={@is_sewer}/>
-    </div>
+    <StepsCard key={id} garment={@garment} today={@current_day} may_change={@is_sewer}/>
     <div class="stack">
       <Standing garment={@garment}/>
       if @is_sewer { <NotesCard id={id}/> }
     </div>
+  </div>
+}
+
+view StepsCard(garment: Garment, today: Date, may_change: Bool) {
+  var is_editing = garment.steps.is_empty()
+
+  <div class="card stack">
+    <div class="row">
+      <h2>"Steps"</h2>
+      if may_change {
+        <button
+          class="end small"
+          class.primary={@is_editing}
+          on.click={@is_editing = not @is_editing}
+        >
+          if @is_editing { "Done editing" } else { "Edit steps" }
+        </button>
+      }
+    </div>
+    if garment.steps.is_empty() {
+      <p class="empty">"The steps haven't been written down yet."</p>
+    }
+    if may_change and @is_editing {
+      <StepEditor garment={garment}/>
+    } else {
+      <StepList garment={garment} today={today} may_change={may_change}/>
+    }
   </div>
 }
 

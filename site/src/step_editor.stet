@@ -1,0 +1,121 @@
+// Adding, changing, reordering and removing a garment's steps.
+import calls
+import editing { Draft }
+import icons { Icon }
+import extra/sortable { Sortable }
+import widgets/dialog
+import ../../share/steps { Step }
+import ../../src/garments { Garment }
+import ../../src/outlines
+import ../../src/progress { Place }
+import ../../src/step_changes { Outline }
+import ./layout { DialogButtons, Field }
+import ./words
+
+pub view StepEditor(garment: Garment) {
+  // A step stays where it was dropped until the server answers, and goes back if that's a refusal.
+  live moves = Server.outlines.move.pending.map(call => (call.args.place.step_id, call.args.before))
+  live steps = after_moves(garment.steps, @moves)
+
+  <Sortable
+    class="editable-steps"
+    label="Steps"
+    items={@steps}
+    id={step => step.id}
+    name={step => step.title}
+    on.move={Server.outlines.move(
+      Place { garment_id: garment.id, step_id: value.id },
+      value.before,
+    )}
+  >
+    view row(step) { <EditableStep garment_id={garment.id} step={step}/> }
+  </Sortable>
+  <NewStepForm garment_id={garment.id}/>
+}
+
+// Each move has the id of a step, and of the one that it now comes before.
+fn after_moves(saved: [Step], moves: [(Int, Int?)]) -> List<Step> {
+  var steps: List<Step> = copy saved
+  for (id, before) in moves {
+    step = steps.remove(steps.find_where(it => it.id == id) else continue)
+    steps.insert(steps.find_where(it => it.id == before) else steps.size, step)
+  }
+
+  steps
+}
+
+view EditableStep(garment_id: Text, step: Step) {
+  live decision = calls.deciding_on(step)
+  var is_editing = false
+
+  action remove() {
+    skip if running
+
+    // Other steps are quick to type again, but these lose a record or let held steps be ticked.
+    needs_asking = step.is_fitting or step.is_done()
+    question = "Remove “{step.title}”?"
+    if not needs_asking
+        or await dialog.confirm(question, accept: "Remove it", is_destructive: true) {
+      await Server.outlines.remove(garment_id, @decision.seen)
+    }
+  }
+
+  <div class="editable-step" class.is-fitting={step.is_fitting}>
+    <span class="step-title">{step.title}</span>
+    if step.is_fitting { <span class="badge warning">"Fitting"</span> }
+    if step.is_done() { <span class="badge success">"Done"</span> }
+    <span class="minutes">{words.length(step.minutes)}</span>
+    <button class="ghost icon" aria-label="Edit {step.title}" on.click={@is_editing = true}>
+      <Icon name={icons.pencil}/>
+    </button>
+    <button class="ghost icon" aria-label="Remove {step.title}" on.click={remove()}>
+      <Icon name={icons.x}/>
+    </button>
+  </div>
+  if @is_editing {
+    <StepDialog garment_id={garment_id} step={step} on.close={@is_editing = false}/>
+  }
+}
+
+view StepDialog(garment_id: Text, step: Step, on.close) {
+  var draft =
+    Draft.of(Outline { title: step.title, minutes: step.minutes, is_fitting: step.is_fitting })
+
+  <dialog.Dialog aria-label="Edit a step" on.close={on.close()}>
+    <form
+      edits={edit @draft}
+      key={step.id}
+      on.submit={
+        await Server.outlines.change(Place { garment_id, step_id: step.id }, form)
+        on.close()
+      }
+    >
+      <h2>"Edit a step"</h2>
+      <Field label="Step" value={edit @draft.title} required autofocus/>
+      <Field label="How many minutes" inputmode="numeric" value={edit @draft.minutes} required/>
+      <label>
+        <input type="checkbox" checked={edit @draft.is_fitting} disabled={step.is_done()}/>
+        "The wearer has to be there for this"
+      </label>
+      <DialogButtons accept="Save" on.cancel={on.close()}/>
+    </form>
+  </dialog.Dialog>
+}
+
+view NewStepForm(garment_id: Text) {
+  <form
+    class="new-step"
+    on.submit={
+      await Server.outlines.add(garment_id, form)
+      form.reset()
+      Window.focus("new-step")
+    }
+  >
+    <Field id="new-step" label="Next step" name="title" required autocomplete="off"/>
+    <Field label="Minutes" name="minutes" inputmode="numeric" required autocomplete="off"/>
+    <label>
+      <input name="is_fitting" type="checkbox"/> "It's a fitting, so the wearer has to be there"
+    </label>
+    <button>"Add step"</button>
+  </form>
+}

@@ -1,0 +1,66 @@
+import test_tabs { BrowserTab, css, wait }
+import server/scenarios
+import ../account { as_sewer }
+import ../garments { details_of }
+import ../main { play }
+import ../progress { tick }
+
+with scenarios, test_tabs
+
+// Opens a new garment that has no steps, and gives it three.
+fn open_cape() -> (BrowserTab, Text) {
+  rosa = as_sewer()
+  wearer_id = rosa.send(Server.account.me()).id
+  id = rosa.send(Server.garments.add(wearer_id, details_of("Cape", :other), :no_steps))
+  tab = rosa.open_tab("/garments/{id}")
+  for (title, minutes) in [("Cut", "20"), ("Try", "10"), ("Hem", "45")] {
+    tab.type("Next step", title)
+    tab.type("Minutes", minutes)
+    if title == "Try" { tab.click("It's a fitting, so the wearer has to be there") }
+    tab.click("Add step")
+  }
+
+  (tab, id)
+}
+
+fn titles(tab: BrowserTab) -> List<Text> { tab.texts(css(".step-title")) }
+
+// Moves the step in this row up by one, with the keyboard.
+fn move_up(tab: BrowserTab, row: Int) {
+  tab.focus(css(".editable-steps > li:nth-of-type({row}) > button"))
+  for key in ["space", "up", "space"] { tab.press(key) }
+}
+
+test "the sewer writes her own steps, and then corrects them" {
+  play(() => {
+    (tab, _) = open_cape()
+    expect titles(tab) == ["Cut", "Try", "Hem"] and tab.is_visible("20 min to the next fitting")
+    tab.click("Edit Cut")
+    tab.type("How many minutes", "0")
+    tab.click("Save")
+    expect tab.is_visible("Enter from 1 to 1,440 minutes.")
+    tab.type("How many minutes", "35")
+    tab.click("Save")
+
+    move_up(tab, 3)
+    expect titles(tab) == ["Cut", "Hem", "Try"] and tab.is_visible("1 h 20 min to the next fitting")
+    tab.click("Remove Cut")
+    tab.click("Remove Try")
+    tab.click("Remove it")
+    tab.click("Done editing")
+    expect titles(tab) == ["Hem"] and tab.is_visible("45 min to finish")
+  })
+}
+
+test "a fitting that's moved above a ticked step goes back, and the page says why" {
+  play(() => {
+    (tab, id) = open_cape()
+    tick(as_sewer(), id, [1])
+    tab.set_network(:late_request(2s))
+    move_up(tab, 2)
+    expect titles(tab) == ["Try", "Cut", "Hem"]
+    wait(8s)
+    expect titles(tab) == ["Cut", "Try", "Hem"]
+    expect tab.has_text(css("body"), "“Cut” is already done, so “Try” can't come before it.")
+  })
+}
