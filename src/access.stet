@@ -3,10 +3,11 @@
 //
 // Someone else's row gets the same answer as one that doesn't exist.
 import calls
+import time { Date }
 import server/backend { Staff, User }
 import server/private_rows { Private }
 import ./roles { Role }
-import ./state { Garment, Person, State }
+import ./state { Garment, Person, State, Visit }
 
 fn is_sewer(user: User) -> Bool { user.role >= Role.sewer.rank() }
 
@@ -74,4 +75,18 @@ pub fn change_garment(
   change(edit opened.garment)
   db.garments.put(id, Private(opened.wearer_id, opened.garment))
   opened.garment
+}
+
+// ## Visits
+
+// Returns the visits that the user may see, each with its person's id and its day.
+pub fn visits(db: State, user: User) -> List<((Text, Date), Visit)> {
+  if is_sewer(user) { return db.visits.all().to_list() }
+  db.visits.all().under(own_person(db, user).0).to_list()
+}
+
+// Returns none if that day is free. This fails unless the user may change that person's visits.
+pub fn visit(db: State, user: User, person_id: Str, day: Date) -> Visit? {
+  _ = person(db, user, person_id)
+  db.visits.get((person_id, day))
 }

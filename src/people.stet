@@ -121,6 +121,21 @@ export mutation rename(sewer: Staff, edit db: State, id: Text, name: Edit<Name>)
   person.name
 }
 
+// Takes someone off the list, with their visits.
+export mutation remove(sewer: Staff, edit db: State, id: Text) {
+  person = access.person(db, User.of_staff(sewer), id)
+  if person.account_id is not none {
+    fail calls.invalid("{person.name} has an account, so lock them out instead.")
+  }
+
+  if db.garments.count_by(it => it.wearer, id) > 0 {
+    fail calls.invalid("{person.name} still has garments. Remove those first.")
+  }
+
+  _ = db.visits.remove_range(:under(id))
+  db.people.remove(id)
+}
+
 export mutation set_role(sewer: Staff, edit db: State, edit tx: Tx, id: Text, role: Role) {
   member_id = account_id(db, sewer, id)
   members.set_role(edit tx, member_id, role.rank(), members.as_staff(sewer), database)

@@ -1,11 +1,12 @@
 // What the server saves, and the rules that every change has to follow. access.stet says who may
 // see what.
+import time { Date }
 import server/members
 import server/private_rows { Private }
 import server/saved_state
 import server/store
 import ../share/details { Details }
-import ../share/steps { Steps }
+import ../share/steps { Note, Steps }
 import ./roles { Role }
 import ./step_changes
 import ./step_changes { Outline }
@@ -44,11 +45,15 @@ pub GarmentIndexes is store.Indexes<Text, Private<Garment>> {
   fn add_keys(edit self, _id: Text, stored: Private<Garment>) { @wearer.add(stored.owner) }
 }
 
+pub data Visit { note: Note }
+
 pub type State {
   pub people: store.Table<Text, Person, store.InMemory, PersonIndexes> = store.Table(),  // by id
 
   // The key is an id, and each garment's owner is the id of the person who will wear it.
   pub garments: store.Table<Text, Private<Garment>, store.InMemory, GarmentIndexes> = store.Table(),
+
+  pub visits: store.Table<(Text, Date), Visit> = store.Table(),  // by person and day
 }
 
 pub State is store.Tables
@@ -71,7 +76,7 @@ pub State is saved_state.Stored {
 
   // These run after every change, and are proved for every mutation.
   fn rules(before: State, after: State, edit tx: saved_state.Tx) {
-    State { people, garments } = after
+    State { people, garments, visits } = after
     is_sewer = tx.role >= Role.sewer.rank()
 
     kept_people = tx.keeps_rule(
@@ -85,11 +90,18 @@ pub State is saved_state.Stored {
       garments.all_changes(before.garments, (_, _, _) => is_sewer),
     )
     proved require kept_garments
+
+    only_own_visits = visits.all_changes(before.visits, (key, _, _) => {
+      is_sewer or before.people.get(key.0)?.account_id == tx.user_id
+    })
+
+    kept_visits = tx.keeps_rule("a wearer can change only their own visits", only_own_visits)
+    proved require kept_visits
   }
 
   // These are proved too, and a release tests them on the rows that it starts with.
   fn invariants(before: State, after: State, edit checks: saved_state.Checks) {
-    State { people, garments } = after
+    State { people, garments, visits } = after
 
     kept_wearers = checks.keeps_rule(
       "a garment's wearer is on the list",
@@ -97,11 +109,19 @@ pub State is saved_state.Stored {
     )
     proved require kept_wearers
 
+    kept_visitors = checks.keeps_rule(
+      "a visitor is on the list",
+      visits.all_changes(before.visits, (key, _, visit) => visit is none or people.has(key.0)),
+    )
+    proved require kept_visitors
+
     leaves_nothing = people.all_changes(before.people, (id, _, _) => {
-      people.has(id) or garments.count_by(it => it.wearer, id) == 0
+      people.has(id)
+        or (garments.count_by(it => it.wearer, id) == 0 and visits.count_under(id) == 0)
     })
 
-    kept_leavers = checks.keeps_rule("nobody is removed who has a garment", leaves_nothing)
+    kept_leavers =
+      checks.keeps_rule("nobody is removed who has a garment or a visit", leaves_nothing)
     proved require kept_leavers
   }
 }

@@ -2,14 +2,17 @@
 // one were weakened.
 
 // Rosa is the sewer, and Ann and Bo are wearers. Each account's id is its owner's name. Ann has a
-// skirt.
+// skirt, and Bo has a visit.
 fn sample_state() -> State {
   var sample = State {}
   sample.people.insert("ann-id", Person { name: "Ann", account_id: "ann" })
   sample.people.insert("bo-id", Person { name: "Bo", account_id: "bo" })
   sample.garments.insert("skirt", skirt_for("ann-id"))
+  sample.visits.insert(("bo-id", saturday), Visit { note: "" })
   sample
 }
+
+const saturday = Date { year: 2027, month: 3, day: 6 }
 
 fn skirt_for(wearer_id: Str) -> Private<Garment> {
   Private(wearer_id, Garment { details: Details { title: "Skirt", kind: :skirt, color: :sage } })
@@ -39,4 +42,17 @@ test "only the sewer can change a garment" {
 test "every garment's wearer is on the list" {
   expect not is_allowed("rosa", db => db.garments.put("kilt", skirt_for("nobody")))
   expect not is_allowed("rosa", db => db.people.remove("ann-id"))
+}
+
+test "a wearer can change only their own visits" {
+  late = Visit { note: "Late" }
+  expect is_allowed(each("bo", "rosa"), db => db.visits.put(("bo-id", saturday), late))
+  expect not is_allowed("ann", db => db.visits.put(("bo-id", saturday), late))
+  expect not is_allowed("ann", db => db.visits.remove(("bo-id", saturday)))
+  expect not is_allowed("bo", db => db.visits.put(("ann-id", saturday), late))
+}
+
+test "every visitor is on the list" {
+  expect not is_allowed("rosa", db => db.visits.put(("nobody", saturday), Visit { note: "" }))
+  expect not is_allowed("rosa", db => db.people.remove("bo-id"))
 }

@@ -48,6 +48,7 @@ pub view RecordButton(garment: Garment, step: Step, today: Date) {
 view FittingForm(garment: Garment, step: Step, today: Date, on.close) {
   <form
     on.submit={
+      // allow(unchecked-edit): the form only suggests today's date, and replaces nothing.
       await Server.progress.record_fitting(Place { garment_id: garment.id, step_id: step.id }, form)
       toasts.show("The fitting is recorded.", kind: :success)
       on.close()

@@ -1,0 +1,76 @@
+// The days that people can come.
+import calls { Edit, Seen }
+import time { Date }
+import server/backend { Now, ServerZone, User }
+import ../share/steps { Note }
+import ../share/visiting
+import ./access
+import ./state { State }
+import ./today
+
+pub data Arrangement { day: Date, note: Note = "" }
+pub data Visit { person_id: Text, name: Text, day: Date, note: Note }
+
+// Returns the visits that the user may see from this day on, soonest first.
+pub fn from_day(db: State, user: User, first_day: Date) -> List<Visit> {
+  var visits = List<Visit>()
+  for ((person_id, day), saved) in access.visits(db, user) {
+    if day < first_day { continue }
+    name = access.person(db, user, person_id).name
+    visits.push(Visit { person_id, name, day, note: saved.note })
+  }
+
+  visits.sorted_by(visit => visit.day)
+}
+
+export query upcoming(user: User, now: Now, zone: ServerZone, db: State) -> List<Visit> {
+  from_day(db, user, today.date(now, zone))
+}
+
+export mutation add(
+  user: User,
+  now: Now,
+  zone: ServerZone,
+  edit db: State,
+  person_id: Text,
+  arrangement: Arrangement,
+) {
+  book(edit db, user, person_id, arrangement, today.date(now, zone))
+}
+
+// Changes the note, or moves the visit to another day.
+export mutation change(
+  user: User,
+  now: Now,
+  zone: ServerZone,
+  edit db: State,
+  person_id: Text,
+  day: Date,
+  typed: Edit<Arrangement>,
+) -> Arrangement {
+  saved = access.visit(db, user, person_id, day)
+    else fail calls.invalid("That visit has been moved or canceled.")
+  arrangement = typed.over(Arrangement { day, note: saved.note })
+  db.visits.remove((person_id, day))
+  book(edit db, user, person_id, arrangement, today.date(now, zone))
+  arrangement
+}
+
+export mutation cancel(user: User, edit db: State, seen: Seen<Visit>) {
+  Visit { person_id, day, .. } = seen.value
+  saved = access.visit(db, user, person_id, day)
+    else fail calls.invalid("That visit has already been moved or canceled.")
+  seen.check_unchanged(Visit { ..seen.value, note: saved.note })
+  db.visits.remove((person_id, day))
+}
+
+fn book(edit db: State, user: User, person_id: Str, arrangement: Arrangement, current_day: Date) {
+  Arrangement { day, note } = arrangement
+  if access.visit(db, user, person_id, day) is not none {
+    name = access.person(db, user, person_id).name
+    fail calls.invalid("{name} is already down for that day.", field: "day")
+  }
+
+  if visiting.objection(day, current_day) is some(why) { fail calls.invalid(why, field: "day") }
+  db.visits.insert((person_id, day), state.Visit { note })
+}
