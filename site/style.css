@@ -78,6 +78,14 @@ label.step-line:not(.held):hover { background: var(--muted); cursor: pointer }
 .new-step > button { width: 100% }
 .new-step > .form-error { grid-column: 1 / -1 }
 
+/* Visits */
+.visit { flex-wrap: nowrap; gap: 0.75rem }
+.visit > div { min-width: 0; overflow-wrap: anywhere }
+.visit q { display: block; font-style: italic }
+.day-tile { display: grid; flex: none; width: 3rem; overflow: hidden; border: 1px solid var(--border); border-radius: 8px; background: var(--card); color: var(--foreground); text-align: center }
+.day-tile span { background: var(--primary); color: var(--primary-foreground); font-size: 0.7rem; letter-spacing: 0.05em; text-transform: uppercase }
+.day-tile b { font-family: var(--font-heading); font-size: 1.35rem; line-height: 1.9rem }
+
 /* Signing in */
 .doorway { display: grid; gap: 1.5rem; max-width: 26rem; margin-inline: auto; padding: 10vh 1rem 2rem }
 .doorway > header { display: grid; gap: 0.5rem; justify-items: center; text-align: center }

@@ -11,6 +11,7 @@ import ./layout { Doorway, Layout, Shell }
 import ./people_screen
 import ./reset_screens
 import ./sign_in { SignInForm }
+import ./visits_screen
 
 const config = site.Config {}
 

@@ -7,7 +7,7 @@ import ../../src/garments { Garment, Start }
 import ../../src/people
 import ./drawings { Picture }
 import ./layout { DialogButtons, Field, Shell }
-import ./people_screen { by_name }
+import ./people_screen { PersonSelect }
 
 view NewGarmentScreen() at "/new-garment" in Shell {
   live everyone = await Server.people.list()
@@ -29,13 +29,7 @@ view NewGarmentScreen() at "/new-garment" in Shell {
   <form class="card garment-form" edits={edit @draft} key={1} on.submit={add(form)}>
     <DetailFields details={edit @draft}/>
     <div class="pair">
-      <label>
-        "Who it's for"
-        <select name="wearer_id" required>
-          <option value="">"Choose someone"</option>
-          for person in by_name(@everyone) { <option value={person.id}>{person.name}</option> }
-        </select>
-      </label>
+      <PersonSelect label="Who it's for" name="wearer_id" everyone={@everyone}/>
       <label>
         "Steps to start with"
         <select name="start">

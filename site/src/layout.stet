@@ -46,10 +46,11 @@ pub view Shell(children: view()) in Layout {
       <a class="brand" href="/"><Icon name={icons.scissors}/>"Ready for the Fitting"</a>
       <nav>
         if @me.role is :sewer {
-          <a href="/garments" aria-current={current("garments")}>
-            <Icon name={icons.shirt}/>"Garments"
-          </a>
-          <a href="/people" aria-current={current("people")}><Icon name={icons.users}/>"People"</a>
+          <NavLink section="garments"><Icon name={icons.shirt}/>"Garments"</NavLink>
+          <NavLink section="visits"><Icon name={icons.calendar_days}/>"Visits"</NavLink>
+          <NavLink section="people"><Icon name={icons.users}/>"People"</NavLink>
+        } else {
+          <NavLink section="visits"><Icon name={icons.calendar_days}/>"My visits"</NavLink>
         }
       </nav>
       <a class="me" href="/account" aria-label="Your account">
@@ -61,8 +62,10 @@ pub view Shell(children: view()) in Layout {
   </div>
 }
 
-fn current(section: Str) -> Literal? {
-  if router.segments().first() == section { "page" } else { none }
+view NavLink(section: Str, children: view()) {
+  <a href="/{section}" aria-current={if router.segments().first() == section { "page" }}>
+    children()
+  </a>
 }
 
 // An input and its label. If what's typed is refused, Stet puts the reason after the label, inside

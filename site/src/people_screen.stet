@@ -33,6 +33,18 @@ pub fn by_name(everyone: [Person]) -> List<Person> {
   sorted
 }
 
+pub view PersonSelect(label: Str, everyone: [Person], ...select) {
+  <div>
+    <label>
+      {label}
+      <select required ...>
+        <option value="">"Choose someone"</option>
+        for person in by_name(everyone) { <option value={person.id}>{person.name}</option> }
+      </select>
+    </label>
+  </div>
+}
+
 view NewPersonForm() {
   <form
     class="card"
@@ -71,6 +83,7 @@ view PersonRow(person: Person) {
     <Menu class="ghost icon" aria-label="More for {person.name}">
       view label() { <Icon name={icons.ellipsis}/> }
       <MenuItem on.click={@is_renaming = true}>"Rename"</MenuItem>
+      if person.account is none { <MenuItem on.click={remove(person)}>"Remove"</MenuItem> }
       if person.account is some(account) and not account.is_mine {
         <AccountItems person={person} account={account}/>
       }
@@ -104,6 +117,20 @@ action make_sewer(person: Person) {
   detail = "They'll see and change every garment, and could lock you out."
   if await dialog.confirm("Make {person.name} a sewer?", detail, accept: "Share everything") {
     await Server.people.set_role(person.id, :sewer)
+  }
+}
+
+action remove(person: Person) {
+  skip if running
+
+  detail = "Their visits will go too."
+  if await dialog.confirm(
+    "Remove {person.name}?",
+    detail,
+    accept: "Remove them",
+    is_destructive: true,
+  ) {
+    await Server.people.remove(person.id)
   }
 }
 

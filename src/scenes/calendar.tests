@@ -1,0 +1,75 @@
+import test_tabs { becomes_true, css, wait }
+import server/scenarios
+import ../account { as_sewer }
+import ../main { march, play }
+import ../people { invited }
+import ../visits { come }
+
+with scenarios, test_tabs
+
+test "a wearer adds, moves and calls off a visit, and the sewer's calendar follows" {
+  play(() => {
+    (ann, bo) = (invited("Ann"), invited("Bo"))
+    come(bo.client, bo.id, march(6))
+    (anns, rosas) = (ann.client.open_tab("/visits"), as_sewer().open_tab("/visits"))
+    expect anns.is_visible("No visits are planned.") and anns.count(css(".has-visit")) == 0
+
+    anns.click("Saturday, Mar 6")
+    anns.type("Note", "After lunch")
+    anns.click("Add the visit")
+    expect anns.texts(css(".visit small")) == ["in 5 days"] and anns.is_visible("After lunch")
+    expect becomes_true(15s, () => rosas.is_enabled("Saturday, Mar 6: Ann and Bo"))
+
+    anns.click("More for Ann, Sat, Mar 6")
+    anns.click("Change")
+    anns.type("Day", "2027-03-02")
+    anns.click("Save")
+    expect becomes_true(15s, () => rosas.is_enabled("Tuesday, Mar 2: Ann"))
+    expect rosas.texts(css(".visit small")) == ["Tuesday, tomorrow", "Saturday, in 5 days"]
+
+    anns.click("More for Ann, Tue, Mar 2")
+    anns.click("Call off")
+    anns.click("Call it off")
+    expect becomes_true(15s, () => rosas.texts(css(".visit strong")) == ["Bo"])
+  })
+}
+
+test "each date is under its weekday, and the sewer adds a visit for a child" {
+  play(() => {
+    _ = as_sewer().send(Server.people.add("Junie", none))
+    tab = as_sewer().open_tab("/visits")
+    tab.click("Next month")
+    expect tab.texts(css(".weekday")) == ["Sun", "Mon", "Tue", "Wed", "Thu", "Fri", "Sat"]
+
+    // The seven headings come first, and April begins on a Thursday.
+    expect tab.texts(css(".month > :nth-child(12)")) == ["1"] and tab.count(css(".day")) == 30
+    tab.click("Friday, Apr 30")
+    tab.type("Who", "Junie")
+    tab.click("Add the visit")
+    expect tab.texts(css(".has-visit .name")) == ["Junie"]
+    expect tab.texts(css(".visit small")) == ["Friday, in 60 days"]
+  })
+}
+
+test "a form that was left open overnight can't add a visit for yesterday" {
+  play(() => {
+    tab = invited("Ann").client.open_tab("/visits")
+    tab.click("Monday, Mar 1")
+    wait(16h)
+    tab.click("Add the visit")
+    expect tab.is_visible("That day has already passed.")
+    tab.reload()
+    expect tab.is_disabled("Monday, Mar 1")
+  })
+}
+
+test "the sewer removes someone who was added by mistake" {
+  play(() => {
+    _ = as_sewer().send(Server.people.add("Junie", none))
+    tab = as_sewer().open_tab("/people")
+    tab.click("More for Junie")
+    tab.click("Remove")
+    tab.click("Remove them")
+    expect tab.texts(css(".person strong")) == ["Me"]
+  })
+}
