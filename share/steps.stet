@@ -60,7 +60,11 @@ fn has_to_wait(later: Step, earlier: Step) -> Bool { earlier.is_fitting or later
 
 // ## What's left
 
-pub fn next_fitting(steps: [Step]) -> Step? { steps.first_where(is_fitting_to_come) }
+pub fn next_fitting(steps: [Step]) -> Step? {
+  claim (result is none) == (every step in steps { not step.is_fitting or step.done is not none })
+
+  steps.first_where(is_fitting_to_come)
+}
 
 fn is_fitting_to_come(step: Step) -> Bool { step.is_fitting and not step.is_done() }
 
@@ -69,6 +73,16 @@ fn reach(steps: [Step]) -> Size { steps.find_where(is_fitting_to_come) else step
 
 // The sewing that can be done before the wearer has to come.
 pub fn open_steps(steps: [Step]) -> List<Step> { sewing_left(steps[..reach(steps)]) }
+
+pub fn open_minutes(steps: [Step]) -> Int {
+  // This counts all the unticked sewing up to the first unrecorded fitting, and nothing beyond it.
+  claim result
+    == steps[..steps.find_where(step => step.is_fitting and step.done is none) else steps.size]
+      .filter(step => not step.is_fitting and step.done is none)
+      .sum(step => step.minutes)
+
+  total_minutes(open_steps(steps))
+}
 
 // The sewing that can't.
 pub fn held_steps(steps: [Step]) -> List<Step> { sewing_left(steps[reach(steps)..]) }

@@ -7,7 +7,7 @@ import time { Date }
 import widgets/dialog
 import widgets/menus { Menu, MenuItem }
 import widgets/toasts
-import ../../share/steps { held_steps, open_steps, total_minutes }
+import ../../share/steps { held_steps, open_minutes, total_minutes }
 import ../../src/account
 import ../../src/garments { Garment, Notes }
 import ../../src/today
@@ -84,7 +84,7 @@ view Standing(garment: Garment) {
       <dt>"Sewn so far"</dt>
       <dd>{words.length(@sewn)}</dd>
       <dt>"Can be sewn now"</dt>
-      <dd>{words.length(total_minutes(open_steps(@steps)))}</dd>
+      <dd>{words.length(open_minutes(@steps))}</dd>
       <dt>"Waits for a fitting"</dt>
       <dd>{words.length(total_minutes(held_steps(@steps)))}</dd>
     </dl>

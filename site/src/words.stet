@@ -1,7 +1,7 @@
 // How times, days and progress are put into words.
 import locale
 import time { Date }
-import ../../share/steps { Step, open_steps, stage, total_minutes }
+import ../../share/steps { Step, open_minutes, stage }
 
 pub fn length(minutes: Int) -> Text {
   match (minutes / 60, minutes % 60) {
@@ -33,7 +33,7 @@ pub fn how_soon(day: Date, today: Date) -> Text {
 
 // Says what has to happen to a garment next.
 pub fn status(steps: [Step]) -> Text {
-  to_sew = length(total_minutes(open_steps(steps)))
+  to_sew = length(open_minutes(steps))
   match stage(steps) {
     :no_steps => "No steps yet"
     :before_fitting => "{to_sew} to the next fitting"

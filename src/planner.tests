@@ -1,0 +1,65 @@
+import ../share/details { Details }
+import ../share/steps { Step, sketch }
+
+fn garment(id: Str, wearer_id: Str, steps: List<Step>) -> Garment {
+  details = Details { title: "Something", kind: :other, color: :sage }
+  Garment { id, wearer_id, wearer: wearer_id, details, steps }
+}
+
+fn ids(garments: [Garment]) -> List<Text> { garments.map(garment => copy garment.id) }
+
+// The coat has the most left in all, but the least before its next fitting.
+fn work_list() -> List<Garment> {
+  [
+    garment("dress", "ann", sketch("x60 s50 s40 f20 s10")),
+    garment("coat", "ann", sketch("x90 r30 s30 f20 s600")),
+    garment("skirt", "ann", sketch("s60 f15")),
+    garment("kilt", "bo", sketch("s5 f15 s70")),
+    garment("apron", "bo", sketch("x10 r5 s20")),
+    garment("scarf", "ann", sketch("x10")),
+  ]
+}
+
+test "the shortest work before a fitting goes first, up to the very last minute" {
+  expect ids(plan(work_list(), ["ann"], 180).to_fit) == ["coat", "skirt", "dress"]
+  expect ids(plan(work_list(), ["ann"], 179).to_fit) == ["coat", "skirt"]
+  expect ids(plan(work_list(), ["ann"], 29).out_of_reach) == ["coat", "skirt", "dress"]
+}
+
+test "everyone who comes that day shares the time, and the rest are stuck" {
+  expect ids(plan(work_list(), ["ann", "bo"], 90).to_fit) == ["kilt", "coat"]
+  expect ids(plan(work_list(), ["ann"], 900).stuck) == ["kilt"]
+  expect ids(plan(work_list(), [], 900).stuck) == ["dress", "coat", "skirt", "kilt"]
+}
+
+test "finishing only gets the time that the fittings leave" {
+  expect plan(work_list(), ["ann"], 109).to_finish.is_empty()
+  expect ids(plan(work_list(), ["ann"], 110).to_finish) == ["apron"]
+}
+
+test "a garment that's ready needs no time, and the older of two equals goes first" {
+  twins = [garment("old", "ann", sketch("s30 f5")), garment("new", "ann", sketch("s30 f5"))]
+  expect ids(plan(twins, ["ann"], 59).to_fit) == ["old"]
+  expect ids(plan([garment("vest", "ann", sketch("x30 f45"))], ["ann"], 0).to_fit) == ["vest"]
+  expect plan([], ["ann"], 60).to_fit.is_empty()
+}
+
+type Short = Int where 1 <= it <= 40
+
+test "no other choice would get more garments to a fitting" (lengths: List<Short>, minutes: u8) {
+  few = lengths[..min(lengths.size, 8)]
+  var most = 0
+  for subset in 0..1 << few.size {
+    var count = 0, total = 0
+    for at, length in few {
+      if (subset >> at) & 1 == 0 { continue }
+      count += 1
+      total += length
+    }
+
+    if total <= minutes { most = max(most, count) }
+  }
+
+  garments = few.map(length => garment("", "ann", sketch("s{length} f10 s5")))
+  expect plan(garments, ["ann"], minutes).to_fit.size == most
+}
