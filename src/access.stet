@@ -7,7 +7,7 @@ import time { Date }
 import server/backend { Staff, User }
 import server/private_rows { Private }
 import ./roles { Role }
-import ./state { Garment, Person, State, Visit }
+import ./state { Garment, Person, SewingTime, State, Visit }
 
 fn is_sewer(user: User) -> Bool { user.role >= Role.sewer.rank() }
 
@@ -89,4 +89,8 @@ pub fn visits(db: State, user: User) -> List<((Text, Date), Visit)> {
 pub fn visit(db: State, user: User, person_id: Str, day: Date) -> Visit? {
   _ = person(db, user, person_id)
   db.visits.get((person_id, day))
+}
+
+pub fn sewing_time(db: State, _sewer: Staff, day: Date?) -> SewingTime? {
+  db.sewing_times.get(try day)
 }

@@ -6,6 +6,7 @@ import ./account_mail
 import ./garments
 import ./outlines
 import ./people
+import ./planning
 import ./progress
 import ./reset
 import ./state { database }
@@ -24,6 +25,7 @@ pub fn add(edit router: backend.Router) {
   garments.add_routes(edit router)
   outlines.add_routes(edit router)
   people.add_routes(edit router)
+  planning.add_routes(edit router)
   progress.add_routes(edit router)
   reset.add_routes(edit router)
   today.add_routes(edit router)

@@ -47,13 +47,17 @@ pub GarmentIndexes is store.Indexes<Text, Private<Garment>> {
 
 pub data Visit { note: Note }
 
+// The sewing time that the sewer said she had, and when she said it.
+pub data SewingTime { minutes: Size, at: Moment }
+
 pub type State {
   pub people: store.Table<Text, Person, store.InMemory, PersonIndexes> = store.Table(),  // by id
 
   // The key is an id, and each garment's owner is the id of the person who will wear it.
   pub garments: store.Table<Text, Private<Garment>, store.InMemory, GarmentIndexes> = store.Table(),
 
-  pub visits: store.Table<(Text, Date), Visit> = store.Table(),  // by person and day
+  pub visits: store.Table<(Text, Date), Visit> = store.Table(),     // by person and day
+  pub sewing_times: store.Table<Date, SewingTime> = store.Table(),  // by the day of the visit
 }
 
 pub State is store.Tables
@@ -76,7 +80,7 @@ pub State is saved_state.Stored {
 
   // These run after every change, and are proved for every mutation.
   fn rules(before: State, after: State, edit tx: saved_state.Tx) {
-    State { people, garments, visits } = after
+    State { people, garments, visits, sewing_times } = after
     is_sewer = tx.role >= Role.sewer.rank()
 
     kept_people = tx.keeps_rule(
@@ -91,6 +95,12 @@ pub State is saved_state.Stored {
     )
     proved require kept_garments
 
+    kept_times = tx.keeps_rule(
+      "only the sewer can change her sewing time",
+      sewing_times.all_changes(before.sewing_times, (_, _, _) => is_sewer),
+    )
+    proved require kept_times
+
     only_own_visits = visits.all_changes(before.visits, (key, _, _) => {
       is_sewer or before.people.get(key.0)?.account_id == tx.user_id
     })
@@ -101,7 +111,7 @@ pub State is saved_state.Stored {
 
   // These are proved too, and a release tests them on the rows that it starts with.
   fn invariants(before: State, after: State, edit checks: saved_state.Checks) {
-    State { people, garments, visits } = after
+    State { people, garments, visits, sewing_times: _ } = after
 
     kept_wearers = checks.keeps_rule(
       "a garment's wearer is on the list",

@@ -56,3 +56,9 @@ test "every visitor is on the list" {
   expect not is_allowed("rosa", db => db.visits.put(("nobody", saturday), Visit { note: "" }))
   expect not is_allowed("rosa", db => db.people.remove("bo-id"))
 }
+
+test "only the sewer can change her sewing time" {
+  an_hour = SewingTime { minutes: 60, at: Moment.epoch() }
+  expect is_allowed("rosa", db => db.sewing_times.put(saturday, an_hour))
+  expect not is_allowed("bo", db => db.sewing_times.put(saturday, an_hour))
+}
