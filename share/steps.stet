@@ -84,7 +84,13 @@ pub fn open_minutes(steps: [Step]) -> Int {
   total_minutes(open_steps(steps))
 }
 
-// The sewing that can't.
+// The sewing from the last recorded fitting to the next one, whether or not it's ticked.
+pub fn current_stretch(steps: [Step]) -> List<Step> {
+  so_far = steps[..reach(steps)]
+  so_far[(so_far.find_last_where(step => step.is_fitting) else -1) + 1..]
+}
+
+// The sewing that can't be done until the wearer has come.
 pub fn held_steps(steps: [Step]) -> List<Step> { sewing_left(steps[reach(steps)..]) }
 
 pub fn sewing_left(steps: [Step]) -> List<Step> {

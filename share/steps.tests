@@ -27,6 +27,7 @@ test "the open steps are the unticked ones before the next fitting" {
   steps = sketch("x10 r15 s20 x40 s80 f15 s160 f15 s320")
   expect next_fitting(steps)?.id == 6
   expect total_minutes(open_steps(steps)) == 100
+  expect current_stretch(steps).map(step => step.id) == [3, 4, 5]
   expect total_minutes(held_steps(steps)) == 480
 }
 

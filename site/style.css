@@ -86,6 +86,41 @@ label.step-line:not(.held):hover { background: var(--muted); cursor: pointer }
 .day-tile span { background: var(--primary); color: var(--primary-foreground); font-size: 0.7rem; letter-spacing: 0.05em; text-transform: uppercase }
 .day-tile b { font-family: var(--font-heading); font-size: 1.35rem; line-height: 1.9rem }
 
+/* The plan */
+.plan-heading { overflow-wrap: anywhere }
+.day-picker { display: flex; gap: 0.6rem; overflow-x: auto; padding: 2px }
+.day-picker a { display: flex; flex: none; align-items: center; gap: 0.7rem; padding: 0.5rem 1.1rem 0.5rem 0.5rem; border: 2px solid var(--border); border-radius: 14px; color: inherit; text-decoration: none }
+.day-picker a:hover { background: var(--card) }
+.day-picker a[aria-current] { border-color: var(--ring); background: var(--card) }
+.day-picker a:not([aria-current]) .day-tile span { background: var(--muted-foreground); color: var(--card) }
+.day-picker small { display: block; color: var(--muted-foreground) }
+.getting-started { display: grid; gap: 0.6rem; margin: 0 }
+
+.time-card { display: grid; grid-template-columns: 20rem minmax(0, 1fr); gap: 1rem 2.5rem; align-items: center }
+.time-form { display: grid; grid-template-columns: 5rem 5rem 1fr; gap: 0.6rem; align-items: end }
+.time-form h2, .time-form .form-error { grid-column: 1 / -1 }
+.time-form button { width: 100% }
+.spending { display: grid; gap: 0.5rem }
+
+.brief { --picture-size: 3.2rem; display: flex; flex-wrap: nowrap; align-items: center; gap: 0.8rem }
+.brief > div { flex: 1; min-width: 0 }
+.brief h3 { font-size: 1.15rem; overflow-wrap: anywhere }
+.brief h3 a { color: inherit; text-decoration: none }
+.brief h3 a:hover { text-decoration: underline }
+.brief .row { --gap: 0.1rem 0.5rem }
+.brief .aside { display: grid; text-align: end }
+.brief .aside small { color: var(--muted-foreground) }
+.job { display: grid; gap: 0.6rem; padding-bottom: 0.9rem }
+.job strong.work { font-family: var(--font-heading); font-size: 1.3rem }
+.job .step-line, .job .fitting-step { padding-block: 0.4rem }
+.stuck .brief { --picture-size: 2.8rem; font-size: 0.92rem }
+
+@media (max-width: 860px) {
+  .time-card { grid-template-columns: minmax(0, 1fr) }
+  .out-of-reach .brief { flex-wrap: wrap }
+  .brief .aside { flex-basis: 100%; padding-inline-start: 4rem; text-align: start }
+}
+
 /* Signing in */
 .doorway { display: grid; gap: 1.5rem; max-width: 26rem; margin-inline: auto; padding: 10vh 1rem 2rem }
 .doorway > header { display: grid; gap: 0.5rem; justify-items: center; text-align: center }

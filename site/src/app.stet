@@ -9,6 +9,7 @@ import ./garment_screen
 import ./garments_screen
 import ./layout { Doorway, Layout, Shell }
 import ./people_screen
+import ./plan_screen
 import ./reset_screens
 import ./sign_in { SignInForm }
 import ./visits_screen
@@ -20,7 +21,7 @@ view Home() at "/" in Shell {
   live me = await Server.account.me()
 
   task go_on {
-    router.replace(if @me.role is :sewer { "/garments" } else { "/account" })
+    router.replace(if @me.role is :sewer { "/plan" } else { "/account" })
   }
 }
 

@@ -1,0 +1,105 @@
+import calls { Seen }
+import test_tabs { BrowserTab, becomes_true, css }
+import server/scenarios
+import ../account { as_sewer }
+import ../main { play }
+import ../planning { family_with_visits }
+import ../visits
+import ./family
+
+with scenarios, test_tabs
+
+pub fn enter_time(tab: BrowserTab, hours: Str, minutes: Str) {
+  tab.type("Hours", hours)
+  tab.type("Minutes", minutes)
+  tab.click("Make the plan")
+}
+
+test "the sewer picks a visit, enters her time, and sees what can be ready" {
+  play(() => {
+    tab = family_with_visits().rosa.open_tab("/")
+    expect tab.texts(css("h1")) == ["Maya comes in 5 days"]
+    expect tab.has_text(css(".time-hint"), "would take 8 h 10 min.")
+    tab.click("Saturday, Mar 13: Maya and Leo")
+    enter_time(tab, "4", "")
+
+    expect tab.texts(css(".to-fit h3")) == ["Cord trousers", "Wool skirt", "Linen sundress"]
+    expect tab.texts(css(".to-fit .work")) == ["Ready", "1 h 10 min", "2 h"]
+    expect tab.has_text(css(".to-fit hgroup"), "Allow 55 min for fittings")
+    expect tab.texts(css(".to-finish h3")) == ["Twirly skirt"]
+    expect tab.has_text(css(".spending"), "3 h 40 min planned, with 20 min to spare")
+
+    // The fittings leave 50 minutes, and the jacket only gets its turn after the shirt.
+    expect tab.texts(css(".out-of-reach h3")) == ["Flannel shirt", "Wedding jacket"]
+    expect tab.texts(css(".aside strong")) == ["Find 1 h 25 min more", "Find 6 h 25 min more"]
+    enter_time(tab, "5", "25")
+    expect tab.texts(css(".out-of-reach h3")) == ["Wedding jacket"]
+    expect tab.has_text(css(".spending"), "5 h 25 min planned, with 0 min to spare")
+  })
+}
+
+test "the plan shows what stays stuck, and when each wearer next comes" {
+  play(() => {
+    tab = family_with_visits().rosa.open_tab("/plan")
+    expect tab.texts(css(".stuck h3")) == ["Cord trousers", "Flannel shirt", "Party pinafore"]
+    expect tab.texts(css(".stuck .detail")) == [
+      "Stuck now, with 2 h to go",
+      "Stuck after 2 h 15 min, with 3 h to go",
+      "Stuck now, with 1 h to go",
+    ]
+    expect tab.is_visible("6 h of sewing waits on these fittings.")
+    expect tab.texts(css(".comes")) == ["Comes Sat, Mar 13", "No visit planned"]
+    expect tab.texts(css(".aside small"))[0] == "Maya is back on Sat, Mar 13"
+    tab.click("Comes Sat, Mar 13")
+    expect tab.texts(css(".stuck h3")) == ["Party pinafore"]
+    expect tab.texts(css(".aside small"))[0] == "Maya has no later visit"
+  })
+}
+
+test "she works through the plan, which doesn't grow as she ticks, and records the fitting" {
+  play(() => {
+    tab = family_with_visits().rosa.open_tab("/plan")
+    enter_time(tab, "2", "10")
+    tab.click("Cut out the pieces, Wool skirt")
+    tab.click("Sew the darts and baste the sides, Wool skirt")
+    expect tab.texts(css(".to-fit h3")) == ["Wool skirt"]
+      and tab.texts(css(".to-fit .work")) == ["Ready"]
+    expect tab.is_visible("You had 2 h 10 min, and have since ticked off 1 h 10 min.")
+    expect tab.value("Hours") == "1" and tab.value("Minutes") == "0"
+
+    tab.click("Record fitting, Wool skirt")
+    tab.click("Record it")
+    expect tab.is_visible("Nothing can reach its fitting in the time that's left.")
+  })
+}
+
+test "when a wearer calls off the visit that she's planning for, the plan says so" {
+  play(() => {
+    home = family_with_visits()
+    tab = home.rosa.open_tab("/plan?day=2027-03-06")
+    enter_time(tab, "3", "")
+    maya = home.maya.client
+    maya.send(Server.visits.cancel(Seen.of(maya.send(Server.visits.upcoming())[0])))
+    expect becomes_true(15s, () => tab.is_visible("Nobody is coming on Saturday, Mar 6 any more."))
+    expect tab.texts(css("h1")) == ["Maya and Leo come in 12 days"] and tab.value("Hours") == ""
+  })
+}
+
+test "a time that makes no sense is explained" {
+  play(() => {
+    tab = family_with_visits().rosa.open_tab("/plan")
+    enter_time(tab, "-2", "")
+    expect tab.is_visible("Enter a whole number of hours, up to 999.")
+    enter_time(tab, "", "")
+    expect tab.is_visible("Enter some hours or minutes.")
+  })
+}
+
+test "with no visits, everything that needs a fitting is stuck" {
+  play(() => {
+    tab = as_sewer().open_tab("/")
+    expect tab.is_visible("A plan needs a visit") and tab.count(css(".stuck h3")) == 0
+    _ = family.set_up()
+    expect becomes_true(15s, () => tab.count(css(".stuck h3")) == 6)
+  })
+}
