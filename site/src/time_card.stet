@@ -3,6 +3,7 @@ import time { Date }
 import ../../src/planning { Budget, Overview }
 import ./layout { Field }
 import ./plan_lists { total_work }
+import ./tape { Tape }
 import ./words
 
 pub view TimeCard(day: Date, overview: Overview) {
@@ -60,6 +61,7 @@ view Spending(budget: Budget, overview: Overview) {
       <strong>"{words.length(@planned)} planned"</strong>
       ", with {words.length(budget.left - @planned)} to spare"
     </p>
+    if budget.left > 0 { <Tape garments={@suggested} minutes={budget.left}/> }
     if budget.sewn > 0 {
       <small class="muted">
         "You had {words.length(budget.entered)}, and have since ticked off {words.length(budget.sewn)}."

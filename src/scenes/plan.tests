@@ -38,6 +38,20 @@ test "the sewer picks a visit, enters her time, and sees what can be ready" {
   })
 }
 
+test "the tape measure is as long as her time, and each fabric is as long as its work" {
+  play(() => {
+    tab = family_with_visits().rosa.open_tab("/plan?day=2027-03-13")
+    enter_time(tab, "4", "")
+    expect tab.texts(css(".tape span")) == ["1 h", "2 h", "3 h", "4 h"]
+    expect tab.texts(css(".lengths > span")) == ["Wool skirt", "Linen sundress", "Twirly skirt"]
+
+    tape = tab.bounding_box(css(".tape"))
+    minutes = tab.bounding_boxes(css(".lengths > span, .tape span"))
+      .map(box => (box.width / tape.width * 240.0).round())
+    expect minutes == [70.0, 120.0, 30.0, 60.0, 60.0, 60.0, 60.0]
+  })
+}
+
 test "the plan shows what stays stuck, and when each wearer next comes" {
   play(() => {
     tab = family_with_visits().rosa.open_tab("/plan")
