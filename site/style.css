@@ -121,6 +121,11 @@ label.step-line:not(.held):hover { background: var(--muted); cursor: pointer }
   .brief .aside { flex-basis: 100%; padding-inline-start: 4rem; text-align: start }
 }
 
+/* A wearer's first screen */
+.call { display: flex; flex-wrap: wrap; align-items: center; gap: 1rem; padding: 1.5rem 1.75rem; outline: 2px dashed var(--border); outline-offset: -8px }
+.call hgroup { flex: 1 1 12rem; overflow-wrap: anywhere }
+.call.urgent { background: var(--warning-soft); outline-color: var(--warning-mark) }
+
 /* Signing in */
 .doorway { display: grid; gap: 1.5rem; max-width: 26rem; margin-inline: auto; padding: 10vh 1rem 2rem }
 .doorway > header { display: grid; gap: 0.5rem; justify-items: center; text-align: center }

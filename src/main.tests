@@ -1,7 +1,7 @@
 // Scenes run the real main on a simulated network, disk and clock.
 import time { Date }
 import server/scenarios
-import ./scenes/family  // so that stet eval has it
+import ./planning { family_with_visits }  // so that stet eval has it
 
 // Starts the server and runs a scene. Rosa is the sewer, and the day is Monday 2027-03-01.
 pub fn play(scene: fn()) { play_in_zone("UTC0", scene) }

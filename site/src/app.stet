@@ -13,6 +13,7 @@ import ./plan_screen
 import ./reset_screens
 import ./sign_in { SignInForm }
 import ./visits_screen
+import ./wardrobe_screen
 
 const config = site.Config {}
 
@@ -21,7 +22,7 @@ view Home() at "/" in Shell {
   live me = await Server.account.me()
 
   task go_on {
-    router.replace(if @me.role is :sewer { "/plan" } else { "/account" })
+    router.replace(if @me.role is :sewer { "/plan" } else { "/wardrobe" })
   }
 }
 
@@ -34,7 +35,9 @@ view ErrorPage(error: CallError) at else in Layout {
       <SignInForm/>
     } else {
       <div class="card stack">
-        <h1>{error.message}</h1>
+        <h1>
+          if error.kind is :forbidden { "That's only for the sewer." } else { {error.message} }
+        </h1>
         <a href="/">"Back to the start"</a>
       </div>
     }

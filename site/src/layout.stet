@@ -51,6 +51,7 @@ pub view Shell(children: view()) in Layout {
           <NavLink section="visits"><Icon name={icons.calendar_days}/>"Visits"</NavLink>
           <NavLink section="people"><Icon name={icons.users}/>"People"</NavLink>
         } else {
+          <NavLink section="wardrobe"><Icon name={icons.shirt}/>"My garments"</NavLink>
           <NavLink section="visits"><Icon name={icons.calendar_days}/>"My visits"</NavLink>
         }
       </nav>
