@@ -14,13 +14,14 @@ html, body, .shell, .shell > main { background: var(--calico) }
 h1 { font-size: 2.1rem; font-weight: 600; letter-spacing: -0.01em }
 h2, h3 { font-family: var(--font-heading) }
 h2 { font-size: 1.35rem; font-weight: 600 }
+.empty { padding: 1.75rem 1rem; border: 2px dashed var(--accent); border-radius: 14px }
 
 /* The frame */
 .shell > header { border-bottom: 2px dashed color-mix(in srgb, var(--primary) 35%, transparent) }
 .brand { font-family: var(--font-heading); font-size: 1.2rem; font-weight: 600; color: var(--primary-text) }
 .me { display: flex; align-items: center; gap: 0.5rem; margin-inline-start: auto; color: inherit; text-decoration: none }
 
-.with-aside { display: grid; grid-template-columns: minmax(0, 1fr) 21rem; gap: 1.5rem; align-items: start }
+.with-aside { display: grid; grid-template-columns: minmax(0, 1fr) 23rem; gap: 2rem 1.5rem; align-items: start; margin-top: 1.75rem }
 .short-form { max-width: 26rem }
 ul.list.card { padding-block: 0.25rem }
 
@@ -30,14 +31,14 @@ ul.list.card { padding-block: 0.25rem }
 }
 
 .pair { display: grid; grid-template-columns: repeat(auto-fit, minmax(12rem, 1fr)); gap: 1rem; align-items: start }
-.groups { display: grid; gap: 2rem }
+.groups { display: grid; grid-template-columns: minmax(0, 1fr); gap: 2rem }
 .filters select { width: auto; max-width: 12rem }
 
 /* Garments in brief */
 .cards { display: grid; grid-template-columns: repeat(auto-fill, minmax(min(19rem, 100%), 1fr)); gap: 1rem; margin: 0; padding: 0; list-style: none }
 .garment-card { position: relative; display: grid; grid-template-columns: auto minmax(0, 1fr); gap: 0.9rem; align-items: center; align-content: space-between }
 .garment-card:hover { border-color: var(--ring) }
-.garment-card h3 { font-size: 1.15rem; overflow-wrap: anywhere }
+.garment-card h3 { margin: 0; font-size: 1.15rem; overflow-wrap: anywhere }
 .garment-card h3 a { color: inherit; text-decoration: none }
 .garment-card h3 a::after { content: ""; position: absolute; inset: 0 }
 .garment-card .row { --gap: 0.25rem 0.5rem; margin-top: 0.2rem }
@@ -46,8 +47,9 @@ ul.list.card { padding-block: 0.25rem }
 
 /* One garment */
 .garment-heading { --picture-size: 5.5rem; display: flex; align-items: center; gap: 1.2rem }
+.garment-heading h1 { margin-bottom: 0.3rem }
 .garment-heading > div { flex: 1; min-width: 0; overflow-wrap: anywhere }
-.figures { display: grid; grid-template-columns: 1fr auto; gap: 0.4rem 1rem; margin: 0 }
+.figures { display: grid; grid-template-columns: 1fr auto; gap: 0.4rem 1rem; align-items: baseline; margin: 0 }
 .figures dt { color: var(--muted-foreground) }
 .figures dd { margin: 0; font-weight: 600; text-align: end }
 
@@ -59,7 +61,7 @@ label.step-line:not(.held):hover { background: var(--muted); cursor: pointer }
 .step-line input, .mark { flex: none; width: 1.25rem; height: 1.25rem; margin: 0 }
 .mark { display: grid; place-items: center; color: var(--muted-foreground) }
 .step-title { flex: 1; min-width: 0; overflow-wrap: anywhere }
-.minutes { flex: none; color: var(--muted-foreground); font-variant-numeric: tabular-nums }
+.minutes { flex: none; min-width: 4.7rem; text-align: end; color: var(--muted-foreground); font-variant-numeric: tabular-nums }
 .held, .ticked .step-title { color: var(--muted-foreground) }
 .ticked .step-title { text-decoration: line-through; text-decoration-color: var(--ring) }
 .ticked .mark { color: var(--primary-text) }
@@ -70,12 +72,21 @@ label.step-line:not(.held):hover { background: var(--muted); cursor: pointer }
 .steps > .recorded { background: var(--success-soft); outline-color: var(--success-mark) }
 .recorded .mark { color: var(--success) }
 
+@media (max-width: 600px) {
+  .step-line, .fitting-step { gap: 0.5rem; padding-inline: 0.5rem }
+  .fitting-step { flex-wrap: wrap }
+  .fitting-step > button { flex-basis: 100%; order: 1 }
+  .minutes { min-width: 0 }
+}
+
 /* Editing steps */
 .editable-step { display: flex; flex: 1; align-items: center; gap: 0.4rem; min-width: 0 }
+.editable-step > div { display: flex; flex: 1; flex-wrap: wrap; align-items: center; gap: 0.1rem 0.4rem; min-width: 0; padding-block: 0.2rem }
+.editable-step .step-title { flex-basis: 11rem }
 .editable-step.is-fitting .step-title { font-weight: 600 }
 .new-step { display: grid; grid-template-columns: minmax(0, 1fr) 7rem; gap: 0.75rem; align-items: start; padding: 1rem; border-radius: var(--radius); background: var(--muted) }
 .new-step > label { align-self: center }
-.new-step > button { width: 100% }
+.new-step > button { width: 100%; border: 1px solid var(--input); background: var(--card) }
 .new-step > .form-error { grid-column: 1 / -1 }
 
 /* Visits */
@@ -98,27 +109,30 @@ label.step-line:not(.held):hover { background: var(--muted); cursor: pointer }
 
 .time-card { display: grid; grid-template-columns: 20rem minmax(0, 1fr); gap: 1rem 2.5rem; align-items: center }
 .time-form { display: grid; grid-template-columns: 5rem 5rem 1fr; gap: 0.6rem; align-items: end }
-.time-form h2, .time-form .form-error { grid-column: 1 / -1 }
-.time-form button { width: 100% }
+.time-form h2 { grid-column: 1 / -1; margin: 0 }
+.time-form button { align-self: end; width: 100% }
+
+/* A field's message gets a whole row, since its column is too narrow. */
+.time-form > div:has(> label) { display: contents }
+.time-form :is(.field-error, .form-error) { grid-column: 1 / -1; order: 1 }
 .spending { display: grid; gap: 0.5rem }
+.spending p { margin: 0 }
 
 .brief { --picture-size: 3.2rem; display: flex; flex-wrap: nowrap; align-items: center; gap: 0.8rem }
 .brief > div { flex: 1; min-width: 0 }
-.brief h3 { font-size: 1.15rem; overflow-wrap: anywhere }
+.brief h3 { margin: 0; font-size: 1.15rem; overflow-wrap: anywhere }
 .brief h3 a { color: inherit; text-decoration: none }
 .brief h3 a:hover { text-decoration: underline }
-.brief .row { --gap: 0.1rem 0.5rem }
-.brief .aside { display: grid; text-align: end }
-.brief .aside small { color: var(--muted-foreground) }
+.brief .row { --gap: 0.1rem 0.5rem; margin: 0.15rem 0 0 }
+.shortfall { display: flex; flex-wrap: wrap; align-items: center; justify-content: space-between; gap: 0.3rem 0.75rem; margin: 0 }
+.shortfall small { color: var(--muted-foreground) }
 .job { display: grid; gap: 0.6rem; padding-bottom: 0.9rem }
 .job strong.work { font-family: var(--font-heading); font-size: 1.3rem }
 .job .step-line, .job .fitting-step { padding-block: 0.4rem }
-.stuck .brief { --picture-size: 2.8rem; font-size: 0.92rem }
+.stuck .brief, .out-of-reach .brief { --picture-size: 2.8rem; font-size: 0.92rem }
 
 @media (max-width: 860px) {
   .time-card { grid-template-columns: minmax(0, 1fr) }
-  .out-of-reach .brief { flex-wrap: wrap }
-  .brief .aside { flex-basis: 100%; padding-inline-start: 4rem; text-align: start }
 }
 
 /* A wearer's first screen */

@@ -4,7 +4,8 @@ import time { Date }
 import ../../src/planning { Overview }
 import ../../src/visits { Visit }
 import ./layout { Shell }
-import ./plan_lists { OutOfReach, Stuck, ToFinish, ToFit }
+import ./plan_waiting { OutOfReach, Stuck }
+import ./plan_work { ToFinish, ToFit }
 import ./time_card { TimeCard }
 import ./visits_screen { DayTile }
 import ./words
@@ -31,15 +32,17 @@ view PlanScreen(day: Date? = none) at "/plan" in Shell {
   }
   <div class="with-aside">
     <div class="groups">
-      if @overview.day is some(planned) {
+      if @overview.day is not none {
         <ToFit overview={@overview}/>
         <ToFinish overview={@overview}/>
-        <OutOfReach day={planned} overview={@overview}/>
       } else {
         <GettingStarted/>
       }
     </div>
-    <Stuck overview={@overview}/>
+    <div class="groups">
+      <Stuck overview={@overview}/>
+      if @overview.day is some(planned) { <OutOfReach day={planned} overview={@overview}/> }
+    </div>
   </div>
 }
 

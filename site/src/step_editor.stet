@@ -61,10 +61,12 @@ view EditableStep(garment_id: Text, step: Step) {
   }
 
   <div class="editable-step" class.is-fitting={step.is_fitting}>
-    <span class="step-title">{step.title}</span>
-    if step.is_fitting { <span class="badge warning">"Fitting"</span> }
-    if step.is_done() { <span class="badge success">"Done"</span> }
-    <span class="minutes">{words.length(step.minutes)}</span>
+    <div>
+      <span class="step-title">{step.title}</span>
+      if step.is_fitting { <span class="badge warning">"Fitting"</span> }
+      if step.is_done() { <span class="badge success">"Done"</span> }
+      <span class="minutes">{words.length(step.minutes)}</span>
+    </div>
     <button class="ghost icon" aria-label="Edit {step.title}" on.click={@is_editing = true}>
       <Icon name={icons.pencil}/>
     </button>

@@ -54,7 +54,7 @@ view FittingLine(step: Step) {
       <small>"Fitted on {locale.date(done.day)}"</small>
       if not done.note.is_blank() { <q>{done.note}</q> }
     } else {
-      <small>"A fitting. The steps below wait for it."</small>
+      <small>"Needs the wearer here"</small>
     }
   </div>
 }

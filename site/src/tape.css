@@ -10,7 +10,7 @@
   display: flex;
   height: 2rem;
   border-radius: 3px;
-  background: repeating-linear-gradient(90deg, transparent 0 calc(var(--notch) - 1px), #5c4a12 0 var(--notch)) top / 100% 7px no-repeat, #f5d565;
+  background: linear-gradient(to left, #5c4a12 1px, transparent 0) 0 0 / var(--notch) 7px repeat-x, #f5d565;
   color: #3d300a;
   font-size: 0.75rem;
   font-weight: 600;

@@ -2,7 +2,7 @@
 import time { Date }
 import ../../src/planning { Budget, Overview }
 import ./layout { Field }
-import ./plan_lists { total_work }
+import ./plan_work { total_work }
 import ./tape { Tape }
 import ./words
 

@@ -36,7 +36,7 @@ pub fn status(steps: [Step]) -> Text {
   to_sew = length(open_minutes(steps))
   match stage(steps) {
     :no_steps => "No steps yet"
-    :before_fitting => "{to_sew} to the next fitting"
+    :before_fitting => "{to_sew} to sew, then a fitting"
     :at_fitting => "Ready to try on"
     :finishing => "{to_sew} to finish"
     :finished => "Finished"

@@ -13,10 +13,10 @@ test "the work list groups garments by what's next, with the minutes to get ther
     tab = family.set_up().rosa.open_tab("/garments")
     expect tab.texts(css("[data-stage=at_fitting] h3")) == ["Cord trousers", "Party pinafore"]
     expect tab.texts(css("[data-stage=before_fitting] .next")) == [
-      "2 h to the next fitting",
-      "1 h 10 min to the next fitting",
-      "5 h to the next fitting",
-      "2 h 15 min to the next fitting",
+      "2 h to sew, then a fitting",
+      "1 h 10 min to sew, then a fitting",
+      "5 h to sew, then a fitting",
+      "2 h 15 min to sew, then a fitting",
     ]
     expect tab.texts(css("[data-stage=finishing] .next")) == ["30 min to finish"]
     expect tab.is_visible("26 h 5 min of sewing left in all")

@@ -31,7 +31,7 @@ test "the sewer picks a visit, enters her time, and sees what can be ready" {
 
     // The fittings leave 50 minutes, and the jacket only gets its turn after the shirt.
     expect tab.texts(css(".out-of-reach h3")) == ["Flannel shirt", "Wedding jacket"]
-    expect tab.texts(css(".aside strong")) == ["Find 1 h 25 min more", "Find 6 h 25 min more"]
+    expect tab.texts(css(".shortfall strong")) == ["Find 1 h 25 min more", "Find 6 h 25 min more"]
     enter_time(tab, "5", "25")
     expect tab.texts(css(".out-of-reach h3")) == ["Wedding jacket"]
     expect tab.has_text(css(".spending"), "5 h 25 min planned, with 0 min to spare")
@@ -63,10 +63,10 @@ test "the plan shows what stays stuck, and when each wearer next comes" {
     ]
     expect tab.is_visible("6 h of sewing waits on these fittings.")
     expect tab.texts(css(".comes")) == ["Comes Sat, Mar 13", "No visit planned"]
-    expect tab.texts(css(".aside small"))[0] == "Maya is back on Sat, Mar 13"
+    expect tab.texts(css(".shortfall small"))[0] == "Maya is back on Sat, Mar 13"
     tab.click("Comes Sat, Mar 13")
     expect tab.texts(css(".stuck h3")) == ["Party pinafore"]
-    expect tab.texts(css(".aside small"))[0] == "Maya has no later visit"
+    expect tab.texts(css(".shortfall small"))[0] == "Maya has no later visit"
   })
 }
 

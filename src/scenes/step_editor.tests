@@ -34,7 +34,7 @@ fn move_up(tab: BrowserTab, row: Int) {
 test "the sewer writes her own steps, and then corrects them" {
   play(() => {
     (tab, _) = open_cape()
-    expect titles(tab) == ["Cut", "Try", "Hem"] and tab.is_visible("20 min to the next fitting")
+    expect titles(tab) == ["Cut", "Try", "Hem"] and tab.is_visible("20 min to sew, then a fitting")
     tab.click("Edit Cut")
     tab.type("How many minutes", "0")
     tab.click("Save")
@@ -43,7 +43,8 @@ test "the sewer writes her own steps, and then corrects them" {
     tab.click("Save")
 
     move_up(tab, 3)
-    expect titles(tab) == ["Cut", "Hem", "Try"] and tab.is_visible("1 h 20 min to the next fitting")
+    expect titles(tab) == ["Cut", "Hem", "Try"]
+      and tab.is_visible("1 h 20 min to sew, then a fitting")
     tab.click("Remove Cut")
     tab.click("Remove Try")
     tab.click("Remove it")

@@ -13,7 +13,7 @@ test "a wearer is told that something's ready, and the day they give reaches the
     (leos, rosas) = (home.leo.client.open_tab("/"), home.rosa.open_tab("/"))
     expect leos.texts(css(".urgent h2")) == ["Ready for you to try on: Cord trousers"]
     expect leos.texts(css("h3")) == ["Cord trousers", "Flannel shirt"]
-    expect leos.texts(css(".next")) == ["Ready to try on", "2 h 15 min to the next fitting"]
+    expect leos.texts(css(".next")) == ["Ready to try on", "2 h 15 min to sew, then a fitting"]
 
     leos.click("Say when you can come")
     leos.type("Day", "2027-03-04")

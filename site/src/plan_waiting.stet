@@ -1,0 +1,86 @@
+// What a plan leaves waiting, either for more time or for its wearer.
+import avatar { Avatar }
+import time { Date }
+import ../../share/steps { Step, held_steps, open_minutes, total_minutes }
+import ../../src/planning { Overview }
+import ../../src/visits { Visit }
+import ./plan_work { Brief, total_work }
+import ./words
+
+pub view OutOfReach(day: Date, overview: Overview) {
+  live left_out = overview.plan.out_of_reach
+  live spare = (overview.budget?.left else 0) - total_work(overview.plan.to_fit)
+  live later = overview.upcoming.filter(visit => visit.day > day)
+  live has_time = overview.budget is not none
+
+  if not @left_out.is_empty() {
+    <div class="stack out-of-reach">
+      <hgroup>
+        <h2>
+          if @has_time { "Won't be ready in time" } else { "Still to sew" }
+        </h2>
+        if @has_time { <p>"Without more time, these wait for a later visit."</p> }
+      </hgroup>
+      for at, garment in @left_out {
+        // The shorter ones come first, so she would need the time for those too.
+        missing = total_work(@left_out[..at + 1]) - @spare
+        <div class="card stack">
+          <div class="brief">
+            <Brief garment={garment} today={overview.today} detail={words.status(garment.steps)}/>
+          </div>
+          <p class="shortfall">
+            if @has_time { <strong>"Find {words.length(missing)} more"</strong> }
+            if next_visit(@later, garment.wearer_id) is some(again) {
+              <small>"{garment.wearer} is back on {words.short_day(again)}"</small>
+            } else {
+              <small>"{garment.wearer} has no later visit"</small>
+            }
+          </p>
+        </div>
+      }
+    </div>
+  }
+}
+
+fn next_visit(visits: [Visit], person_id: Str) -> Date? {
+  visits.first_where(visit => visit.person_id == person_id)?.day
+}
+
+pub view Stuck(overview: Overview) {
+  live stuck = overview.plan.stuck
+  live held = @stuck.sum(garment => total_minutes(held_steps(garment.steps)))
+
+  <div class="stack stuck">
+    <hgroup>
+      <h2>"Stuck until someone comes"</h2>
+      if @held > 0 {
+        <p>"{words.length(@held)} of sewing waits on these fittings."</p>
+      }
+    </hgroup>
+    if @stuck.is_empty() { <p class="empty">"Nothing is waiting on anyone else."</p> }
+    for (id, name) in Set.of(@stuck.map(it => (copy it.wearer_id, copy it.wearer))) key id {
+      <div class="card stack">
+        <div class="row">
+          <Avatar name={name}/>
+          <strong>{name}</strong>
+          if next_visit(overview.upcoming, id) is some(day) {
+            <a class="end comes" href="/plan?day={day}">"Comes {words.short_day(day)}"</a>
+          } else {
+            <span class="end comes badge warning">"No visit planned"</span>
+          }
+        </div>
+        for garment in @stuck if garment.wearer_id == id {
+          <div class="brief">
+            <Brief garment={garment} today={overview.today} detail={how_stuck(garment.steps)}/>
+          </div>
+        }
+      </div>
+    }
+  </div>
+}
+
+fn how_stuck(steps: [Step]) -> Text {
+  (open, held) = (open_minutes(steps), total_minutes(held_steps(steps)))
+  when = if open == 0 { "Stuck now" } else { "Stuck after {words.length(open)}" }
+  if held == 0 { when } else { "{when}, with {words.length(held)} to go" }
+}
