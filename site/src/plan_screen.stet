@@ -7,7 +7,7 @@ import ./layout { Shell }
 import ./plan_waiting { OutOfReach, Stuck }
 import ./plan_work { ToFinish, ToFit }
 import ./time_card { TimeCard }
-import ./visits_screen { DayTile }
+import ./visit_list { DayTile }
 import ./words
 
 view PlanScreen(day: Date? = none) at "/plan" in Shell {

@@ -9,7 +9,7 @@ import ./layout { DialogButtons, Field }
 import ./people_screen { PersonSelect }
 
 // A wearer's visit is their own, and the sewer says whose she is adding.
-pub view NewVisitDialog(me: Me, day: Date, on.close) {
+pub view NewVisitDialog(me: Me, day: Date? = none, on.close) {
   <dialog.Dialog aria-label="A new visit" on.close={on.close()}>
     <form
       on.submit={

@@ -1,17 +1,13 @@
 // The visits to come. The sewer sees everyone's, and a wearer sees their own.
-import calls
 import icons { Icon }
-import locale
 import time { Date }
-import widgets/dialog
-import widgets/menus { Menu, MenuItem }
 import ../../src/account
 import ../../src/today
 import ../../src/visits { Visit }
 import ./calendar { Calendar }
 import ./layout { Shell }
 import ./visit_forms { ChangeVisitDialog, NewVisitDialog }
-import ./words
+import ./visit_list { VisitList }
 
 view VisitsScreen() at "/visits" in Shell {
   live upcoming = await Server.visits.upcoming()
@@ -19,7 +15,15 @@ view VisitsScreen() at "/visits" in Shell {
   live current_day = await Server.today.get()
   live is_sewer = @me.role is :sewer
   live heading = if @is_sewer { "Visits" } else { "My visits" }
+  var is_adding = false
   var picked: Date? = none
+  var changing: Visit? = none
+
+  // A wearer has at most one visit on a day, so picking that day again opens it.
+  fn pick(day: Date) {
+    @changing = if @is_sewer { none } else { @upcoming.first_where(visit => visit.day == day) }
+    if @changing is none { @picked = day }
+  }
 
   <title>{@heading}</title>
   <header>
@@ -33,70 +37,19 @@ view VisitsScreen() at "/visits" in Shell {
         }
       </p>
     </hgroup>
-    <button class="primary" on.click={@picked = @current_day}>
+    <button class="primary" on.click={@is_adding = true}>
       <Icon name={icons.plus}/>"Add a visit"
     </button>
   </header>
   <div class="with-aside">
-    <Calendar visits={@upcoming} today={@current_day} on.pick={@picked = value}/>
-    <div class="card stack">
-      <h2>"Coming up"</h2>
-      if @upcoming.is_empty() { <p class="empty">"No visits are planned."</p> }
-      <ul class="list">
-        for visit in @upcoming key (visit.person_id, visit.day) {
-          <VisitRow visit={visit} today={@current_day} shows_name={@is_sewer}/>
-        }
-      </ul>
-    </div>
+    <Calendar visits={@upcoming} today={@current_day} on.pick={pick(value)}/>
+    <VisitList heading="Coming up" visits={@upcoming} today={@current_day} is_sewer={@is_sewer}/>
   </div>
+  if @is_adding { <NewVisitDialog me={@me} on.close={@is_adding = false}/> }
+  if @changing is some(visit) {
+    <ChangeVisitDialog visit={visit} on.close={@changing = none}/>
+  }
   if @picked is some(day) {
     <NewVisitDialog me={@me} day={day} on.close={@picked = none}/>
   }
-}
-
-view VisitRow(visit: Visit, today: Date, shows_name: Bool) {
-  live decision = calls.deciding_on(visit)
-  live title = "{visit.name}, {words.short_day(visit.day)}"
-  var is_editing = false
-
-  action call_off() {
-    skip if running
-
-    if await dialog.confirm(
-      "Call off this visit?",
-      @title,
-      accept: "Call it off",
-      decline: "Keep it",
-      is_destructive: true,
-    ) {
-      await Server.visits.cancel(@decision.seen)
-    }
-  }
-
-  <li class="visit" tabindex="-1">
-    <DayTile day={visit.day}/>
-    <div>
-      <strong>
-        {if shows_name { visit.name } else { locale.date(visit.day, :weekday) }}
-      </strong>
-      <small>
-        if shows_name { "{locale.date(visit.day, :weekday)}, " }
-        {words.how_soon(visit.day, today)}
-      </small>
-      if not visit.note.is_blank() { <q>{visit.note}</q> }
-    </div>
-    <Menu class="ghost icon" aria-label="More for {@title}">
-      view label() { <Icon name={icons.ellipsis}/> }
-      <MenuItem on.click={@is_editing = true}>"Change"</MenuItem>
-      <MenuItem on.click={call_off()}>"Call off"</MenuItem>
-    </Menu>
-    if @is_editing {
-      <ChangeVisitDialog visit={visit} on.close={@is_editing = false}/>
-    }
-  </li>
-}
-
-// A page from a tear-off calendar.
-pub view DayTile(day: Date) {
-  <span class="day-tile"><span>{locale.date(day, :short_month)}</span> <b>"{day.day}"</b></span>
 }

@@ -3,14 +3,14 @@ import icons { Icon }
 import locale
 import time { Date }
 import ../../share/steps { Stage, stage }
-import ../../src/account
+import ../../src/account { Me }
 import ../../src/garments { Garment }
 import ../../src/today
 import ../../src/visits
 import ./garment_card { GarmentCard }
 import ./layout { Shell }
 import ./visit_forms { NewVisitDialog }
-import ./visits_screen { DayTile }
+import ./visit_list { VisitList }
 import ./words
 
 view WardrobeScreen() at "/wardrobe" in Shell {
@@ -21,49 +21,45 @@ view WardrobeScreen() at "/wardrobe" in Shell {
 
   // A sewer who comes here is sent everyone's.
   live mine = @visible.filter(garment => garment.wearer_id == @me.id)
-  live next_visit = @upcoming.first_where(visit => visit.person_id == @me.id)
-  var is_adding = false
+  live my_visits = @upcoming.filter(visit => visit.person_id == @me.id)
+  live finished = @mine.filter(garment => stage(garment.steps) is :finished)
+  live unfinished = @mine.filter(garment => stage(garment.steps) is not :finished)
 
   <title>"My garments"</title>
   <h1>"Hello, {@me.name}"</h1>
-  <div
-    class="card call"
-    class.urgent={@next_visit is none and not titles_at(:at_fitting, @mine).is_empty()}
-  >
-    if @next_visit is some(visit) { <DayTile day={visit.day}/> }
+  <Banner me={@me} garments={@mine} next_day={@my_visits.first()?.day} today={@current_day}/>
+  <div class="with-aside">
+    <div class="groups">
+      if @mine.is_empty() {
+        <p class="empty">"When something is started for you, you can follow it here."</p>
+      }
+      <Rail heading="Being sewn for you" garments={@unfinished} today={@current_day}/>
+      <Rail heading="Ready to wear" garments={@finished} today={@current_day}/>
+    </div>
+    <VisitList heading="Your visits" visits={@my_visits} today={@current_day} is_sewer={false}/>
+  </div>
+}
+
+// This stands out when something is waiting to be tried on and no visit is planned.
+view Banner(me: Me, garments: [Garment], next_day: Date?, today: Date) {
+  live is_awaited = garments.any(garment => stage(garment.steps) is :at_fitting)
+  var is_adding = false
+
+  <div class="card call" class.urgent={@is_awaited and next_day is none}>
     <hgroup>
-      <h2>{news(@mine)}</h2>
-      if @next_visit is some(visit) {
-        <p>
-          "You're coming on {words.long_day(visit.day)}, {words.how_soon(visit.day, @current_day)}."
-        </p>
+      <h2>{news(garments)}</h2>
+      if next_day is some(day) {
+        <p>"You're coming on {words.long_day(day)}, {words.how_soon(day, today)}."</p>
       } else {
-        <p>
-          "You have no visit planned. The sewing is arranged around the days that you can come."
-        </p>
+        <p>"The sewing is arranged around the days that you can come."</p>
       }
     </hgroup>
     <button class="primary" on.click={@is_adding = true}>
       <Icon name={icons.calendar_plus}/>
-      if @next_visit is none { "Say when you can come" } else { "Add another day" }
+      if next_day is none { "Say when you can come" } else { "Add another day" }
     </button>
   </div>
-  <Rail
-    heading="Being sewn for you"
-    garments={@mine.filter(it => stage(it.steps) is not :finished)}
-    today={@current_day}
-  />
-  <Rail
-    heading="Ready to wear"
-    garments={@mine.filter(it => stage(it.steps) is :finished)}
-    today={@current_day}
-  />
-  if @mine.is_empty() {
-    <p class="empty">"When something is started for you, you can follow it here."</p>
-  }
-  if @is_adding {
-    <NewVisitDialog me={@me} day={@current_day} on.close={@is_adding = false}/>
-  }
+  if @is_adding { <NewVisitDialog me={me} on.close={@is_adding = false}/> }
 }
 
 fn titles_at(wanted: Stage, garments: [Garment]) -> List<Text> {

@@ -20,8 +20,7 @@ test "a wearer adds, moves and calls off a visit, and the sewer's calendar follo
     expect anns.texts(css(".visit small")) == ["in 5 days"] and anns.is_visible("After lunch")
     expect becomes_true(15s, () => rosas.is_enabled("Saturday, Mar 6: Ann and Bo"))
 
-    anns.click("More for Ann, Sat, Mar 6")
-    anns.click("Change")
+    anns.click("Saturday, Mar 6: Ann")
     anns.type("Day", "2027-03-02")
     anns.click("Save")
     expect becomes_true(15s, () => rosas.is_enabled("Tuesday, Mar 2: Ann"))
@@ -48,6 +47,14 @@ test "each date is under its weekday, and the sewer adds a visit for a child" {
     tab.click("Add the visit")
     expect tab.texts(css(".has-visit .name")) == ["Junie"]
     expect tab.texts(css(".visit small")) == ["Friday, in 60 days"]
+
+    tab.click("More for Junie, Fri, Apr 30")
+    tab.click("Change")
+    tab.type("Day", "2027-04-29")
+    tab.click("Save")
+    tab.click("More for Junie, Thu, Apr 29")
+    tab.click("Plan for this day")
+    expect tab.texts(css("h1")) == ["Junie comes in 59 days"]
   })
 }
 

@@ -19,7 +19,7 @@ test "a wearer is told that something's ready, and the day they give reaches the
     leos.type("Day", "2027-03-04")
     leos.click("Add the visit")
     expect leos.is_visible("You're coming on Thursday, Mar 4, in 3 days.")
-    expect leos.count(css(".urgent")) == 0
+    expect leos.count(css(".urgent")) == 0 and leos.texts(css(".visit strong")) == ["Thursday"]
     expect becomes_true(15s, () => rosas.texts(css(".to-fit h3")) == ["Cord trousers"])
 
     // Nothing of anyone else's ever reached his browser.
