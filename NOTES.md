@@ -30,4 +30,5 @@
 - A visit is for a whole day, from today to a year ahead. Each person has at most one on a day.
 - Sewing time counts down. Each sewing step that's ticked after the time was entered comes off it, and unticking or removing the step gives that back. Entering the time again starts afresh.
 - Of two garments with the same work left, the one that was added first goes first.
+- A garment's "needed by" date doesn't change the plan. The plan only warns if it falls before the visit.
 - Any time to spare goes to finishing garments that need no more fittings, again shortest first.

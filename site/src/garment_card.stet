@@ -25,13 +25,18 @@ pub view GarmentCard(garment: Garment, today: Date, shows_wearer: Bool = true) {
   </li>
 }
 
-// The date stands out in its last week, and more once it has passed.
-pub view NeededBy(garment: Garment, today: Date) {
+// The date stands out in its last week, and more once it has passed or the garment's fitting can't
+// come until after it.
+pub view NeededBy(garment: Garment, today: Date, fitting_day: Date? = none) {
   if garment.details.needed_by is some(day) and stage(garment.steps) is not :finished {
     days_left = time.days_between(today, day)
-    <span class="badge" class.danger={days_left < 0} class.warning={0 <= days_left <= 7}>
-      if days_left < 0 { "Was needed " } else { "Needed " }
-      {locale.date(day, if days_left.abs() > 300 { :medium } else { :month_and_day })}
-    </span>
+    date = locale.date(day, if days_left.abs() > 300 { :medium } else { :month_and_day })
+    if days_left < 0 {
+      <span class="badge danger">"Was needed {date}"</span>
+    } else if fitting_day is some(visit_day) and day < visit_day {
+      <span class="badge danger">"Needed {date}, before the visit"</span>
+    } else {
+      <span class="badge" class.warning={days_left <= 7}>"Needed {date}"</span>
+    }
   }
 }

@@ -24,13 +24,19 @@ pub view OutOfReach(day: Date, overview: Overview) {
       for at, garment in @left_out {
         // The shorter ones come first, so she would need the time for those too.
         missing = total_work(@left_out[..at + 1]) - @spare
+        next_day = next_visit(@later, garment.wearer_id)
         <div class="card stack">
           <div class="brief">
-            <Brief garment={garment} today={overview.today} detail={words.status(garment.steps)}/>
+            <Brief
+              garment={garment}
+              today={overview.today}
+              fitting_day={next_day}
+              detail={words.status(garment.steps)}
+            />
           </div>
           <p class="shortfall">
             if @has_time { <strong>"Find {words.length(missing)} more"</strong> }
-            if next_visit(@later, garment.wearer_id) is some(again) {
+            if next_day is some(again) {
               <small>"{garment.wearer} is back on {words.short_day(again)}"</small>
             } else {
               <small>"{garment.wearer} has no later visit"</small>
@@ -59,11 +65,12 @@ pub view Stuck(overview: Overview) {
     </hgroup>
     if @stuck.is_empty() { <p class="empty">"Nothing is waiting on anyone else."</p> }
     for (id, name) in Set.of(@stuck.map(it => (copy it.wearer_id, copy it.wearer))) key id {
+      next_day = next_visit(overview.upcoming, id)
       <div class="card stack">
         <div class="row">
           <Avatar name={name}/>
           <strong>{name}</strong>
-          if next_visit(overview.upcoming, id) is some(day) {
+          if next_day is some(day) {
             <a class="end comes" href="/plan?day={day}">"Comes {words.short_day(day)}"</a>
           } else {
             <span class="end comes badge warning">"No visit planned"</span>
@@ -71,7 +78,12 @@ pub view Stuck(overview: Overview) {
         </div>
         for garment in @stuck if garment.wearer_id == id {
           <div class="brief">
-            <Brief garment={garment} today={overview.today} detail={how_stuck(garment.steps)}/>
+            <Brief
+              garment={garment}
+              today={overview.today}
+              fitting_day={next_day}
+              detail={how_stuck(garment.steps)}
+            />
           </div>
         }
       </div>

@@ -35,7 +35,9 @@ pub view ToFit(overview: Overview) {
         }
       </p>
     }
-    for garment in @plan.to_fit { <Job garment={garment} today={overview.today}/> }
+    for garment in @plan.to_fit {
+      <Job garment={garment} today={overview.today} fitting_day={overview.day}/>
+    }
   </div>
 }
 
@@ -49,12 +51,17 @@ pub view ToFinish(overview: Overview) {
 }
 
 // A garment to work on, with the steps to tick and the fitting that they lead to.
-view Job(garment: Garment, today: Date) {
+view Job(garment: Garment, today: Date, fitting_day: Date? = none) {
   live minutes = open_minutes(garment.steps)
 
   <article class="card job">
     <div class="brief">
-      <Brief garment={garment} today={today} detail="For {garment.wearer}"/>
+      <Brief
+        garment={garment}
+        today={today}
+        fitting_day={fitting_day}
+        detail="For {garment.wearer}"
+      />
       if @minutes == 0 {
         <span class="badge success work">"Ready"</span>
       } else {
@@ -78,13 +85,13 @@ view Job(garment: Garment, today: Date) {
   </article>
 }
 
-pub view Brief(garment: Garment, today: Date, detail: Str) {
+pub view Brief(garment: Garment, today: Date, fitting_day: Date?, detail: Str) {
   <Picture kind={garment.details.kind} color={garment.details.color}/>
   <div>
     <h3><a href="/garments/{garment.id}">{garment.details.title}</a></h3>
     <p class="row muted">
       <span class="detail">{detail}</span>
-      <NeededBy garment={garment} today={today}/>
+      <NeededBy garment={garment} today={today} fitting_day={fitting_day}/>
     </p>
   </div>
 }

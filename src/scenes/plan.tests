@@ -2,9 +2,9 @@ import calls { Seen }
 import test_tabs { BrowserTab, becomes_true, css }
 import server/scenarios
 import ../account { as_sewer }
-import ../main { play }
+import ../main { march, play }
 import ../planning { family_with_visits }
-import ../visits
+import ../visits { come }
 import ./family
 
 with scenarios, test_tabs
@@ -115,5 +115,16 @@ test "with no visits, everything that needs a fitting is stuck" {
     expect tab.is_visible("A plan needs a visit") and tab.count(css(".stuck h3")) == 0
     _ = family.set_up()
     expect becomes_true(15s, () => tab.count(css(".stuck h3")) == 6)
+  })
+}
+
+test "the plan warns of a garment that's needed before its wearer comes" {
+  play(() => {
+    home = family_with_visits()
+    tab = home.rosa.open_tab("/plan?day=2027-03-{each("06", "13")}")
+    expect tab.texts(css(".badge.danger")) == ["Needed Mar 8, before the visit"]
+    come(home.leo.client, home.leo.id, march(8))
+    tab.visit("/plan?day=2027-03-06")
+    expect tab.count(css(".badge.danger")) == 0 and tab.is_visible("Needed Mar 8")
   })
 }
