@@ -13,6 +13,9 @@ export query me(user: User, db: State) -> Me {
   Me { id, name: person.name, role: roles.with_rank(user.role) }
 }
 
+// The first sewer comes from the server's settings, and nobody can be invited until there is one.
+export query is_set_up(_user: User?, db: State) -> Bool by anyone { db.people.size() > 0 }
+
 export mutation sign_in(edit session: Session, email: Text, password: Password) by anyone {
   safe to repeat
 

@@ -1,4 +1,5 @@
 // Scenes run the real main on a simulated network, disk and clock.
+import test_tabs { css, open_tab }
 import time { Date }
 import server/scenarios
 import ./planning { family_with_visits }  // so that stet eval has it
@@ -20,3 +21,17 @@ pub fn play_in_zone(zone: Str, scene: fn()) {
 }
 
 pub fn march(day: time.Day) -> Date { Date { year: 2027, month: 3, day } }
+
+test "the server starts with no settings, and the page says what's missing"
+    with scenarios, test_tabs {
+  scenarios.run(main, () => {
+    expect open_tab("/").has_text(css(".alert"), "There's no sewer yet.")
+  })
+}
+
+test "once there's a sewer, the page only asks people to sign in" with scenarios, test_tabs {
+  play(() => {
+    tab = open_tab("/")
+    expect tab.is_visible("Sign in") and tab.count(css(".alert")) == 0
+  })
+}

@@ -28,11 +28,21 @@ pub fn add_first_sewer() {
     (draft, sewer) => {
       // The proof of the rules needs to be told this.
       if draft.tx.role < Role.sewer.rank() { panic("this change is made as the new sewer") }
-      person = state.Person { name: "Me", account_id: sewer.id }
+      person = state.Person { name: name_from(sewer.name), account_id: sewer.id }
       draft.state.people.insert(draft.tx.new_id(), person)
     },
   )
 }
+
+// The settings give only an address. She can correct this guess on the list of people.
+fn name_from(email: Str) -> Name {
+  word = email.cut('@').0.cut('.').0
+  initial = word.first_bytes(1)
+  Name.of("{initial.upper_ascii()}{word[initial.size..]}") else "Sewer"
+}
+
+expect ["rosa.diaz@example.com", "éva@example.com", "@example.com"].map(name_from)
+  == ["Rosa", "éva", "Sewer"]
 
 export query list(sewer: Staff) -> List<Person> {
   var people = List<Person>()

@@ -3,8 +3,15 @@ import ../../src/account
 import ./layout { Field }
 
 pub view SignInForm() {
+  live is_set_up = Server.account.is_set_up()
+
   <form class="card" on.submit={await Server.account.sign_in(form)}>
     <h1>"Welcome"</h1>
+    if @is_set_up == false {
+      <p class="alert warning">
+        "There's no sewer yet. Restart the server with ADMIN_EMAIL and ADMIN_PASSWORD set, and sign in with those."
+      </p>
+    }
     <Field label="Email" name="email" type="email" required autocomplete="username"/>
     <Field
       label="Password"

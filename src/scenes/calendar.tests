@@ -77,6 +77,6 @@ test "the sewer removes someone who was added by mistake" {
     tab.click("More for Junie")
     tab.click("Remove")
     tab.click("Remove them")
-    expect tab.texts(css(".person strong")) == ["Me"]
+    expect tab.texts(css(".person strong")) == ["Rosa"]
   })
 }
