@@ -14,7 +14,7 @@ html, body, .shell, .shell > main { background: var(--calico) }
 h1 { font-size: 2.1rem; font-weight: 600; letter-spacing: -0.01em }
 h2, h3 { font-family: var(--font-heading) }
 h2 { font-size: 1.35rem; font-weight: 600 }
-.empty { padding: 1.75rem 1rem; border: 2px dashed var(--accent); border-radius: 14px }
+.empty { padding: 1.75rem 1rem; border: 2px dashed color-mix(in srgb, var(--input) 40%, transparent); border-radius: 14px }
 
 /* The frame */
 .shell > header { border-bottom: 2px dashed color-mix(in srgb, var(--primary) 35%, transparent) }
@@ -126,7 +126,8 @@ label.step-line:not(.held):hover { background: var(--muted); cursor: pointer }
 .brief .row { --gap: 0.1rem 0.5rem; margin: 0.15rem 0 0 }
 .shortfall { display: flex; flex-wrap: wrap; align-items: center; justify-content: space-between; gap: 0.3rem 0.75rem; margin: 0 }
 .shortfall small { color: var(--muted-foreground) }
-.job { display: grid; gap: 0.6rem; padding-bottom: 0.9rem }
+.brief .badge { height: auto; white-space: normal }
+.job { display: grid; grid-template-columns: minmax(0, 1fr); gap: 0.6rem; padding-bottom: 0.9rem }
 .job strong.work { font-family: var(--font-heading); font-size: 1.3rem }
 .job .step-line, .job .fitting-step { padding-block: 0.4rem }
 .stuck .brief, .out-of-reach .brief { --picture-size: 2.8rem; font-size: 0.92rem }

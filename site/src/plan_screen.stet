@@ -13,6 +13,9 @@ import ./words
 view PlanScreen(day: Date? = none) at "/plan" in Shell {
   live overview = await Server.planning.overview(day)
 
+  // What's out of reach goes beside the work, or takes its place while there isn't any.
+  live has_work = @overview.budget is not none and not @overview.plan.to_fit.is_empty()
+
   <title>"Plan"</title>
   if day is some(picked) and @overview.day != picked {
     <p class="alert warning" role="status">
@@ -32,16 +35,19 @@ view PlanScreen(day: Date? = none) at "/plan" in Shell {
   }
   <div class="with-aside">
     <div class="groups">
-      if @overview.day is not none {
+      if @overview.day is some(planned) {
         <ToFit overview={@overview}/>
         <ToFinish overview={@overview}/>
+        if not @has_work { <OutOfReach day={planned} overview={@overview}/> }
       } else {
         <GettingStarted/>
       }
     </div>
     <div class="groups">
       <Stuck overview={@overview}/>
-      if @overview.day is some(planned) { <OutOfReach day={planned} overview={@overview}/> }
+      if @has_work and @overview.day is some(planned) {
+        <OutOfReach day={planned} overview={@overview}/>
+      }
     </div>
   </div>
 }

@@ -16,7 +16,7 @@ pub view StepList(garment: Garment, today: Date, may_change: Bool) {
       is_held = holdup(garment.steps, at) is not none
       if step.is_fitting {
         <li class="fitting-step" class.recorded={step.is_done()} tabindex="-1">
-          <FittingLine step={step}/>
+          <FittingLine step={step} wearer={garment.wearer}/>
           if may_change and step.done is some(done) and dependent(garment.steps, at) is none {
             <UndoButton garment={garment} step={step} done={done}/>
           }
@@ -44,7 +44,7 @@ view PlainLine(step: Step) {
   </div>
 }
 
-view FittingLine(step: Step) {
+view FittingLine(step: Step, wearer: Str) {
   <span class="mark">
     if step.is_done() { <Icon name={icons.check}/> } else { <Icon name={icons.ruler}/> }
   </span>
@@ -54,7 +54,7 @@ view FittingLine(step: Step) {
       <small>"Fitted on {locale.date(done.day)}"</small>
       if not done.note.is_blank() { <q>{done.note}</q> }
     } else {
-      <small>"Needs the wearer here"</small>
+      <small>"A fitting with {wearer}"</small>
     }
   </div>
 }
