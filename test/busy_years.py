@@ -1,0 +1,71 @@
+#!/usr/bin/env python3
+"""Gives the built server 500 garments of the most steps allowed, and checks the plan for them."""
+import datetime
+import json
+import os
+import subprocess
+import tempfile
+import time
+import urllib.request
+import uuid
+
+URL = os.environ["URL"]
+browser = urllib.request.build_opener(
+    urllib.request.ProxyHandler({}), urllib.request.HTTPCookieProcessor()
+)
+
+
+def call(export, **arguments):
+    headers = {
+        "content-type": "application/json",
+        "origin": URL,
+        "idempotency-key": str(uuid.uuid4()),
+    }
+    request = urllib.request.Request(f"{URL}/_calls/{export}", json.dumps(arguments).encode(), headers)
+    with browser.open(request, timeout=30) as reply:
+        return json.loads(reply.read() or "null")
+
+
+def wait_for_server():
+    for _ in range(300):
+        try:
+            return browser.open(f"{URL}/healthz", timeout=5).close()
+        except OSError:
+            time.sleep(0.1)
+    raise SystemExit("the server didn't start")
+
+
+def add_garments(wearer_id):
+    """Each has 50 steps of 2 minutes, then a fitting, and then 9 more steps."""
+    details = {"title": "Coat", "kind": "jacket", "color": "plum"}
+    first = call("garments/add", wearer_id=wearer_id, details=details, start="no_steps")
+    for position in range(60):
+        outline = {"title": "x" * 80, "minutes": 2, "is_fitting": position == 50}
+        call("outlines/add", garment_id=first, outline=outline)
+    for _ in range(499):
+        call("garments/add", wearer_id=wearer_id, details=details, start={"same_as": first})
+
+
+def check_plan():
+    call("account/sign_in", email="rosa@example.com", password="a-password")
+    wearer_id = call("people/add", name="Maya")
+    add_garments(wearer_id)
+    day = str(datetime.date.today() + datetime.timedelta(days=7))
+    call("visits/add", person_id=wearer_id, arrangement={"day": day})
+    call("planning/set_time", day=day, hours=40, minutes=99)
+
+    started = time.monotonic()
+    plan = call("planning/overview", picked=day)["plan"]
+    print(f"The plan took {time.monotonic() - started:.2f} s.")
+    assert (len(plan["to_fit"]), len(plan["out_of_reach"])) == (24, 476)
+
+
+with tempfile.TemporaryDirectory() as folder:
+    settings = {"DATA": f"{folder}/data", "ADMIN_EMAIL": "rosa@example.com", "ADMIN_PASSWORD": "a-password"}
+    server = subprocess.Popen([os.environ["PROGRAM"]], env=os.environ | settings, stderr=subprocess.DEVNULL)
+    try:
+        wait_for_server()
+        check_plan()
+    finally:
+        server.terminate()
+        server.wait()
