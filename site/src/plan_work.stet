@@ -77,7 +77,7 @@ view Job(garment: Garment, today: Date, fitting_day: Date? = none) {
           <span class="mark"><Icon name={icons.ruler}/></span>
           <strong class="step-title">{fitting.title}</strong>
           if @minutes == 0 {
-            <RecordButton garment={garment} step={fitting} today={today}/>
+            <RecordButton key={fitting.id} garment={garment} step={fitting} today={today}/>
           }
         </li>
       }

@@ -3,7 +3,7 @@ import icons { Icon }
 import time { Date }
 import ../../src/account
 import ../../src/today
-import ../../src/visits { Visit }
+import ../../src/visits
 import ./calendar { Calendar }
 import ./layout { Shell }
 import ./visit_forms { ChangeVisitDialog, NewVisitDialog }
@@ -17,12 +17,13 @@ view VisitsScreen() at "/visits" in Shell {
   live heading = if @is_sewer { "Visits" } else { "My visits" }
   var is_adding = false
   var picked: Date? = none
-  var changing: Visit? = none
+  var opened: Date? = none
 
   // A wearer has at most one visit on a day, so picking that day again opens it.
   fn pick(day: Date) {
-    @changing = if @is_sewer { none } else { @upcoming.first_where(visit => visit.day == day) }
-    if @changing is none { @picked = day }
+    is_booked = not @is_sewer and @upcoming.any(visit => visit.day == day)
+    @opened = if is_booked { day } else { none }
+    @picked = if is_booked { none } else { day }
   }
 
   <title>{@heading}</title>
@@ -46,8 +47,8 @@ view VisitsScreen() at "/visits" in Shell {
     <VisitList heading="Coming up" visits={@upcoming} today={@current_day} is_sewer={@is_sewer}/>
   </div>
   if @is_adding { <NewVisitDialog me={@me} on.close={@is_adding = false}/> }
-  if @changing is some(visit) {
-    <ChangeVisitDialog visit={visit} on.close={@changing = none}/>
+  if @upcoming.first_where(visit => visit.day == @opened) is some(visit) {
+    <ChangeVisitDialog visit={visit} on.close={@opened = none}/>
   }
   if @picked is some(day) {
     <NewVisitDialog me={@me} day={day} on.close={@picked = none}/>

@@ -1,9 +1,10 @@
+import calls { Edit }
 import test_tabs { becomes_true, css, wait }
 import server/scenarios
 import ../account { as_sewer }
 import ../main { march, play }
 import ../people { invited }
-import ../visits { come }
+import ../visits { Arrangement, come }
 
 with scenarios, test_tabs
 
@@ -78,5 +79,20 @@ test "the sewer removes someone who was added by mistake" {
     tab.click("Remove")
     tab.click("Remove them")
     expect tab.texts(css(".person strong")) == ["Rosa"]
+  })
+}
+
+test "a wearer's open form shows what the sewer has changed meanwhile" {
+  play(() => {
+    ann = invited("Ann")
+    come(ann.client, ann.id, march(6), "Morning")
+    tab = ann.client.open_tab("/visits")
+    tab.click("Saturday, Mar 6: Ann")
+    noting = Edit.of(
+      Arrangement { day: march(6), note: "Morning" },
+      Arrangement { day: march(6), note: "Noon" },
+    )
+    _ = as_sewer().send(Server.visits.change(ann.id, march(6), noting))
+    expect becomes_true(15s, () => tab.value("Note") == "Noon")
   })
 }

@@ -2,8 +2,10 @@ import calls { Seen }
 import test_tabs { BrowserTab, becomes_true, css }
 import server/scenarios
 import ../account { as_sewer }
+import ../garments
 import ../main { march, play }
 import ../planning { family_with_visits }
+import ../progress { Fitting, Place }
 import ../visits { come }
 import ./family
 
@@ -126,5 +128,20 @@ test "the plan warns of a garment that's needed before its wearer comes" {
     come(home.leo.client, home.leo.id, march(8))
     tab.visit("/plan?day=2027-03-06")
     expect tab.count(css(".badge.danger")) == 0 and tab.is_visible("Needed Mar 8")
+  })
+}
+
+test "a form for a fitting that's recorded elsewhere can't record the next one by mistake" {
+  play(() => {
+    home = family_with_visits()
+    tab = home.rosa.open_tab("/plan?day=2027-03-13")
+    tab.click("Record fitting, Cord trousers")
+    trousers = home.leo.client.send(Server.garments.list())[0].id
+    fitting = Fitting { day: march(1), needs_another: true }
+    home.rosa.send(
+      Server.progress.record_fitting(Place { garment_id: trousers, step_id: 4 }, fitting)
+    )
+    expect becomes_true(15s, () => tab.texts(css(".fitting-step strong")) == ["Try it on again"])
+    expect not tab.is_visible("Record it")
   })
 }
