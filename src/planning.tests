@@ -81,3 +81,20 @@ test "time can't be entered for a day that has passed or has no visit, or by a w
     expect overview_of(home.rosa, march(1)).day == march(6)
   })
 }
+
+test "someone who comes on another day, earlier or later, isn't there for this one" {
+  play(() => {
+    home = family_with_visits()
+    come(home.rosa, home.junie_id, march(each(5, 7)))
+    expect titles(overview_of(home.rosa, march(6)).plan.stuck).has("Party pinafore")
+  })
+}
+
+test "ticking a step that's already ticked doesn't use her time again" {
+  play(() => {
+    home = family_with_visits()
+    home.rosa.send(Server.planning.set_time(march(6), 2, none))
+    tick(home.rosa, home.sundress, [1])
+    expect overview_of(home.rosa, march(6)).budget?.left == 120
+  })
+}

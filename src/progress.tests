@@ -109,3 +109,28 @@ test "a garment that's sewn again has the same steps, with none of them done" wi
     expect not steps_of(rosa, second).any(step => step.is_done())
   })
 }
+
+test "an old screen can't undo a fitting that has been recorded afresh" with scenarios {
+  play(() => {
+    rosa = as_sewer()
+    skirt = add_skirt(rosa, invited("Ann").id)
+    tick(rosa, skirt, [1, 2])
+    record(rosa, skirt, 3)
+    first = steps_of(rosa, skirt)[2].done else panic("it has just been recorded")
+    undoing = Server.progress.undo_fitting(Place { garment_id: skirt, step_id: 3 }, Seen.of(first))
+    rosa.send(undoing)
+    record(rosa, skirt, 3)
+    expect rosa.send(undoing) fails e and e.code == "changed_elsewhere"
+  })
+}
+
+test "of two edits to one step, the later doesn't overwrite the earlier" with scenarios {
+  play(() => {
+    rosa = as_sewer()
+    place = Place { garment_id: add_skirt(rosa, invited("Ann").id), step_id: 1 }
+    was = Outline { title: "Cut out the pieces", minutes: 30, is_fitting: false }
+    _ = rosa.send(Server.outlines.change(place, calls.Edit.of(was, Outline { ..was, minutes: 50 })))
+    late = Server.outlines.change(place, calls.Edit.of(was, Outline { ..was, minutes: 10 }))
+    expect rosa.send(late) fails e and e.code == "changed_elsewhere"
+  })
+}

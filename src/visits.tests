@@ -113,3 +113,15 @@ test "someone is removed along with their visits, unless they have a garment or 
     expect listed(rosa) == ["Ann 6", "Bo 6"]
   })
 }
+
+test "a visit isn't called off by someone who hasn't seen its new note" with scenarios {
+  play(() => {
+    (rosa, ann) = (as_sewer(), invited("Ann"))
+    come(ann.client, ann.id, march(6), "Maybe")
+    seen = Seen.of(rosa.send(Server.visits.upcoming())[0])
+    was = Arrangement { day: march(6), note: "Maybe" }
+    confirming = Edit.of(was, Arrangement { ..was, note: "For sure" })
+    _ = ann.client.send(Server.visits.change(ann.id, march(6), confirming))
+    expect rosa.send(Server.visits.cancel(seen)) fails e and e.code == "changed_elsewhere"
+  })
+}

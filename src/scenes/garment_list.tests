@@ -69,3 +69,15 @@ test "the sewer adds a garment once, even if the reply is lost" {
     expect tab.address() == "/garments/{shirt.id}"
   })
 }
+
+test "a new garment can start from the steps of an earlier one" {
+  play(() => {
+    tab = family.set_up().rosa.open_tab("/new-garment")
+    tab.type("Garment", "Second jacket")
+    tab.type("Who it's for", "Leo")
+    tab.type("Steps to start with", "Those of Wedding jacket (Maya)")
+    tab.click("Add garment")
+    expect tab.is_visible("For Leo") and tab.is_visible("Make a toile")
+    expect tab.is_visible("1 h 30 min to sew, then a fitting")
+  })
+}

@@ -2,7 +2,7 @@ import test_tabs { becomes_true, css }
 import server/scenarios
 import ../main { play }
 import ../people { invited }
-import ../progress { tick }
+import ../progress { record, tick }
 import ./family
 
 with scenarios, test_tabs
@@ -34,6 +34,13 @@ test "a wearer's screen follows the sewing as it happens" {
     expect tab.is_visible("3 garments will need trying on")
     tick(home.rosa, home.sundress, [2, 3])
     expect becomes_true(15s, () => tab.is_visible("Ready for you to try on: Linen sundress"))
+
+    record(home.rosa, home.sundress, 4)
+    tick(home.rosa, home.sundress, [5, 6])
+    record(home.rosa, home.sundress, 7)
+    tick(home.rosa, home.sundress, [8])
+    expect becomes_true(15s, () => tab.is_visible("Ready to wear"))
+    expect tab.texts(css("h3")) == ["Wool skirt", "Wedding jacket", "Linen sundress"]
   })
 }
 
