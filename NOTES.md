@@ -24,9 +24,11 @@
 
 ## Other rules
 - Nobody joins by themselves. The sewer adds people, and invites those who have an email address. A child can be on the list without one.
+- Someone can only be removed if they have no account and no garments. Someone with an account is locked out instead, and their visits stay in the plan until the sewer calls them off.
 - The sewing steps between two fittings can be ticked in any order.
 - A fitting that hasn't been recorded can be removed, moved, or changed to a sewing step. That frees the steps after it.
-- A fitting can be recorded without a visit, since people drop in, but not for a day that's still to come.
+- A fitting can be recorded without a visit, since people drop in, for today or any day in the past year. Recording one can add alterations and a second fitting straight after it, and those stay if it's undone.
+- Ticks and fittings are undone from the last one back. A garment has up to 60 steps, each of 1 to 1,440 minutes.
 - A visit is for a whole day, from today to a year ahead. Each person has at most one on a day.
 - Sewing time counts down. Each sewing step that's ticked after the time was entered comes off it, and unticking or removing the step gives that back. Entering the time again starts afresh.
 - Of two garments with the same work left, the one that was added first goes first.

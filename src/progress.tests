@@ -1,3 +1,4 @@
+import calls { Edit }
 import tasks
 import server/scenarios { TestClient }
 import ../share/steps { Step }
@@ -129,8 +130,8 @@ test "of two edits to one step, the later doesn't overwrite the earlier" with sc
     rosa = as_sewer()
     place = Place { garment_id: add_skirt(rosa, invited("Ann").id), step_id: 1 }
     was = Outline { title: "Cut out the pieces", minutes: 30, is_fitting: false }
-    _ = rosa.send(Server.outlines.change(place, calls.Edit.of(was, Outline { ..was, minutes: 50 })))
-    late = Server.outlines.change(place, calls.Edit.of(was, Outline { ..was, minutes: 10 }))
+    _ = rosa.send(Server.outlines.change(place, Edit.of(was, Outline { ..was, minutes: 50 })))
+    late = Server.outlines.change(place, Edit.of(was, Outline { ..was, minutes: 10 }))
     expect rosa.send(late) fails e and e.code == "changed_elsewhere"
   })
 }
