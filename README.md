@@ -13,7 +13,7 @@ Open http://127.0.0.1:8080 and sign in with those, which makes you the sewer. Th
 ## What's proved and what's tested
 
 `stet prove` shows these for every input:
-- A garment is never saved with a step ticked after an unrecorded fitting, or with a fitting recorded before its steps are ticked. Nothing else in the order of its steps can refuse a tick.
+- A garment is never saved with a step ticked after an unrecorded fitting, or with a fitting recorded before its steps are ticked. The function that decides on a tick refuses for no other reason.
 - The planner's work never adds up to more than the minutes that it's given. A garment's work is all its unticked sewing before its next fitting.
 - The planner suggests fittings only for the visitors that it's given, takes the shortest first, and leaves out none that would still fit. Every other garment that needs a fitting is listed as out of reach or stuck.
 - A saved garment can only be opened for a sewer or its wearer.
