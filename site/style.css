@@ -146,6 +146,7 @@ label.step-line:not(.held):hover { background: var(--muted); cursor: pointer }
 .doorway > header { display: grid; gap: 0.5rem; justify-items: center; text-align: center }
 .doorway .brand { display: flex; align-items: center; gap: 0.6rem; font-size: 1.9rem }
 .doorway h1 { font-size: 1.5rem }
+.doorway > h1 { margin: 0; text-align: center }
 .doorway .card { padding: 2rem; outline: 2px dashed color-mix(in srgb, var(--primary) 35%, transparent); outline-offset: -10px }
 .signed-out { visibility: hidden }
 .sign-in-again { width: 26rem; border: 0; background: none; box-shadow: none }
