@@ -95,6 +95,7 @@ fn follow_up(fitting: Fitting, fitting_minutes: StepMinutes) -> List<Outline> {
 export mutation undo_fitting(sewer: Staff, edit db: State, place: Place, seen: Seen<Done>) {
   access.change_garment(edit db, sewer, place.garment_id, garment => {
     at = position(garment.steps, place.step_id)
+    if not garment.steps[at].is_fitting { fail calls.invalid("That step isn't a fitting.") }
     done = garment.steps[at].done else return
     seen.check_unchanged(done)
     garment.steps = with_undone(garment.steps, at)

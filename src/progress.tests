@@ -135,3 +135,17 @@ test "of two edits to one step, the later doesn't overwrite the earlier" with sc
     expect rosa.send(late) fails e and e.code == "changed_elsewhere"
   })
 }
+
+test "undoing a fitting doesn't untick a sewing step" with scenarios {
+  play(() => {
+    rosa = as_sewer()
+    skirt = add_skirt(rosa, invited("Ann").id)
+    tick(rosa, skirt, [1])
+    before = steps_of(rosa, skirt)
+    ticked = before[0].done else panic("it has just been ticked")
+    place = Place { garment_id: skirt, step_id: each(1, 2) }
+    expect rosa.send(Server.progress.undo_fitting(place, Seen.of(ticked))) fails e
+      and e.message == "That step isn't a fitting."
+    expect steps_of(rosa, skirt) == before
+  })
+}
