@@ -1,6 +1,6 @@
 // The ways that a garment's steps can change. Each takes steps that are in order, and either
-// returns steps that are in order too or says what's in the way. It's proved that none of them
-// panics, so the guard on `Steps` never has to step in.
+// returns steps that are in order too or says what's in the way. Each claims just what it changes
+// and just when it refuses. None of them panics, so the guard on `Steps` never has to step in.
 import calls
 import ../share/steps { Done, Step, StepMinutes, Steps, Title, dependent, holdup, is_in_order }
 
@@ -18,6 +18,9 @@ pub fn Outline.to_step(self, id: Int) -> Step {
 }
 
 pub fn position(steps: [Step], id: Int) -> Size {
+  claim succeeds == (any step in steps { step.id == id })
+  claim if succeeds { result < steps.size and steps[result].id == id }
+
   steps.find_where(step => step.id == id) else fail calls.invalid("That step has been removed.")
 }
 
@@ -52,6 +55,11 @@ pub fn with_undone(steps: Steps, at: Size) -> Steps {
     result == steps[..at] + [Step { ..steps[at], done: none }] + steps[at + 1..]
   }
 
+  // Only a recorded fitting keeps an earlier tick in place, but anything done keeps a fitting.
+  claim succeeds == (every later in steps[at + 1..] {
+    later.done is none or (not later.is_fitting and not steps[at].is_fitting)
+  })
+
   if dependent(steps, at) is some(later) {
     fail calls.invalid("Undo “{later.title}” first, since that came after “{steps[at].title}”.")
   }
@@ -64,6 +72,12 @@ pub fn with_undone(steps: Steps, at: Size) -> Steps {
 pub fn with_added(steps: Steps, at: Size, step: Step) -> Steps {
   require at <= steps.size
   claim never panics
+  spec wanted = steps[..at] + [step] + steps[at..]
+  claim if succeeds { result == wanted }
+  claim succeeds == (steps.size < 60 and keeps_turns(wanted))
+
+  // There's always room at the end for more work, until the garment is full.
+  claim if at == steps.size < 60 and step.done is none { succeeds }
 
   if steps.size >= max_steps {
     fail calls.invalid("A garment can have up to {max_steps} steps.")
@@ -77,6 +91,10 @@ pub fn with_added(steps: Steps, at: Size, step: Step) -> Steps {
 pub fn with_changed(steps: Steps, at: Size, outline: Outline) -> Steps {
   require at < steps.size
   claim never panics
+  spec wanted = steps[..at] + [rewritten(steps[at], outline)] + steps[at + 1..]
+  spec keeps_kind = outline.is_fitting == steps[at].is_fitting
+  claim if succeeds { result == wanted }
+  claim succeeds == (keeps_kind or (steps[at].done is none and keeps_turns(wanted)))
 
   // Otherwise a tick could pass for a fitting that never happened.
   if steps[at].is_done() and outline.is_fitting != steps[at].is_fitting {
@@ -91,6 +109,7 @@ pub fn with_changed(steps: Steps, at: Size, outline: Outline) -> Steps {
 pub fn with_removed(steps: Steps, at: Size) -> Steps {
   require at < steps.size
   claim never panics
+  claim result == steps[..at] + steps[at + 1..]
 
   var changed: List<Step> = copy steps
   _ = changed.remove(at)
@@ -101,6 +120,11 @@ pub fn with_removed(steps: Steps, at: Size) -> Steps {
 pub fn with_moved(steps: Steps, at: Size, before: Int?) -> Steps {
   require at < steps.size
   claim never panics
+  claim if succeeds { result == moved(steps, at, before) }
+  claim succeeds == (moved(steps, at, before) is some(wanted) and keeps_turns(wanted))
+
+  // No step is lost or repeated, and no tick or record is either.
+  claim if succeeds { is_permutation(result, steps) }
 
   if before == steps[at].id { return steps }
   var changed: List<Step> = copy steps
@@ -110,6 +134,9 @@ pub fn with_moved(steps: Steps, at: Size, before: Int?) -> Steps {
 }
 
 fn checked(take steps: List<Step>) -> Steps {
+  claim succeeds == keeps_turns(old steps)
+  claim if succeeds { result == old steps }
+
   for at, step in steps {
     if step.is_done() and holdup(steps, at) is some(earlier) {
       fail calls.invalid(
@@ -119,4 +146,32 @@ fn checked(take steps: List<Step>) -> Steps {
   }
 
   steps
+}
+
+// ## What the claims mean
+// These don't call the code above, so a slip there can't change them too.
+
+// Whatever is done has no unrecorded fitting before it, and nothing undone if it's a fitting.
+pub spec fn keeps_turns(steps: [Step]) -> Bool {
+  every later in 0..steps.size {
+    every earlier in 0..later {
+      if steps[later].done is not none and steps[earlier].done is none {
+        not steps[earlier].is_fitting and not steps[later].is_fitting
+      }
+    }
+  }
+}
+
+// A step keeps its id, and its tick or record.
+pub spec fn rewritten(step: Step, outline: Outline) -> Step {
+  Step { ..step, title: outline.title, minutes: outline.minutes, is_fitting: outline.is_fitting }
+}
+
+// The other steps keep their order. This is none if no step has the id `before`.
+pub spec fn moved(steps: [Step], at: Size, before: Int?) -> [Step]? {
+  others = steps[..at] + steps[at + 1..]
+  id = before else return others + [steps[at]]
+  if id == steps[at].id { return steps }
+  to = try others.find_where(other => other.id == id)
+  others[..to] + [steps[at]] + others[to..]
 }

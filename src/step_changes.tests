@@ -50,3 +50,16 @@ test "a garment has up to 60 steps" {
   full = with_added(steps_like("s1 ".repeat(59)), 59, new_seam)
   expect with_added(full, 60, new_seam) fails e and e.message.contains("up to 60 steps")
 }
+
+test "a step is removed with its tick, and the others keep theirs" {
+  steps = steps_like("x1 r2 x3 f4 s5")
+  expect with_removed(steps, 1) == [steps[0], steps[2], steps[3], steps[4]]
+  expect with_removed(steps_like("f1"), 0).is_empty()
+}
+
+test "a fitting that's removed, moved or changed to sewing frees the steps after it" {
+  steps = steps_like("x1 f1 s1")
+  expect with_done(with_removed(steps, 1), 1, some_tick()) succeeds
+  expect with_done(with_moved(steps, 1, before: none), 1, some_tick()) succeeds
+  expect with_done(with_changed(steps, 1, Outline.of_step(new_seam)), 2, some_tick()) succeeds
+}
