@@ -33,12 +33,32 @@ pub fn plan(garments: [Garment], visitors: [Text], minutes: Size) -> Plan {
     total_work(result.to_fit) + work(left_out) > minutes
   }
 
-  // The spare time only goes to garments that it will finish.
-  claim every extra in result.to_finish { not needs_fitting(extra) }
+  // Equals keep their order.
+  claim result.to_fit + result.out_of_reach == in_turn(
+    garments.filter(garment => needs_fitting(garment) and visitors.has(garment.wearer_id))
+  )
+
+  // The spare time goes to the garments that only need sewing, each in its turn, and stops only
+  // when no other would fit.
+  spec finishable = in_turn(garments.filter(only_needs_sewing))
+  claim result.to_finish.size <= finishable.size
+    and result.to_finish == finishable[..result.to_finish.size]
+  claim every i in result.to_finish.size..finishable.size {
+    total_work(result.to_fit) + total_work(result.to_finish) + work(finishable[i]) > minutes
+  }
+
+  // She's never told to finish one that's finished, needs a fitting or isn't listed, or one twice.
+  claim every extra in result.to_finish {
+    any step in extra.steps { step.done is none }
+  }
+
+  claim every extra in result.to_finish {
+    not needs_fitting(extra) and result.to_finish.count_of(extra) <= garments.count_of(extra)
+  }
 
   wanted = garments.filter(garment => needs_fitting(garment) and visitors.has(garment.wearer_id))
   fittings = shortest_first(wanted, minutes)
-  unfinished = garments.filter(garment => not needs_fitting(garment) and work(garment) > 0)
+  unfinished = garments.filter(only_needs_sewing)
   Plan {
     to_fit: fittings.chosen,
     out_of_reach: fittings.left_out,
@@ -55,6 +75,7 @@ data Choice { chosen: List<Garment>, left_out: List<Garment>, spare: Int }
 fn shortest_first(garments: [Garment], minutes: Int) -> Choice {
   require minutes >= 0
   claim is_permutation(result.chosen + result.left_out, garments)
+  claim result.chosen + result.left_out == in_turn(garments)
   claim every chosen in result.chosen { garments.has(chosen) }
   claim result.spare >= 0 and total_work(result.chosen) + result.spare == minutes
   claim every i in 1..result.chosen.size { work(result.chosen[i - 1]) <= work(result.chosen[i]) }
@@ -64,7 +85,7 @@ fn shortest_first(garments: [Garment], minutes: Int) -> Choice {
 
   claim every other in result.left_out { work(other) > result.spare }
 
-  queue = garments.sorted_by(work)
+  queue = in_turn(garments)
   var count = 0, spare = minutes
   while count < queue.size and work(queue[count]) <= spare {
     invariant 0 <= count <= queue.size
@@ -75,6 +96,26 @@ fn shortest_first(garments: [Garment], minutes: Int) -> Choice {
   }
 
   Choice { chosen: queue[..count], left_out: queue[count..], spare }
+}
+
+// The shortest goes first. Of two with the same work, it's the one that's earlier on the list.
+fn in_turn(garments: [Garment]) -> List<Garment> {
+  claim is_permutation(result, garments)
+  claim every later in 0..result.size {
+    every earlier in 0..later { work(result[earlier]) <= work(result[later]) }
+  }
+
+  claim keeps_ties(result, garments, (a, b) => work(a) < work(b))
+
+  garments.sorted_by(work)
+}
+
+fn only_needs_sewing(garment: Garment) -> Bool {
+  claim result
+    == ((any step in garment.steps { step.done is none })
+      and (every step in garment.steps { step.done is not none or not step.is_fitting }))
+
+  not needs_fitting(garment) and work(garment) > 0
 }
 
 fn needs_fitting(garment: Garment) -> Bool { next_fitting(garment.steps) is not none }

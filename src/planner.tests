@@ -37,6 +37,20 @@ test "finishing only gets the time that the fittings leave" {
   expect ids(plan(work_list(), ["ann"], 110).to_finish) == ["apron"]
 }
 
+test "spare time finishes anyone's garments, shortest first, and the older of two equals first" {
+  garments = [
+    garment("quilt", "ann", sketch("s50")),
+    garment("old", "bo", sketch("x5 r5 s10 s10")),
+    garment("finished", "ann", sketch("x5 r5")),
+    garment("new", "ann", sketch("s20 x90")),
+    garment("empty", "ann", sketch("")),
+    garment("bib", "bo", sketch("s1")),
+  ]
+  expect ids(plan(garments, ["ann"], 91).to_finish) == ["bib", "old", "new", "quilt"]
+  expect ids(plan(garments, [], 40).to_finish) == ["bib", "old"]
+  expect plan(garments, [], 0).to_finish.is_empty()
+}
+
 test "a garment that's ready needs no time, and the older of two equals goes first" {
   twins = [garment("old", "ann", sketch("s30 f5")), garment("new", "ann", sketch("s30 f5"))]
   expect ids(plan(twins, ["ann"], 59).to_fit) == ["old"]
