@@ -1,8 +1,13 @@
+import calls { Edit, Seen }
+import tasks
 import server/scenarios { TestClient, kill, start, wait }
+import ../share/steps { StepMinutes }
 import ./main { march, play }
+import ./outlines
 import ./progress { Place, record, tick }
 import ./scenes/family
 import ./scenes/family { Family }
+import ./step_changes { Outline }
 import ./visits { come }
 
 with scenarios
@@ -96,5 +101,102 @@ test "ticking a step that's already ticked doesn't use her time again" {
     home.rosa.send(Server.planning.set_time(march(6), 2, none))
     tick(home.rosa, home.sundress, [1])
     expect overview_of(home.rosa, march(6)).budget?.left == 120
+  })
+}
+
+// The sundress's first step, of 60 minutes, was ticked before any time was entered. Its next two
+// take 75 and 45.
+fn sundress_step(home: Family, id: Int) -> Step {
+  home.rosa.send(Server.garments.one(home.sundress)).steps.first_where(step => step.id == id)
+    else panic("it has no such step")
+}
+
+fn remove_step(home: Family, id: Int) {
+  home.rosa.send(Server.outlines.remove(home.sundress, Seen.of(sundress_step(home, id))))
+}
+
+fn set_minutes(home: Family, step_id: Int, minutes: StepMinutes) {
+  was = Outline.of_step(sundress_step(home, step_id))
+  place = Place { garment_id: home.sundress, step_id }
+  _ = home.rosa.send(Server.outlines.change(place, Edit.of(was, Outline { ..was, minutes })))
+}
+
+fn left_on(home: Family, day: time.Day) -> Int? { overview_of(home.rosa, march(day)).budget?.left }
+
+test "removing a ticked step gives back only the time that it took" {
+  play(() => {
+    home = family_with_visits()
+    home.rosa.send(Server.planning.set_time(march(6), none, 130))
+    tick(home.rosa, home.sundress, [2, 3])
+    remove_step(home, 1)
+    expect left_on(home, 6) == 10
+    remove_step(home, 2)
+    after = overview_of(home.rosa, march(6))
+    expect after.budget == Budget { entered: 130, sewn: 45, left: 85 }
+    expect titles(after.plan.to_fit) == ["Linen sundress", "Wool skirt"]
+  })
+}
+
+test "removing a garment gives back the time that its steps took" {
+  play(() => {
+    home = family_with_visits()
+    home.rosa.send(Server.planning.set_time(march(6), none, 130))
+    tick(home.rosa, home.sundress, [2, 3])
+    sundress = home.rosa.send(Server.garments.one(home.sundress))
+    home.rosa.send(Server.garments.remove(Seen.of(sundress)))
+    expect left_on(home, 6) == 130
+  })
+}
+
+test "a ticked step counts for the minutes that it has now" {
+  play(() => {
+    home = family_with_visits()
+    home.rosa.send(Server.planning.set_time(march(6), none, 130))
+    tick(home.rosa, home.sundress, [2])
+    set_minutes(home, 1, 500)
+    set_minutes(home, 3, 40)
+    expect left_on(home, 6) == 55
+    set_minutes(home, 2, 20)
+    expect titles(overview_of(home.rosa, march(6)).plan.to_fit) == ["Linen sundress", "Wool skirt"]
+    expect left_on(home, 6) == 110
+    set_minutes(home, 2, 131)
+    overrun = overview_of(home.rosa, march(6))
+    expect overrun.budget == Budget { entered: 130, sewn: 131, left: 0 }
+    expect overrun.plan.to_fit.is_empty()
+  })
+}
+
+test "a tick comes off each day whose time was entered before it" {
+  play(() => {
+    home = family_with_visits()
+    home.rosa.send(Server.planning.set_time(march(6), none, 200))
+    tick(home.rosa, home.sundress, [2])
+    home.rosa.send(Server.planning.set_time(march(13), none, 300))
+    expect left_on(home, 6) == 125 and left_on(home, 13) == 300
+    tick(home.rosa, home.sundress, [3])
+    expect left_on(home, 6) == 80 and left_on(home, 13) == 255
+
+    home.rosa.send(Server.planning.set_time(march(6), none, 90))
+    expect left_on(home, 6) == 90 and left_on(home, 13) == 255
+    home.rosa.send(
+      Server.progress.set_ticked(Place { garment_id: home.sundress, step_id: 3 }, false)
+    )
+    expect left_on(home, 6) == 90 and left_on(home, 13) == 300
+  })
+}
+
+test "two devices that tick at once use up each step's minutes just once" {
+  play(() => {
+    home = family_with_visits()
+    home.rosa.send(Server.planning.set_time(march(6), none, 200))
+    ticks = [2, 3, 2].map(step_id => {
+      Server.progress.set_ticked(Place { garment_id: home.sundress, step_id }, true)
+    })
+
+    simulate(only: [], () => {
+      replies = tasks.map_index(3, i => home.rosa.post_call(ticks[i]))
+      expect replies.all(reply => reply.status() == 200)
+      expect left_on(home, 6) == 80
+    })
   })
 }
