@@ -8,6 +8,7 @@ import server/backend { Staff, User }
 import server/private_rows { Private }
 import ./roles { Role }
 import ./state { Garment, Person, SewingTime, State, Visit }
+import ./terms { may_see }
 
 fn is_sewer(user: User) -> Bool { user.role >= Role.sewer.rank() }
 
@@ -20,6 +21,11 @@ fn acts_for(db: State, user: User, person_id: Str) -> Bool {
 
 // Returns the user's own entry on the list of people, with its id.
 pub fn own_person(db: State, user: User) -> (Text, Person) {
+  claim if succeeds { db.people.row(result.0) == result.1 and result.1.account_id == user.id }
+  claim every id: Text {
+    if db.people.row(id)?.account_id == user.id { succeeds and result.0 == id }
+  }
+
   db.people.find(it => it.account, user.id) else fail calls.forbidden("You aren't on the list.")
 }
 
@@ -81,6 +87,17 @@ pub fn change_garment(
 
 // Returns the visits that the user may see, each with its person's id and its day.
 pub fn visits(db: State, user: User) -> List<((Text, Date), Visit)> {
+  claim if succeeds {
+    every (key, visit) in result { db.visits.row(key) == visit and may_see(db, user, key.0) }
+  }
+  claim if succeeds {
+    every key: (Text, Date) {
+      if db.visits.row(key) is not none and may_see(db, user, key.0) {
+        any entry in result { entry.0 == key }
+      }
+    }
+  }
+
   if is_sewer(user) { return db.visits.all().to_list() }
   db.visits.all().under(own_person(db, user).0).to_list()
 }

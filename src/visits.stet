@@ -6,6 +6,7 @@ import ../share/steps { Note }
 import ../share/visiting
 import ./access
 import ./state { State }
+import ./terms { may_see }
 import ./today
 
 pub data Arrangement { day: Date, note: Note = "" }
@@ -13,8 +14,21 @@ pub data Visit { person_id: Text, name: Text, day: Date, note: Note }
 
 // Returns the visits that the user may see from this day on, soonest first.
 pub fn from_day(db: State, user: User, first_day: Date) -> List<Visit> {
+  claim if succeeds { are_visits_from(result, db, user, first_day) }
+
   var visits = List<Visit>()
-  for ((person_id, day), saved) in access.visits(db, user) {
+  rows = access.visits(db, user)
+  for at, ((person_id, day), saved) in rows {
+    invariant every visit in visits {
+      may_see(db, user, visit.person_id) and visit.day >= first_day and is_as_saved(visit, db)
+    }
+
+    invariant every i in 0..at {
+      if rows[i].0.1 >= first_day {
+        any visit in visits { visit.person_id == rows[i].0.0 and visit.day == rows[i].0.1 }
+      }
+    }
+
     if day < first_day { continue }
     name = access.person(db, user, person_id).name
     visits.push(Visit { person_id, name, day, note: saved.note })
@@ -24,6 +38,8 @@ pub fn from_day(db: State, user: User, first_day: Date) -> List<Visit> {
 }
 
 export query upcoming(user: User, now: Now, zone: ServerZone, db: State) -> List<Visit> {
+  claim if succeeds { are_visits_from(result, db, user, today.date(now, zone)) }
+
   from_day(db, user, today.date(now, zone))
 }
 
@@ -73,4 +89,28 @@ fn book(edit db: State, user: User, person_id: Str, arrangement: Arrangement, cu
 
   if visiting.objection(day, current_day) is some(why) { fail calls.invalid(why, field: "day") }
   db.visits.insert((person_id, day), state.Visit { note })
+}
+
+// The list has every visit that the user may see from this day on, soonest first, and no other.
+pub spec fn are_visits_from(list: [Visit], db: State, user: User, first_day: Date) -> Bool {
+  has_no_other = every visit in list {
+    may_see(db, user, visit.person_id) and visit.day >= first_day and is_as_saved(visit, db)
+  }
+
+  has_every_one = every key: (Text, Date) {
+    if db.visits.row(key) is not none and may_see(db, user, key.0) and key.1 >= first_day {
+      any visit in list { visit.person_id == key.0 and visit.day == key.1 }
+    }
+  }
+
+  is_soonest_first = every later in 0..list.size {
+    every earlier in 0..later { list[earlier].day <= list[later].day }
+  }
+
+  has_no_other and has_every_one and is_soonest_first
+}
+
+spec fn is_as_saved(visit: Visit, db: State) -> Bool {
+  db.visits.row((visit.person_id, visit.day))?.note == visit.note
+    and db.people.row(visit.person_id)?.name == visit.name
 }

@@ -1,0 +1,12 @@
+// The terms in which claims speak of the saved data. None of this is built, and none of it calls
+// access.stet, so a slip there can't change a claim along with the code.
+import server/backend { User }
+import ./roles { Role }
+import ./state { State }
+
+pub spec fn is_sewer(user: User) -> Bool { user.role >= Role.sewer.rank() }
+
+// The sewer may see what's anyone's, and a wearer only what's their own.
+pub spec fn may_see(db: State, user: User, person_id: Str) -> Bool {
+  is_sewer(user) or (db.people.row(person_id) is some(person) and person.account_id == user.id)
+}
