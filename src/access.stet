@@ -8,7 +8,7 @@ import server/backend { Staff, User }
 import server/private_rows { Private }
 import ./roles { Role }
 import ./state { Garment, Person, SewingTime, State, Visit }
-import ./terms { may_see }
+import ./terms { inside, may_see, saved_garment }
 
 fn is_sewer(user: User) -> Bool { user.role >= Role.sewer.rank() }
 
@@ -21,7 +21,10 @@ fn acts_for(db: State, user: User, person_id: Str) -> Bool {
 
 // Returns the user's own entry on the list of people, with its id.
 pub fn own_person(db: State, user: User) -> (Text, Person) {
-  claim if succeeds { db.people.row(result.0) == result.1 and result.1.account_id == user.id }
+  claim if succeeds {
+    db.people.row(result.0) == result.1 and result.1.account_id == user.id
+  }
+
   claim every id: Text {
     if db.people.row(id)?.account_id == user.id { succeeds and result.0 == id }
   }
@@ -45,6 +48,7 @@ pub fn open(db: State, user: User, stored: Private<Garment>) -> Garment? {
   claim (result is not none)
     == (user.role >= Role.sewer.rank()
       or (db.people.row(stored.owner) is some(wearer) and wearer.account_id == user.id))
+  claim if result is not none { result == inside(stored) }
 
   if not acts_for(db, user, stored.owner) { return none }
   copy stored.read(private_rows.read_as(stored.owner))
@@ -61,13 +65,43 @@ fn find_garment(db: State, user: User, id: Str) -> Opened? {
 
 // Returns the garments that the user may see, in the order that they were added.
 pub fn garments(db: State, user: User) -> List<Opened> {
+  claim if succeeds {
+    every opened in result {
+      may_see(db, user, opened.wearer_id)
+        and db.garments.row(opened.id)?.owner == opened.wearer_id
+        and saved_garment(db, opened.id) == opened.garment
+    }
+  }
+
+  claim if succeeds {
+    every id: Text {
+      if db.garments.row(id) is some(stored) and may_see(db, user, stored.owner) {
+        any opened in result { opened.id == id }
+      }
+    }
+  }
+
+  claim if succeeds {
+    every later in 0..result.size {
+      every earlier in 0..later { result[earlier].id < result[later].id }
+    }
+  }
+
   ids = if is_sewer(user) {
     db.garments.all().keys()
   } else {
     db.garments.all_with_key(it => it.wearer, own_person(db, user).0).keys()
   }
 
-  ids.filter_map(id => find_garment(db, user, id))
+  prove every later in 0..ids.size {
+    every earlier in 0..later { ids[earlier] < ids[later] }
+  }
+
+  prove every id in ids { find_garment(db, user, id)?.id == id }
+  found = ids.filter_map(id => find_garment(db, user, id))
+  prove found.size == ids.size
+  prove every i in 0..ids.size { found[i].id == ids[i] }
+  found
 }
 
 // Saves a change to a garment, and returns it as it was saved.
@@ -90,6 +124,7 @@ pub fn visits(db: State, user: User) -> List<((Text, Date), Visit)> {
   claim if succeeds {
     every (key, visit) in result { db.visits.row(key) == visit and may_see(db, user, key.0) }
   }
+
   claim if succeeds {
     every key: (Text, Date) {
       if db.visits.row(key) is not none and may_see(db, user, key.0) {

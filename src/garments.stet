@@ -7,6 +7,7 @@ import ../share/steps { Step }
 import ./access
 import ./state { State }
 import ./step_changes { Outline }
+import ./terms { may_see, saved_garment }
 import ./usual_steps
 
 pub type Notes = state.Notes
@@ -35,12 +36,24 @@ fn shown(db: State, user: User, opened: access.Opened) -> Garment {
 
 // Returns all that the user may see, in the order that they were added.
 pub fn visible_to(db: State, user: User) -> List<Garment> {
+  claim if succeeds { are_garments_for(result, db, user) }
+
   access.garments(db, user).map(opened => shown(db, user, opened))
 }
 
-export query list(user: User, db: State) -> List<Garment> { visible_to(db, user) }
+export query list(user: User, db: State) -> List<Garment> {
+  claim if succeeds { are_garments_for(result, db, user) }
+
+  visible_to(db, user)
+}
 
 export query one(user: User, db: State, id: Text) -> Garment {
+  claim succeeds
+    == (db.garments.row(id) is some(stored)
+      and may_see(db, user, stored.owner)
+      and db.people.row(stored.owner) is not none)
+  claim if succeeds { result.id == id and is_as_saved(result, db) }
+
   shown(db, user, access.garment(db, user, id))
 }
 
@@ -90,4 +103,33 @@ export mutation change_notes(sewer: Staff, edit db: State, id: Text, notes: Edit
   access.change_garment(edit db, sewer, id, garment => {
     garment.notes = notes.over(garment.notes)
   }).notes
+}
+
+// The list has every garment that the user may see, once each and in order of id, and no other.
+pub spec fn are_garments_for(list: [Garment], db: State, user: User) -> Bool {
+  has_no_other = every garment in list {
+    may_see(db, user, garment.wearer_id) and is_as_saved(garment, db)
+  }
+
+  has_every_one = every id: Text {
+    if db.garments.row(id) is some(stored) and may_see(db, user, stored.owner) {
+      any garment in list { garment.id == id }
+    }
+  }
+
+  is_oldest_first = every later in 0..list.size {
+    every earlier in 0..later { list[earlier].id < list[later].id }
+  }
+
+  has_no_other and has_every_one and is_oldest_first
+}
+
+// This settles each field, and never reads the notes.
+spec fn is_as_saved(garment: Garment, db: State) -> Bool {
+  Garment { id, wearer_id, wearer, details, steps } = garment
+  db.garments.row(id)?.owner == wearer_id
+    and db.people.row(wearer_id)?.name == wearer
+    and saved_garment(db, id) is some(saved)
+    and saved.details == details
+    and saved.steps == steps
 }
