@@ -120,4 +120,4 @@ fn only_needs_sewing(garment: Garment) -> Bool {
 
 fn needs_fitting(garment: Garment) -> Bool { next_fitting(garment.steps) is not none }
 fn work(garment: Garment) -> Int { open_minutes(garment.steps) }
-spec fn total_work(garments: [Garment]) -> Int { garments.sum(work) }
+pub spec fn total_work(garments: [Garment]) -> Int { garments.sum(work) }

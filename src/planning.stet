@@ -8,6 +8,7 @@ import ./garments
 import ./garments { Garment }
 import ./planner
 import ./planner { Plan }
+import ./roles { Role }
 import ./state { SewingTime, State }
 import ./today
 import ./visits
@@ -35,25 +36,78 @@ export query overview(
   db: State,
   picked: Date?,
 ) -> Overview {
+  // The server only lets in a sewer, which the proof isn't told.
+  spec is_answered = succeeds and sewer.role >= Role.sewer.rank()
+
+  // The plan is for the day that she picked, if anyone comes then, or else for the next visit.
+  claim if is_answered {
+    is_day_to_plan(result.day, db, picked, today.date(now, zone))
+  }
+
+  // Her time is what she entered for that day, less the sewing on any garment since.
+  claim if is_answered {
+    match time_entered(db, result.day) {
+      none => result.budget is none
+      some(entered) => result.budget is some(budget)
+        and is_what_remains(budget, entered, garments.visible_to(db, User.of_staff(sewer)))
+    }
+  }
+
+  // The planner gets the whole work list, that day's visitors and the time that's left.
+  claim if is_answered {
+    result.plan == planner.plan(
+      garments.visible_to(db, User.of_staff(sewer)),
+      visitors_on(result.day, result.upcoming),
+      result.budget?.left else 0,
+    )
+  }
+
+  claim if is_answered {
+    every id: Text {
+      visitors_on(result.day, result.upcoming).has(id) == comes(db, id, result.day)
+    }
+  }
+
+  // She's never given more work than she has time for, or a fitting with someone who isn't there.
+  claim if is_answered {
+    planner.total_work(result.plan.to_fit) + planner.total_work(result.plan.to_finish)
+      <= (result.budget?.left else 0)
+  }
+
+  claim if is_answered {
+    every garment in result.plan.to_fit { comes(db, garment.wearer_id, result.day) }
+  }
+
+  claim if is_answered {
+    every garment in result.plan.stuck { not comes(db, garment.wearer_id, result.day) }
+  }
+
   (user, current_day) = (User.of_staff(sewer), today.date(now, zone))
   upcoming = visits.from_day(db, user, current_day)
   day = if upcoming.any(visit => visit.day == picked) { picked } else { upcoming.first()?.day }
-  visitors = upcoming.filter(visit => visit.day == day).map(visit => copy visit.person_id)
+  visitors = visitors_on(day, upcoming)
   work_list = garments.visible_to(db, user)
   budget = access.sewing_time(db, sewer, day).map(entered => count_down(entered, work_list))
   plan = planner.plan(work_list, visitors, budget?.left else 0)
   Overview { today: current_day, upcoming, day, budget, plan }
 }
 
+fn visitors_on(day: Date?, upcoming: [Visit]) -> List<Text> {
+  upcoming.filter(visit => visit.day == day).map(visit => copy visit.person_id)
+}
+
 // Without this, each tick would free its minutes for more work, and the plan would never end.
 fn count_down(entered: SewingTime, work_list: [Garment]) -> Budget {
   claim result.left <= entered.minutes
+  claim is_what_remains(result, entered, work_list)
 
   sewn = work_list.sum(garment => minutes_ticked_since(garment.steps, entered.at))
   Budget { entered: entered.minutes, sewn, left: max(0, entered.minutes - sewn) }
 }
 
 fn minutes_ticked_since(steps: [Step], since: Moment) -> Int {
+  claim result == steps.sum(step => time_used(step, since))
+
   steps
     .filter(step => not step.is_fitting and step.done is some(done) and done.at >= since)
     .sum(step => step.minutes)
@@ -69,6 +123,13 @@ export mutation set_time(
   hours: Hours?,
   minutes: Minutes?,
 ) {
+  claim if succeeds {
+    db.sewing_times.differs_only_at(old db.sewing_times, day)
+      and db.sewing_times.row(day) is some(saved)
+      and saved.minutes == 60 * (hours else 0) + (minutes else 0)
+      and saved.at == now
+  }
+
   current_day = today.date(now, zone)
   if day < current_day { fail calls.invalid("That day has already passed.") }
   if not visits.from_day(db, User.of_staff(sewer), day).any(visit => visit.day == day) {
@@ -77,4 +138,40 @@ export mutation set_time(
 
   if hours is none and minutes is none { fail calls.invalid("Enter some hours or minutes.") }
   db.sewing_times.put(day, SewingTime { minutes: (hours else 0) * 60 + (minutes else 0), at: now })
+}
+
+// ## What the claims mean
+
+spec fn comes(db: State, person_id: Str, day: Date?) -> Bool {
+  day is some(date) and db.visits.row((person_id, date)) is not none
+}
+
+spec fn time_entered(db: State, day: Date?) -> SewingTime? { db.sewing_times.row(try day) }
+
+spec fn is_day_to_plan(day: Date?, db: State, picked: Date?, current_day: Date) -> Bool {
+  planned = day
+    else return every key: (Text, Date) { db.visits.row(key) is none or key.1 < current_day }
+  can_be_picked = picked is some(date)
+    and date >= current_day
+    and any id: Text { comes(db, id, picked) }
+  is_next = every key: (Text, Date) {
+    db.visits.row(key) is none or not (current_day <= key.1 < planned)
+  }
+
+  planned >= current_day
+    and (any id: Text { comes(db, id, day) })
+    and if can_be_picked { day == picked } else { is_next }
+}
+
+spec fn is_what_remains(budget: Budget, entered: SewingTime, work_list: [Garment]) -> Bool {
+  sewn = work_list.sum(garment => garment.steps.sum(step => time_used(step, entered.at)))
+  budget.entered == entered.minutes
+    and budget.sewn == sewn
+    and budget.left == if sewn < entered.minutes { entered.minutes - sewn } else { 0 }
+}
+
+// A fitting's minutes are spent during the visit, and an earlier tick's were already gone.
+spec fn time_used(step: Step, since: Moment) -> Int {
+  done = step.done else return 0
+  if step.is_fitting or done.at < since { 0 } else { step.minutes }
 }
