@@ -133,6 +133,12 @@ pub fn visits(db: State, user: User) -> List<((Text, Date), Visit)> {
     }
   }
 
+  claim if succeeds {
+    every later in 0..result.size {
+      every earlier in 0..later { result[earlier].0 != result[later].0 }
+    }
+  }
+
   if is_sewer(user) { return db.visits.all().to_list() }
   db.visits.all().under(own_person(db, user).0).to_list()
 }

@@ -85,6 +85,7 @@ fn pry(outsider: TestClient, garment_id: Str) {
 }
 
 // This lists what a wearer may use, so that a route that's added later has to refuse them too.
+// If you add one here, add it to privacy.stet as well.
 const only_for_the_sewer = """
   /_calls/* except /_calls/account/* /_calls/reset/* /_calls/sign_out /_calls/garments/list
   /_calls/garments/one /_calls/session /_calls/today/get /_calls/visits/*

@@ -7,7 +7,7 @@ import ../share/steps { Step }
 import ./access
 import ./state { State }
 import ./step_changes { Outline }
-import ./terms { may_see, saved_garment }
+import ./terms { is_on_the_list, is_sewer, may_see, saved_garment }
 import ./usual_steps
 
 pub type Notes = state.Notes
@@ -37,6 +37,12 @@ fn shown(db: State, user: User, opened: access.Opened) -> Garment {
 // Returns all that the user may see, in the order that they were added.
 pub fn visible_to(db: State, user: User) -> List<Garment> {
   claim if succeeds { are_garments_for(result, db, user) }
+
+  // privacy.stet needs these to show that there's only one reply that a wearer can get.
+  claim if not is_sewer(user) { succeeds == is_on_the_list(db, user) }
+  claim if not is_sewer(user) and fails refusal {
+    refusal == calls.forbidden("You aren't on the list.")
+  }
 
   access.garments(db, user).map(opened => shown(db, user, opened))
 }

@@ -12,6 +12,10 @@ pub spec fn may_see(db: State, user: User, person_id: Str) -> Bool {
   is_sewer(user) or (db.people.row(person_id) is some(person) and person.account_id == user.id)
 }
 
+pub spec fn is_on_the_list(db: State, user: User) -> Bool {
+  any id: Text { db.people.row(id)?.account_id == user.id }
+}
+
 pub spec fn inside(stored: Private<Garment>) -> Garment? {
   stored.read(private_rows.read_as(stored.owner))
 }

@@ -6,7 +6,7 @@ import ../share/steps { Note }
 import ../share/visiting
 import ./access
 import ./state { State }
-import ./terms { may_see }
+import ./terms { is_on_the_list, is_sewer, may_see }
 import ./today
 
 pub data Arrangement { day: Date, note: Note = "" }
@@ -16,11 +16,28 @@ pub data Visit { person_id: Text, name: Text, day: Date, note: Note }
 pub fn from_day(db: State, user: User, first_day: Date) -> List<Visit> {
   claim if succeeds { are_visits_from(result, db, user, first_day) }
 
+  // privacy.stet needs these to show that there's only one reply that a wearer can get.
+  claim if not is_sewer(user) and succeeds {
+    every later in 0..result.size {
+      every earlier in 0..later { result[earlier].person_id == result[later].person_id }
+    }
+  }
+
+  claim if not is_sewer(user) { succeeds == is_on_the_list(db, user) }
+  claim if not is_sewer(user) and fails refusal {
+    refusal == calls.forbidden("You aren't on the list.")
+  }
+
   var visits = List<Visit>()
   rows = access.visits(db, user)
   for at, ((person_id, day), saved) in rows {
     invariant every visit in visits {
       may_see(db, user, visit.person_id) and visit.day >= first_day and is_as_saved(visit, db)
+    }
+
+    invariant has_no_repeats(visits)
+    invariant every visit in visits {
+      every i in at..rows.size { rows[i].0 != (visit.person_id, visit.day) }
     }
 
     invariant every i in 0..at {
@@ -91,7 +108,8 @@ fn book(edit db: State, user: User, person_id: Str, arrangement: Arrangement, cu
   db.visits.insert((person_id, day), state.Visit { note })
 }
 
-// The list has every visit that the user may see from this day on, soonest first, and no other.
+// The list has every visit that the user may see from this day on, once and soonest first, and no
+// other.
 pub spec fn are_visits_from(list: [Visit], db: State, user: User, first_day: Date) -> Bool {
   has_no_other = every visit in list {
     may_see(db, user, visit.person_id) and visit.day >= first_day and is_as_saved(visit, db)
@@ -107,7 +125,15 @@ pub spec fn are_visits_from(list: [Visit], db: State, user: User, first_day: Dat
     every earlier in 0..later { list[earlier].day <= list[later].day }
   }
 
-  has_no_other and has_every_one and is_soonest_first
+  has_no_other and has_every_one and is_soonest_first and has_no_repeats(list)
+}
+
+spec fn has_no_repeats(list: [Visit]) -> Bool {
+  every later in 0..list.size {
+    every earlier in 0..later {
+      list[earlier].person_id != list[later].person_id or list[earlier].day != list[later].day
+    }
+  }
 }
 
 spec fn is_as_saved(visit: Visit, db: State) -> Bool {
