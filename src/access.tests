@@ -1,8 +1,8 @@
-import calls { Edit }
+import calls { Edit, Seen }
 import server/access_test { Customer }
 import server/scenarios { TestClient, anonymous }
 import server/two_worlds
-import ../share/steps { Note, Title }
+import ../share/steps { Note, Title, some_tick }
 import ./account { as_sewer }
 import ./garments { add_skirt }
 import ./main { march, play }
@@ -82,6 +82,7 @@ fn pry(outsider: TestClient, garment_id: Str) {
   outline = Outline { title: "Cut out the pieces", minutes: 30, is_fitting: false }
   _ = outsider.post_call(Server.outlines.change(place, Edit.of(outline, outline)))
   _ = outsider.post_call(Server.progress.record_fitting(place, Fitting { day: march(1) }))
+  _ = outsider.post_call(Server.progress.undo_fitting(place, Seen.of(some_tick())))
 }
 
 // This lists what a wearer may use, so that a route that's added later has to refuse them too.
