@@ -8,7 +8,7 @@ import server/backend { Staff, User }
 import server/private_rows { Private }
 import ./roles { Role }
 import ./state { Garment, Person, SewingTime, State, Visit }
-import ./terms { inside, may_see, saved_garment }
+import ./terms { changes_just_garment, inside, may_see, saved_garment }
 
 fn is_sewer(user: User) -> Bool { user.role >= Role.sewer.rank() }
 
@@ -55,6 +55,13 @@ pub fn open(db: State, user: User, stored: Private<Garment>) -> Garment? {
 }
 
 pub fn garment(db: State, user: User, id: Str) -> Opened {
+  claim succeeds == (db.garments.row(id) is some(stored) and may_see(db, user, stored.owner))
+  claim if succeeds {
+    result.id == id
+      and db.garments.row(id)?.owner == result.wearer_id
+      and identical(saved_garment(db, id), some(result.garment))
+  }
+
   find_garment(db, user, id) else fail calls.not_found("That garment isn't on the list.")
 }
 
@@ -111,6 +118,10 @@ pub fn change_garment(
   id: Str,
   change: fn(edit Garment) fails calls.CallError,
 ) -> ignorable Garment {
+  claim if succeeds {
+    changes_just_garment(old db, db, id) and saved_garment(db, id) == result
+  }
+
   var opened = garment(db, User.of_staff(sewer), id)
   change(edit opened.garment)
   db.garments.put(id, Private(opened.wearer_id, opened.garment))

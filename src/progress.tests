@@ -149,3 +149,23 @@ test "undoing a fitting doesn't untick a sewing step" with scenarios {
     expect steps_of(rosa, skirt) == before
   })
 }
+
+test "what comes of a fitting goes straight after it, or else nothing is recorded" with scenarios {
+  play(() => {
+    rosa = as_sewer()
+    skirt = add_skirt(rosa, invited("Ann").id)
+    tick(rosa, skirt, [1, 2])
+    seam = Outline { title: "Seam", minutes: 5, is_fitting: false }
+    for _ in 5..59 { rosa.send(Server.outlines.add(skirt, seam)) }
+    fitting = Fitting { day: march(1), alteration_minutes: 25, needs_another: true }
+    recording = Server.progress.record_fitting(Place { garment_id: skirt, step_id: 3 }, fitting)
+    before = steps_of(rosa, skirt)
+    expect rosa.send(recording) fails e and e.message.contains("up to 60 steps")
+    expect steps_of(rosa, skirt) == before
+
+    rosa.send(Server.outlines.remove(skirt, Seen.of(before[58])))
+    rosa.send(recording)
+    expect steps_of(rosa, skirt)[2..6].map(step => (step.minutes, step.is_fitting, step.is_done()))
+      == [(15, true, true), (25, false, false), (15, true, false), (70, false, false)]
+  })
+}

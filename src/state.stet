@@ -34,6 +34,11 @@ pub data Garment { details: Details, steps: Steps = [], steps_added: Int = 0, no
 
 pub fn Garment.add_step(edit self, at: Size, outline: Outline) {
   require at <= @steps.size
+  spec was = old @steps
+  spec wanted = was[..at] + [outline.to_step(old @steps_added + 1)] + was[at..]
+  claim if succeeds { @steps == wanted and @steps_added == old @steps_added + 1 }
+  claim succeeds == (was.size < 60 and step_changes.keeps_turns(wanted))
+  claim @details == old @details and @notes == old @notes
 
   @steps_added += 1
   @steps = step_changes.with_added(@steps, at, outline.to_step(@steps_added))

@@ -14,6 +14,8 @@ pub fn Outline.of_step(step: Step) -> Outline {
 }
 
 pub fn Outline.to_step(self, id: Int) -> Step {
+  claim result.id == id and result.done is none and result == rewritten(result, self)
+
   Step { id, title: @title, minutes: @minutes, is_fitting: @is_fitting }
 }
 

@@ -2,6 +2,7 @@
 // access.stet, so a slip there can't change a claim along with the code.
 import server/backend { User }
 import server/private_rows { Private }
+import ../share/steps { Step }
 import ./roles { Role }
 import ./state { Garment, State }
 
@@ -21,3 +22,29 @@ pub spec fn inside(stored: Private<Garment>) -> Garment? {
 }
 
 pub spec fn saved_garment(db: State, id: Str) -> Garment? { inside(try db.garments.row(id)) }
+
+pub spec fn saved_steps(db: State, id: Str) -> [Step] {
+  garment = saved_garment(db, id) else return []
+  garment.steps
+}
+
+// The garment has the same wearer, and all the other saved data is as it was.
+pub spec fn changes_just_garment(before: State, after: State, id: Str) -> Bool {
+  identical(after, State { ..before, garments: after.garments })
+    and after.garments.differs_only_at(before.garments, id)
+    and before.garments.row(id) is some(was)
+    and after.garments.row(id)?.owner == was.owner
+}
+
+pub spec fn changes_just_steps(before: State, after: State, id: Str, steps: [Step]) -> Bool {
+  changes_just_garment(before, after, id)
+    and saved_garment(before, id) is some(was)
+    and saved_garment(after, id) is some(now)
+    and now.details == was.details
+    and now.notes == was.notes
+    and now.steps == steps
+}
+
+pub spec fn replaced(steps: [Step], at: Int, step: Step) -> [Step] {
+  steps[..at] + [step] + steps[at + 1..]
+}
