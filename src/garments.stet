@@ -7,7 +7,7 @@ import ../share/steps { Step }
 import ./access
 import ./state { State }
 import ./step_changes { Outline }
-import ./terms { is_on_the_list, is_sewer, may_see, saved_garment }
+import ./terms { changes_just_garment, is_on_the_list, is_sewer, may_see, saved_garment }
 import ./usual_steps
 
 pub type Notes = state.Notes
@@ -87,6 +87,12 @@ export mutation add(
 }
 
 export mutation change(sewer: Staff, edit db: State, id: Text, details: Edit<Details>) -> Details {
+  claim if succeeds {
+    changes_just_garment(old db, db, id)
+      and saved_garment(old db, id) is some(was)
+      and saved_garment(db, id) == state.Garment { ..was, details: details.over(was.details) }
+  }
+
   access.change_garment(edit db, sewer, id, garment => {
     garment.details = details.over(garment.details)
   }).details
@@ -106,6 +112,13 @@ export query notes(sewer: Staff, db: State, id: Text) -> Notes {
 }
 
 export mutation change_notes(sewer: Staff, edit db: State, id: Text, notes: Edit<Notes>) -> Notes {
+  // What she writes goes nowhere that a wearer can see.
+  claim if succeeds {
+    changes_just_garment(old db, db, id)
+      and saved_garment(old db, id) is some(was)
+      and saved_garment(db, id) == state.Garment { ..was, notes: notes.over(was.notes) }
+  }
+
   access.change_garment(edit db, sewer, id, garment => {
     garment.notes = notes.over(garment.notes)
   }).notes

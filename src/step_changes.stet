@@ -10,6 +10,8 @@ const max_steps = 60
 pub data Outline { title: Title, minutes: StepMinutes, is_fitting: Bool }
 
 pub fn Outline.of_step(step: Step) -> Outline {
+  claim rewritten(step, result) == step
+
   Outline { title: step.title, minutes: step.minutes, is_fitting: step.is_fitting }
 }
 
