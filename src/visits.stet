@@ -68,6 +68,16 @@ export mutation add(
   person_id: Text,
   arrangement: Arrangement,
 ) {
+  spec key = (person_id, arrangement.day)
+  claim succeeds
+    == (may_see(old db, user, person_id)
+      and (old db).people.row(person_id) is not none
+      and (old db).visits.row(key) is none
+      and visiting.objection(arrangement.day, today.date(now, zone)) is none)
+  claim if succeeds {
+    db.visits.differs_only_at(old db.visits, key) and db.visits.row(key)?.note == arrangement.note
+  }
+
   book(edit db, user, person_id, arrangement, today.date(now, zone))
 }
 
@@ -81,6 +91,25 @@ export mutation change(
   day: Date,
   typed: Edit<Arrangement>,
 ) -> Arrangement {
+  // The visit moves without taking another's place, and the rest stay.
+  claim if succeeds {
+    (old db).visits.row((person_id, day)) is some(was)
+      and result == typed.over(Arrangement { day, note: was.note })
+      and (result.day == day or (old db).visits.row((person_id, result.day)) is none)
+  }
+
+  claim if succeeds {
+    every key: (Text, Date) {
+      if key == (person_id, result.day) {
+        db.visits.row(key)?.note == result.note
+      } else if key == (person_id, day) {
+        db.visits.row(key) is none
+      } else {
+        db.visits.row(key) == (old db).visits.row(key)
+      }
+    }
+  }
+
   saved = access.visit(db, user, person_id, day)
     else fail calls.invalid("That visit has been moved or canceled.")
   arrangement = typed.over(Arrangement { day, note: saved.note })
@@ -90,6 +119,11 @@ export mutation change(
 }
 
 export mutation cancel(user: User, edit db: State, seen: Seen<Visit>) {
+  spec key = (seen.value.person_id, seen.value.day)
+  claim if succeeds {
+    db.visits.differs_only_at(old db.visits, key) and db.visits.row(key) is none
+  }
+
   Visit { person_id, day, .. } = seen.value
   saved = access.visit(db, user, person_id, day)
     else fail calls.invalid("That visit has already been moved or canceled.")
