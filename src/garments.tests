@@ -2,8 +2,9 @@ import server/scenarios { TestClient, anonymous, kill, start }
 import ../share/details { Kind }
 import ../share/steps { Title }
 import ./account { as_sewer }
-import ./main { play }
+import ./main { march, play }
 import ./people { invited }
+import ./progress { Fitting, Place, tick }
 
 pub fn details_of(title: Title, kind: Kind = :skirt) -> Details {
   Details { title, kind, color: :sage }
@@ -67,5 +68,30 @@ test "a garment is added once, even if it's sent again after a restart" with sce
     start([])
     expect add_skirt(same_call, ann.id) == id
     expect rosa.send(Server.garments.list()).size == 1
+  })
+}
+
+test "removing a garment leaves the wearer's others, even if it's done twice" with scenarios {
+  play(() => {
+    (rosa, ann) = (as_sewer(), invited("Ann"))
+    ids = [add_skirt(rosa, ann.id), add_skirt(rosa, ann.id), add_skirt(rosa, ann.id)]
+    seen = Seen.of(rosa.send(Server.garments.one(ids[1])))
+    for _ in 0..2 { rosa.send(Server.garments.remove(seen)) }
+    expect ann.client.send(Server.garments.list()).map(it => copy it.id) == [ids[0], ids[2]]
+  })
+}
+
+test "a garment that's sewn again for someone else takes no notes with it" with scenarios {
+  play(() => {
+    (rosa, ann, bo) = (as_sewer(), invited("Ann"), invited("Bo"))
+    first = add_skirt(rosa, ann.id)
+    _ = rosa.send(Server.garments.change_notes(first, Edit.of("", "A secret pocket")))
+    tick(rosa, first, [1, 2])
+    fitting = Fitting { day: march(1), note: "A secret worry" }
+    rosa.send(Server.progress.record_fitting(Place { garment_id: first, step_id: 3 }, fitting))
+    second = rosa.send(Server.garments.add(bo.id, details_of("Kilt"), :same_as(first)))
+    shown_to_bo = bo.client.post_call(Server.garments.one(second))
+    expect shown_to_bo.contains("Kilt") and not shown_to_bo.contains("secret")
+    expect rosa.send(Server.garments.notes(second)) == ""
   })
 }

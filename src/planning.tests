@@ -2,8 +2,10 @@ import calls { Edit, Seen }
 import tasks
 import server/scenarios { TestClient, kill, start, wait }
 import ../share/steps { StepMinutes }
+import ./garments { add_skirt }
 import ./main { march, play }
 import ./outlines
+import ./people
 import ./progress { Place, record, tick }
 import ./scenes/family
 import ./scenes/family { Family }
@@ -198,5 +200,27 @@ test "two devices that tick at once use up each step's minutes just once" {
       expect replies.all(reply => reply.status() == 200)
       expect left_on(home, 6) == 80
     })
+  })
+}
+
+test "someone who is locked out stays in the plan" {
+  play(() => {
+    home = family_with_visits()
+    home.rosa.send(Server.planning.set_time(march(6), 1, 10))
+    home.rosa.send(Server.people.set_locked_out(home.maya.id, true))
+    expect titles(overview_of(home.rosa, march(6)).plan.to_fit) == ["Wool skirt"]
+  })
+}
+
+test "of two garments with the same work left, the one that was added first goes first" {
+  play(() => {
+    home = family_with_visits()
+    _ = add_skirt(home.rosa, home.leo.id, "Kilt")
+    kill()
+    start([])
+    _ = add_skirt(home.rosa, home.maya.id, "A-line skirt")
+    home.rosa.send(Server.planning.set_time(march(13), none, 210))
+    expect titles(overview_of(home.rosa, march(13)).plan.to_fit)
+      == ["Cord trousers", "Wool skirt", "Kilt", "A-line skirt"]
   })
 }

@@ -169,3 +169,31 @@ test "what comes of a fitting goes straight after it, or else nothing is recorde
       == [(15, true, true), (25, false, false), (15, true, false), (70, false, false)]
   })
 }
+
+test "a fitting can be recorded for a year ago, but not a day earlier" with scenarios {
+  play(() => {
+    rosa = as_sewer()
+    skirt = add_skirt(rosa, invited("Ann").id)
+    tick(rosa, skirt, [1, 2])
+    expect record(rosa, skirt, 3, Date { year: 2026, month: 2, day: 28 }) fails e
+      and e.message == "That's over a year ago."
+    expect record(rosa, skirt, 3, Date { year: 2026, month: 3, day: 1 }) succeeds
+  })
+}
+
+test "a fitting that's undone keeps its alterations, however many devices undo it" with scenarios {
+  play(() => {
+    rosa = as_sewer()
+    place = Place { garment_id: add_skirt(rosa, invited("Ann").id), step_id: 3 }
+    tick(rosa, place.garment_id, [1, 2])
+    fitting = Fitting { day: march(1), alteration_minutes: 25 }
+    rosa.send(Server.progress.record_fitting(place, fitting))
+    recorded = steps_of(rosa, place.garment_id)[2].done else panic("it has just been recorded")
+    for _ in 0..2 {
+      rosa.send(Server.progress.undo_fitting(place, Seen.of(recorded)))
+    }
+
+    expect steps_of(rosa, place.garment_id).map(step => (step.minutes, step.is_done()))
+      == [(30, true), (40, true), (15, false), (25, false), (70, false), (30, false)]
+  })
+}
