@@ -12,27 +12,44 @@ Open http://127.0.0.1:8080 and sign in with those, which makes you the sewer. Th
 
 ## What's proved and what's tested
 
-`stet prove` shows these for every input:
-- A garment is never saved with a step ticked after an unrecorded fitting, or with a fitting recorded before its steps are ticked. The function that decides on a tick refuses for no other reason.
-- The planner's work never adds up to more than the minutes that it's given. A garment's work is all its unticked sewing before its next fitting.
-- The planner suggests fittings only for the visitors that it's given, takes the shortest first, and leaves out none that would still fit. Every other garment that needs a fitting is listed as out of reach or stuck.
+`stet prove` shows these for every input.
+
+**Steps**
+- A garment is never saved with a step ticked after an unrecorded fitting, or with a fitting recorded before its steps are ticked.
+- Ticking, unticking, recording, undoing, adding, changing, moving and removing a step each save just that change. No other step, tick, record or garment is touched. Undoing a fitting never unticks a sewing step.
+- The sewer's request to tick, untick, add or move is refused only if it would break that order, names no such garment or step, ticks or unticks a fitting, or adds a 61st step. The functions that decide on the other four claim exactly when they refuse too. That those requests get past the checks on dates and out-of-date screens is only tested.
+
+**The plan**
+- It's for the day that she picked, or else for the next visit. It's made from all the garments, the people who come that day, and the time that she has left.
+- The time left is what she entered for that day, less the sewing steps ticked since, and is never below zero. Only steps that are still on the list count, at the minutes that they have now.
+- The suggested work never adds up to more than that. A garment's work is all its unticked sewing before its next fitting.
+- Fittings are suggested only for that day's visitors, shortest first, and none is left out that would still fit. Every other garment that needs a fitting is listed as out of reach or stuck.
+- Spare time goes to unfinished garments on the list that need no more fittings, once each, shortest first, until no other would fit.
+- Of two garments with the same work, the one with the lower id goes first. That this is the older one is only tested, and so is that the sewer gets a plan at all, and not an error.
+
+**Who sees and changes what**
 - A saved garment can only be opened for a sewer or its wearer.
+- A wearer's lists have all of their own garments and upcoming visits, and nobody else's.
+- When a wearer asks for their name, garments or visits, or adds, changes or cancels a visit, the reply doesn't depend on the sewer's notes, her sewing time, or anyone else's name, garments or visits. That holds for refusals too. It covers the seven exports that src/privacy.stet calls, and says nothing of how long a reply takes.
 - No mutation lets a wearer change someone else's visits, or any garment, person or sewing time.
+- A wearer can add a visit of their own on any free day that the date rule allows. Adding, changing or canceling one touches no other visit.
 - No mutation leaves a garment or a visit whose person isn't on the list.
 
 These are only tested:
-- That the planner is given the right visitors and the minutes that she has left, and how it breaks a tie.
-- That a wearer's replies give away nothing about other people's garments or visits, or the sewer's notes.
+- That a wearer learns nothing from the other exports, such as signing in or one that's added later, and is kept out of the sewer's. The tests find each export by themselves.
+- Adding and removing a whole garment, and that one sewn again takes no notes with it.
+- That a removed step's id isn't used again.
 - The rules about dates, accounts and invitations.
 - Screens that are out of date, people acting at once, lost replies, crashes and restarts.
 - Everything on the page, whose figures, lists and drawings the tests read back.
 
-The proofs take Stet's store and its sign-in on trust.
+The proofs take Stet's store, sign-in and clock on trust, including that only a sewer reaches an export that takes `Staff`. Those about replies say nothing of a call that panics. The rules in src/state.stet are also checked on every change, and its `invariants` are checked at start-up on rows that another release saved.
 
 ## The code
 - share/steps.stet says what a garment's steps mean, and src/step_changes.stet how they may change.
 - src/planner.stet chooses the work.
 - src/state.stet has the saved data and its rules, and src/access.stet says who may see what. Most other files in src/ export what the page calls.
+- src/terms.stet has the words that claims use for the saved data, and src/privacy.stet the proof about a wearer's replies. Neither is run.
 - site/src/ is the page, starting at app.stet, and src/scenes/ tests it against the real server.
 
 The page uses Stet's look, icons, avatars, dialogs, menus, tabs, toasts, tooltips and extra/sortable. It leaves out extra/data_table, since nothing here is a table of columns, and the combobox, since a plain select holds one family. With four screens and no repeated commands, it has no keyboard shortcuts.
