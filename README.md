@@ -17,7 +17,7 @@ Open http://127.0.0.1:8080 and sign in with those, which makes you the sewer. Th
 **Steps**
 - A garment is never saved with a step ticked after an unrecorded fitting, or with a fitting recorded before its steps are ticked.
 - Ticking, unticking, recording, undoing, adding, changing, moving and removing a step each save just that change. No other step, tick, record or garment is touched. Undoing a fitting never unticks a sewing step.
-- The sewer's request to tick, untick, add or move is refused only if it would break that order, names no such garment or step, ticks or unticks a fitting, or adds a 61st step. The functions that decide on the other four claim exactly when they refuse too. That those requests get past the checks on dates and out-of-date screens is only tested.
+- The sewer's request to tick, untick, add or move is refused only if it would break that order, names no such garment or step, ticks or unticks a fitting, or adds a 61st step. For recording, undoing, changing and removing, it's proved exactly when the steps allow it, and only tested that her request then goes through, since it also has to pass the checks on dates and out-of-date screens.
 
 **The plan**
 - It's for the day that she picked, or else for the next visit. It's made from all the garments, the people who come that day, and the time that she has left.
