@@ -125,7 +125,7 @@ fn set_minutes(home: Family, step_id: Int, minutes: StepMinutes) {
 
 fn left_on(home: Family, day: time.Day) -> Int? { overview_of(home.rosa, march(day)).budget?.left }
 
-test "removing a ticked step gives back only the time that it took" {
+test "removing a ticked step doesn't give back the time that it took" {
   play(() => {
     home = family_with_visits()
     home.rosa.send(Server.planning.set_time(march(6), none, 130))
@@ -134,18 +134,24 @@ test "removing a ticked step gives back only the time that it took" {
     expect left_on(home, 6) == 10
     remove_step(home, 2)
     after = overview_of(home.rosa, march(6))
-    expect after.budget == Budget { entered: 130, sewn: 45, left: 85 }
-    expect titles(after.plan.to_fit) == ["Linen sundress", "Wool skirt"]
+    expect after.budget == Budget { entered: 130, sewn: 120, left: 10 }
+    expect titles(after.plan.to_fit) == ["Linen sundress"]
   })
 }
 
-test "removing a garment gives back the time that its steps took" {
+test "removing a garment doesn't give back the time that its steps took" {
   play(() => {
     home = family_with_visits()
     home.rosa.send(Server.planning.set_time(march(6), none, 130))
     tick(home.rosa, home.sundress, [2, 3])
     sundress = home.rosa.send(Server.garments.one(home.sundress))
     home.rosa.send(Server.garments.remove(Seen.of(sundress)))
+    kill()
+    start([])
+    expect left_on(home, 6) == 10
+    expect overview_of(home.rosa, march(6)).plan.to_fit.is_empty()
+
+    home.rosa.send(Server.planning.set_time(march(6), none, 130))
     expect left_on(home, 6) == 130
   })
 }
