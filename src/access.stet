@@ -43,7 +43,7 @@ pub fn everyone(db: State, _sewer: Staff) -> List<(Text, Person)> { db.people.al
 
 pub data Opened { id: Text, wearer_id: Text, garment: Garment }
 
-// This is the only function that can look inside a saved garment, as a claim in main.stet shows.
+// An export has no other way to look inside a saved garment, as a claim in main.stet shows.
 pub fn open(db: State, user: User, stored: Private<Garment>) -> Garment? {
   claim (result is not none)
     == (user.role >= Role.sewer.rank()

@@ -18,8 +18,8 @@ import ./privacy  // so that it's proved
 import ./routes
 import ./state { database }
 
-// Only access.open can look inside a saved garment.
-claim never uses private_rows.read_as except [access.open]
+// Only access.open can look inside a saved garment, apart from the rules, which show nothing.
+claim never uses private_rows.read_as except [access.open, state.State.rules]
 
 fn main() {
   system.private_file_modes()  // so that this machine's other users can't read what it saves

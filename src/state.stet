@@ -6,7 +6,7 @@ import server/private_rows { Private }
 import server/saved_state
 import server/store
 import ../share/details { Details }
-import ../share/steps { Note, Steps }
+import ../share/steps { Note, Step, StepMinutes, Steps }
 import ./roles { Role }
 import ./step_changes
 import ./step_changes { Outline }
@@ -55,6 +55,23 @@ pub data Visit { note: Note }
 // The sewing time that the sewer said she had, and when she said it.
 pub data SewingTime { minutes: Size, at: Moment }
 
+// Sewing time that has been spent. It has no title, since it isn't saved as a `Private`.
+pub data Tick { step_id: Int, at: Moment, minutes: StepMinutes }
+
+pub fn ticks_in(steps: [Step]) -> List<Tick> {
+  claim result.size == steps.count(step => not step.is_fitting and step.done is not none)
+  claim every step in steps {
+    if not step.is_fitting and step.done is some(done) {
+      result.has(Tick { step_id: step.id, at: done.at, minutes: step.minutes })
+    }
+  }
+
+  steps.filter_map(step => {
+    if step.is_fitting { return none }
+    Tick { step_id: step.id, at: (try step.done).at, minutes: step.minutes }
+  })
+}
+
 pub type State {
   pub people: store.Table<Text, Person, store.InMemory, PersonIndexes> = store.Table(),  // by id
 
@@ -63,6 +80,9 @@ pub type State {
 
   pub visits: store.Table<(Text, Date), Visit> = store.Table(),     // by person and day
   pub sewing_times: store.Table<Date, SewingTime> = store.Table(),  // by the day of the visit
+
+  // The ticks of the steps that have been removed, by the id of the garment, which may be gone too.
+  pub removed_ticks: store.Table<Text, List<Tick>> = store.Table(),
 }
 
 pub State is store.Tables
@@ -85,7 +105,7 @@ pub State is saved_state.Stored {
 
   // These run after every change, and are proved for every mutation.
   fn rules(before: State, after: State, edit tx: saved_state.Tx) {
-    State { people, garments, visits, sewing_times } = after
+    State { people, garments, visits, sewing_times, removed_ticks } = after
     is_sewer = tx.role >= Role.sewer.rank()
 
     kept_people = tx.keeps_rule(
@@ -102,9 +122,19 @@ pub State is saved_state.Stored {
 
     kept_times = tx.keeps_rule(
       "only the sewer can change her sewing time",
-      sewing_times.all_changes(before.sewing_times, (_, _, _) => is_sewer),
+      sewing_times.all_changes(before.sewing_times, (_, _, _) => is_sewer)
+        and removed_ticks.all_changes(before.removed_ticks, (_, _, _) => is_sewer),
     )
     proved require kept_times
+
+    loses_no_tick = garments.all_changes(before.garments, (id, was, now) => {
+      (staying, kept) = (steps_inside(now), removed_ticks.get(id) else [])
+      ticks_in(steps_inside(was))
+        .all(tick => staying.any(step => step.id == tick.step_id) or kept.has(tick))
+    })
+
+    kept_ticks = tx.keeps_rule("a step that's removed leaves its tick behind", loses_no_tick)
+    proved require kept_ticks
 
     only_own_visits = visits.all_changes(before.visits, (key, _, _) => {
       is_sewer or before.people.get(key.0)?.account_id == tx.user_id
@@ -116,7 +146,7 @@ pub State is saved_state.Stored {
 
   // These are proved too, and a release tests them on the rows that it starts with.
   fn invariants(before: State, after: State, edit checks: saved_state.Checks) {
-    State { people, garments, visits, sewing_times: _ } = after
+    State { people, garments, visits, sewing_times: _, removed_ticks: _ } = after
 
     kept_wearers = checks.keeps_rule(
       "a garment's wearer is on the list",
@@ -139,4 +169,10 @@ pub State is saved_state.Stored {
       checks.keeps_rule("nobody is removed who has a garment or a visit", leaves_nothing)
     proved require kept_leavers
   }
+}
+
+// Only the rules may call this, as a claim in main.stet shows.
+fn steps_inside(row: Private<Garment>?) -> List<Step> {
+  stored = row else return []
+  stored.read(private_rows.read_as(stored.owner))?.steps else panic("that's its owner's reader")
 }

@@ -1,21 +1,26 @@
 // These tests break each rule on purpose. The mutations never do, so nothing else would notice if
 // one were weakened.
+import ../share/steps { sketch }
 
 // Rosa is the sewer, and Ann and Bo are wearers. Each account's id is its owner's name. Ann has a
-// skirt, and Bo has a visit.
+// skirt with no steps and another that's begun, and Bo has a visit.
 fn sample_state() -> State {
   var sample = State {}
   sample.people.insert("ann-id", Person { name: "Ann", account_id: "ann" })
   sample.people.insert("bo-id", Person { name: "Bo", account_id: "bo" })
   sample.garments.insert("skirt", skirt_for("ann-id"))
+  sample.garments.insert("begun", skirt_for("ann-id", "x30 s40"))
   sample.visits.insert(("bo-id", saturday), Visit { note: "" })
   sample
 }
 
 const saturday = Date { year: 2027, month: 3, day: 6 }
 
-fn skirt_for(wearer_id: Str) -> Private<Garment> {
-  Private(wearer_id, Garment { details: Details { title: "Skirt", kind: :skirt, color: :sage } })
+const first_tick = Tick { step_id: 1, at: Moment.epoch(), minutes: 30 }
+
+fn skirt_for(wearer_id: Str, steps: Str = "") -> Private<Garment> {
+  details = Details { title: "Skirt", kind: :skirt, color: :sage }
+  Private(wearer_id, Garment { details, steps: Steps(sketch(steps)) })
 }
 
 fn is_allowed(user_id: Str, make_edit: fn(edit State)) -> Bool {
@@ -61,4 +66,23 @@ test "only the sewer can change her sewing time" {
   an_hour = SewingTime { minutes: 60, at: Moment.epoch() }
   expect is_allowed("rosa", db => db.sewing_times.put(saturday, an_hour))
   expect not is_allowed("bo", db => db.sewing_times.put(saturday, an_hour))
+  expect not is_allowed("bo", db => db.removed_ticks.put("kilt", [first_tick]))
+}
+
+test "a step that's removed leaves its tick behind, with its time and its minutes" {
+  expect not is_allowed("rosa", db => db.garments.remove("begun"))
+  expect not is_allowed("rosa", db => db.garments.put("begun", skirt_for("ann-id", "")))
+  expect is_allowed("rosa", db => db.garments.put("begun", skirt_for("ann-id", each("x30", "s30"))))
+
+  kept = each(
+    first_tick,
+    Tick { ..first_tick, minutes: 29 },
+    Tick { ..first_tick, at: first_tick.at - 1h },
+  )
+  is_removed = is_allowed("rosa", db => {
+    db.removed_ticks.put("begun", [kept])
+    db.garments.remove("begun")
+  })
+
+  expect is_removed == (kept == first_tick)
 }
