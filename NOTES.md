@@ -1,7 +1,6 @@
 # Notes
 
 ## Open questions about the spec
-- **Should removing a garment give back the time that was spent on it?** Today it does, as removing a ticked step does. So if she finishes a garment and removes it before the visit, the plan offers those minutes again, until she enters her time afresh.
 - **What is "remaining work"?** We take it to be the unticked sewing before a garment's next fitting, and not all that's left of the garment. The fitting's own minutes are spent during the visit, so they don't come out of the sewing time.
 - **What if several people come on one day?** We plan for the day, so their garments share the same sewing time.
 - **May a fitting be recorded early?** The spec only holds back the steps after one. We also refuse to record a fitting until the steps before it are ticked.
@@ -10,7 +9,7 @@
 ## Rules that must always hold
 1. No step after a fitting is ticked until that fitting is recorded, however the steps are ticked, unticked, added or moved.
 2. No fitting is recorded while a step before it is unticked.
-3. The suggested work never takes more minutes than the sewer has left.
+3. The suggested work never takes more minutes than the sewer has left. Removing a step or a garment never gives back time that was spent on it.
 4. A garment is only suggested for a fitting if its wearer comes that day. The shortest goes first, and none is left out that would still fit.
 5. A wearer sees only their own garments and visits, and never the sewer's notes.
 6. A wearer can add, change and cancel only their own visits.
@@ -31,7 +30,7 @@
 - A fitting can be recorded without a visit, since people drop in, for today or any day in the past year. Recording one can add alterations and a second fitting straight after it, and those stay if it's undone. If they would take the garment past 60 steps, nothing is recorded.
 - Ticks and fittings are undone from the last one back. A garment has up to 60 steps, each of 1 to 1,440 minutes.
 - A visit is for a whole day, from today to a year ahead. Each person has at most one on a day.
-- Sewing time counts down. Each sewing step that's ticked after the time was entered comes off it, and unticking the step, or removing it or its garment, gives that back. A ticked step counts for the minutes that it has now, so changing them changes the time left. Entering the time again starts afresh.
+- Sewing time counts down. Each sewing step that's ticked after the time was entered comes off it, and unticking the step gives that back. Removing a ticked step or its garment doesn't, so untick a mistake before removing it. A ticked step counts for the minutes that it has now, so changing them changes the time left. Entering the time again starts afresh.
 - Each visit day has its own time, and a tick comes off every day whose time was entered before it, whoever the garment is for.
 - Of two garments with the same work left, the one that was added first goes first.
 - A garment's "needed by" date doesn't change the plan. The plan only warns if it falls before the visit.

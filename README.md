@@ -16,19 +16,20 @@ Open http://127.0.0.1:8080 and sign in with those, which makes you the sewer. Th
 
 **Steps**
 - A garment is never saved with a step ticked after an unrecorded fitting, or with a fitting recorded before its steps are ticked.
-- Ticking, unticking, recording, undoing, adding, changing, moving and removing a step each save just that change. No other step, tick, record or garment is touched. Undoing a fitting never unticks a sewing step.
+- Ticking, unticking, recording, undoing, adding, changing, moving and removing a step each save just that change. No other step, tick, record or garment is touched. Removing a garment touches no other. Undoing a fitting never unticks a sewing step.
 - The sewer's request to tick, untick, add or move is refused only if it would break that order, names no such garment or step, ticks or unticks a fitting, or adds a 61st step. For recording, undoing, changing and removing, it's proved exactly when the steps allow it, and only tested that her request then goes through, since it also has to pass the checks on dates and out-of-date screens.
 
 **The plan**
 - It's for the day that she picked, or else for the next visit. It's made from all the garments, the people who come that day, and the time that she has left.
-- The time left is what she entered for that day, less the sewing steps ticked since, and is never below zero. Only steps that are still on the list count, at the minutes that they have now.
+- The time left is what she entered for that day, less the sewing steps ticked since, and is never below zero. A step counts at the minutes that it has now, or had when it was removed.
+- No mutation removes a ticked sewing step, or a garment that has one, without keeping its tick for that sum.
 - The suggested work never adds up to more than that. A garment's work is all its unticked sewing before its next fitting.
 - Fittings are suggested only for that day's visitors, shortest first, and none is left out that would still fit. Every other garment that needs a fitting is listed as out of reach or stuck.
 - Spare time goes to unfinished garments on the list that need no more fittings, once each, shortest first, until no other would fit.
 - Of two garments with the same work, the one with the lower id goes first. That this is the older one is only tested, and so is that the sewer gets a plan at all, and not an error.
 
 **Who sees and changes what**
-- A saved garment can only be opened for a sewer or its wearer.
+- A saved garment can only be opened for a sewer or its wearer, or by the rules in src/state.stet, which send nothing.
 - A wearer's lists have all of their own garments and upcoming visits, and nobody else's.
 - When a wearer asks for their name, garments or visits, or adds, changes or cancels a visit, the reply doesn't depend on the sewer's notes, her sewing time, or anyone else's name, garments or visits. That holds for refusals too. It covers the seven exports that src/privacy.stet calls, and says nothing of how long a reply takes.
 - No mutation lets a wearer change someone else's visits, or any garment, person or sewing time.
@@ -37,7 +38,7 @@ Open http://127.0.0.1:8080 and sign in with those, which makes you the sewer. Th
 
 These are only tested:
 - That a wearer learns nothing from the other exports, such as signing in or one that's added later, and is kept out of the sewer's. The tests find each export by themselves.
-- Adding and removing a whole garment, and that one sewn again takes no notes with it.
+- Adding a garment, that her request to remove one goes through, and that one sewn again takes no notes with it.
 - That a removed step's id isn't used again.
 - The rules about dates, accounts and invitations.
 - Screens that are out of date, people acting at once, lost replies, crashes and restarts.

@@ -7,7 +7,7 @@ import time { Date }
 import server/backend { Staff, User }
 import server/private_rows { Private }
 import ./roles { Role }
-import ./state { Garment, Person, SewingTime, State, Visit }
+import ./state { Garment, Person, SewingTime, State, Tick, Visit }
 import ./terms { changes_just_garment, inside, may_see, saved_garment }
 
 fn is_sewer(user: User) -> Bool { user.role >= Role.sewer.rank() }
@@ -162,4 +162,8 @@ pub fn visit(db: State, user: User, person_id: Str, day: Date) -> Visit? {
 
 pub fn sewing_time(db: State, _sewer: Staff, day: Date?) -> SewingTime? {
   db.sewing_times.get(try day)
+}
+
+pub fn removed_ticks(db: State, _sewer: Staff) -> List<Tick> {
+  db.removed_ticks.all().to_list().flat_map(entry => copy entry.1)
 }

@@ -7,7 +7,10 @@ import ../share/steps { Step }
 import ./access
 import ./state { State }
 import ./step_changes { Outline }
-import ./terms { changes_just_garment, is_on_the_list, is_sewer, may_see, saved_garment }
+import ./terms {
+  changes_just_garment, is_on_the_list, is_sewer, keeps_ticks_of, may_see, saved_garment,
+  saved_steps,
+}
 import ./usual_steps
 
 pub type Notes = state.Notes
@@ -100,10 +103,19 @@ export mutation change(sewer: Staff, edit db: State, id: Text, details: Edit<Det
 
 // This is refused if the garment has changed since the sewer saw it.
 export mutation remove(sewer: Staff, edit db: State, seen: Seen<Garment>) {
+  claim if succeeds {
+    identical(db, State { ..old db, garments: db.garments, removed_ticks: db.removed_ticks })
+      and db.garments.differs_only_at(old db.garments, seen.value.id)
+      and db.garments.row(seen.value.id) is none
+      and keeps_ticks_of(old db, db, seen.value.id, saved_steps(old db, seen.value.id))
+  }
+
   id = seen.value.id
   if not db.garments.has(id) { return }
   user = User.of_staff(sewer)
-  seen.check_unchanged(shown(db, user, access.garment(db, user, id)))
+  current = shown(db, user, access.garment(db, user, id))
+  seen.check_unchanged(current)
+  db.keep_ticks(id, current.steps)
   db.garments.remove(id)
 }
 

@@ -9,7 +9,7 @@ import ./state { State }
 import ./step_changes {
   Outline, keeps_turns, moved, position, rewritten, with_changed, with_moved, with_removed,
 }
-import ./terms { changes_just_steps, replaced, saved_garment, saved_steps }
+import ./terms { changes_just_steps, keeps_ticks_of, replaced, saved_garment, saved_steps }
 
 export mutation add(sewer: Staff, edit db: State, garment_id: Text, outline: Outline) {
   spec was = saved_steps(old db, garment_id)
@@ -75,14 +75,30 @@ export mutation move(sewer: Staff, edit db: State, place: Place, before: Int?) {
 }
 
 export mutation remove(sewer: Staff, edit db: State, garment_id: Text, seen: Seen<Step>) {
-  spec wanted = after_removing(saved_steps(old db, garment_id), seen.value.id)
-  claim if succeeds { changes_just_steps(old db, db, garment_id, wanted) }
+  spec was = saved_steps(old db, garment_id)
+  claim if succeeds {
+    changes_just_steps(
+      State { ..old db, removed_ticks: db.removed_ticks },
+      db,
+      garment_id,
+      after_removing(was, seen.value.id),
+    )
+  }
 
+  claim if succeeds {
+    is_there = was.any(step => step.id == seen.value.id)
+    keeps_ticks_of(old db, db, garment_id, if is_there { [seen.value] } else { [] })
+  }
+
+  var removed = List<Step>()
   access.change_garment(edit db, sewer, garment_id, garment => {
     at = garment.steps.find_where(step => step.id == seen.value.id) else return
     seen.check_unchanged(garment.steps[at])
+    removed.push(garment.steps[at])
     garment.steps = with_removed(garment.steps, at)
   })
+
+  db.keep_ticks(garment_id, removed)
 }
 
 // ## What the claims mean

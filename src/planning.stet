@@ -9,7 +9,7 @@ import ./garments { Garment }
 import ./planner
 import ./planner { Plan }
 import ./roles { Role }
-import ./state { SewingTime, State }
+import ./state { SewingTime, State, Tick }
 import ./today
 import ./visits
 import ./visits { Visit }
@@ -44,12 +44,18 @@ export query overview(
     is_day_to_plan(result.day, db, picked, today.date(now, zone))
   }
 
-  // Her time is what she entered for that day, less the sewing on any garment since.
+  // Her time is what she entered for that day, less all the sewing since, even if it's been
+  // removed.
   claim if is_answered {
     match time_entered(db, result.day) {
       none => result.budget is none
       some(entered) => result.budget is some(budget)
-        and is_what_remains(budget, entered, garments.visible_to(db, User.of_staff(sewer)))
+        and is_what_remains(
+          budget,
+          entered,
+          garments.visible_to(db, User.of_staff(sewer)),
+          db.removed_ticks.entries().flat_map(entry => entry.1),
+        )
     }
   }
 
@@ -87,7 +93,8 @@ export query overview(
   day = if upcoming.any(visit => visit.day == picked) { picked } else { upcoming.first()?.day }
   visitors = visitors_on(day, upcoming)
   work_list = garments.visible_to(db, user)
-  budget = access.sewing_time(db, sewer, day).map(entered => count_down(entered, work_list))
+  removed = access.removed_ticks(db, sewer)
+  budget = access.sewing_time(db, sewer, day).map(it => count_down(it, work_list, removed))
   plan = planner.plan(work_list, visitors, budget?.left else 0)
   Overview { today: current_day, upcoming, day, budget, plan }
 }
@@ -97,11 +104,12 @@ fn visitors_on(day: Date?, upcoming: [Visit]) -> List<Text> {
 }
 
 // Without this, each tick would free its minutes for more work, and the plan would never end.
-fn count_down(entered: SewingTime, work_list: [Garment]) -> Budget {
+fn count_down(entered: SewingTime, work_list: [Garment], removed: [Tick]) -> Budget {
   claim result.left <= entered.minutes
-  claim is_what_remains(result, entered, work_list)
+  claim is_what_remains(result, entered, work_list, removed)
 
   sewn = work_list.sum(garment => minutes_ticked_since(garment.steps, entered.at))
+    + removed.filter(tick => tick.at >= entered.at).sum(tick => tick.minutes)
   Budget { entered: entered.minutes, sewn, left: max(0, entered.minutes - sewn) }
 }
 
@@ -163,8 +171,14 @@ spec fn is_day_to_plan(day: Date?, db: State, picked: Date?, current_day: Date) 
     and if can_be_picked { day == picked } else { is_next }
 }
 
-spec fn is_what_remains(budget: Budget, entered: SewingTime, work_list: [Garment]) -> Bool {
+spec fn is_what_remains(
+  budget: Budget,
+  entered: SewingTime,
+  work_list: [Garment],
+  removed: [Tick],
+) -> Bool {
   sewn = work_list.sum(garment => garment.steps.sum(step => time_used(step, entered.at)))
+    + removed.sum(tick => if tick.at < entered.at { 0 } else { tick.minutes })
   budget.entered == entered.minutes
     and budget.sewn == sewn
     and budget.left == if sewn < entered.minutes { entered.minutes - sewn } else { 0 }

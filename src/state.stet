@@ -87,6 +87,13 @@ pub type State {
 
 pub State is store.Tables
 
+// Call this with the steps that a change removes, since the time that they took is still gone.
+pub fn State.keep_ticks(edit self, garment_id: Str, removed: [Step]) {
+  ticks = ticks_in(removed)
+  if ticks.is_empty() { return }
+  @removed_ticks.put(garment_id, (@removed_ticks.get(garment_id) else []) + ticks)
+}
+
 pub const database = saved_state.Database<State>.new()
 
 // Users sign in with an email address that they've shown is theirs. Their session is in a cookie.

@@ -4,7 +4,7 @@ import server/backend { User }
 import server/private_rows { Private }
 import ../share/steps { Step }
 import ./roles { Role }
-import ./state { Garment, State }
+import ./state { Garment, State, ticks_in }
 
 pub spec fn is_sewer(user: User) -> Bool { user.role >= Role.sewer.rank() }
 
@@ -43,6 +43,13 @@ pub spec fn changes_just_steps(before: State, after: State, id: Str, steps: [Ste
     and now.details == was.details
     and now.notes == was.notes
     and now.steps == steps
+}
+
+// These steps' ticks are kept once, after those that were kept already.
+pub spec fn keeps_ticks_of(before: State, after: State, id: Str, removed: [Step]) -> Bool {
+  after.removed_ticks.differs_only_at(before.removed_ticks, id)
+    and (after.removed_ticks.row(id) else [])
+      == (before.removed_ticks.row(id) else []) + ticks_in(removed)
 }
 
 pub spec fn replaced(steps: [Step], at: Int, step: Step) -> [Step] {
