@@ -1,6 +1,6 @@
 import calls { Edit, Seen }
 import tasks
-import server/scenarios { TestClient, kill, start, wait }
+import server/scenarios { TestClient, kill, move_clock, start, wait }
 import ../share/steps { StepMinutes }
 import ./garments { add_skirt }
 import ./main { march, play }
@@ -190,6 +190,26 @@ test "a tick comes off each day whose time was entered before it" {
       Server.progress.set_ticked(Place { garment_id: home.sundress, step_id: 3 }, false)
     )
     expect left_on(home, 6) == 90 and left_on(home, 13) == 300
+  })
+}
+
+test "a tick uses up her time even if the clock has been set back since she entered it" {
+  play(() => {
+    home = family_with_visits()
+    home.rosa.send(Server.planning.set_time(march(6), none, 130))
+    move_clock(-1h)
+    tick(home.rosa, home.sundress, [2, 3])
+    expect left_on(home, 6) == 10
+  })
+}
+
+test "entering her time starts afresh even if the clock has been set back since a tick" {
+  play(() => {
+    home = family_with_visits()
+    tick(home.rosa, home.sundress, [2, 3])
+    move_clock(-1h)
+    home.rosa.send(Server.planning.set_time(march(6), none, 130))
+    expect left_on(home, 6) == 130
   })
 }
 
