@@ -22,6 +22,7 @@ Open http://127.0.0.1:8080 and sign in with those, which makes you the sewer. Th
 **The plan**
 - It's for the day that she picked, or else for the next visit. It's made from all the garments, the people who come that day, and the time that she has left.
 - The time left is what she entered for that day, less the sewing steps ticked since, and is never below zero. A step counts at the minutes that it has now, or had when it was removed.
+- A new tick counts against every time that has been entered, and no earlier tick counts against a new one, even if the clock is set back.
 - No mutation removes a ticked sewing step, or a garment that has one, without keeping its tick for that sum.
 - The suggested work never adds up to more than that. A garment's work is all its unticked sewing before its next fitting.
 - Fittings are suggested only for that day's visitors, shortest first, and none is left out that would still fit. Every other garment that needs a fitting is listed as out of reach or stuck.
@@ -39,6 +40,7 @@ Open http://127.0.0.1:8080 and sign in with those, which makes you the sewer. Th
 These are only tested:
 - That a wearer learns nothing from the other exports, such as signing in or one that's added later, and is kept out of the sewer's. The tests find each export by themselves.
 - Adding a garment, that her request to remove one goes through, and that one sewn again takes no notes with it.
+- The countdown over a series of changes, which is compared with a diary on drawn histories.
 - That a removed step's id isn't used again.
 - The rules about dates, accounts and invitations.
 - Screens that are out of date, people acting at once, lost replies, crashes and restarts.
@@ -48,7 +50,7 @@ The proofs take Stet's store, sign-in and clock on trust, including that only a 
 
 ## The code
 - share/steps.stet says what a garment's steps mean, and src/step_changes.stet how they may change.
-- src/planner.stet chooses the work.
+- src/planner.stet chooses the work, and src/countdown.stet keeps ticks and entered times in order.
 - src/state.stet has the saved data and its rules, and src/access.stet says who may see what. Most other files in src/ export what the page calls.
 - src/terms.stet has the words that claims use for the saved data, and src/privacy.stet the proof about a wearer's replies. Neither is run.
 - site/src/ is the page, starting at app.stet, and src/scenes/ tests it against the real server.

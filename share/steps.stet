@@ -10,6 +10,7 @@ pub type Note = Text where it.char_count() <= 500, "Keep this to 500 characters.
 pub type StepMinutes = Int where 1 <= it <= 1_440, "Enter from 1 to 1,440 minutes."
 
 // A tick, or the record of a fitting. `at` is when that was entered, which may be after its `day`.
+// The server gets a tick's from src/countdown.stet, and not straight from the clock.
 pub data Done { at: Moment, day: Date, note: Note = "" }
 
 pub data Step {

@@ -164,6 +164,8 @@ pub fn sewing_time(db: State, _sewer: Staff, day: Date?) -> SewingTime? {
   db.sewing_times.get(try day)
 }
 
+pub fn sewing_times(db: State, _sewer: Staff) -> List<SewingTime> { db.sewing_times.all().values() }
+
 pub fn removed_ticks(db: State, _sewer: Staff) -> List<Tick> {
   db.removed_ticks.all().to_list().flat_map(entry => copy entry.1)
 }

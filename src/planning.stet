@@ -4,6 +4,7 @@ import time { Date }
 import server/backend { Now, ServerZone, Staff, User }
 import ../share/steps { Step }
 import ./access
+import ./countdown
 import ./garments
 import ./garments { Garment }
 import ./planner
@@ -135,7 +136,7 @@ export mutation set_time(
     db.sewing_times.differs_only_at(old db.sewing_times, day)
       and db.sewing_times.row(day) is some(saved)
       and saved.minutes == 60 * (hours else 0) + (minutes else 0)
-      and saved.at == now
+      and saved.at == countdown.moment_for_entry(old db, sewer, now)
   }
 
   current_day = today.date(now, zone)
@@ -145,7 +146,8 @@ export mutation set_time(
   }
 
   if hours is none and minutes is none { fail calls.invalid("Enter some hours or minutes.") }
-  db.sewing_times.put(day, SewingTime { minutes: (hours else 0) * 60 + (minutes else 0), at: now })
+  at = countdown.moment_for_entry(db, sewer, now)
+  db.sewing_times.put(day, SewingTime { minutes: (hours else 0) * 60 + (minutes else 0), at })
 }
 
 // ## What the claims mean

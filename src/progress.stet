@@ -4,6 +4,7 @@ import time { Date }
 import server/backend { Now, ServerZone, Staff }
 import ../share/steps { Done, Note, Step, StepMinutes }
 import ./access
+import ./countdown
 import ./roles { Role }
 import ./state { Garment, State }
 import ./step_changes { Outline, keeps_turns, position, with_done, with_undone }
@@ -30,7 +31,8 @@ export mutation set_ticked(
   place: Place,
   is_ticked: Bool,
 ) {
-  spec done = if is_ticked { some(Done { at: now, day: today.date(now, zone) }) } else { none }
+  spec tick = Done { at: countdown.moment_for_tick(old db, sewer, now), day: today.date(now, zone) }
+  spec done = if is_ticked { some(tick) } else { none }
   spec wanted = after_tick(saved_steps(old db, place.garment_id), place.step_id, done)
   claim if succeeds {
     wanted is some(steps) and changes_just_steps(old db, db, place.garment_id, steps)
@@ -40,6 +42,7 @@ export mutation set_ticked(
     succeeds == (wanted is some(steps) and keeps_turns(steps))
   }
 
+  moment = countdown.moment_for_tick(db, sewer, now)
   access.change_garment(edit db, sewer, place.garment_id, garment => {
     at = position(garment.steps, place.step_id)
     if garment.steps[at].is_fitting {
@@ -48,7 +51,7 @@ export mutation set_ticked(
 
     if garment.steps[at].is_done() == is_ticked { return }
     garment.steps = if is_ticked {
-      with_done(garment.steps, at, Done { at: now, day: today.date(now, zone) })
+      with_done(garment.steps, at, Done { at: moment, day: today.date(now, zone) })
     } else {
       with_undone(garment.steps, at)
     }

@@ -52,7 +52,7 @@ pub GarmentIndexes is store.Indexes<Text, Private<Garment>> {
 
 pub data Visit { note: Note }
 
-// The sewing time that the sewer said she had, and when she said it.
+// The sewing time that the sewer said she had, and when she said it, by countdown.stet.
 pub data SewingTime { minutes: Size, at: Moment }
 
 // Sewing time that has been spent. It has no title, since it isn't saved as a `Private`.
