@@ -1,6 +1,8 @@
-import calls { Seen }
+import calls { Edit, Seen }
 import test_tabs { BrowserTab, becomes_true, css }
+import time
 import server/scenarios
+import /share/details { Details }
 import ../account { as_sewer }
 import ../garments
 import ../main { march, play }
@@ -8,6 +10,7 @@ import ../planning { family_with_visits }
 import ../progress { Fitting, Place }
 import ../visits { come }
 import ./family
+import ./family { Family }
 
 with scenarios, test_tabs
 
@@ -128,6 +131,31 @@ test "the plan warns of a garment that's needed before its wearer comes" {
     come(home.leo.client, home.leo.id, march(8))
     tab.visit("/plan?day=2027-03-06")
     expect tab.count(css(".badge.danger")) == 0 and tab.is_visible("Needed Mar 8")
+  })
+}
+
+fn need_sundress_by(home: Family, day: time.Day) {
+  was = home.rosa.send(Server.garments.one(home.sundress)).details
+  needed = Details { ..was, needed_by: march(day) }
+  _ = home.rosa.send(Server.garments.change(home.sundress, Edit.of(was, needed)))
+}
+
+test "a garment that's needed before the visit is warned of even if there's no time for it" {
+  play(() => {
+    home = family_with_visits()
+    need_sundress_by(home, 10)
+    tab = home.rosa.open_tab("/plan?day=2027-03-13")
+    enter_time(tab, "", "10")
+    expect tab.texts(css(".out-of-reach .badge")) == ["Needed Mar 10, before the visit"]
+  })
+}
+
+test "a garment that's needed after the visit isn't warned of before she has entered her time" {
+  play(() => {
+    home = family_with_visits()
+    need_sundress_by(home, 10)
+    tab = home.rosa.open_tab("/plan?day=2027-03-06")
+    expect tab.texts(css(".out-of-reach .badge")) == ["Needed Mar 10"]
   })
 }
 
