@@ -159,6 +159,28 @@ test "a garment that's needed after the visit isn't warned of before she has ent
   })
 }
 
+// Maya comes on the 6th and the 13th, and her sundress needs 120 minutes. On the 3rd it's stuck.
+test "wherever a garment is in the plan, it's warned of just if its fitting can't come in time" {
+  set_time_limit(5m)
+  play(() => {
+    home = family_with_visits()
+    come(home.rosa, home.junie_id, march(3))
+    planned: time.Day = each(3, 6, 13)
+    minutes: planning.Minutes? = each(none, some(10), some(600))
+    if minutes is not none {
+      home.rosa.send(Server.planning.set_time(march(planned), none, minutes))
+    }
+
+    soonest_fitting = if planned == 13 or (planned == 6 and minutes == 10) { 13 } else { 6 }
+    tab = home.rosa.open_tab("/plan?day={march(planned)}")
+    for needed in [time.Day(5), 6, 12, 13] {
+      need_sundress_by(home, needed)
+      warning = if needed < soonest_fitting { ", before the visit" } else { "" }
+      expect becomes_true(15s, () => tab.texts(css(".badge")).has("Needed Mar {needed}{warning}"))
+    }
+  })
+}
+
 test "a form for a fitting that's recorded elsewhere can't record the next one by mistake" {
   play(() => {
     home = family_with_visits()
