@@ -33,5 +33,5 @@
 - Sewing time counts down. Each sewing step that's ticked after the time was entered comes off it, and unticking the step gives that back. Removing a ticked step or its garment doesn't, so untick a mistake before removing it. A ticked step counts for the minutes that it has now, so changing them changes the time left. Entering the time again starts afresh.
 - Each visit day has its own time, and a tick comes off every day whose time was entered before it, whoever the garment is for.
 - Of two garments with the same work left, the one that was added first goes first.
-- A garment's "needed by" date doesn't change the plan. The plan only warns if it falls before the visit.
+- A garment's "needed by" date doesn't change the plan. The plan only warns if it falls before the visit, or before the wearer's next one for a garment that's stuck or won't be ready in time.
 - Any time to spare goes to finishing garments that need no more fittings, again shortest first.

@@ -25,12 +25,15 @@ pub view OutOfReach(day: Date, overview: Overview) {
         // The shorter ones come first, so she would need the time for those too.
         missing = total_work(@left_out[..at + 1]) - @spare
         next_day = next_visit(@later, garment.wearer_id)
+
+        // Until she has entered her time, it may yet be ready for this visit.
+        soonest_fitting = if @has_time { next_day else day } else { day }
         <div class="card stack">
           <div class="brief">
             <Brief
               garment={garment}
               today={overview.today}
-              fitting_day={next_day}
+              fitting_day={soonest_fitting}
               detail={words.status(garment.steps)}
             />
           </div>
