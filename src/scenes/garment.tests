@@ -1,3 +1,4 @@
+import calls { Edit }
 import test_tabs { BrowserTab, becomes_true, css, wait }
 import server/scenarios
 import ../garments
@@ -97,6 +98,18 @@ test "the sewer changes a garment's details, keeps notes on it, and removes it" 
     tab.click("Remove this garment")
     tab.click("Remove it")
     expect tab.address() == "/garments" and tab.is_visible("In progress (6)")
+  })
+}
+
+test "a garment isn't removed by someone who hasn't seen its new notes" {
+  play(() => {
+    home = family.set_up()
+    tab = home.rosa.open_tab("/garments/{home.sundress}")
+    tab.click("More for this garment")
+    tab.click("Remove this garment")
+    _ = home.rosa.send(Server.garments.change_notes(home.sundress, Edit.of("", "Waist 71 cm")))
+    tab.click("Remove it")
+    expect home.rosa.send(Server.garments.notes(home.sundress)) == "Waist 71 cm"
   })
 }
 
