@@ -1,10 +1,13 @@
 import calls { Edit }
 import test_tabs { BrowserTab, becomes_true, css, wait }
 import server/scenarios
-import ../garments
+import ../garments { details_of }
 import ../main { play }
+import ../outlines
 import ../progress { record, tick }
+import ../step_changes { Outline }
 import ./family
+import ./family { Family }
 
 with scenarios, test_tabs
 
@@ -101,15 +104,59 @@ test "the sewer changes a garment's details, keeps notes on it, and removes it" 
   })
 }
 
+fn ask_to_remove(tab: BrowserTab) {
+  tab.click("More for this garment")
+  tab.click("Remove this garment")
+}
+
 test "a garment isn't removed by someone who hasn't seen its new notes" {
   play(() => {
     home = family.set_up()
     tab = home.rosa.open_tab("/garments/{home.sundress}")
-    tab.click("More for this garment")
-    tab.click("Remove this garment")
+    ask_to_remove(tab)
     _ = home.rosa.send(Server.garments.change_notes(home.sundress, Edit.of("", "Waist 71 cm")))
     tab.click("Remove it")
     expect home.rosa.send(Server.garments.notes(home.sundress)) == "Waist 71 cm"
+  })
+}
+
+type Part = details | steps | ticks | notes
+
+fn change_sundress(home: Family, part: Part) {
+  (rosa, id) = (copy home.rosa, copy home.sundress)
+  match part {
+    :details => {
+      was = rosa.send(Server.garments.one(id)).details
+      _ = rosa.send(Server.garments.change(id, Edit.of(was, details_of("Kilt"))))
+    }
+    :steps =>
+      rosa.send(Server.outlines.add(id, Outline { title: "Press", minutes: 5, is_fitting: false }))
+    :ticks => tick(rosa, id, [2])
+    :notes => _ = rosa.send(Server.garments.change_notes(id, Edit.of("", "Waist 71 cm")))
+  }
+}
+
+test "whatever has changed in a garment stops its removal once, even if the page hadn't heard" {
+  play(() => {
+    home = family.set_up()
+    tab = home.rosa.open_tab("/garments/{home.sundress}")
+    ask_to_remove(tab)
+    has_heard = each(true, false)
+    if not has_heard {
+      tab.set_network(:late_request(5s))
+      tab.click("Remove it")
+    }
+
+    change_sundress(home, each(Part.details, :steps, :ticks, :notes))
+    wait(30s)
+    tab.set_network(:ok)
+    if has_heard { tab.click("Remove it") }
+    expect home.rosa.send(Server.garments.list()).size == 8
+
+    wait(30s)
+    ask_to_remove(tab)
+    tab.click("Remove it")
+    expect home.rosa.send(Server.garments.list()).size == 7 and tab.address() == "/garments"
   })
 }
 
