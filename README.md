@@ -16,7 +16,7 @@ Open http://127.0.0.1:8080 and sign in with those, which makes you the sewer. Th
 
 **Steps**
 - A garment is never saved with a step ticked after an unrecorded fitting, or with a fitting recorded before its steps are ticked.
-- Ticking, unticking, recording, undoing, adding, changing, moving and removing a step each save just that change. No other step, tick, record or garment is touched. Removing a garment touches no other. Undoing a fitting never unticks a sewing step.
+- Ticking, unticking, recording, undoing, adding, changing, moving and removing a step each save just that change. No other step, tick, record or garment is touched. A garment is only removed if its details, steps and notes are as the request says that she saw them, and no other is touched. Undoing a fitting never unticks a sewing step.
 - The sewer's request to tick, untick, add or move is refused only if it would break that order, names no such garment or step, ticks or unticks a fitting, or adds a 61st step. For recording, undoing, changing and removing, it's proved exactly when the steps allow it, and only tested that her request then goes through, since it also has to pass the checks on dates and out-of-date screens.
 
 **The plan**

@@ -80,6 +80,7 @@ test "a wearer can't tell when someone else is coming" with scenarios {
 fn pry(outsider: TestClient, garment_id: Str) {
   place = Place { garment_id, step_id: 1 }
   outline = Outline { title: "Cut out the pieces", minutes: 30, is_fitting: false }
+  _ = outsider.post_call(Server.garments.change_notes(garment_id, Edit.of("", "Hello")))
   _ = outsider.post_call(Server.outlines.change(place, Edit.of(outline, outline)))
   _ = outsider.post_call(Server.progress.record_fitting(place, Fitting { day: march(1) }))
   _ = outsider.post_call(Server.progress.undo_fitting(place, Seen.of(some_tick())))

@@ -4,7 +4,7 @@ import time
 import server/scenarios { TestClient, kill, move_clock, start }
 import ../share/steps { StepMinutes }
 import ./account { as_sewer }
-import ./garments { add_skirt }
+import ./garments { add_skirt, remove_as_seen }
 import ./main { march, play }
 import ./outlines
 import ./planning
@@ -85,7 +85,7 @@ fn take_action(rosa: TestClient, edit diary: List<Entry>, action: Action) {
       }
     :remove_garment(seam) => if not diary[seam].is_removed {
       id = copy diary[seam].place.garment_id
-      rosa.send(Server.garments.remove(Seen.of(rosa.send(Server.garments.one(id)))))
+      remove_as_seen(rosa, rosa.send(Server.garments.one(id)))
       for edit entry in diary {
         if entry.place.garment_id == id { entry.is_removed = true }
       }

@@ -24,6 +24,9 @@ pub data Garment {
   steps: List<Step>,
 }
 
+// All that's lost when a garment is removed.
+pub data WithNotes { garment: Garment, notes: Notes }
+
 // Where a new garment's steps come from.
 pub type Start = usual_steps | no_steps | same_as(Text)
 
@@ -102,20 +105,23 @@ export mutation change(sewer: Staff, edit db: State, id: Text, details: Edit<Det
 }
 
 // This is refused if the garment has changed since the sewer saw it.
-export mutation remove(sewer: Staff, edit db: State, seen: Seen<Garment>) {
+export mutation remove(sewer: Staff, edit db: State, seen: Seen<WithNotes>) {
+  spec seen_id = seen.value.garment.id
   claim if succeeds {
     identical(db, State { ..old db, garments: db.garments, removed_ticks: db.removed_ticks })
-      and db.garments.differs_only_at(old db.garments, seen.value.id)
-      and db.garments.row(seen.value.id) is none
-      and keeps_ticks_of(old db, db, seen.value.id, saved_steps(old db, seen.value.id))
+      and db.garments.differs_only_at(old db.garments, seen_id)
+      and db.garments.row(seen_id) is none
+      and keeps_ticks_of(old db, db, seen_id, saved_steps(old db, seen_id))
   }
 
-  id = seen.value.id
+  claim if succeeds and saved_garment(old db, seen_id) is some(lost) { shows_all(seen.value, lost) }
+
+  id = seen.value.garment.id
   if not db.garments.has(id) { return }
   user = User.of_staff(sewer)
-  current = shown(db, user, access.garment(db, user, id))
-  seen.check_unchanged(current)
-  db.keep_ticks(id, current.steps)
+  opened = access.garment(db, user, id)
+  seen.check_unchanged(WithNotes { garment: shown(db, user, opened), notes: opened.garment.notes })
+  db.keep_ticks(id, opened.garment.steps)
   db.garments.remove(id)
 }
 
@@ -163,4 +169,10 @@ spec fn is_as_saved(garment: Garment, db: State) -> Bool {
     and saved_garment(db, id) is some(saved)
     and saved.details == details
     and saved.steps == steps
+}
+
+// A field that's added to a saved garment won't compile until it's listed here.
+spec fn shows_all(seen: WithNotes, saved: state.Garment) -> Bool {
+  state.Garment { details, steps, notes, steps_added: _ } = saved
+  seen.garment.details == details and seen.garment.steps == steps and seen.notes == notes
 }

@@ -15,6 +15,11 @@ pub fn add_skirt(sewer: TestClient, wearer_id: Str, title: Title = "Linen skirt"
   sewer.send(Server.garments.add(wearer_id, details_of(title), :usual_steps))
 }
 
+// Removes a garment that the caller saw with no notes.
+pub fn remove_as_seen(client: TestClient, garment: Garment) {
+  client.send(Server.garments.remove(Seen.of(WithNotes { garment, notes: "" })))
+}
+
 test "a wearer sees only their own garments, and the sewer sees them all" with scenarios {
   play(() => {
     (rosa, ann, bo) = (as_sewer(), invited("Ann"), invited("Bo"))
@@ -35,7 +40,7 @@ test "a wearer can't add, change or remove even their own, or read its notes" wi
     renaming = Server.garments.change(skirt.id, Edit.of(skirt.details, details_of("Ball gown")))
     expect add_skirt(ann.client, ann.id) fails e and e.kind is :forbidden
     expect ann.client.send(renaming) fails e and e.kind is :forbidden
-    expect ann.client.send(Server.garments.remove(Seen.of(skirt))) fails e and e.kind is :forbidden
+    expect remove_as_seen(ann.client, skirt) fails e and e.kind is :forbidden
     expect ann.client.send(Server.garments.notes(skirt.id)) fails e and e.kind is :forbidden
   })
 }
@@ -47,8 +52,7 @@ test "a garment isn't changed or removed from a screen that's out of date" with 
     _ = rosa.send(Server.garments.change(seen.id, Edit.of(seen.details, details_of("Kilt"))))
     late_change = Server.garments.change(seen.id, Edit.of(seen.details, details_of("Tutu")))
     expect rosa.send(late_change) fails e and e.code == "changed_elsewhere"
-    expect rosa.send(Server.garments.remove(Seen.of(seen))) fails e
-      and e.code == "changed_elsewhere"
+    expect remove_as_seen(rosa, seen) fails e and e.code == "changed_elsewhere"
     expect rosa.send(Server.garments.one(seen.id)).details.title == "Kilt"
   })
 }
@@ -75,8 +79,8 @@ test "removing a garment leaves the wearer's others, even if it's done twice" wi
   play(() => {
     (rosa, ann) = (as_sewer(), invited("Ann"))
     ids = [add_skirt(rosa, ann.id), add_skirt(rosa, ann.id), add_skirt(rosa, ann.id)]
-    seen = Seen.of(rosa.send(Server.garments.one(ids[1])))
-    for _ in 0..2 { rosa.send(Server.garments.remove(seen)) }
+    seen = rosa.send(Server.garments.one(ids[1]))
+    for _ in 0..2 { remove_as_seen(rosa, seen) }
     expect ann.client.send(Server.garments.list()).map(it => copy it.id) == [ids[0], ids[2]]
   })
 }

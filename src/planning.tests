@@ -2,7 +2,7 @@ import calls { Edit, Seen }
 import tasks
 import server/scenarios { TestClient, kill, move_clock, start, wait }
 import ../share/steps { StepMinutes }
-import ./garments { add_skirt }
+import ./garments { add_skirt, remove_as_seen }
 import ./main { march, play }
 import ./outlines
 import ./people
@@ -145,7 +145,7 @@ test "removing a garment doesn't give back the time that its steps took" {
     home.rosa.send(Server.planning.set_time(march(6), none, 130))
     tick(home.rosa, home.sundress, [2, 3])
     sundress = home.rosa.send(Server.garments.one(home.sundress))
-    home.rosa.send(Server.garments.remove(Seen.of(sundress)))
+    remove_as_seen(home.rosa, sundress)
     kill()
     start([])
     expect left_on(home, 6) == 10

@@ -9,7 +9,7 @@ import widgets/menus { Menu, MenuItem }
 import widgets/toasts
 import ../../share/steps { held_steps, open_minutes, total_minutes }
 import ../../src/account
-import ../../src/garments { Garment, Notes }
+import ../../src/garments { Garment, Notes, WithNotes }
 import ../../src/today
 import ./drawings { Picture, Seam }
 import ./garment_card { NeededBy }
@@ -35,13 +35,21 @@ view GarmentScreen(id: Text) at "/garments/{id}" in Shell {
         <NeededBy garment={@garment} today={@current_day}/>
       </p>
     </div>
-    if @is_sewer { <GarmentMenu garment={@garment}/> }
+    if @is_sewer {
+      <SavedNotes id={id}>
+        view loaded(notes) { <GarmentMenu garment={@garment} notes={notes}/> }
+      </SavedNotes>
+    }
   </div>
   <div class="with-aside">
     <StepsCard key={id} garment={@garment} today={@current_day} may_change={@is_sewer}/>
     <div class="stack">
       <Standing garment={@garment}/>
-      if @is_sewer { <NotesCard id={id}/> }
+      if @is_sewer {
+        <SavedNotes id={id}>
+          view loaded(notes) { <NotesForm id={id} notes={notes}/> }
+        </SavedNotes>
+      }
     </div>
   </div>
 }
@@ -91,8 +99,8 @@ view Standing(garment: Garment) {
   </div>
 }
 
-view GarmentMenu(garment: Garment) {
-  live decision = calls.deciding_on(garment)
+view GarmentMenu(garment: Garment, notes: Notes) {
+  live decision = calls.deciding_on(WithNotes { garment, notes })
   var is_editing = false
 
   action remove() {
@@ -117,10 +125,10 @@ view GarmentMenu(garment: Garment) {
 }
 
 // The screen can't await the notes, since a wearer would be refused them.
-view NotesCard(id: Text) {
+view SavedNotes(id: Text, loaded: view(Notes)) {
   live saved = Server.garments.notes(id)
 
-  if @saved is some(notes) { <NotesForm id={id} notes={notes}/> }
+  if @saved is some(notes) { loaded(notes) }
 }
 
 view NotesForm(id: Text, notes: Notes) {
