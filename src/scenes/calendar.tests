@@ -1,4 +1,4 @@
-import calls { Edit }
+import calls { Edit, Seen }
 import test_tabs { becomes_true, css, wait }
 import server/scenarios
 import ../account { as_sewer }
@@ -94,5 +94,21 @@ test "a wearer's open form shows what the sewer has changed meanwhile" {
     )
     _ = as_sewer().send(Server.visits.change(ann.id, march(6), noting))
     expect becomes_true(15s, () => tab.value("Note") == "Noon")
+  })
+}
+
+test "a form whose visit was called off doesn't come back when that day is booked again" {
+  play(() => {
+    (rosa, ann) = (as_sewer(), invited("Ann"))
+    come(ann.client, ann.id, march(6))
+    tab = ann.client.open_tab("/visits")
+    tab.click("Saturday, Mar 6: Ann")
+    rosa.send(Server.visits.cancel(Seen.of(rosa.send(Server.visits.upcoming())[0])))
+    expect becomes_true(15s, () => not tab.is_visible("Change this visit"))
+
+    tab.click("Add a visit")
+    tab.type("Day", "2027-03-06")
+    tab.click("Add the visit")
+    expect tab.count(css(".visit")) == 1 and not tab.is_visible("Change this visit")
   })
 }
