@@ -112,3 +112,26 @@ test "a form whose visit was called off doesn't come back when that day is booke
     expect tab.count(css(".visit")) == 1 and not tab.is_visible("Change this visit")
   })
 }
+
+test "however a visit's form is opened, it ends with the visit, and opens again only if asked" {
+  play(() => {
+    (rosa, ann) = (as_sewer(), invited("Ann"))
+    come(ann.client, ann.id, march(6))
+    tab = ann.client.open_tab("/visits")
+    clicks: List<Text> = each(["Saturday, Mar 6: Ann"], ["More for Ann, Sat, Mar 6", "Change"])
+    for target in clicks { tab.click(target) }
+    if each(true, false) {
+      rosa.send(Server.visits.cancel(Seen.of(rosa.send(Server.visits.upcoming())[0])))
+    } else {
+      moving = Edit.of(Arrangement { day: march(6) }, Arrangement { day: march(7) })
+      _ = rosa.send(Server.visits.change(ann.id, march(6), moving))
+    }
+
+    expect becomes_true(15s, () => not tab.is_visible("Change this visit"))
+    come(rosa, ann.id, march(6))
+    expect becomes_true(15s, () => tab.texts(css(".visit strong")).has("Saturday"))
+    expect not tab.is_visible("Change this visit")
+    for target in clicks { tab.click(target) }
+    expect tab.is_visible("Change this visit")
+  })
+}
