@@ -18,6 +18,14 @@ view VisitsScreen() at "/visits" in Shell {
   var is_adding = false
   var picked: Date? = none
   var opened: Date? = none
+  live opened_visit = @upcoming.first_where(visit => visit.day == @opened)
+
+  // Otherwise the form would come back by itself if that day were booked again.
+  task forget_opened {
+    run while @opened_visit is none
+
+    @opened = none
+  }
 
   // A wearer has at most one visit on a day, so picking that day again opens it.
   fn pick(day: Date) {
@@ -47,7 +55,7 @@ view VisitsScreen() at "/visits" in Shell {
     <VisitList heading="Coming up" visits={@upcoming} today={@current_day} is_sewer={@is_sewer}/>
   </div>
   if @is_adding { <NewVisitDialog me={@me} on.close={@is_adding = false}/> }
-  if @upcoming.first_where(visit => visit.day == @opened) is some(visit) {
+  if @opened_visit is some(visit) {
     <ChangeVisitDialog visit={visit} on.close={@opened = none}/>
   }
   if @picked is some(day) {
