@@ -31,6 +31,7 @@ Open http://127.0.0.1:8080 and sign in with those, which makes you the sewer. Th
 
 **Who sees and changes what**
 - A saved garment can only be opened for a sewer or its wearer, or by the rules in src/state.stet, which send nothing.
+- A new garment is saved for the wearer that she chose, with no notes, ticks or fitting records from another.
 - A wearer's lists have all of their own garments and upcoming visits, and nobody else's.
 - When a wearer asks for their name, garments or visits, or adds, changes or cancels a visit, the reply doesn't depend on the sewer's notes, her sewing time, or anyone else's name, garments or visits. That holds for refusals too. It covers the seven exports that src/privacy.stet calls, and says nothing of how long a reply takes.
 - No mutation lets a wearer change someone else's visits, or any garment, person or sewing time.
@@ -39,7 +40,7 @@ Open http://127.0.0.1:8080 and sign in with those, which makes you the sewer. Th
 
 These are only tested:
 - That a wearer learns nothing from the other exports, such as signing in or one that's added later, and is kept out of the sewer's. The tests find each export by themselves.
-- Adding a garment, that her request to remove one goes through, and that one sewn again takes no notes with it.
+- Which steps a new garment starts with, and that a request goes through to add or remove a garment, to enter her time, or to change or cancel a visit.
 - The countdown over a series of changes, which is compared with a diary on drawn histories.
 - That a removed step's id isn't used again.
 - The rules about dates, accounts and invitations.

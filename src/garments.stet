@@ -77,6 +77,17 @@ export mutation add(
   details: Details,
   start: Start,
 ) -> Text {
+  // It's saved for the wearer that she chose, and takes no notes or ticks from another garment.
+  claim if succeeds {
+    db.garments.differs_only_at(old db.garments, result)
+      and (old db).garments.row(result) is none
+      and db.garments.row(result)?.owner == wearer_id
+      and saved_garment(db, result) is some(saved)
+      and saved.details == details
+      and saved.notes == ""
+      and every step in saved.steps { step.done is none }
+  }
+
   user = User.of_staff(sewer)
   _ = access.person(db, user, wearer_id)
   outlines: List<Outline> = match start {
@@ -86,7 +97,12 @@ export mutation add(
   }
 
   var garment = state.Garment { details }
-  for outline in outlines { garment.add_step(garment.steps.size, outline) }
+  for outline in outlines {
+    invariant every step in garment.steps { step.done is none }
+
+    garment.add_step(garment.steps.size, outline)
+  }
+
   id = tx.new_id()
   db.garments.insert(id, Private(wearer_id, garment))
   id

@@ -118,6 +118,17 @@ fn only_needs_sewing(garment: Garment) -> Bool {
   not needs_fitting(garment) and work(garment) > 0
 }
 
-fn needs_fitting(garment: Garment) -> Bool { next_fitting(garment.steps) is not none }
-fn work(garment: Garment) -> Int { open_minutes(garment.steps) }
+// The claims above call these two as well, so each needs its own.
+fn needs_fitting(garment: Garment) -> Bool {
+  claim result == (any step in garment.steps { step.is_fitting and step.done is none })
+
+  next_fitting(garment.steps) is not none
+}
+
+fn work(garment: Garment) -> Int {
+  claim result == open_minutes(garment.steps)
+
+  open_minutes(garment.steps)
+}
+
 pub spec fn total_work(garments: [Garment]) -> Int { garments.sum(work) }
