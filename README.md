@@ -16,15 +16,16 @@ Open http://127.0.0.1:8080 and sign in with those, which makes you the sewer. Th
 
 **Steps**
 - A garment is never saved with a step ticked after an unrecorded fitting, or with a fitting recorded before its steps are ticked.
-- Ticking, unticking, recording, undoing, adding, changing, moving and removing a step each save just that change. No other step, tick, record or garment is touched. A garment is only removed if its details, steps and notes are as the request says that she saw them, and no other is touched. Undoing a fitting never unticks a sewing step.
+- Ticking, unticking, recording, undoing, adding, changing, moving and removing a step each save just that change. No other step, tick, record or garment is touched. Undoing a fitting never unticks a sewing step.
+- A garment is only removed if its details, steps and notes are as the request says that she saw them, and no other is touched.
 - The sewer's request to tick, untick, add or move is refused only if it would break that order, names no such garment or step, ticks or unticks a fitting, or adds a 61st step. For recording, undoing, changing and removing, it's proved exactly when the steps allow it, and only tested that her request then goes through, since it also has to pass the checks on dates and out-of-date screens.
 
 **The plan**
 - It's for the day that she picked, or else for the next visit. It's made from all the garments, the people who come that day, and the time that she has left.
 - The time left is what she entered for that day, less the sewing steps ticked since, and is never below zero. A step counts at the minutes that it has now, or had when it was removed.
 - A new tick counts against every time that has been entered, and no earlier tick counts against a new one, even if the clock is set back.
-- No mutation removes a ticked sewing step, or a garment that has one, without keeping its tick for that sum.
-- The suggested work never adds up to more than that. A garment's work is all its unticked sewing before its next fitting.
+- No mutation removes a ticked sewing step, or a garment that has one, without saving its tick for the countdown.
+- The suggested work never adds up to more than the time left. A garment's work is all its unticked sewing before its next fitting.
 - Fittings are suggested only for that day's visitors, shortest first, and none is left out that would still fit. Every other garment that needs a fitting is listed as out of reach or stuck.
 - Spare time goes to unfinished garments on the list that need no more fittings, once each, shortest first, until no other would fit.
 - Of two garments with the same work, the one with the lower id goes first. That this is the older one is only tested, and so is that the sewer gets a plan at all, and not an error.
