@@ -1,25 +1,18 @@
 # Notes
 
 ## Open questions about the spec
-- **Should her time run down as the days pass?** Only ticks use it up. If she enters 40 hours on Monday and sews nothing, Saturday's plan still offers 40, until she enters it afresh. We could ask her again each day.
-- **May she get past a fitting without recording it?** She can remove an unrecorded one, move it later or change it to sewing, which frees the steps after it. Only removing asks first. We could ask for all three, or refuse them.
-- **Should correcting a tick give time back?** Unticking a step or lowering its minutes does, since we take her word that the time wasn't spent. So if she unticks a seam in order to sew it again, she has to enter her time afresh.
-- **What if the wrong person accepts an invitation, or a wearer loses their address?** She can lock the account out, but can't invite that person at another address, or move a garment to someone else. She has to add them and their garments again. Two people may also have the same name, and her lists don't tell them apart.
-- **Should someone who is locked out still be planned for?** Their visits stay in the plan until the sewer calls them off. We could call them off at once.
-- **What is "remaining work"?** We take it to be the unticked sewing before a garment's next fitting, and not all that's left of the garment. The fitting's own minutes are spent during the visit, so they don't come out of the sewing time.
-- **What if several people come on one day?** We plan for the day, so their garments share the same sewing time.
-- **May a fitting be recorded early?** The spec only holds back the steps after one. We also refuse to record a fitting until the steps before it are ticked.
-- **How many sewers are there?** A server holds one work list. The sewer can make someone else a sewer, and they then share all of it.
+There are none.
 
 ## Rules that must always hold
 1. No step after a fitting is ticked until that fitting is recorded, however the steps are ticked, unticked, added or moved.
 2. No fitting is recorded while a step before it is unticked.
-3. The suggested work never takes more minutes than the sewer has left. Removing a step or a garment never gives back time that was spent on it.
+3. The suggested work never takes more minutes than the sewer has left. Removing a step, a garment or a person never gives back time that she spent.
 4. A garment is only suggested for a fitting if its wearer comes that day. The shortest goes first, and none is left out that would still fit.
 5. A wearer sees only their own garments and visits, and never the sewer's notes.
 6. A wearer can add, change and cancel only their own visits.
 7. Only the sewer can change garments, people or her sewing time.
 8. Every garment and every visit belongs to someone on the list of people.
+9. A person's garments and visits are open to the sewers and that person's present account, and never to an account that was replaced.
 
 | Who | Sees | Can change |
 |-|-|-|
@@ -28,14 +21,21 @@
 | Anyone else | The sign-in form | Nothing |
 
 ## Other rules
+- A server holds one work list. The sewer can make someone else a sewer, and they then share all of it.
 - Nobody joins by themselves. The sewer adds people, and invites those who have an email address. A child can be on the list without one.
-- Someone can only be removed if they have no account and no garments. Someone with an account is locked out instead.
+- Someone can only be removed if they have no account and no garments. Someone with an account is locked out instead. Their visits stay in the plan, since they may still come.
+- Someone who is locked out can be invited at a new address. She's asked first, since that ends the old account for good: it can't sign in, reset its password or be let back in, and its address is free for someone else. The person keeps their name, garments, ticks, fittings and visits. The new account is a wearer's, and is like any other invitation. If they aren't locked out, or the address is invalid or in use, even by their old account, nothing changes.
+- Nobody is added or renamed to another person's name, ignoring capitals and spaces at either end. She's told to add an initial, and no invitation is sent. The capitals of someone's own name can always be changed. Two people who already share a name stay on the list, and either can be renamed.
+- A garment stays with its wearer.
 - The sewing steps between two fittings can be ticked in any order.
+- She may remove an unrecorded fitting, move it or change it to sewing, which frees the steps after it. Only removing asks first.
 - A garment isn't removed if its details, steps or notes have changed since she saw them. She's told, and can press again.
 - A fitting can be recorded without a visit, since people drop in, for today or any day in the past year. Recording one can add alterations and a second fitting straight after it, and those stay if it's undone. If they would take the garment past 60 steps, nothing is recorded.
 - Ticks and fittings are undone from the last one back. A garment has up to 60 steps, each of 1 to 1,440 minutes.
 - A visit is for a whole day, from today to a year ahead. Each person has at most one on a day.
-- Sewing time counts down. Each sewing step that's ticked after the time was entered comes off it, and unticking the step gives that back. Removing a ticked step or its garment doesn't, so untick a mistake before removing it. A ticked step counts for the minutes that it has now, so changing them changes the time left. A step that's unticked and ticked again counts as newly sewn. Entering the time again starts afresh.
+- Only ticks use up the time that she entered, and passing days don't. Each sewing step that's ticked after the time was entered comes off it, and unticking the step gives that back. Removing a ticked step, its garment or their wearer doesn't, so untick a mistake before removing it. A ticked step counts for the minutes that it has now, so lowering them gives time back, and raising them uses more. A step that's unticked and ticked again counts as newly sewn. Entering the time again starts afresh.
+- A garment's remaining work is the unticked sewing before its next fitting. The fitting's own minutes are spent during the visit, so they don't come out of the sewing time.
+- The plan is for a day, so the garments of everyone who comes then share the same sewing time.
 - Each visit day has its own time, and a tick comes off every day whose time was entered before it, whoever the garment is for. The time stays with its day if a visit is moved.
 - Of two garments with the same work left, the one that was added first goes first.
 - A garment's "needed by" date doesn't change the plan. The plan only warns if it falls before the visit, or before the wearer's next one for a garment that's stuck or won't be ready in time.

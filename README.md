@@ -2,7 +2,7 @@
 
 A home sewer's work list, arranged around the days that relatives can come to try things on.
 
-She lists each garment as steps with minutes, and marks the fittings. Wearers sign in to follow their own garments and say when they can come. She picks a visit and enters the time that she has, and the app shows what can be ready to try on, shortest first, and what stays stuck until someone comes. The plan counts down as she ticks. NOTES.md has the rules.
+She lists each garment as steps with minutes, and marks the fittings. Wearers sign in to follow their own garments and say when they can come. She picks a visit and enters the time that she has, and the app shows what can be ready to try on, shortest first, and what stays stuck until someone comes. The plan counts down as she ticks. Only ticks use up the time that she entered, and passing days don't. NOTES.md has the rules.
 
 ## Starting it
 
