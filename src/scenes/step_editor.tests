@@ -25,6 +25,9 @@ fn open_cape() -> (BrowserTab, Text) {
 
 fn titles(tab: BrowserTab) -> List<Text> { tab.texts(css(".step-title")) }
 
+// The titles once the editor has closed, when a fitting's has more beside it.
+fn listed(tab: BrowserTab) -> List<Text> { tab.texts(css(".steps :is(span.step-title, strong)")) }
+
 // Moves the step in this row up by one, with the keyboard.
 fn move_up(tab: BrowserTab, row: Int) {
   tab.focus(css(".editable-steps > li:nth-of-type({row}) > button"))
@@ -63,5 +66,28 @@ test "a fitting that's moved above a ticked step goes back, and the page says wh
     wait(8s)
     expect titles(tab) == ["Cut", "Try", "Hem"]
     expect tab.has_text(css("body"), "“Cut” is already done, so “Try” can't come before it.")
+  })
+}
+
+test "Done editing adds the step that's typed, and stays open if that's incomplete" {
+  play(() => {
+    (tab, _) = open_cape()
+    tab.type("Next step", "Press")
+    tab.type("Minutes", "15")
+    tab.click("Done editing")
+    expect tab.is_visible("Edit steps")
+    expect tab.texts(css(".figures dd")) == ["0 min", "20 min", "1 h"]
+    expect listed(tab) == ["Cut", "Try", "Hem", "Press"]
+
+    tab.click("Edit steps")
+    tab.type("Next step", "Buttons")
+    tab.type("Minutes", "0")
+    tab.click("Done editing")
+    expect tab.value("Next step") == "Buttons" and tab.is_visible("Enter from 1 to 1,440 minutes.")
+    expect titles(tab) == ["Cut", "Try", "Hem", "Press"]
+
+    for field in ["Next step", "Minutes"] { tab.type(field, "") }
+    tab.click("Done editing")
+    expect tab.is_visible("Edit steps") and listed(tab) == ["Cut", "Try", "Hem", "Press"]
   })
 }
