@@ -3,7 +3,9 @@ import server/scenarios
 import ../account { as_sewer }
 import ../garments { details_of }
 import ../main { play }
+import ../outlines
 import ../progress { tick }
+import ../step_changes { Outline }
 
 with scenarios, test_tabs
 
@@ -27,6 +29,12 @@ fn titles(tab: BrowserTab) -> List<Text> { tab.texts(css(".step-title")) }
 
 // The titles once the editor has closed, when a fitting's has more beside it.
 fn listed(tab: BrowserTab) -> List<Text> { tab.texts(css(".steps :is(span.step-title, strong)")) }
+
+// The steps that are saved after the cape's first three.
+fn added_to(id: Str) -> List<(Text, Int, Bool)> {
+  steps = as_sewer().send(Server.garments.one(id)).steps
+  steps[3..].map(step => (Text(step.title), Int(step.minutes), step.is_fitting))
+}
 
 // Moves the step in this row up by one, with the keyboard.
 fn move_up(tab: BrowserTab, row: Int) {
@@ -89,5 +97,73 @@ test "Done editing adds the step that's typed, and stays open if that's incomple
     for field in ["Next step", "Minutes"] { tab.type(field, "") }
     tab.click("Done editing")
     expect tab.is_visible("Edit steps") and listed(tab) == ["Cut", "Try", "Hem", "Press"]
+  })
+}
+
+test "whatever is typed, the editor closes with it saved once, or else keeps it and says why" {
+  set_time_limit(5m)
+  play(() => {
+    (tab, id) = open_cape()
+    (title, minutes) = (each("", " ", "Press"), each("", "0", "15"))
+    is_fitting = each(false, true)
+    tab.type("Next step", title)
+    tab.type("Minutes", minutes)
+    if is_fitting { tab.click("It's a fitting, so the wearer has to be there") }
+    tab.click("Done editing")
+
+    is_whole = title == "Press" and minutes == "15"
+    expect added_to(id) == if is_whole { [("Press", 15, is_fitting)] } else { [] }
+    if is_whole or (title.is_blank() and minutes.is_blank()) {
+      expect tab.is_visible("Edit steps")
+    } else {
+      expect tab.value("Next step") == title and tab.value("Minutes") == minutes
+      expect tab.count(css(".new-step .field-error")) > 0
+    }
+  })
+}
+
+test "a typed step is saved once, however it's sent and however the network behaves" {
+  set_time_limit(5m)
+  play(() => {
+    (tab, id) = open_cape()
+    tab.type("Next step", "Press")
+    tab.type("Minutes", "15")
+    tab.set_network(each(:late_request(3s), :lost_reply(1)))
+    match each("once", "twice", "after Add step", "after Enter") {
+      "twice" => tab.click("Done editing")
+      "after Add step" => tab.click("Add step")
+      "after Enter" => tab.press_in("Minutes", "enter")
+      else => {}
+    }
+
+    if tab.is_visible("Done editing") { tab.click("Done editing") }
+    wait(20s)
+    expect added_to(id) == [("Press", 15, false)] and tab.is_visible("Edit steps")
+  })
+}
+
+test "a step that can't be saved stays in the editor, and adding it later doesn't close that" {
+  play(() => {
+    (tab, id) = open_cape()
+    (rosa, is_full) = (as_sewer(), each(true, false))
+    seam = Outline { title: "Seam", minutes: 5, is_fitting: false }
+    if is_full {
+      for _ in 3..60 { rosa.send(Server.outlines.add(id, seam)) }
+    } else {
+      tab.set_network(:offline)
+    }
+
+    tab.type("Next step", "Press")
+    tab.type("Minutes", "15")
+    tab.click("Done editing")
+    wait(1m)
+    expect tab.value("Next step") == "Press" and tab.value("Minutes") == "15"
+    expect tab.has_text(css(".new-step"), if is_full { "up to 60 steps" } else { "offline" })
+
+    tab.set_network(:ok)
+    if is_full { tab.click("Remove Hem") }
+    if each(true, false) { tab.click("Add step") } else { tab.press_in("Minutes", "enter") }
+    expect added_to(id).count(step => step.0 == "Press") == 1
+    expect tab.value("Next step") == "" and tab.is_visible("Done editing")
   })
 }
