@@ -28,6 +28,7 @@ There are none.
 - Nobody is added or renamed to another person's name, ignoring capitals and spaces at either end. She's told to add an initial, and no invitation is sent. The capitals of someone's own name can always be changed. Two people who already share a name stay on the list, and either can be renamed.
 - A garment stays with its wearer.
 - The sewing steps between two fittings can be ticked in any order.
+- If the next step's name or minutes has any text, "Done editing" adds it as "Add step" would, once, and then closes. If it's incomplete or refused, the editor stays open, keeps the typing and says why.
 - She may remove an unrecorded fitting, move it or change it to sewing, which frees the steps after it. Only removing asks first.
 - A garment isn't removed if its details, steps or notes have changed since she saw them. She's told, and can press again.
 - A fitting can be recorded without a visit, since people drop in, for today or any day in the past year. Recording one can add alterations and a second fitting straight after it, and those stay if it's undone. If they would take the garment past 60 steps, nothing is recorded.

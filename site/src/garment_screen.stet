@@ -56,15 +56,22 @@ view GarmentScreen(id: Text) at "/garments/{id}" in Shell {
 
 view StepsCard(garment: Garment, today: Date, may_change: Bool) {
   var is_editing = garment.steps.is_empty()
+  var is_closing = false
 
   <div class="card stack">
     <div class="row">
       <h2>"Steps"</h2>
       if may_change {
+        // This isn't a submit button, since Enter in the form would then press it.
         <button
+          type="button"
+          form="new-step-form"
           class="end small"
           class.primary={@is_editing}
-          on.click={@is_editing = not @is_editing}
+          on.click={
+            @is_closing = @is_editing
+            if @is_editing { form.submit() } else { @is_editing = true }
+          }
         >
           if @is_editing { "Done editing" } else { "Edit steps" }
         </button>
@@ -74,7 +81,7 @@ view StepsCard(garment: Garment, today: Date, may_change: Bool) {
       <p class="empty">"The steps haven't been written down yet."</p>
     }
     if may_change and @is_editing {
-      <StepEditor garment={garment}/>
+      <StepEditor garment={garment} is_closing={edit @is_closing} on.close={@is_editing = false}/>
     } else {
       <StepList garment={garment} today={today} may_change={may_change}/>
     }

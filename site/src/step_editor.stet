@@ -12,7 +12,9 @@ import ../../src/step_changes { Outline }
 import ./layout { DialogButtons, Field }
 import ./words
 
-pub view StepEditor(garment: Garment) {
+// To leave the editor, set `is_closing` and submit new-step-form. It sends `on.close` once nothing
+// that's typed would be lost.
+pub view StepEditor(garment: Garment, edit is_closing: Bool, on.close) {
   // A step stays where it was dropped until the server answers, and goes back if that's a refusal.
   live moves = Server.outlines.move.pending.map(call => (call.args.place.step_id, call.args.before))
   live steps = after_moves(garment.steps, @moves)
@@ -30,7 +32,7 @@ pub view StepEditor(garment: Garment) {
   >
     view row(step) { <EditableStep garment_id={garment.id} step={step}/> }
   </Sortable>
-  <NewStepForm garment_id={garment.id}/>
+  <NewStepForm garment_id={garment.id} is_closing={edit @is_closing} on.close={on.close()}/>
 }
 
 // Each move has the id of a step, and of the one that it now comes before.
@@ -104,20 +106,40 @@ view StepDialog(garment_id: Text, step: Step, on.close) {
   </dialog.Dialog>
 }
 
-view NewStepForm(garment_id: Text) {
+view NewStepForm(garment_id: Text, edit is_closing: Bool, on.close) {
+  var title = ""
+  var minutes = ""
+  live needs_step = not @is_closing or not @title.is_blank() or not @minutes.is_blank()
+
   <form
+    id="new-step-form"
     class="new-step"
     on.submit={
-      await Server.outlines.add(garment_id, form)
+      if @needs_step { await Server.outlines.add(garment_id, form) }
       form.reset()
-      Window.focus("new-step")
+      (@title, @minutes) = ("", "")
+      if @is_closing { on.close() } else { Window.focus("new-step") }
     }
   >
-    <Field id="new-step" label="Next step" name="title" required autocomplete="off"/>
-    <Field label="Minutes" name="minutes" inputmode="numeric" required autocomplete="off"/>
+    <Field
+      id="new-step"
+      label="Next step"
+      name="title"
+      required={@needs_step}
+      autocomplete="off"
+      on.input={@title = value}
+    />
+    <Field
+      label="Minutes"
+      name="minutes"
+      inputmode="numeric"
+      required={@needs_step}
+      autocomplete="off"
+      on.input={@minutes = value}
+    />
     <label>
       <input name="is_fitting" type="checkbox"/> "It's a fitting, so the wearer has to be there"
     </label>
-    <button>"Add step"</button>
+    <button on.click={@is_closing = false}>"Add step"</button>
   </form>
 }

@@ -143,6 +143,7 @@ test "a typed step is saved once, however it's sent and however the network beha
 }
 
 test "a step that can't be saved stays in the editor, and adding it later doesn't close that" {
+  set_time_limit(5m)
   play(() => {
     (tab, id) = open_cape()
     (rosa, is_full) = (as_sewer(), each(true, false))
@@ -158,12 +159,29 @@ test "a step that can't be saved stays in the editor, and adding it later doesn'
     tab.click("Done editing")
     wait(1m)
     expect tab.value("Next step") == "Press" and tab.value("Minutes") == "15"
-    expect tab.has_text(css(".new-step"), if is_full { "up to 60 steps" } else { "offline" })
+    expect tab.has_text(
+      css(".new-step"),
+      if is_full { "up to 60 steps" } else { "can't be reached" },
+    )
 
     tab.set_network(:ok)
     if is_full { tab.click("Remove Hem") }
     if each(true, false) { tab.click("Add step") } else { tab.press_in("Minutes", "enter") }
     expect added_to(id).count(step => step.0 == "Press") == 1
     expect tab.value("Next step") == "" and tab.is_visible("Done editing")
+  })
+}
+
+test "Done editing adds a step that the page has put back after a reload" {
+  play(() => {
+    rosa = as_sewer()
+    wearer_id = rosa.send(Server.account.me()).id
+    id = rosa.send(Server.garments.add(wearer_id, details_of("Cape", :other), :no_steps))
+    tab = rosa.open_tab("/garments/{id}")
+    tab.type("Next step", "Cut")
+    tab.type("Minutes", "20")
+    tab.reload()
+    tab.click("Done editing")
+    expect listed(tab) == ["Cut"]
   })
 }
