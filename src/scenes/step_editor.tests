@@ -37,7 +37,7 @@ fn added_to(id: Str) -> List<(Text, Int, Bool)> {
 }
 
 // Moves the step in this row up by one, with the keyboard.
-fn move_up(tab: BrowserTab, row: Int) {
+pub fn move_up(tab: BrowserTab, row: Int) {
   tab.focus(css(".editable-steps > li:nth-of-type({row}) > button"))
   for key in ["space", "up", "space"] { tab.press(key) }
 }
