@@ -18,6 +18,12 @@ pub fn sketch(text: Str) -> List<Step> {
 
 pub fn some_tick() -> Done { Done { at: Moment.epoch(), day: time.date(Moment.epoch()) } }
 
+// A fitting that's recorded for this day of March.
+pub fn fitted_on(id: Int, day: time.Day) -> Step {
+  done = Done { ..some_tick(), day: Date { year: 2027, month: 3, day } }
+  Step { id, title: Title("Step {id}"), minutes: 15, is_fitting: true, done }
+}
+
 test "sewing may be done in any order, but not across a fitting" {
   expect is_in_order(sketch(each("", "s1 x1 f1 s1", "x1 r1 s1 x1 f1", "r1 r1 x1")))
   expect not is_in_order(sketch(each("f1 x1", "s1 r1", "x1 r1 f1 s1 x1", "f1 r1")))

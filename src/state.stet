@@ -143,6 +143,13 @@ pub State is saved_state.Stored {
     kept_ticks = tx.keeps_rule("a step that's removed leaves its tick behind", loses_no_tick)
     proved require kept_ticks
 
+    keeps_dates = garments.all_changes(before.garments, (_, was, now) => {
+      keeps_date_order(steps_inside(was), steps_inside(now))
+    })
+
+    kept_dates = tx.keeps_rule("no change puts a garment's fittings out of date order", keeps_dates)
+    proved require kept_dates
+
     only_own_visits = visits.all_changes(before.visits, (key, _, _) => {
       is_sewer or before.people.get(key.0)?.account_id == tx.user_id
     })
@@ -176,6 +183,47 @@ pub State is saved_state.Stored {
       checks.keeps_rule("nobody is removed who has a garment or a visit", leaves_nothing)
     proved require kept_leavers
   }
+}
+
+// A fitting is only above one with an earlier day if the two were already saved that way.
+pub fn keeps_date_order(was: [Step], now: [Step]) -> Bool {
+  claim result == (every below in 0..now.size {
+    every above in 0..below {
+      if are_backward(now[above], now[below]) {
+        any lower in 0..was.size {
+          is_same_record(was[lower], now[below])
+            and any upper in 0..lower { is_same_record(was[upper], now[above]) }
+        }
+      }
+    }
+  })
+
+  for below in 0..now.size {
+    for above in 0..below {
+      if are_backward(now[above], now[below]) and not has_pair(was, now[above], now[below]) {
+        return false
+      }
+    }
+  }
+
+  true
+}
+
+fn has_pair(steps: [Step], upper: Step, lower: Step) -> Bool {
+  first = steps.find_where(step => is_same_record(step, upper)) else return false
+  steps[first + 1..].any(step => is_same_record(step, lower))
+}
+
+fn are_backward(upper: Step, lower: Step) -> Bool {
+  upper.is_fitting
+    and lower.is_fitting
+    and upper.done is some(first)
+    and lower.done is some(second)
+    and first.day > second.day
+}
+
+fn is_same_record(one: Step, other: Step) -> Bool {
+  one.id == other.id and one.is_fitting == other.is_fitting and one.done?.day == other.done?.day
 }
 
 // Only the rules may call this, as a claim in main.stet shows.

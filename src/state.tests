@@ -1,6 +1,6 @@
 // These tests break each rule on purpose. The mutations never do, so nothing else would notice if
 // one were weakened.
-import ../share/steps { sketch }
+import ../share/steps { fitted_on, sketch }
 
 // Rosa is the sewer, and Ann and Bo are wearers. Each account's id is its owner's name. Ann has a
 // skirt with no steps and another that's begun, and Bo has a visit.
@@ -23,8 +23,7 @@ fn skirt_for(wearer_id: Str, steps: Str = "") -> Private<Garment> {
   Private(wearer_id, Garment { details, steps: Steps(sketch(steps)) })
 }
 
-fn is_allowed(user_id: Str, make_edit: fn(edit State)) -> Bool {
-  before = sample_state()
+fn is_allowed(user_id: Str, make_edit: fn(edit State), before: State = sample_state()) -> Bool {
   role: Role = if user_id == "rosa" { :sewer } else { :wearer }
   var after = copy before, tx = saved_state.fake_tx(user_id, Moment.epoch(), role.rank())
   make_edit(edit after)
@@ -85,4 +84,34 @@ test "a step that's removed leaves its tick behind, with its time and its minute
   })
 
   expect is_removed == (kept == first_tick)
+}
+
+// Says whether a garment whose fittings have these ids and days in March may be given those.
+fn may_refit(was: [(Int, time.Day)], now: [(Int, time.Day)]) -> Bool {
+  var before = sample_state()
+  before.garments.put("kilt", with_fittings(was))
+  is_allowed("rosa", db => db.garments.put("kilt", with_fittings(now)), before)
+}
+
+fn with_fittings(fittings: [(Int, time.Day)]) -> Private<Garment> {
+  details = Details { title: "Kilt", kind: :skirt, color: :sage }
+  steps = fittings.map(((id, day)) => fitted_on(id, day))
+  Private("ann-id", Garment { details, steps: Steps(steps) })
+}
+
+test "no change puts a garment's fittings out of date order" {
+  expect may_refit([(1, 8)], [(1, 8), (2, each(8, 9))])
+  expect not may_refit([(1, 8)], [(1, 8), (2, 7)])
+  expect not may_refit([(1, 8), (2, 9)], [(2, 9), (1, 8)])
+  expect not may_refit([], [(1, 8), (2, 7)])
+}
+
+test "fittings that were saved out of date order may stay so, but get no worse" {
+  was: List<(Int, time.Day)> = [(1, 8), (2, 1), (3, 5)]
+  expect may_refit(was, [(1, 8), (2, 1), (3, 5), (4, 8)])
+  expect may_refit(was, [(2, 1), (1, 8), (3, 5)])
+  expect may_refit(was, [(1, 8), (3, 5)])
+  expect not may_refit(was, [(1, 8), (2, 1), (3, 5), (4, 7)])
+  expect not may_refit(was, [(1, 8), (3, 5), (2, 1)])
+  expect not may_refit(was, [(1, 8), (2, 1), (3, 4)])
 }
