@@ -13,6 +13,7 @@ There are none.
 7. Only the sewer can change garments, people or her sewing time.
 8. Every garment and every visit belongs to someone on the list of people.
 9. A person's garments and visits are open to the sewers and that person's present account, and never to an account that was replaced.
+10. No new record or move puts a garment's fittings out of date order.
 
 | Who | Sees | Can change |
 |-|-|-|
@@ -32,6 +33,7 @@ There are none.
 - She may remove an unrecorded fitting, move it or change it to sewing, which frees the steps after it. Only removing asks first.
 - A garment isn't removed if its details, steps or notes have changed since she saw them. She's told, and can press again.
 - A fitting can be recorded without a visit, since people drop in, for today or any day in the past year. Recording one can add alterations and a second fitting straight after it, and those stay if it's undone. If they would take the garment past 60 steps, nothing is recorded.
+- A fitting isn't recorded for a day before that of any fitting above it, and the refusal names the latest such day. The same day is fine, and ticks don't limit it. Nor is one recorded fitting moved past another if that would put the later day first. Fittings that were already saved out of order stay so, and the garment can still be worked on.
 - Ticks and fittings are undone from the last one back. A garment has up to 60 steps, each of 1 to 1,440 minutes.
 - A visit is for a whole day, from today to a year ahead. Each person has at most one on a day.
 - Only ticks use up the time that she entered, and passing days don't. Each sewing step that's ticked after the time was entered comes off it, and unticking the step gives that back. Removing a ticked step, its garment or their wearer doesn't, so untick a mistake before removing it. A ticked step counts for the minutes that it has now, so lowering them gives time back, and raising them uses more. A step that's unticked and ticked again counts as newly sewn. Entering the time again starts afresh.

@@ -7,7 +7,8 @@ import ./progress { Place }
 import ./roles { Role }
 import ./state { State }
 import ./step_changes {
-  Outline, keeps_turns, moved, position, rewritten, with_changed, with_moved, with_removed,
+  Outline, keeps_turns, moved, passes_by_date, position, rewritten, with_changed, with_moved,
+  with_removed,
 }
 import ./terms { changes_just_steps, keeps_ticks_of, replaced, saved_garment, saved_steps }
 
@@ -60,13 +61,18 @@ export mutation change(
 
 // `before` is the id of the step that it will come just before, or none for the end.
 export mutation move(sewer: Staff, edit db: State, place: Place, before: Int?) {
-  spec wanted = after_moving(saved_steps(old db, place.garment_id), place.step_id, before)
+  spec was = saved_steps(old db, place.garment_id)
+  spec wanted = after_moving(was, place.step_id, before)
   claim if succeeds {
     wanted is some(steps) and changes_just_steps(old db, db, place.garment_id, steps)
   }
 
   claim if sewer.role >= Role.sewer.rank() {
-    succeeds == (wanted is some(steps) and keeps_turns(steps))
+    succeeds
+      == (wanted is some(steps)
+        and keeps_turns(steps)
+        and was.find_where(step => step.id == place.step_id) is some(at)
+        and passes_by_date(was, at, before))
   }
 
   access.change_garment(edit db, sewer, place.garment_id, garment => {

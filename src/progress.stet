@@ -7,7 +7,7 @@ import ./access
 import ./countdown
 import ./roles { Role }
 import ./state { Garment, State }
-import ./step_changes { Outline, keeps_turns, position, with_done, with_undone }
+import ./step_changes { Outline, keeps_turns, none_after, position, with_done, with_undone }
 import ./terms { changes_just_steps, replaced, saved_steps }
 import ./today
 
@@ -93,6 +93,7 @@ fn write_up(edit garment: Garment, step_id: Int, fitting: Fitting, now: Moment) 
       and was[at].is_fitting
       and was[at].done is none
       and (every earlier in was[..at] { earlier.done is not none })
+      and none_after(was[..at], fitting.day)
       and (steps_to_add(fitting) == 0 or was.size + steps_to_add(fitting) <= 60))
 
   at = position(garment.steps, step_id)

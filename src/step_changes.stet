@@ -2,6 +2,7 @@
 // returns steps that are in order too or says what's in the way. Each claims just what it changes
 // and just when it refuses. None of them panics, so the guard on `Steps` never has to step in.
 import calls
+import time { Date }
 import ../share/steps { Done, Step, StepMinutes, Steps, Title, dependent, holdup, is_in_order }
 
 const max_steps = 60
@@ -37,13 +38,20 @@ pub fn with_done(steps: Steps, at: Size, done: Done) -> Steps {
   }
 
   // Only an unrecorded fitting holds up sewing, but a fitting needs everything before it.
-  claim succeeds == (every earlier in steps[..at] {
+  spec is_its_turn = every earlier in steps[..at] {
     earlier.done is not none or (not earlier.is_fitting and not steps[at].is_fitting)
-  })
+  }
+
+  claim succeeds
+    == (is_its_turn and (not steps[at].is_fitting or none_after(steps[..at], done.day)))
 
   if holdup(steps, at) is some(earlier) {
     verb = if earlier.is_fitting { "recorded" } else { "ticked" }
     fail calls.invalid("“{steps[at].title}” has to wait until “{earlier.title}” is {verb}.")
+  }
+
+  if steps[at].is_fitting and latest_fitting(steps[..at]) is some((title, day)) and day > done.day {
+    fail calls.invalid("“{title}” was on {in_words(day)}, so this can't be earlier.", field: "day")
   }
 
   var changed: List<Step> = copy steps
@@ -125,7 +133,10 @@ pub fn with_moved(steps: Steps, at: Size, before: Int?) -> Steps {
   require at < steps.size
   claim never panics
   claim if succeeds { result == moved(steps, at, before) }
-  claim succeeds == (moved(steps, at, before) is some(wanted) and keeps_turns(wanted))
+  claim succeeds
+    == (moved(steps, at, before) is some(wanted)
+      and keeps_turns(wanted)
+      and passes_by_date(steps, at, before))
 
   // No step is lost or repeated, and no tick or record is either.
   claim if succeeds { is_permutation(result, steps) }
@@ -133,9 +144,51 @@ pub fn with_moved(steps: Steps, at: Size, before: Int?) -> Steps {
   if before == steps[at].id { return steps }
   var changed: List<Step> = copy steps
   step = changed.remove(at)
-  changed.insert(if before is some(id) { position(changed, id) } else { changed.size }, step)
+  to = if before is some(id) { position(changed, id) } else { changed.size }
+
+  // Only the steps that it passes count, since others may have been saved out of date order.
+  if to < at {
+    check_moving_up(step, changed[to..at])
+  } else {
+    check_moving_down(step, changed[at..to])
+  }
+
+  changed.insert(to, step)
   checked(changed)
 }
+
+fn check_moving_up(step: Step, passed: [Step]) {
+  claim succeeds
+    == (if step.is_fitting and step.done is some(done) { none_before(passed, done.day) })
+
+  for other in passed { check_days(upper: step, lower: other) }
+}
+
+fn check_moving_down(step: Step, passed: [Step]) {
+  claim succeeds
+    == (if step.is_fitting and step.done is some(done) { none_after(passed, done.day) })
+
+  for other in passed { check_days(upper: other, lower: step) }
+}
+
+fn check_days(upper: Step, lower: Step) {
+  if fitted_day(upper) is some(first) and fitted_day(lower) is some(second) and first > second {
+    fail calls.invalid(
+      "“{lower.title}” was on {in_words(second)}, so “{upper.title}” can't come before it."
+    )
+  }
+}
+
+// This is none for a tick, whose day limits nothing, since she often ticks late.
+fn fitted_day(step: Step) -> Date? {
+  if step.is_fitting { step.done?.day } else { none }
+}
+
+fn latest_fitting(steps: [Step]) -> (Title, Date)? {
+  steps.filter_map(step => (copy step.title, try fitted_day(step))).max_by(fitting => fitting.1)
+}
+
+fn in_words(day: Date) -> Text { "{time.month_names[day.month - 1]} {day.day}, {day.year}" }
 
 fn checked(take steps: List<Step>) -> Steps {
   claim succeeds == keeps_turns(old steps)
@@ -164,6 +217,28 @@ pub spec fn keeps_turns(steps: [Step]) -> Bool {
       }
     }
   }
+}
+
+// No fitting among these was recorded for a later day, or for an earlier one.
+pub spec fn none_after(steps: [Step], day: Date) -> Bool {
+  every step in steps {
+    if step.is_fitting and step.done is some(done) { done.day <= day }
+  }
+}
+
+spec fn none_before(steps: [Step], day: Date) -> Bool {
+  every step in steps {
+    if step.is_fitting and step.done is some(done) { done.day >= day }
+  }
+}
+
+// A recorded fitting doesn't move up past one with an earlier day, or down past one with a later.
+pub spec fn passes_by_date(steps: [Step], at: Size, before: Int?) -> Bool {
+  done = steps[at].done else return true
+  if not steps[at].is_fitting or before == steps[at].id { return true }
+  others = steps[..at] + steps[at + 1..]
+  to = others.find_where(other => other.id == before) else others.size
+  if to < at { none_before(others[to..at], done.day) } else { none_after(others[at..to], done.day) }
 }
 
 // A step keeps its id, and its tick or record.

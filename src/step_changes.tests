@@ -1,4 +1,4 @@
-import ../share/steps { sketch, some_tick }
+import ../share/steps { fitted_on, sketch, some_tick }
 
 fn steps_like(text: Str) -> Steps { Steps(sketch(text)) }
 fn ids(steps: [Step]) -> List<Int> { steps.map(step => step.id) }
@@ -62,4 +62,46 @@ test "a fitting that's removed, moved or changed to sewing frees the steps after
   expect with_done(with_removed(steps, 1), 1, some_tick()) succeeds
   expect with_done(with_moved(steps, 1, before: none), 1, some_tick()) succeeds
   expect with_done(with_changed(steps, 1, Outline.of_step(new_seam)), 2, some_tick()) succeeds
+}
+
+// Recorded fittings on these days of March, whose ids count from 1.
+fn fittings_on(days: [time.Day]) -> List<Step> {
+  var steps = List<Step>()
+  for day in days { steps.push(fitted_on(steps.size + 1, day)) }
+  steps
+}
+
+fn done_on(day: time.Day) -> Done {
+  Done { ..some_tick(), day: Date { year: 2027, month: 3, day } }
+}
+
+test "a fitting that's too early is told the latest day above it, wherever that is" {
+  steps = Steps(fittings_on([5, 9, 2]) + [new_fitting])
+  expect with_done(steps, 3, done_on(each(1, 3, 8))) fails e
+    and e.message == "“Step 2” was on March 9, 2027, so this can't be earlier."
+  expect with_done(steps, 3, done_on(each(9, 10))) succeeds
+}
+
+test "a tick's day limits nothing, and nothing limits it" {
+  late_tick = Step { ..new_seam, id: 98, done: done_on(10) }
+  expect with_done(Steps([late_tick, new_fitting]), 1, done_on(8)) succeeds
+  expect with_done(Steps([fitted_on(1, 9), new_seam]), 1, done_on(8)) succeeds
+  expect with_moved(Steps([fitted_on(1, 8), late_tick]), 1, before: 1) succeeds
+}
+
+test "a recorded fitting moves past another unless that puts the later day first" {
+  expect with_moved(Steps(fittings_on([8, 9])), 1, before: 1) fails e
+    and e.message == "“Step 1” was on March 8, 2027, so “Step 2” can't come before it."
+  expect with_moved(Steps(fittings_on([8, 8, 9])), 0, before: none) fails e
+    and e.message == "“Step 1” was on March 8, 2027, so “Step 3” can't come before it."
+  expect ids(with_moved(Steps(fittings_on([8, 8])), 1, before: 1)) == [2, 1]
+}
+
+test "fittings that were saved out of date order can be worked past and put right" {
+  steps = Steps(fittings_on([8, 1, 5]) + [new_seam, Step { ..new_seam, id: 98 }])
+  expect with_done(steps, 3, some_tick()) succeeds
+  expect ids(with_moved(steps, 4, before: 99)) == [1, 2, 3, 98, 99]
+  expect ids(with_moved(steps, 1, before: 1)) == [2, 1, 3, 99, 98]
+  expect ids(with_moved(steps, 0, before: 99)) == [2, 3, 1, 99, 98]
+  expect with_moved(steps, 2, before: each(1, 2)) fails _
 }
