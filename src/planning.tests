@@ -2,7 +2,8 @@ import calls { Edit, Seen }
 import tasks
 import server/scenarios { TestClient, kill, move_clock, start, wait }
 import ../share/steps { StepMinutes }
-import ./garments { add_skirt, remove_as_seen }
+import ./account { as_sewer }
+import ./garments { add_skirt, details_of, remove_as_seen }
 import ./main { march, play }
 import ./outlines
 import ./people
@@ -153,6 +154,23 @@ test "removing a garment doesn't give back the time that its steps took" {
 
     home.rosa.send(Server.planning.set_time(march(6), none, 130))
     expect left_on(home, 6) == 130
+  })
+}
+
+test "removing a person doesn't give back the time that their garment took" {
+  play(() => {
+    (rosa, leo) = (as_sewer(), people.invited("Leo"))
+    junie_id = rosa.send(Server.people.add("Junie", none))
+    dress = rosa.send(Server.garments.add(junie_id, details_of("Sundress", :dress), :usual_steps))
+    come(leo.client, leo.id, march(13))
+    rosa.send(Server.planning.set_time(march(13), 2, none))
+    tick(rosa, dress, [1])
+    remove_as_seen(rosa, rosa.send(Server.garments.one(dress)))
+    rosa.send(Server.people.remove(junie_id))
+    expect overview_of(rosa, march(13)).budget == Budget { entered: 120, sewn: 60, left: 60 }
+    kill()
+    start([])
+    expect overview_of(rosa, march(13)).budget?.left == 60
   })
 }
 
