@@ -13,7 +13,7 @@ import ./step_changes { Outline }
 import ./visits { come }
 import ./people
 
-// There are two skirts, and each has two seams before its fitting.
+// There are two skirts, each with a wearer of its own and two seams before its fitting.
 type Seam = Int where 0 <= it <= 3
 type VisitDay = Int where 6 <= it <= 7
 
@@ -24,6 +24,7 @@ type Action =
   | lengthen(Seam)
   | remove_step(Seam)
   | remove_garment(Seam)
+  | remove_wearer(Seam)
   | set_clock_back
   | set_clock_on
   | restart
@@ -32,6 +33,7 @@ type Actions = List<Action> where it.size <= 12
 
 // `charged` has the days whose time was entered before it was ticked, and hasn't been since.
 data Entry {
+  wearer_id: Text,
   place: Place,
   minutes: Int,
   is_ticked: Bool = false,
@@ -63,9 +65,11 @@ fn set_up(rosa: TestClient) -> List<Entry> {
   id = rosa.send(Server.people.add("Junie", none))
   for day in [march(6), march(7)] { come(rosa, id, day) }
   var diary = List<Entry>()
-  for garment_id in [add_skirt(rosa, id), add_skirt(rosa, id)] {
-    diary.push(Entry { place: Place { garment_id, step_id: 1 }, minutes: 30 })
-    diary.push(Entry { place: Place { garment_id, step_id: 2 }, minutes: 40 })
+  for name in ["Ann", "Bo"] {
+    wearer_id = rosa.send(Server.people.add(people.Name(name), none))
+    garment_id = add_skirt(rosa, wearer_id)
+    diary.push(Entry { wearer_id, place: Place { garment_id, step_id: 1 }, minutes: 30 })
+    diary.push(Entry { wearer_id, place: Place { garment_id, step_id: 2 }, minutes: 40 })
   }
 
   diary
@@ -84,10 +88,16 @@ fn take_action(rosa: TestClient, edit diary: List<Entry>, action: Action) {
         change_step(rosa, edit diary[seam], action)
       }
     :remove_garment(seam) => if not diary[seam].is_removed {
-      id = copy diary[seam].place.garment_id
-      remove_as_seen(rosa, rosa.send(Server.garments.one(id)))
-      for edit entry in diary {
-        if entry.place.garment_id == id { entry.is_removed = true }
+      remove_garment(rosa, edit diary, seam)
+    }
+    :remove_wearer(seam) => {
+      id = copy diary[seam].wearer_id
+      if rosa.send(Server.garments.list()).any(garment => garment.wearer_id == id) {
+        remove_garment(rosa, edit diary, seam)
+      }
+
+      if rosa.send(Server.people.list()).any(person => person.id == id) {
+        rosa.send(Server.people.remove(id))
       }
     }
     :set_clock_back => move_clock(-20m)
@@ -96,6 +106,14 @@ fn take_action(rosa: TestClient, edit diary: List<Entry>, action: Action) {
       kill()
       start([])
     }
+  }
+}
+
+fn remove_garment(rosa: TestClient, edit diary: List<Entry>, seam: Seam) {
+  id = copy diary[seam].place.garment_id
+  remove_as_seen(rosa, rosa.send(Server.garments.one(id)))
+  for edit entry in diary {
+    if entry.place.garment_id == id { entry.is_removed = true }
   }
 }
 

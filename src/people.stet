@@ -133,6 +133,9 @@ export mutation rename(sewer: Staff, edit db: State, id: Text, name: Edit<Name>)
 
 // Takes someone off the list, with their visits.
 export mutation remove(sewer: Staff, edit db: State, id: Text) {
+  // Her sewing time is worked out from the rest, so none of it comes back.
+  claim identical(db, State { ..old db, people: db.people, visits: db.visits })
+
   person = access.person(db, User.of_staff(sewer), id)
   if person.account_id is not none {
     fail calls.invalid("{person.name} has an account, so lock them out instead.")

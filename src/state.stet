@@ -143,6 +143,15 @@ pub State is saved_state.Stored {
     kept_ticks = tx.keeps_rule("a step that's removed leaves its tick behind", loses_no_tick)
     proved require kept_ticks
 
+    only_adds_ticks = removed_ticks.all_changes(before.removed_ticks, (_, was, now) => {
+      (earlier, later) = (was else [], now else [])
+      earlier.size <= later.size and later[..earlier.size] == earlier
+    })
+
+    kept_for_good =
+      tx.keeps_rule("a tick that's left behind is never changed or lost", only_adds_ticks)
+    proved require kept_for_good
+
     keeps_dates = garments.all_changes(before.garments, (_, was, now) => {
       keeps_date_order(steps_inside(was), steps_inside(now))
     })

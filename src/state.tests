@@ -86,6 +86,24 @@ test "a step that's removed leaves its tick behind, with its time and its minute
   expect is_removed == (kept == first_tick)
 }
 
+test "a tick that's left behind is never changed or lost" {
+  second_tick = Tick { ..first_tick, step_id: 2 }
+  var before = sample_state()
+  before.removed_ticks.put("gone", [first_tick])
+  expect is_allowed("rosa", db => db.removed_ticks.put("gone", [first_tick, second_tick]), before)
+  expect not is_allowed("rosa", db => db.removed_ticks.clear(), before)
+  expect not is_allowed("rosa", db => { db.removed_ticks = store.Table() }, before)
+  expect not is_allowed("rosa", db => db.removed_ticks.remove("gone"), before)
+  expect not is_allowed("rosa", db => db.removed_ticks.put("gone", []), before)
+
+  altered = each(
+    second_tick,
+    Tick { ..first_tick, minutes: 29 },
+    Tick { ..first_tick, at: first_tick.at - 1h },
+  )
+  expect not is_allowed("rosa", db => db.removed_ticks.put("gone", [altered]), before)
+}
+
 // Says whether a garment whose fittings have these ids and days in March may be given those.
 fn may_refit(was: [(Int, time.Day)], now: [(Int, time.Day)]) -> Bool {
   var before = sample_state()
