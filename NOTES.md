@@ -26,7 +26,7 @@ There are none.
 - Nobody joins by themselves. The sewer adds people, and invites those who have an email address. A child can be on the list without one.
 - Someone can only be removed if they have no account and no garments. Someone with an account is locked out instead. Their visits stay in the plan, since they may still come.
 - Someone who is locked out can be invited at a new address. She's asked first, since that ends the old account for good: it can't sign in, reset its password or be let back in, and its address is free for someone else. The person keeps their name, garments, ticks, fittings and visits. The new account is a wearer's, and is like any other invitation. If they aren't locked out, or the address is invalid or in use, even by their old account, nothing changes.
-- Nobody is added or renamed to another person's name, ignoring capitals and spaces at either end. She's told to add an initial, and no invitation is sent. The capitals of someone's own name can always be changed. Two people who already share a name stay on the list, and either can be renamed.
+- Nobody is added or renamed to another person's name, ignoring capitals and spaces at either end. She's told to add an initial, and no invitation is sent. The capitals of someone's own name can always be changed. Two people who already share a name stay on the list, and either can be renamed. A sewer who is added by ADMIN_EMAIL gets a number if the name from her address is taken, as in "Rosa 2".
 - A garment stays with its wearer.
 - The sewing steps between two fittings can be ticked in any order.
 - If the next step's name or minutes has any text, "Done editing" adds it as "Add step" would, once, and then closes. If it's incomplete or refused, the editor stays open, keeps the typing and says why.

@@ -3,6 +3,7 @@
 //
 // Nothing here sets a password. People choose their own, by a link that's mailed to them.
 import calls { Edit }
+import unicode
 import server/backend { After, Staff, Tx, User }
 import server/members
 import server/password_reset
@@ -28,7 +29,11 @@ pub fn add_first_sewer() {
     (draft, sewer) => {
       // The proof of the rules needs to be told this.
       if draft.tx.role < Role.sewer.rank() { panic("this change is made as the new sewer") }
-      person = state.Person { name: name_from(sewer.name), account_id: sewer.id }
+      person = state.Person {
+        name: free_name(draft.state, name_from(sewer.name)),
+        account_id: sewer.id,
+      }
+
       draft.state.people.insert(draft.tx.new_id(), person)
     },
   )
@@ -43,6 +48,34 @@ fn name_from(email: Str) -> Name {
 
 expect ["rosa.diaz@example.com", "éva@example.com", "@example.com"].map(name_from)
   == ["Rosa", "éva", "Sewer"]
+
+// A server has to be able to add a sewer, so a name that's taken gets a number and isn't refused.
+fn free_name(db: State, guess: Name) -> Name {
+  var name = copy guess, number = 1
+  while namesake(db, name) is not none {
+    number += 1
+    name = Name.of("{guess} {number}") else Name("Sewer {number}")
+  }
+
+  name
+}
+
+// Returns whoever has this name, ignoring capitals and spaces at either end.
+fn namesake(db: State, name: Str) -> state.Person? {
+  claim (result is none) == (every id: Text {
+    if db.people.row(id) is some(person) { unicode.name_key(person.name) != unicode.name_key(name) }
+  })
+
+  key = unicode.name_key(name)
+  db.people.all().values().first_where(person => unicode.name_key(person.name) == key)
+}
+
+// Someone can keep the name that they have `now`, even if an earlier release gave it to two people.
+fn check_name_is_free(db: State, name: Str, now: Str? = none) {
+  if now is some(own) and unicode.name_key(own) == unicode.name_key(name) { return }
+  other = namesake(db, name) else return
+  fail calls.invalid("{other.name} is already on the list. Add an initial to tell them apart.")
+}
 
 export query list(sewer: Staff) -> List<Person> {
   var people = List<Person>()
@@ -80,6 +113,7 @@ data Newcomer { name: Name, email: Text? }
 
 Newcomer is backend.Change {
   fn save(self, sewer: Staff, edit db: State, edit tx: Tx) -> Text {
+    check_name_is_free(db, @name)
     id = tx.new_id()
     db.people.insert(id, state.Person { name: @name })
     if @email is some(email) { send_invitation(sewer, edit db, edit tx, id, email) }
@@ -126,7 +160,9 @@ export mutation withdraw(sewer: Staff, edit db: State, edit tx: Tx, id: Text) {
 
 export mutation rename(sewer: Staff, edit db: State, id: Text, name: Edit<Name>) -> Name {
   var person = access.person(db, User.of_staff(sewer), id)
-  person.name = name.over(person.name)
+  wanted = name.over(person.name)
+  check_name_is_free(db, wanted, now: person.name)
+  person.name = wanted
   db.people.put(id, person)
   person.name
 }

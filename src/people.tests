@@ -1,5 +1,6 @@
+import tasks
 import test_tabs { css }
-import server/scenarios { TestClient, anonymous, checkpoint }
+import server/scenarios { TestClient, anonymous, checkpoint, wait }
 import ./account { address_of, as_sewer, mailed_code, signed_in }
 import ./main { play }
 import ./people
@@ -86,4 +87,80 @@ test "the sewer can't demote herself or lock herself out" with scenarios {
     expect rosa.send(Server.people.set_role(id, :wearer)) fails e and e.kind is :forbidden
     expect rosa.send(Server.people.set_locked_out(id, true)) fails e and e.kind is :forbidden
   })
+}
+
+fn names(rosa: TestClient) -> List<Text> {
+  rosa.send(Server.people.list()).map(it => Text(it.name))
+}
+
+test "nobody is added or renamed to another person's name" with scenarios, test_tabs {
+  play(() => {
+    (_, _, rosa) = (invited("Maya"), invited("Leo"), as_sewer())
+    (tab, since) = (rosa.open_tab("/people"), checkpoint())
+    refusal = "Maya is already on the list. Add an initial to tell them apart."
+    tab.type("Name", " maya ")
+    tab.type("Email, if they have one", "other@example.com")
+    tab.click("Add to the list")
+    expect tab.texts(css(".form-error")) == [refusal]
+    wait(1m)
+    expect since.outgoing_calls("MAIL").is_empty()
+
+    tab.click("More for Leo")
+    tab.click("Rename")
+    tab.type("New name", "MAYA")
+    tab.click("Save")
+    expect tab.texts(css("dialog .form-error")) == [refusal]
+    expect names(rosa) == ["Rosa", "Maya", "Leo"]
+
+    tab.type("New name", "LEO")
+    tab.click("Save")
+    tab.type("Name", "Maya B")
+    tab.click("Add to the list")
+    expect names(rosa) == ["Rosa", "Maya", "LEO", "Maya B"]
+    _ = mailed_code("other", since)
+  })
+}
+
+test "capitals and spaces are ignored in any alphabet, but accents count" with scenarios {
+  play(() => {
+    rosa = as_sewer()
+    _ = rosa.send(Server.people.add("Éva", none))
+    expect rosa.send(Server.people.add(each("éVA", "E\u{301}va", "\u{a0}Éva\t"), none)) fails e
+      and e.message.starts_with("Éva is already on the list.")
+    expect rosa.send(Server.people.add("Eva", none)) succeeds
+  })
+}
+
+test "when two devices give out one name at once, just one of them does" with scenarios {
+  play(() => {
+    rosa = as_sewer()
+    leo = rosa.send(Server.people.add("Leo", none))
+    simulate(only: [], () => {
+      replies = tasks.map_index(3, i => {
+        if i == 0 {
+          return rosa.post_call(Server.people.rename(leo, Edit.of("Leo", "Maya")))
+        }
+
+        rosa.post_call(Server.people.add("Maya", none))
+      })
+
+      expect replies.count(reply => reply.status() == 200) == 1
+      expect names(rosa).count(name => name == "Maya") == 1
+    })
+  })
+}
+
+test "either of two people who share a name can be renamed, but no third can join them" {
+  var db = State {}
+  for id in ["first", "second"] { db.people.insert(id, state.Person { name: "Maya" }) }
+  expect check_name_is_free(db, each("Maya B", "MAYA", "Maya"), now: "Maya") succeeds
+  expect check_name_is_free(db, "Maya", now: "Leo") fails _
+}
+
+test "a sewer from the settings gets a number if her name is taken" {
+  var db = State {}
+  long = Name("x".repeat(40))
+  for name in ["rosa", "Rosa 2", long] { db.people.insert(name, state.Person { name: Name(name) }) }
+  expect [Name("Ann"), "Rosa", long].map(guess => free_name(db, guess))
+    == ["Ann", "Rosa 3", "Sewer 2"]
 }

@@ -1,6 +1,7 @@
 // What the server saves, and the rules that every change has to follow. access.stet says who may
 // see what.
 import time { Date }
+import unicode
 import server/members
 import server/private_rows { Private }
 import server/saved_state
@@ -120,6 +121,18 @@ pub State is saved_state.Stored {
       people.all_changes(before.people, (_, _, _) => is_sewer),
     )
     proved require kept_people
+
+    // Two people may have been saved with one name already, so this only looks at new names.
+    names_are_free = people.all_changes(before.people, (id, was, now) => {
+      key = unicode.name_key((now else return true).name)
+      (was is some(earlier) and unicode.name_key(earlier.name) == key)
+        or people.all()
+          .to_list()
+          .all(other => other.0 == id or unicode.name_key(other.1.name) != key)
+    })
+
+    kept_names = tx.keeps_rule("nobody is given another person's name", names_are_free)
+    proved require kept_names
 
     kept_garments = tx.keeps_rule(
       "only the sewer can change a garment",

@@ -37,6 +37,19 @@ test "only the sewer can change the people" {
   expect not is_allowed("ann", db => db.people.put(each("cy-id", "ann-id", "bo-id"), child))
 }
 
+test "nobody is given another person's name, but two who share one can stay" {
+  expect not is_allowed("rosa", db => db.people.put(each("cy-id", "bo-id"), Person {
+    name: " ANN",
+  }))
+
+  expect is_allowed("rosa", db => db.people.put("ann-id", Person { name: " ANN" }))
+
+  var before = sample_state()
+  before.people.put("cy-id", Person { name: "Ann" })
+  changed = Person { name: each("Ann", "ANN", "Ann B"), account_id: "cy" }
+  expect is_allowed("rosa", db => db.people.put("cy-id", changed), before)
+}
+
 test "only the sewer can change a garment" {
   expect is_allowed("rosa", db => db.garments.put("kilt", skirt_for("bo-id")))
   expect not is_allowed("bo", db => db.garments.put(each("kilt", "skirt"), skirt_for("bo-id")))
