@@ -2,7 +2,7 @@
 // sewer is always left.
 //
 // Nothing here sets a password. People choose their own, by a link that's mailed to them.
-import calls { Edit }
+import calls { Edit, Seen }
 import unicode
 import server/backend { After, Staff, Tx, User }
 import server/members
@@ -147,6 +147,47 @@ fn send_invitation(sewer: Staff, edit db: State, edit tx: Tx, id: Str, email: St
   }
 
   db.people.put(id, state.Person { ..person, account_id: member.id })
+}
+
+// Invites someone who is locked out at a new address, and ends their old account for good. This is
+// refused unless that's the account that the sewer saw.
+export mutation replace_account(
+  _: Staff,
+  seen: Seen<Person>,
+  email: Text,
+) -> After<Replacement, ()> {
+  account_mail.check_can_send()
+  After(Replacement { seen, email })
+}
+
+data Replacement { seen: Seen<Person>, email: Text }
+
+Replacement is backend.Change {
+  fn save(self, sewer: Staff, edit db: State, edit tx: Tx) {
+    // The person keeps their name, garments and visits, and nobody else's account changes hands.
+    claim identical(db, State { ..old db, people: db.people })
+      and db.people.differs_only_at(old db.people, @seen.value.id)
+    claim if succeeds {
+      db.people.row(@seen.value.id)?.name == (old db).people.row(@seen.value.id)?.name
+    }
+
+    id = @seen.value.id
+    person = access.person(db, User.of_staff(sewer), id)
+    former = tx.members.get(account_id(db, sewer, id)) else panic("a person's account exists")
+    if not former.disabled {
+      fail calls.invalid("{person.name} isn't locked out, so their account can't be replaced.")
+    }
+
+    @seen.check_unchanged(Person { id, name: person.name, account: describe(former, sewer) })
+
+    // The old account goes last, so that its address still counts as in use.
+    db.people.put(id, state.Person { ..person, account_id: none })
+    send_invitation(sewer, edit db, edit tx, id, @email)
+
+    // One sewer can only remove another's account once it's a wearer's.
+    members.set_role(edit tx, former.id, Role.wearer.rank(), members.as_staff(sewer), database)
+    members.remove_account(edit tx, former.id, members.as_staff(sewer), database)
+  }
 }
 
 // Ends the link of someone who hasn't used it, and frees their address. They stay on the list.
