@@ -1,5 +1,6 @@
 // The people that the sewer sews for, and their accounts.
 import avatar { Avatar }
+import calls { Seen }
 import editing { Draft }
 import icons { Icon }
 import locale
@@ -64,8 +65,10 @@ view NewPersonForm() {
 }
 
 view PersonRow(person: Person) {
+  live decision = calls.deciding_on(person)
   var is_renaming = false
   var is_inviting = false
+  var is_replacing = false
 
   <li class="person" tabindex="-1">
     <Avatar name={person.name}/>
@@ -87,12 +90,18 @@ view PersonRow(person: Person) {
       if person.account is some(account) and not account.is_mine {
         <AccountItems person={person} account={account}/>
       }
+      if person.account?.standing == :locked_out {
+        <MenuItem on.click={@is_replacing = true}>"Invite at a new address"</MenuItem>
+      }
     </Menu>
     if @is_renaming {
       <RenameDialog person={person} on.close={@is_renaming = false}/>
     }
     if @is_inviting {
       <InviteDialog person={person} on.close={@is_inviting = false}/>
+    }
+    if @is_replacing {
+      <NewAddressDialog seen={@decision.seen} on.close={@is_replacing = false}/>
     }
   </li>
 }
@@ -183,6 +192,32 @@ view InviteDialog(person: Person, on.close) {
     >
       <h2>"Invite {person.name}"</h2>
       <Field label="Their email" name="email" type="email" required autocomplete="off" autofocus/>
+      <DialogButtons accept="Send invitation" on.cancel={on.close()}/>
+    </form>
+  </dialog.Dialog>
+}
+
+view NewAddressDialog(seen: Seen<Person>, on.close) {
+  live person = seen.value
+
+  fn ask_and_invite(email: Text) {
+    question = "End {@person.name}'s old account for good?"
+    detail = "It can never sign in or be let back in. Whoever accepts the invitation at {email} will see {@person.name}'s garments and visits, as a wearer."
+    if await dialog.confirm(question, detail, accept: "End it and invite", is_destructive: true) {
+      await Server.people.replace_account(seen, email)
+      on.close()
+    }
+  }
+
+  <dialog.Dialog aria-label="New address for {@person.name}" on.close={on.close()}>
+    <form on.submit={await ask_and_invite(form)}>
+      <hgroup>
+        <h2>"Invite {@person.name} at a new address"</h2>
+        if @person.account is some(account) {
+          <p>"This replaces the account at {account.email}."</p>
+        }
+      </hgroup>
+      <Field label="New email" name="email" type="email" required autocomplete="off" autofocus/>
       <DialogButtons accept="Send invitation" on.cancel={on.close()}/>
     </form>
   </dialog.Dialog>

@@ -1,11 +1,12 @@
 // Inviting someone who is locked out at a new address.
 import calls { Seen }
 import tasks
-import server/scenarios { TestClient, anonymous, as_user, checkpoint, kill, start, wait }
-import ../account { address_of, as_sewer, mailed_code, signed_in }
-import ../garments { add_skirt }
+import test_tabs { BrowserTab, css }
+import server/scenarios { TestClient, anonymous, checkpoint, kill, start, wait }
+import ../account { address_of, as_sewer, mailed_code, sign_in_by_form, signed_in }
+import ../garments { add_skirt, details_of }
 import ../main { march, play }
-import ../people { Person, Wearer, invited }
+import ../people { Person, invited }
 import ../progress { record, tick }
 import ../reset
 import ../visits { come }
@@ -175,5 +176,110 @@ test "the settings don't bring back a first sewer whose account was replaced" {
     start([])
     expect sign_in("rosa") fails _
     expect ann.client.send(Server.people.list()).map(it => it.account?.role) == [:wearer, :sewer]
+  })
+}
+
+fn start_inviting(tab: BrowserTab, name: Str, email: Str) {
+  tab.click("More for {name}")
+  tab.click("Invite at a new address")
+  tab.type("New email", email)
+  tab.click("Send invitation")
+}
+
+test "the sewer is asked before an account ends, and its wearer carries on at the new address"
+    with test_tabs {
+  play(() => {
+    (rosa, maya, _) = (as_sewer(), invited("Maya"), invited("Leo"))
+    dress = rosa.send(Server.garments.add(maya.id, details_of("Sundress", :dress), :usual_steps))
+    tick(rosa, dress, [1])
+    come(maya.client, maya.id, march(13), "After lunch")
+    (tab, since) = (rosa.open_tab("/people"), checkpoint())
+    tab.click("More for Maya")
+    expect not tab.is_visible("Invite at a new address")
+    tab.click("Lock out")
+
+    start_inviting(tab, "Maya", "leo@example.com")
+    tab.click("End it and invite")
+    expect tab.texts(css("dialog .form-error"))
+      == ["That name or email address already has an account."]
+    tab.type("New email", "maya.new@example.com")
+    tab.click("Send invitation")
+    expect tab.is_visible("End Maya's old account for good?")
+    tab.press("escape")
+    expect entry_of(rosa, maya.id).account is some(account)
+      and account.email == "maya@example.com"
+      and account.standing is :locked_out
+
+    tab.click("Send invitation")
+    tab.click("End it and invite")
+    expect tab.texts(css(".person small"))
+      == ["leo@example.com", "maya.new@example.com", "rosa@example.com"]
+    expect tab.texts(css(".person .badge")) == ["Invited", "Sewer"]
+      and not tab.is_visible("New email")
+
+    hers = accept("maya.new", since).open_tab("/garments/{dress}", browser: "phone")
+    expect hers.texts(css(".ticked .step-title")) == ["Cut out the pieces"]
+    hers.click("My visits")
+    expect hers.texts(css(".visit .day-tile > *")) == ["Mar", "13"]
+      and hers.is_visible("After lunch")
+    expect sign_in("maya") fails _
+  })
+}
+
+test "an account that changes while she's being asked isn't ended" with test_tabs {
+  play(() => {
+    (rosa, maya) = (as_sewer(), invited("Maya"))
+    lock_out(rosa, maya.id)
+    (tab, since) = (rosa.open_tab("/people"), checkpoint())
+    start_inviting(tab, "Maya", "other@example.com")
+    invite_at(rosa, maya.id, "maya.new@example.com")
+    _ = accept("maya.new", since)
+    lock_out(rosa, maya.id)
+    wait(10s)
+    tab.click("End it and invite")
+    expect entry_of(rosa, maya.id).account?.email == "maya.new@example.com"
+
+    tab.click("Send invitation")
+    tab.click("End it and invite")
+    expect entry_of(rosa, maya.id).account?.email == "other@example.com"
+  })
+}
+
+test "whoever took another's invitation gets nothing of theirs by joining at that address"
+    with test_tabs {
+  play(() => {
+    (rosa, first) = (as_sewer(), checkpoint())
+    ann = rosa.send(Server.people.add("Ann", "sam@example.com"))
+    skirt = add_skirt(rosa, ann, "Secret skirt")
+    come(rosa, ann, march(13), "Secret visit")
+    old_sam = accept("sam", first)
+    rosa.send(Server.people.set_role(ann, :sewer))
+    left_open =
+      test_tabs.open_tab(each("/garments/{skirt}", "/garments", "/visits"), browser: "sam")
+    sign_in_by_form(left_open, "sam", "a-password")
+    expect left_open.screen().contains("Secret")
+
+    lock_out(rosa, ann)
+    since = checkpoint()
+    invite_at(rosa, ann, "ann@example.com")
+    now_ann = accept("ann", since)
+    expect now_ann.send(Server.account.me()).role is :wearer
+    expect now_ann.send(Server.garments.list()).size == 1
+
+    _ = rosa.send(Server.people.add("Sam", "sam@example.com"))
+    sam = accept("sam", since)
+    me = sam.send(Server.account.me())
+    expect me.name == "Sam" and me.role is :wearer
+    expect sam.send(Server.garments.list()).is_empty()
+      and sam.send(Server.visits.upcoming()).is_empty()
+    expect sam.send(Server.garments.one(skirt)) fails e and e.kind is :not_found
+    expect old_sam.send(Server.garments.one(skirt)) fails e and e.kind is :signed_out
+
+    wait(30s)
+    expect not left_open.screen().contains("Secret")
+    signing_in = if each(true, false) { left_open } else { test_tabs.open_tab("/", browser: "sam") }
+    sign_in_by_form(signing_in, "sam", "a-password")
+    wait(30s)
+    expect not left_open.has_text(css("body"), "Secret") and not left_open.is_visible("Sign in")
   })
 }
