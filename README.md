@@ -16,15 +16,17 @@ Open http://127.0.0.1:8080 and sign in with those, which makes you the sewer. Th
 
 **Steps**
 - A garment is never saved with a step ticked after an unrecorded fitting, or with a fitting recorded before its steps are ticked.
+- No mutation puts a recorded fitting above one with an earlier day, unless those two were already saved that way.
 - Ticking, unticking, recording, undoing, adding, changing, moving and removing a step each save just that change. No other step, tick, record or garment is touched. Undoing a fitting never unticks a sewing step.
 - A garment is only removed if its details, steps and notes are as the request says that she saw them, and no other is touched.
-- The sewer's request to tick, untick, add or move is refused only if it would break that order, names no such garment or step, ticks or unticks a fitting, or adds a 61st step. For recording, undoing, changing and removing, it's proved exactly when the steps allow it, and only tested that her request then goes through, since it also has to pass the checks on dates and out-of-date screens.
+- The sewer's request to tick, untick, add or move is refused only if it would break the order of ticks and fittings, moves one recorded fitting past another so that the later day is first, names no such garment or step, ticks or unticks a fitting, or adds a 61st step. For recording, undoing, changing and removing, it's proved exactly when the steps allow it, and only tested that her request then goes through, since it also has to pass the checks on dates and out-of-date screens.
 
 **The plan**
 - It's for the day that she picked, or else for the next visit. It's made from all the garments, the people who come that day, and the time that she has left.
 - The time left is what she entered for that day, less the sewing steps ticked since, and is never below zero. A step counts at the minutes that it has now, or had when it was removed.
 - A new tick counts against every time that has been entered, and no earlier tick counts against a new one, even if the clock is set back.
-- No mutation removes a ticked sewing step, or a garment that has one, without saving its tick for the countdown.
+- No mutation removes a ticked sewing step, or a garment that has one, without saving its tick for the countdown, and none changes or drops such a tick afterward.
+- Removing a step, a garment or a person changes no time that she entered, and no tick of a step that stays.
 - The suggested work never adds up to more than the time left. A garment's work is all its unticked sewing before its next fitting.
 - Fittings are suggested only for that day's visitors, shortest first, and none is left out that would still fit. Every other garment that needs a fitting is listed as out of reach or stuck.
 - Spare time goes to unfinished garments on the list that need no more fittings, once each, shortest first, until no other would fit.
@@ -37,18 +39,20 @@ Open http://127.0.0.1:8080 and sign in with those, which makes you the sewer. Th
 - When a wearer asks for their name, garments or visits, or adds, changes or cancels a visit, the reply doesn't depend on the sewer's notes, her sewing time, or anyone else's name, garments or visits. That holds for refusals too. It covers the seven exports that src/privacy.stet calls, and says nothing of how long a reply takes.
 - No mutation lets a wearer change someone else's visits, or any garment, person or sewing time.
 - A wearer can add a visit of their own on any free day that the date rule allows. Adding, changing or canceling one touches no other visit.
+- No mutation gives someone a new name that's another person's, ignoring capitals and spaces at either end.
+- Inviting someone at a new address keeps their name, and changes no garment, visit or other person on the list. That it needs them to be locked out, ends the old account and makes the new one a wearer's is only tested.
 - No mutation leaves a garment or a visit whose person isn't on the list.
 
 These are only tested:
 - That a wearer learns nothing from the other exports, such as signing in or one that's added later, and is kept out of the sewer's. The tests find each export by themselves.
-- Which steps a new garment starts with, and that a request goes through to add or remove a garment, to enter her time, or to change or cancel a visit.
+- Which steps a new garment starts with, and that a request goes through to add or remove a garment, to add or rename a person, to enter her time, or to change or cancel a visit.
 - The countdown over a series of changes, which is compared with a diary on drawn histories.
 - That a removed step's id isn't used again.
-- The rules about dates, accounts and invitations.
+- The other rules about dates, accounts and invitations, and which day a refused fitting is told.
 - Screens that are out of date, people acting at once, lost replies, crashes and restarts.
 - Everything on the page, whose figures, lists and drawings the tests read back.
 
-The proofs take Stet's store, sign-in and clock on trust, including that only a sewer reaches an export that takes `Staff`. Those about replies say nothing of a call that panics. The rules in src/state.stet are also checked on every change, and its `invariants` are checked at start-up on rows that another release saved.
+The proofs take Stet's store, sign-in, clock and comparison of names on trust, including that only a sewer reaches an export that takes `Staff`. Those about replies say nothing of a call that panics. The rules in src/state.stet are also checked on every change, and its `invariants` are checked at start-up on rows that another release saved.
 
 ## The code
 - share/steps.stet says what a garment's steps mean, and src/step_changes.stet how they may change.

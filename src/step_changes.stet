@@ -219,7 +219,7 @@ pub spec fn keeps_turns(steps: [Step]) -> Bool {
   }
 }
 
-// No fitting among these was recorded for a later day, or for an earlier one.
+// No fitting among these was recorded for a later day.
 pub spec fn none_after(steps: [Step], day: Date) -> Bool {
   every step in steps {
     if step.is_fitting and step.done is some(done) { done.day <= day }
