@@ -6,18 +6,20 @@ There are none.
 ## Rules that must always hold
 1. No step after a fitting is ticked until that fitting is recorded, however the steps are ticked, unticked, added or moved.
 2. No fitting is recorded while a step before it is unticked.
-3. The suggested work never takes more minutes than the sewer has left. Removing a step, a garment or a person never gives back time that she spent.
-4. A garment is only suggested for a fitting if its wearer comes that day. The shortest goes first, and none is left out that would still fit.
-5. A wearer sees only their own garments and visits, and never the sewer's notes.
+3. The Plan's suggested work never takes more minutes than the sewer has left. Removing a step, a garment or a person never gives back time that she spent.
+4. The Plan only suggests a garment for a fitting if its wearer comes that day. The shortest goes first, and none is left out that would still fit.
+5. A wearer sees only their own garments and visits, and never the sewer's notes, her hours or the Schedule.
 6. A wearer can add, change and cancel only their own visits.
-7. Only the sewer can change garments, people or her sewing time.
+7. Only the sewer can change garments, people, her sewing time or her hours.
 8. Every garment and every visit belongs to someone on the list of people.
 9. A person's garments and visits are open to the sewers and that person's present account, and never to an account that was replaced.
 10. No new record or move puts a garment's fittings out of date order.
+11. The Schedule gives no day more sewing than it has time for, and schedules no minute of work twice.
+12. A fitting is scheduled only on a day that its wearer comes, after all the sewing before it, and before any that follows it.
 
 | Who | Sees | Can change |
 |-|-|-|
-| The sewer | Everything | Garments, steps, fittings, people, her sewing time, and anyone's visits, since some will phone |
+| The sewer | Everything | Garments, steps, fittings, people, her sewing time and hours, and anyone's visits, since some will phone |
 | A wearer | Their own garments, with the steps and what was said at each fitting, and their own visits | Their own visits and password |
 | Anyone else | The sign-in form | Nothing |
 
@@ -41,5 +43,21 @@ There are none.
 - The plan is for a day, so the garments of everyone who comes then share the same sewing time.
 - Each visit day has its own time, and a tick comes off every day whose time was entered before it, whoever the garment is for. The time stays with its day if a visit is moved.
 - Of two garments with the same work left, the one that was added first goes first.
-- A garment's "needed by" date doesn't change the plan. The plan only warns if it falls before the visit, or before the wearer's next one for a garment that's stuck or won't be ready in time.
+- A garment's "needed by" date doesn't change the Plan, which only warns if it falls before the visit, or before the wearer's next one for a garment that's stuck or won't be ready in time.
 - Any time to spare goes to finishing garments that need no more fittings, again shortest first.
+
+### Her hours
+- Each weekday has a usual time of 0 to 24 hours, in whole minutes, which starts at 0. Any date in the Schedule can have its own time instead, 0 included, until she clears it. Other times and dates are refused.
+- The Schedule runs from today to the last day that a visit can be on, which is 366 days ahead.
+- Sewing that's ticked today comes off today's time, down to zero, even if she then changes her hours. Unticking, removing and changing minutes count as in the Plan's countdown. A past day's unused time is gone.
+- The Plan says what her hours come to from today through the day before its visit, less today's ticks. They change neither the time that she entered there nor what it suggests.
+
+### The Schedule
+- Sewing for a fitting ends by the day before the visit, and sewing after an unrecorded fitting starts the next day at the soonest. Fittings take no sewing time, and two with no sewing between can share a visit. A step can be split over days, and counts in full until it's ticked.
+- A booking is possible if some arrangement of the sewing meets it and all earlier bookings. Ties go to the garment that was added first.
+- Garments with a "needed by" date are booked first, earliest date first. Each fitting in turn gets its wearer's earliest possible visit. If all do, the remaining sewing is booked to end by that date, or else by the earliest possible later day. A date beyond the Schedule is booked as its last day.
+- Then, visit day by visit day, the visitors' undated garments are booked for their next unbooked fitting where possible, shortest work first.
+- Each day is filled in turn, keeping each garment's steps in their listed order. Booked sewing that may start goes first: the soonest due, and then the first booked. Free time goes to unbooked sewing that no fitting holds: dated garments first, by date, then the least work left before a fitting or the end, and then the first added.
+- An unfinished garment shows the day of its last step, which may be a fitting, and any days late; or that it needs another visit, and the first day that it can be tried on; or that her hours won't get it that far within the year. Dated garments that are late or have no finishing day come first, by date, and are marked. The rest follow by the day that they show.
+- A garment with no steps has nothing to schedule, so it's only named below the others.
+- Today also lists the steps that she has ticked today, so that a slip can be unticked. Ticking a split step ticks all of it.
