@@ -56,20 +56,22 @@ pub data Visit { note: Note }
 // The sewing time that the sewer said she had, and when she said it, by countdown.stet.
 pub data SewingTime { minutes: Size, at: Moment }
 
-// Sewing time that has been spent. It has no title, since it isn't saved as a `Private`.
-pub data Tick { step_id: Int, at: Moment, minutes: StepMinutes }
+// Sewing time that has been spent. It has no title, since it isn't saved as a `Private`. `day`
+// is none in the ticks that were kept before there was a Schedule.
+pub data Tick { step_id: Int, at: Moment, minutes: StepMinutes, day: Date? = none }
 
 pub fn ticks_in(steps: [Step]) -> List<Tick> {
   claim result.size == steps.count(step => not step.is_fitting and step.done is not none)
   claim every step in steps {
     if not step.is_fitting and step.done is some(done) {
-      result.has(Tick { step_id: step.id, at: done.at, minutes: step.minutes })
+      result.has(Tick { step_id: step.id, at: done.at, minutes: step.minutes, day: done.day })
     }
   }
 
   steps.filter_map(step => {
     if step.is_fitting { return none }
-    Tick { step_id: step.id, at: (try step.done).at, minutes: step.minutes }
+    done = try step.done
+    Tick { step_id: step.id, at: done.at, minutes: step.minutes, day: done.day }
   })
 }
 

@@ -1,6 +1,6 @@
 // These tests break each rule on purpose. The mutations never do, so nothing else would notice if
 // one were weakened.
-import ../share/steps { fitted_on, sketch }
+import ../share/steps { fitted_on, sketch, some_tick }
 
 // Rosa is the sewer, and Ann and Bo are wearers. Each account's id is its owner's name. Ann has a
 // skirt with no steps and another that's begun, and Bo has a visit.
@@ -16,7 +16,7 @@ fn sample_state() -> State {
 
 const saturday = Date { year: 2027, month: 3, day: 6 }
 
-const first_tick = Tick { step_id: 1, at: Moment.epoch(), minutes: 30 }
+const first_tick = Tick { step_id: 1, at: Moment.epoch(), minutes: 30, day: some_tick().day }
 
 fn skirt_for(wearer_id: Str, steps: Str = "") -> Private<Garment> {
   details = Details { title: "Skirt", kind: :skirt, color: :sage }
@@ -81,7 +81,7 @@ test "only the sewer can change her sewing time" {
   expect not is_allowed("bo", db => db.removed_ticks.put("kilt", [first_tick]))
 }
 
-test "a step that's removed leaves its tick behind, with its time and its minutes" {
+test "a step that's removed leaves its tick behind, with its time, its day and its minutes" {
   expect not is_allowed("rosa", db => db.garments.remove("begun"))
   expect not is_allowed("rosa", db => db.garments.put("begun", skirt_for("ann-id", "")))
   expect is_allowed("rosa", db => db.garments.put("begun", skirt_for("ann-id", each("x30", "s30"))))
@@ -90,6 +90,7 @@ test "a step that's removed leaves its tick behind, with its time and its minute
     first_tick,
     Tick { ..first_tick, minutes: 29 },
     Tick { ..first_tick, at: first_tick.at - 1h },
+    Tick { ..first_tick, day: saturday },
   )
   is_removed = is_allowed("rosa", db => {
     db.removed_ticks.put("begun", [kept])
@@ -113,6 +114,7 @@ test "a tick that's left behind is never changed or lost" {
     second_tick,
     Tick { ..first_tick, minutes: 29 },
     Tick { ..first_tick, at: first_tick.at - 1h },
+    Tick { ..first_tick, day: saturday },
   )
   expect not is_allowed("rosa", db => db.removed_ticks.put("gone", [altered]), before)
 }
