@@ -7,7 +7,7 @@ import time { Date }
 import server/backend { Staff, User }
 import server/private_rows { Private }
 import ./roles { Role }
-import ./state { Garment, Person, SewingTime, State, Tick, Visit }
+import ./state { DayMinutes, Garment, Person, SewingTime, State, Tick, Visit, Weekday }
 import ./terms { changes_just_garment, inside, may_see, saved_garment }
 
 fn is_sewer(user: User) -> Bool { user.role >= Role.sewer.rank() }
@@ -169,3 +169,11 @@ pub fn sewing_times(db: State, _sewer: Staff) -> List<SewingTime> { db.sewing_ti
 pub fn removed_ticks(db: State, _sewer: Staff) -> List<Tick> {
   db.removed_ticks.all().to_list().flat_map(entry => copy entry.1)
 }
+
+// ## Her hours
+
+pub fn usual_time(db: State, _sewer: Staff, weekday: Weekday) -> DayMinutes {
+  db.usual_times.get(weekday) else 0
+}
+
+pub fn own_time(db: State, _sewer: Staff, day: Date) -> DayMinutes? { db.own_times.get(day) }

@@ -4,6 +4,7 @@ import server/http
 import ./account
 import ./account_mail
 import ./garments
+import ./hours
 import ./outlines
 import ./people
 import ./planning
@@ -23,6 +24,7 @@ pub fn config() -> http.Config {
 pub fn add(edit router: backend.Router) {
   account.add_routes(edit router)
   garments.add_routes(edit router)
+  hours.add_routes(edit router)
   outlines.add_routes(edit router)
   people.add_routes(edit router)
   planning.add_routes(edit router)

@@ -56,6 +56,9 @@ pub data Visit { note: Note }
 // The sewing time that the sewer said she had, and when she said it, by countdown.stet.
 pub data SewingTime { minutes: Size, at: Moment }
 
+pub type Weekday = Int where 1 <= it <= 7  // Monday is 1.
+pub type DayMinutes = Int where 0 <= it <= 1_440
+
 // Sewing time that has been spent. It has no title, since it isn't saved as a `Private`. `day`
 // is none in the ticks that were kept before there was a Schedule.
 pub data Tick { step_id: Int, at: Moment, minutes: StepMinutes, day: Date? = none }
@@ -86,6 +89,10 @@ pub type State {
 
   // The ticks of the steps that have been removed, by the id of the garment, which may be gone too.
   pub removed_ticks: store.Table<Text, List<Tick>> = store.Table(),
+
+  // Her hours. A weekday with no row has none, and a date's own time replaces its weekday's.
+  pub usual_times: store.Table<Weekday, DayMinutes> = store.Table(),
+  pub own_times: store.Table<Date, DayMinutes> = store.Table(),
 }
 
 pub State is store.Tables
@@ -115,7 +122,7 @@ pub State is saved_state.Stored {
 
   // These run after every change, and are proved for every mutation.
   fn rules(before: State, after: State, edit tx: saved_state.Tx) {
-    State { people, garments, visits, sewing_times, removed_ticks } = after
+    State { people, garments, visits, sewing_times, removed_ticks, usual_times, own_times } = after
     is_sewer = tx.role >= Role.sewer.rank()
 
     kept_people = tx.keeps_rule(
@@ -148,6 +155,13 @@ pub State is saved_state.Stored {
         and removed_ticks.all_changes(before.removed_ticks, (_, _, _) => is_sewer),
     )
     proved require kept_times
+
+    kept_hours = tx.keeps_rule(
+      "only the sewer can change her hours",
+      usual_times.all_changes(before.usual_times, (_, _, _) => is_sewer)
+        and own_times.all_changes(before.own_times, (_, _, _) => is_sewer),
+    )
+    proved require kept_hours
 
     loses_no_tick = garments.all_changes(before.garments, (id, was, now) => {
       (staying, kept) = (steps_inside(now), removed_ticks.get(id) else [])
@@ -184,7 +198,15 @@ pub State is saved_state.Stored {
 
   // These are proved too, and a release tests them on the rows that it starts with.
   fn invariants(before: State, after: State, edit checks: saved_state.Checks) {
-    State { people, garments, visits, sewing_times: _, removed_ticks: _ } = after
+    State {
+      people,
+      garments,
+      visits,
+      sewing_times: _,
+      removed_ticks: _,
+      usual_times: _,
+      own_times: _,
+    } = after
 
     kept_wearers = checks.keeps_rule(
       "a garment's wearer is on the list",

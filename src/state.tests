@@ -81,6 +81,12 @@ test "only the sewer can change her sewing time" {
   expect not is_allowed("bo", db => db.removed_ticks.put("kilt", [first_tick]))
 }
 
+test "only the sewer can change her hours" {
+  user_id = each("rosa", "bo")
+  expect is_allowed(user_id, db => db.usual_times.put(6, 60)) == (user_id == "rosa")
+  expect is_allowed(user_id, db => db.own_times.put(saturday, 60)) == (user_id == "rosa")
+}
+
 test "a step that's removed leaves its tick behind, with its time, its day and its minutes" {
   expect not is_allowed("rosa", db => db.garments.remove("begun"))
   expect not is_allowed("rosa", db => db.garments.put("begun", skirt_for("ann-id", "")))

@@ -1,0 +1,95 @@
+// The time that the sewer has on each day: her usual week, and the dates that have their own time.
+import calls { Edit, Seen }
+import time { Date }
+import server/backend { Now, ServerZone, Staff }
+import ../share/visiting
+import ./access
+import ./state { DayMinutes, State, Weekday }
+import ./today
+
+pub type Hours = Int where 0 <= it <= 24, "Enter a whole number of hours, up to 24."
+pub type Minutes = Int where 0 <= it <= 1_440, "Enter a whole number of minutes, up to 1,440."
+
+// A weekday's time as it's typed, where a blank is 0.
+pub data UsualTime { key weekday: Int, hours: Hours?, minutes: Minutes? }
+
+pub data OwnTime { key day: Date, minutes: Int }
+
+// `week` starts on Monday, and `own_times` leaves out the days that have passed.
+pub data Settings { week: List<UsualTime>, own_times: List<OwnTime> }
+
+const weekdays: List<Weekday> = [1, 2, 3, 4, 5, 6, 7]
+
+export query get(sewer: Staff, now: Now, zone: ServerZone, db: State) -> Settings {
+  own_times = visiting.year_from(today.date(now, zone))
+    .filter_map(day => OwnTime { day, minutes: try access.own_time(db, sewer, day) })
+  Settings { week: usual_week(db, sewer), own_times }
+}
+
+fn usual_week(db: State, sewer: Staff) -> List<UsualTime> {
+  weekdays.map(weekday => as_typed(weekday, access.usual_time(db, sewer, weekday)))
+}
+
+fn as_typed(weekday: Weekday, total: DayMinutes) -> UsualTime {
+  UsualTime {
+    weekday,
+    hours: if total < 60 { none } else { total / 60 },
+    minutes: if total % 60 == 0 { none } else { total % 60 },
+  }
+}
+
+export mutation set_week(
+  sewer: Staff,
+  edit db: State,
+  typed: Edit<List<UsualTime>>,
+) -> List<UsualTime> {
+  week = typed.over(usual_week(db, sewer))
+  if week.map(usual => usual.weekday) != weekdays.map(weekday => Int(weekday)) {
+    fail calls.invalid("Give each weekday once, from Monday to Sunday.")
+  }
+
+  for at, usual in week {
+    total = within_a_day(usual.hours, usual.minutes, "[{at}].minutes")
+    db.usual_times.put(weekdays[at], total)
+  }
+
+  usual_week(db, sewer)
+}
+
+export mutation set_own_time(
+  _sewer: Staff,
+  now: Now,
+  zone: ServerZone,
+  edit db: State,
+  day: Date,
+  hours: Hours?,
+  minutes: Minutes?,
+) {
+  check_is_in_schedule(day, today.date(now, zone))
+  if hours is none and minutes is none { fail calls.invalid("Enter some hours or minutes, or 0.") }
+  db.own_times.put(day, within_a_day(hours, minutes, "minutes"))
+}
+
+// This is refused if the day has been given another time since she saw it.
+export mutation clear_own_time(
+  sewer: Staff,
+  now: Now,
+  zone: ServerZone,
+  edit db: State,
+  seen: Seen<OwnTime>,
+) {
+  day = seen.value.day
+  check_is_in_schedule(day, today.date(now, zone))
+  minutes = access.own_time(db, sewer, day) else return
+  seen.check_unchanged(OwnTime { day, minutes })
+  db.own_times.remove(day)
+}
+
+fn within_a_day(hours: Hours?, minutes: Minutes?, field: Str) -> DayMinutes {
+  DayMinutes.of(60 * (hours else 0) + (minutes else 0))
+    else fail calls.invalid("A day has only 24 hours.", field: field)
+}
+
+fn check_is_in_schedule(day: Date, current_day: Date) {
+  if visiting.objection(day, current_day) is some(why) { fail calls.invalid(why, field: "day") }
+}
