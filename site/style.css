@@ -108,6 +108,7 @@ label.step-line:not(.held):hover { background: var(--muted); cursor: pointer }
 .getting-started { display: grid; gap: 0.6rem; margin: 0 }
 
 .time-card { display: grid; grid-template-columns: 20rem minmax(0, 1fr); gap: 1rem 2.5rem; align-items: center }
+.time-card > .stack { --gap: 0.6rem }
 .time-form { display: grid; grid-template-columns: 5rem 5rem 1fr; gap: 0.6rem; align-items: end }
 .time-form h2 { grid-column: 1 / -1; margin: 0 }
 .time-form button { align-self: end; width: 100% }

@@ -4,7 +4,8 @@ import time { Date }
 import server/backend { Now, ServerZone, Staff }
 import ../share/visiting
 import ./access
-import ./state { DayMinutes, State, Weekday }
+import ./garments { Garment }
+import ./state { DayMinutes, State, Tick, Weekday, ticks_in }
 import ./today
 
 pub type Hours = Int where 0 <= it <= 24, "Enter a whole number of hours, up to 24."
@@ -18,7 +19,31 @@ pub data OwnTime { key day: Date, minutes: Int }
 // `week` starts on Monday, and `own_times` leaves out the days that have passed.
 pub data Settings { week: List<UsualTime>, own_times: List<OwnTime> }
 
+// `minutes` is the time that she gave the day, and `left` is what today's ticks leave of it.
+pub data Day { key date: Date, minutes: DayMinutes, left: DayMinutes }
+
 const weekdays: List<Weekday> = [1, 2, 3, 4, 5, 6, 7]
+
+// Returns each day from today to a year ahead.
+pub fn days(
+  db: State,
+  sewer: Staff,
+  now: Moment,
+  zone: ServerZone,
+  work_list: [Garment],
+) -> List<Day> {
+  current_day = today.date(now, zone)
+  sewn = work_list.sum(garment => sewn_on(current_day, ticks_in(garment.steps), zone))
+    + sewn_on(current_day, access.removed_ticks(db, sewer), zone)
+  visiting.year_from(current_day).map(date => {
+    minutes = access.own_time(db, sewer, date) else access.usual_time(db, sewer, date.weekday())
+    Day { date, minutes, left: if date == current_day { max(0, minutes - sewn) } else { minutes } }
+  })
+}
+
+fn sewn_on(day: Date, ticks: [Tick], zone: ServerZone) -> Int {
+  ticks.filter(tick => (tick.day else today.date(tick.at, zone)) == day).sum(tick => tick.minutes)
+}
 
 export query get(sewer: Staff, now: Now, zone: ServerZone, db: State) -> Settings {
   own_times = visiting.year_from(today.date(now, zone))

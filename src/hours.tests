@@ -1,8 +1,15 @@
 import tasks
-import server/scenarios { TestClient, kill, start, wait }
+import zone
+import server/scenarios { TestClient, kill, move_clock, start, wait }
 import ./account { as_sewer }
-import ./main { march, play }
+import ./garments { add_skirt, remove_as_seen }
+import ./main { march, play, play_in_zone }
+import ./outlines
 import ./people { invited }
+import ./planning
+import ./progress { Place, record, tick }
+import ./step_changes { Outline }
+import ./visits { come }
 
 with scenarios
 
@@ -119,4 +126,84 @@ test "a wearer can't read or change her hours" {
       and e.kind is :forbidden
     expect rosa.send(Server.hours.get()) == was
   })
+}
+
+// ## Today's ticks
+
+// She sews for 100 minutes on every day, and the skirt's wearer comes on the 3rd.
+fn skirt_for_the_third(rosa: TestClient) -> Text {
+  give_week(rosa, [100; 7])
+  junie_id = rosa.send(Server.people.add("Junie", none))
+  come(rosa, junie_id, march(3))
+  add_skirt(rosa, junie_id)
+}
+
+fn hours_before(rosa: TestClient) -> Int { rosa.send(Server.planning.overview(none)).hours_before }
+
+test "today's ticks come off today's time alone, even if she then changes it" {
+  play(() => {
+    rosa = as_sewer()
+    skirt = skirt_for_the_third(rosa)
+    tick(rosa, skirt, [1, 2])
+    record(rosa, skirt, 3)
+    expect hours_before(rosa) == 30 + 100
+    rosa.send(Server.hours.set_own_time(march(1), none, 50))
+    expect hours_before(rosa) == 0 + 100
+    rosa.send(Server.hours.set_own_time(march(1), none, 75))
+    expect hours_before(rosa) == 5 + 100
+    wait(16h)
+    expect hours_before(rosa) == 100
+  })
+}
+
+test "unticking gives today's time back, a tick counts for its minutes now, and removing keeps it" {
+  play(() => {
+    rosa = as_sewer()
+    skirt = skirt_for_the_third(rosa)
+    tick(rosa, skirt, [1, 2])
+    rosa.send(Server.progress.set_ticked(Place { garment_id: skirt, step_id: 2 }, false))
+    expect hours_before(rosa) == 70 + 100
+
+    was = Outline.of_step(rosa.send(Server.garments.one(skirt)).steps[0])
+    longer = Edit.of(was, Outline { ..was, minutes: 45 })
+    _ = rosa.send(Server.outlines.change(Place { garment_id: skirt, step_id: 1 }, longer))
+    expect hours_before(rosa) == 55 + 100
+    remove_as_seen(rosa, rosa.send(Server.garments.one(skirt)))
+    expect hours_before(rosa) == 55 + 100
+    wait(16h)
+    expect hours_before(rosa) == 100
+  })
+}
+
+// The Plan's time is entered while the clock says the 2nd, which moves the tick's moment there.
+test "a removed tick stays on its own day, even if the clock had been set back" {
+  play(() => {
+    rosa = as_sewer()
+    skirt = skirt_for_the_third(rosa)
+    move_clock(20h)
+    rosa.send(Server.planning.set_time(march(3), 1, none))
+    move_clock(-20h)
+    tick(rosa, skirt, [1])
+    remove_as_seen(rosa, rosa.send(Server.garments.one(skirt)))
+    expect hours_before(rosa) == 70 + 100
+    wait(16h)
+    expect hours_before(rosa) == 100
+  })
+}
+
+test "her day ends at midnight in her own time zone" {
+  play_in_zone("JST-9", () => {
+    rosa = as_sewer()
+    tick(rosa, skirt_for_the_third(rosa), [1])
+    wait(5h)
+    expect hours_before(rosa) == 70 + 100
+    wait(1h)
+    expect hours_before(rosa) == 100
+  })
+}
+
+test "a tick that was kept with no day counts on the day of its moment" {
+  kept = [Tick { step_id: 1, at: march(1).start_of_day() + 20h, minutes: 30 }]
+  tokyo = ServerZone(zone.parse_posix("JST-9") else panic("that's a zone"))
+  expect sewn_on(march(1), kept, tokyo) == 0 and sewn_on(march(2), kept, tokyo) == 30
 }

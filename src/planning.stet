@@ -7,6 +7,7 @@ import ./access
 import ./countdown
 import ./garments
 import ./garments { Garment }
+import ./hours
 import ./planner
 import ./planner { Plan }
 import ./roles { Role }
@@ -27,6 +28,7 @@ pub data Overview {
   day: Date?,       // This is none if there's no visit to plan for.
   budget: Budget?,  // This is none until she has entered her time.
   plan: Plan,
+  hours_before: Int,  // The minutes that her hours leave from today through the day before `day`.
 }
 
 // Plans for the day that she picked, or for the next visit if nobody is coming on that one.
@@ -97,7 +99,10 @@ export query overview(
   removed = access.removed_ticks(db, sewer)
   budget = access.sewing_time(db, sewer, day).map(it => count_down(it, work_list, removed))
   plan = planner.plan(work_list, visitors, budget?.left else 0)
-  Overview { today: current_day, upcoming, day, budget, plan }
+  hours_before = hours.days(db, sewer, now, zone, work_list)
+    .filter(it => day is some(visit_day) and it.date < visit_day)
+    .sum(it => it.left)
+  Overview { today: current_day, upcoming, day, budget, plan, hours_before }
 }
 
 fn visitors_on(day: Date?, upcoming: [Visit]) -> List<Text> {

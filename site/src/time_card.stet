@@ -10,7 +10,12 @@ pub view TimeCard(day: Date, overview: Overview) {
   live plan = overview.plan
 
   <div class="card time-card">
-    <TimeForm day={day} left={overview.budget?.left}/>
+    <div class="stack">
+      <TimeForm day={day} left={overview.budget?.left}/>
+      <p class="muted hours-before">
+        "Your hours come to {words.length(overview.hours_before)} before this visit."
+      </p>
+    </div>
     if overview.budget is some(budget) {
       <Spending budget={budget} overview={overview}/>
     } else {

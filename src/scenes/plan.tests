@@ -5,6 +5,7 @@ import server/scenarios
 import /share/details { Details }
 import ../account { as_sewer }
 import ../garments
+import ../hours { give_week }
 import ../main { march, play }
 import ../planning { family_with_visits }
 import ../progress { Fitting, Place }
@@ -101,6 +102,20 @@ test "when a wearer calls off the visit that she's planning for, the plan says s
     maya.send(Server.visits.cancel(Seen.of(maya.send(Server.visits.upcoming())[0])))
     expect becomes_true(15s, () => tab.is_visible("Nobody is coming on Saturday, Mar 6 any more."))
     expect tab.texts(css("h1")) == ["Maya and Leo come in 12 days"] and tab.value("Hours") == ""
+  })
+}
+
+// The family's ticks, which were all made today, come to more than Monday's 60 minutes.
+test "beside its form, the plan says what her hours come to, and doesn't use them" {
+  play(() => {
+    rosa = family_with_visits().rosa
+    tab = rosa.open_tab("/plan")
+    expect tab.texts(css(".hours-before")) == ["Your hours come to 0 min before this visit."]
+    give_week(rosa, [60, 1, 2, 4, 8, 120, 240])
+    expect becomes_true(15s, () => tab.has_text(css(".hours-before"), "come to 15 min before"))
+    tab.click("Saturday, Mar 13: Maya and Leo")
+    expect tab.has_text(css(".hours-before"), "come to 7 h 30 min before")
+    expect tab.value("Hours") == "" and tab.texts(css(".to-fit .work")) == ["Ready"]
   })
 }
 
