@@ -10,6 +10,7 @@ import ./people
 import ./planning
 import ./progress
 import ./reset
+import ./scheduling
 import ./state { database }
 import ./today
 import ./visits
@@ -30,6 +31,7 @@ pub fn add(edit router: backend.Router) {
   planning.add_routes(edit router)
   progress.add_routes(edit router)
   reset.add_routes(edit router)
+  scheduling.add_routes(edit router)
   today.add_routes(edit router)
   visits.add_routes(edit router)
   backend.add_sign_out(edit router, database)
