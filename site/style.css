@@ -131,10 +131,22 @@ label.step-line:not(.held):hover { background: var(--muted); cursor: pointer }
 .job { display: grid; grid-template-columns: minmax(0, 1fr); gap: 0.6rem; padding-bottom: 0.9rem }
 .job strong.work { font-family: var(--font-heading); font-size: 1.3rem }
 .job .step-line, .job .fitting-step { padding-block: 0.4rem }
-.stuck .brief, .out-of-reach .brief { --picture-size: 2.8rem; font-size: 0.92rem }
+.stuck .brief, .out-of-reach .brief, .outlooks .brief { --picture-size: 2.8rem; font-size: 0.92rem }
 
 @media (max-width: 860px) {
   .time-card { grid-template-columns: minmax(0, 1fr) }
+}
+
+/* The schedule */
+.schedule { grid-template-rows: auto 1fr }
+.schedule .outlooks { grid-area: 1 / 2 / span 2 }
+.schedule .step-line small { display: block; color: var(--muted-foreground) }
+.schedule .steps:not(:has(li)) { display: none }
+.swatch::before { content: ""; width: 0.9rem; height: 0.9rem; border-radius: 4px; background: var(--fabric); box-shadow: inset 0 0 0 1px #0003 }
+.card.at-risk { border-color: var(--destructive); box-shadow: inset 4px 0 var(--destructive) }
+
+@media (max-width: 860px) {
+  .schedule .outlooks { grid-area: auto }
 }
 
 /* A wearer's first screen */

@@ -5,6 +5,7 @@ import server/two_worlds
 import ../share/steps { Note, Title, some_tick }
 import ./account { as_sewer }
 import ./garments { add_skirt }
+import ./hours { week_of }
 import ./main { march, play }
 import ./outlines
 import ./people { Name, invited }
@@ -57,6 +58,23 @@ test "a wearer can't tell what's in the notes on their own garment" with scenari
     skirt = add_skirt(rosa, ann.id)
     writing = Server.garments.change_notes(skirt, Edit.of("", "A secret pocket"))
     _ = worlds.secretly(owner: rosa, outsiders: [ann.client], () => rosa.post_call(writing))
+    pry(ann.client, skirt)
+  })
+}
+
+test "a wearer can't tell what her hours are" with scenarios {
+  set_time_limit(5m)
+  two_worlds.run(play, worlds => {
+    (rosa, ann) = (as_sewer(), invited("Ann"))
+    skirt = add_skirt(rosa, ann.id)
+    come(ann.client, ann.id, march(6))
+    was = rosa.send(Server.hours.get()).week
+    _ = worlds.secretly_either(
+      owner: rosa,
+      outsiders: [ann.client, anonymous()],
+      () => rosa.post_call(Server.hours.set_week(Edit.of(was, week_of([60; 7])))),
+      () => rosa.post_call(Server.hours.set_own_time(march(2), 3, none)),
+    )
     pry(ann.client, skirt)
   })
 }

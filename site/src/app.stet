@@ -11,6 +11,7 @@ import ./layout { Doorway, Layout, Shell }
 import ./people_screen
 import ./plan_screen
 import ./reset_screens
+import ./schedule_screen
 import ./sign_in { SignInForm }
 import ./visits_screen
 import ./wardrobe_screen

@@ -47,6 +47,7 @@ pub view Shell(children: view()) in Layout {
       <nav>
         if @me.role is :sewer {
           <NavLink section="plan"><Icon name={icons.ruler}/>"Plan"</NavLink>
+          <NavLink section="schedule"><Icon name={icons.clock}/>"Schedule"</NavLink>
           <NavLink section="garments"><Icon name={icons.shirt}/>"Garments"</NavLink>
           <NavLink section="visits"><Icon name={icons.calendar_days}/>"Visits"</NavLink>
           <NavLink section="people"><Icon name={icons.users}/>"People"</NavLink>

@@ -10,7 +10,7 @@ import ./layout { DialogButtons, Field }
 import ./words
 
 // The tick shows at once, and goes back if the server refuses it.
-pub view TickBox(garment: Garment, step: Step, is_held: Bool = false) {
+pub view TickBox(garment: Garment, step: Step, is_held: Bool = false, scheduled: Int? = none) {
   live place = Place { garment_id: garment.id, step_id: step.id }
   live is_ticked = Server.progress.set_ticked.pending_for(@place)?.is_ticked else step.is_done()
 
@@ -22,10 +22,26 @@ pub view TickBox(garment: Garment, step: Step, is_held: Bool = false) {
       disabled={is_held}
       on.change={Server.progress.set_ticked(@place, checked)}
     />
-    <span class="step-title">{step.title}</span>
-    if is_held { <Icon name={icons.lock}/> }
-    <span class="minutes">{words.length(step.minutes)}</span>
+    if scheduled is some(minutes) {
+      <StepWords garment={garment} step={step} scheduled={minutes}/>
+    } else {
+      <span class="step-title">{step.title}</span>
+      if is_held { <Icon name={icons.lock}/> }
+      <span class="minutes">{words.length(step.minutes)}</span>
+    }
   </label>
+}
+
+// A step among other garments' on a day of the Schedule, which may have only some of its minutes.
+pub view StepWords(garment: Garment, step: Step, scheduled: Int) {
+  <span class="step-title">
+    {step.title}
+    <small>"{garment.details.title}, for {garment.wearer}"</small>
+  </span>
+  <span class="minutes">
+    {words.length(scheduled)}
+    if scheduled < step.minutes { <small>"of {words.length(step.minutes)}"</small> }
+  </span>
 }
 
 pub view RecordButton(garment: Garment, step: Step, today: Date) {

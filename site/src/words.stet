@@ -18,6 +18,12 @@ pub fn short_day(day: Date) -> Text {
   "{locale.date(day, :short_weekday)}, {locale.date(day, :month_and_day)}"
 }
 
+// As `short_day`, but with the year if it isn't this one.
+pub fn day_ahead(day: Date, today: Date) -> Text {
+  if day.year == today.year { return short_day(day) }
+  "{locale.date(day, :short_weekday)}, {locale.date(day)}"
+}
+
 // Gives "Saturday, Mar 6".
 pub fn long_day(day: Date) -> Text {
   "{locale.date(day, :weekday)}, {locale.date(day, :month_and_day)}"
