@@ -21,6 +21,11 @@ h2 { font-size: 1.35rem; font-weight: 600 }
 .brand { font-family: var(--font-heading); font-size: 1.2rem; font-weight: 600; color: var(--primary-text) }
 .me { display: flex; align-items: center; gap: 0.5rem; margin-inline-start: auto; color: inherit; text-decoration: none }
 
+/* On a tablet the links are still in the top bar, which has no room for the brand's words too. */
+@media (768px < width <= 900px) {
+  .shell > header .brand span { position: absolute; width: 1px; overflow: hidden; clip-path: inset(50%); white-space: nowrap }
+}
+
 .with-aside { display: grid; grid-template-columns: minmax(0, 1fr) 23rem; gap: 2rem 1.5rem; align-items: start; margin-top: 1.75rem }
 .short-form { max-width: 26rem }
 ul.list.card { padding-block: 0.25rem }
@@ -137,16 +142,28 @@ label.step-line:not(.held):hover { background: var(--muted); cursor: pointer }
   .time-card { grid-template-columns: minmax(0, 1fr) }
 }
 
+/* Her hours */
+.week { display: grid; grid-template-columns: repeat(4, minmax(0, 1fr)); gap: 0.25rem; margin: 0; font-size: 0.85rem; text-align: center }
+.week > div { padding: 0.4rem 0.15rem; border-radius: var(--radius); background: var(--muted) }
+.week dt { color: var(--muted-foreground); font-size: 0.8rem; font-weight: 400 }
+.week dd { margin: 0 }
+.week > div:not(.muted) dd { font-weight: 600 }
+.own-times { display: flex; flex-wrap: wrap; gap: 0.4rem; margin: 0; padding: 0; list-style: none }
+.own-times li { display: flex; align-items: center; gap: 0.2rem; margin: 0; padding-inline-start: 0.7rem; border: 1px solid var(--border); border-radius: var(--radius) }
+.usual-time { display: grid; grid-template-columns: 2.8rem minmax(0, 4fr) minmax(0, 5fr); gap: 0.3rem 0.6rem; align-items: center }
+.usual-time .field-error { grid-column: 1 / -1; order: 1 }
+
 /* The schedule */
 .schedule { grid-template-rows: auto 1fr }
-.schedule .outlooks { grid-area: 1 / 2 / span 2 }
+.schedule > .groups { grid-area: 1 / 2 / span 2 }
 .schedule .step-line small { display: block; color: var(--muted-foreground) }
 .schedule .steps:not(:has(li)) { display: none }
+.day-heading .row { --gap: 0 0.25rem }
 .swatch::before { content: ""; width: 0.9rem; height: 0.9rem; border-radius: 4px; background: var(--fabric); box-shadow: inset 0 0 0 1px #0003 }
 .card.at-risk { border-color: var(--destructive); box-shadow: inset 4px 0 var(--destructive) }
 
 @media (max-width: 860px) {
-  .schedule .outlooks { grid-area: auto }
+  .schedule > .groups { grid-area: auto }
 }
 
 /* A wearer's first screen */

@@ -74,7 +74,7 @@ export mutation set_week(
   }
 
   for at, usual in week {
-    total = within_a_day(usual.hours, usual.minutes, "[{at}].minutes")
+    total = within_a_day(usual.hours, usual.minutes, "typed[{at}].minutes")
     db.usual_times.put(weekdays[at], total)
   }
 

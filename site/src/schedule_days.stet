@@ -103,7 +103,8 @@ view DayHeading(schedule: Schedule, day: Size, slots: [Slot]) {
         if day > 0 {
           {words.how_soon(@hours.date, schedule.days[0].date)}
         } else {
-          "{words.length(@hours.left)} left of {words.length(@hours.minutes)}"
+          <span>"{words.length(@hours.left)} left"</span>
+          <span>" of {words.length(@hours.minutes)}"</span>
         }
       </p>
     </div>

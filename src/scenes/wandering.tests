@@ -8,6 +8,7 @@ test "no screen breaks while someone presses things at random" with scenarios, t
   play(() => {
     home = family_with_visits()
     client = if each(true, false) { home.rosa } else { home.maya.client }
-    client.open_tab(each("/", "/visits", "/garments/{home.sundress}")).run_random_steps(20)
+    client.open_tab(each("/", "/schedule", "/visits", "/garments/{home.sundress}"))
+      .run_random_steps(20)
   })
 }
