@@ -1,5 +1,5 @@
 #!/usr/bin/env python3
-"""Gives the built server 500 garments of the most steps allowed, and checks the plan for them."""
+"""Gives the built server 500 garments of the most steps allowed, and checks their plan and schedule."""
 import datetime
 import json
 import os
@@ -35,21 +35,20 @@ def wait_for_server():
     raise SystemExit("the server didn't start")
 
 
-def add_garments(wearer_id):
-    """Each has 50 steps of 2 minutes, then a fitting, and then 9 more steps."""
+def add_garments(wearer_id, fittings):
+    """Adds 500. Each has 60 steps of 2 minutes, of which those at these positions are fittings."""
     details = {"title": "Coat", "kind": "jacket", "color": "plum"}
     first = call("garments/add", wearer_id=wearer_id, details=details, start="no_steps")
     for position in range(60):
-        outline = {"title": "x" * 80, "minutes": 2, "is_fitting": position == 50}
+        outline = {"title": "x" * 80, "minutes": 2, "is_fitting": position in fittings}
         call("outlines/add", garment_id=first, outline=outline)
     for _ in range(499):
         call("garments/add", wearer_id=wearer_id, details=details, start={"same_as": first})
 
 
 def check_plan():
-    call("account/sign_in", email="rosa@example.com", password="a-password")
     wearer_id = call("people/add", name="Maya")
-    add_garments(wearer_id)
+    add_garments(wearer_id, fittings=[50])
     day = str(datetime.date.today() + datetime.timedelta(days=7))
     call("visits/add", person_id=wearer_id, arrangement={"day": day})
     call("planning/set_time", day=day, hours=40, minutes=99)
@@ -60,12 +59,40 @@ def check_plan():
     assert (len(plan["to_fit"]), len(plan["out_of_reach"])) == (24, 476)
 
 
-with tempfile.TemporaryDirectory() as folder:
-    settings = {"DATA": f"{folder}/data", "ADMIN_EMAIL": "rosa@example.com", "ADMIN_PASSWORD": "a-password"}
-    server = subprocess.Popen([os.environ["PROGRAM"]], env=os.environ | settings, stderr=subprocess.DEVNULL)
-    try:
-        wait_for_server()
-        check_plan()
-    finally:
-        server.terminate()
-        server.wait()
+def check_schedule():
+    """Every other step is a fitting, and Maya comes on every day, which makes the most bookings."""
+    wearer_id = call("people/add", name="Maya")
+    add_garments(wearer_id, fittings=range(1, 60, 2))
+    for day in call("scheduling/get")["days"][1:]:
+        call("visits/add", person_id=wearer_id, arrangement={"day": day["date"]})
+    for garment in call("garments/list")[::2]:
+        dated = garment["details"] | {"needed_by": str(datetime.date.today())}
+        call("garments/change", id=garment["id"], details={"was": garment["details"], "now": dated})
+    week = [{"weekday": weekday, "hours": 24} for weekday in range(1, 8)]
+    call("hours/set_week", typed={"was": call("hours/get")["week"], "now": week})
+
+    started = time.monotonic()
+    schedule = call("scheduling/get")
+    print(f"The schedule took {time.monotonic() - started:.2f} s.")
+
+    # All 500 are sewn on one day and fitted on the next, 30 times over.
+    assert len(schedule["slots"]) == 500 * 60
+    assert all(slot["day"] == slot["step"] for slot in schedule["slots"])
+    assert [outlook["is_at_risk"] for outlook in schedule["outlooks"]] == [True] * 250 + [False] * 250
+
+
+def on_a_new_server(check):
+    with tempfile.TemporaryDirectory() as folder:
+        settings = {"DATA": f"{folder}/data", "ADMIN_EMAIL": "rosa@example.com", "ADMIN_PASSWORD": "a-password"}
+        server = subprocess.Popen([os.environ["PROGRAM"]], env=os.environ | settings, stderr=subprocess.DEVNULL)
+        try:
+            wait_for_server()
+            call("account/sign_in", email="rosa@example.com", password="a-password")
+            check()
+        finally:
+            server.terminate()
+            server.wait()
+
+
+on_a_new_server(check_plan)
+on_a_new_server(check_schedule)
