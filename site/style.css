@@ -162,6 +162,9 @@ label.step-line:not(.held):hover { background: var(--muted); cursor: pointer }
 .swatch::before { content: ""; width: 0.9rem; height: 0.9rem; border-radius: 4px; background: var(--fabric); box-shadow: inset 0 0 0 1px #0003 }
 .card.at-risk { border-color: var(--destructive); box-shadow: inset 4px 0 var(--destructive) }
 
+/* A full year is slow to lay out, so the far days wait until they're scrolled to. */
+.later-days article:nth-of-type(n + 15) { content-visibility: auto; contain-intrinsic-height: auto 12rem }
+
 @media (max-width: 860px) {
   .schedule > .groups { grid-area: auto }
 }
