@@ -14,21 +14,54 @@ pub data Slot { day: Size, garment: Size, step: Size, minutes: Int, is_fitting: 
 // `left` has the minutes of each of a garment's steps that aren't done or on any day yet.
 data Progress { left: List<Int>, fitted_on: Size? = none }
 
+// Its methods take `days` only for their claims.
 type Timetable { slots: List<Slot>, progress: List<Progress> }
 
 // Returns the slots by day, with each day's sewing in the order that it's to be done.
 pub fn fill(garments: [Garment], days: [Day], bookings: [List<Booking>]) -> List<Slot> {
+  claim every day in 0..days.size { sewing_on(result, day) <= days[day].minutes }
+  claim every slot in result {
+    slot.day < days.size
+      and is_part_of_a_step(slot, garments)
+      and if slot.is_fitting {
+        days[slot.day].visitors.has(garments[slot.garment].wearer_id)
+      } else {
+        true
+      }
+  }
+
+  claim schedules_nothing_twice(result, garments)
+  claim skips_nothing(result, garments)
+  claim keeps_order(result)
+
   progress = garments.map(garment => Progress { left: garment.steps.map(to_do) })
   var table = Timetable { slots: [], progress }
   for day in 0..days.size {
+    invariant table.is_sound(garments, days)
+    invariant every slot in table.slots { slot.day < day }
+    invariant every it in 0..days.size {
+      sewing_on(table.slots, it) <= if it < day { days[it].minutes } else { 0 }
+    }
+
     // Fittings come first, so that their sewing has ended by the day before.
+    spec before = table.slots
     for at, garment in garments {
-      if days[day].visitors.has(garment.wearer_id) { table.fit(garments, at, day) }
+      invariant table.is_sound(garments, days) and table.has_come_to(day)
+      invariant every slot in table.slots { slot.is_fitting or slot.day < day }
+      invariant every it: Int { sewing_on(table.slots, it) == sewing_on(before, it) }
+
+      if days[day].visitors.has(garment.wearer_id) { table.fit(garments, days, at, day) }
     }
 
     var spare = days[day].minutes
     for at in in_turn(garments, table.progress, bookings) {
-      spare = table.sew(garments, at, day, spare)
+      invariant table.is_sound(garments, days) and table.has_come_to(day)
+      invariant every it: Int {
+        sewing_on(table.slots, it)
+          == sewing_on(before, it) + if it == day { days[day].minutes - spare } else { 0 }
+      }
+
+      spare = table.sew(garments, days, at, day, spare)
     }
   }
 
@@ -36,25 +69,58 @@ pub fn fill(garments: [Garment], days: [Day], bookings: [List<Booking>]) -> List
 }
 
 pub fn to_do(step: Step) -> Int {
+  claim result == if step.done is none { step.minutes } else { 0 }
+
   if step.is_done() { 0 } else { step.minutes }
 }
 
 fn Progress.next_step(self) -> Size? { @left.find_where(minutes => minutes > 0) }
 
 // Holds each fitting that the garment is ready for.
-fn Timetable.fit(edit self, garments: [Garment], at: Size, day: Size) {
+fn Timetable.fit(edit self, garments: [Garment], days: [Day], at: Size, day: Size) {
+  proved require at < garments.size
+    and day < days.size
+    and days[day].visitors.has(garments[at].wearer_id)
+  proved require @is_sound(garments, days) and @has_come_to(day)
+  proved require every slot in @slots { slot.is_fitting or slot.day < day }
+  claim @is_sound(garments, days) and @has_come_to(day)
+  claim every slot in @slots { slot.is_fitting or slot.day < day }
+  claim every it: Int { sewing_on(@slots, it) == sewing_on(old @slots, it) }
+
   while @progress[at].next_step() is some(step) and garments[at].steps[step].is_fitting {
+    invariant @is_sound(garments, days) and @has_come_to(day)
+    invariant every slot in @slots { slot.is_fitting or slot.day < day }
+    invariant every it: Int { sewing_on(@slots, it) == sewing_on(old @slots, it) }
+
     @add(Slot { day, garment: at, step, minutes: @progress[at].left[step], is_fitting: true })
   }
 }
 
 // Gives the garment as much of the time as it can use, and returns the rest.
-fn Timetable.sew(edit self, garments: [Garment], at: Size, day: Size, time: Size) -> Size {
+fn Timetable.sew(
+  edit self,
+  garments: [Garment],
+  days: [Day],
+  at: Size,
+  day: Size,
+  time: Size,
+) -> Size {
+  proved require day < days.size and @is_sound(garments, days) and @has_come_to(day)
+  claim @is_sound(garments, days) and @has_come_to(day)
+  claim every it: Int {
+    sewing_on(@slots, it) == sewing_on(old @slots, it) + if it == day { time - result } else { 0 }
+  }
+
   if @progress[at].fitted_on == day { return time }
   var spare = time
   while spare > 0
       and @progress[at].next_step() is some(step)
       and not garments[at].steps[step].is_fitting {
+    invariant @is_sound(garments, days) and @has_come_to(day) and @progress[at].fitted_on != day
+    invariant every it: Int {
+      sewing_on(@slots, it) == sewing_on(old @slots, it) + if it == day { time - spare } else { 0 }
+    }
+
     minutes = min(spare, @progress[at].left[step])
     @add(Slot { day, garment: at, step, minutes, is_fitting: false })
     spare -= minutes
@@ -97,5 +163,83 @@ fn urgency(
   match garment.details.needed_by {
     some(day) => (1, day.day_number(), work)
     none => (2, 0, work)
+  }
+}
+
+// ## What the claims mean
+
+pub spec fn sewing_on(slots: [Slot], day: Int) -> Int {
+  slots.sum(slot => if slot.day == day and not slot.is_fitting { slot.minutes } else { 0 })
+}
+
+pub spec fn scheduled(slots: [Slot], garment: Int, step: Int) -> Int {
+  slots.sum(slot => if slot.garment == garment and slot.step == step { slot.minutes } else { 0 })
+}
+
+pub spec fn is_part_of_a_step(slot: Slot, garments: [Garment]) -> Bool {
+  slot.garment < garments.size
+    and slot.step < garments[slot.garment].steps.size
+    and slot.is_fitting == garments[slot.garment].steps[slot.step].is_fitting
+    and slot.minutes > 0
+}
+
+pub spec fn schedules_nothing_twice(slots: [Slot], garments: [Garment]) -> Bool {
+  every at in 0..garments.size {
+    every step in 0..garments[at].steps.size {
+      scheduled(slots, at, step) <= to_do(garments[at].steps[step])
+    }
+  }
+}
+
+// A step is only scheduled if each one above it is done, or is scheduled in full.
+pub spec fn skips_nothing(slots: [Slot], garments: [Garment]) -> Bool {
+  every slot in slots {
+    every above in 0..slot.step {
+      scheduled(slots, slot.garment, above) == to_do(garments[slot.garment].steps[above])
+    }
+  }
+}
+
+// No step is on an earlier day than one above it, and a fitting shares no day with its garment's
+// sewing.
+pub spec fn keeps_order(slots: [Slot]) -> Bool {
+  every upper in slots {
+    every lower in slots {
+      if upper.garment == lower.garment and upper.step < lower.step {
+        if upper.is_fitting == lower.is_fitting {
+          upper.day <= lower.day
+        } else {
+          upper.day < lower.day
+        }
+      }
+    }
+  }
+}
+
+// This holds after each slot is added.
+spec fn Timetable.is_sound(self, garments: [Garment], days: [Day]) -> Bool {
+  @progress.size == garments.size
+    and (every at in 0..garments.size {
+      @progress[at].left.size == garments[at].steps.size
+        and every step in 0..garments[at].steps.size {
+          @progress[at].left[step] >= 0
+            and @progress[at].left[step] + scheduled(@slots, at, step)
+              == to_do(garments[at].steps[step])
+        }
+    })
+    and (every slot in @slots {
+      slot.day < days.size
+        and is_part_of_a_step(slot, garments)
+        and (not slot.is_fitting or days[slot.day].visitors.has(garments[slot.garment].wearer_id))
+        and every above in 0..slot.step { @progress[slot.garment].left[above] == 0 }
+    })
+    and keeps_order(@slots)
+}
+
+// Nothing is on a later day yet, and `fitted_on` knows of this day's fittings.
+spec fn Timetable.has_come_to(self, day: Int) -> Bool {
+  every slot in @slots {
+    slot.day < day
+      or (slot.day == day and (not slot.is_fitting or @progress[slot.garment].fitted_on == day))
   }
 }

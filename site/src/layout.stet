@@ -43,7 +43,9 @@ pub view Shell(children: view()) in Layout {
 
   <div class="shell">
     <header>
-      <a class="brand" href="/"><Icon name={icons.scissors}/><span>"Ready for the Fitting"</span></a>
+      <a class="brand" href="/">
+        <Icon name={icons.scissors}/><span>"Ready for the Fitting"</span>
+      </a>
       <nav>
         if @me.role is :sewer {
           <NavLink section="plan"><Icon name={icons.ruler}/>"Plan"</NavLink>
