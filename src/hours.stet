@@ -2,10 +2,11 @@
 import calls { Edit, Seen }
 import time { Date }
 import server/backend { Now, ServerZone, Staff }
+import ../share/steps { Step }
 import ../share/visiting
 import ./access
 import ./garments { Garment }
-import ./state { DayMinutes, State, Tick, Weekday, ticks_in }
+import ./state { DayMinutes, State, Tick, Weekday }
 import ./today
 
 pub type Hours = Int where 0 <= it <= 24, "Enter a whole number of hours, up to 24."
@@ -32,17 +33,39 @@ pub fn days(
   zone: ServerZone,
   work_list: [Garment],
 ) -> List<Day> {
+  claim are_her_days(result, db, today.date(now, zone), zone, work_list)
+
   current_day = today.date(now, zone)
-  sewn = work_list.sum(garment => sewn_on(current_day, ticks_in(garment.steps), zone))
-    + sewn_on(current_day, access.removed_ticks(db, sewer), zone)
+  sewn = sewn_on(current_day, zone, work_list, access.removed_ticks(db, sewer))
   visiting.year_from(current_day).map(date => {
     minutes = access.own_time(db, sewer, date) else access.usual_time(db, sewer, date.weekday())
     Day { date, minutes, left: if date == current_day { max(0, minutes - sewn) } else { minutes } }
   })
 }
 
-fn sewn_on(day: Date, ticks: [Tick], zone: ServerZone) -> Int {
-  ticks.filter(tick => (tick.day else today.date(tick.at, zone)) == day).sum(tick => tick.minutes)
+fn sewn_on(day: Date, zone: ServerZone, work_list: [Garment], removed: [Tick]) -> Size {
+  claim result == time_used(day, zone, work_list, removed)
+
+  work_list.sum(garment => minutes_ticked_on(day, garment.steps))
+    + removed
+      .filter(tick => (tick.day else today.date(tick.at, zone)) == day)
+      .sum(tick => tick.minutes)
+}
+
+fn minutes_ticked_on(day: Date, steps: [Step]) -> Size {
+  claim result == steps.sum(step => time_used_by(step, day))
+
+  steps.filter(step => not step.is_fitting and step.done?.day == day).sum(step => step.minutes)
+}
+
+// Adds up the time that's left on the days before the visit.
+pub fn time_before(visit: Date?, year: [Day]) -> Int {
+  claim if visit is some(it) {
+    result == year.sum(day => if day.date < it { day.left } else { 0 })
+  }
+
+  date = visit else return 0
+  year.filter(day => day.date < date).sum(day => day.left)
 }
 
 export query get(sewer: Staff, now: Now, zone: ServerZone, db: State) -> Settings {
@@ -68,6 +91,16 @@ export mutation set_week(
   edit db: State,
   typed: Edit<List<UsualTime>>,
 ) -> List<UsualTime> {
+  // Each weekday gets what she typed for it, and nothing else changes.
+  claim if succeeds {
+    identical(db, State { ..old db, usual_times: db.usual_times })
+      and every usual in typed.over(usual_week(old db, sewer)) {
+        Weekday.of(usual.weekday) is some(weekday)
+          and db.usual_times.row(weekday) is some(saved)
+          and saved == 60 * (usual.hours else 0) + (usual.minutes else 0)
+      }
+  }
+
   week = typed.over(usual_week(db, sewer))
   if week.map(usual => usual.weekday) != weekdays.map(weekday => Int(weekday)) {
     fail calls.invalid("Give each weekday once, from Monday to Sunday.")
@@ -90,6 +123,17 @@ export mutation set_own_time(
   hours: Hours?,
   minutes: Minutes?,
 ) {
+  spec total = 60 * (hours else 0) + (minutes else 0)
+  claim succeeds
+    == (0 <= time.days_between(today.date(now, zone), day) <= 366
+      and (hours is not none or minutes is not none)
+      and total <= 24 * 60)
+  claim if succeeds {
+    changes_just_own_time(old db, db, day)
+      and db.own_times.row(day) is some(saved)
+      and saved == total
+  }
+
   check_is_in_schedule(day, today.date(now, zone))
   if hours is none and minutes is none { fail calls.invalid("Enter some hours or minutes, or 0.") }
   db.own_times.put(day, within_a_day(hours, minutes, "minutes"))
@@ -103,6 +147,10 @@ export mutation clear_own_time(
   edit db: State,
   seen: Seen<OwnTime>,
 ) {
+  claim if succeeds {
+    changes_just_own_time(old db, db, seen.value.day) and db.own_times.row(seen.value.day) is none
+  }
+
   day = seen.value.day
   check_is_in_schedule(day, today.date(now, zone))
   minutes = access.own_time(db, sewer, day) else return
@@ -117,4 +165,45 @@ fn within_a_day(hours: Hours?, minutes: Minutes?, field: Str) -> DayMinutes {
 
 fn check_is_in_schedule(day: Date, current_day: Date) {
   if visiting.objection(day, current_day) is some(why) { fail calls.invalid(why, field: "day") }
+}
+
+// ## What the claims mean
+
+// The list has each day from today to 366 days on, with its own time or else its weekday's. Only
+// today's has any sewing taken off it.
+pub spec fn are_her_days(
+  days: [Day],
+  db: State,
+  current_day: Date,
+  zone: ServerZone,
+  work_list: [Garment],
+) -> Bool {
+  sewn =
+    time_used(current_day, zone, work_list, db.removed_ticks.entries().flat_map(entry => entry.1))
+  days.size == 367 and every at, day in days {
+    time.days_between(current_day, day.date) == at
+      and day.minutes
+        == (db.own_times.row(day.date) else db.usual_times.row(day.date.weekday()) else 0)
+      and day.left
+        == if at > 0 { day.minutes } else if sewn < day.minutes { day.minutes - sewn } else { 0 }
+  }
+}
+
+spec fn time_used(day: Date, zone: ServerZone, work_list: [Garment], removed: [Tick]) -> Int {
+  work_list.sum(garment => garment.steps.sum(step => time_used_by(step, day)))
+    + removed.sum(tick => if (tick.day else zone.to_local(tick.at).date) == day {
+      tick.minutes
+    } else {
+      0
+    })
+}
+
+spec fn time_used_by(step: Step, day: Date) -> Int {
+  done = step.done else return 0
+  if step.is_fitting or done.day != day { 0 } else { step.minutes }
+}
+
+spec fn changes_just_own_time(before: State, after: State, day: Date) -> Bool {
+  identical(after, State { ..before, own_times: after.own_times })
+    and after.own_times.differs_only_at(before.own_times, day)
 }

@@ -205,5 +205,5 @@ test "her day ends at midnight in her own time zone" {
 test "a tick that was kept with no day counts on the day of its moment" {
   kept = [Tick { step_id: 1, at: march(1).start_of_day() + 20h, minutes: 30 }]
   tokyo = ServerZone(zone.parse_posix("JST-9") else panic("that's a zone"))
-  expect sewn_on(march(1), kept, tokyo) == 0 and sewn_on(march(2), kept, tokyo) == 30
+  expect sewn_on(march(1), tokyo, [], kept) == 0 and sewn_on(march(2), tokyo, [], kept) == 30
 }

@@ -99,9 +99,7 @@ export query overview(
   removed = access.removed_ticks(db, sewer)
   budget = access.sewing_time(db, sewer, day).map(it => count_down(it, work_list, removed))
   plan = planner.plan(work_list, visitors, budget?.left else 0)
-  hours_before = hours.days(db, sewer, now, zone, work_list)
-    .filter(it => day is some(visit_day) and it.date < visit_day)
-    .sum(it => it.left)
+  hours_before = hours.time_before(day, hours.days(db, sewer, now, zone, work_list))
   Overview { today: current_day, upcoming, day, budget, plan, hours_before }
 }
 
