@@ -1,8 +1,7 @@
 // Says how far the timetable gets each unfinished garment.
 import time { Date }
-import ./booking { Day }
 import ./garments { Garment }
-import ./timetable { Slot, to_do }
+import ./timetable { Slot, scheduled, to_do }
 
 pub type Outcome =
   | finishes(day: Date, days_late: Size)
@@ -13,11 +12,19 @@ pub type Outcome =
 pub data Outlook { key garment: Size, outcome: Outcome, is_at_risk: Bool }
 
 // Those at risk come first, by the day that they're needed, and then the rest by their own day.
-pub fn for_all(garments: [Garment], days: [Day], slots: [Slot]) -> List<Outlook> {
+pub fn for_all(garments: [Garment], dates: [Date], slots: [Slot]) -> List<Outlook> {
+  claim are_not_too_hopeful(result, garments, dates, slots)
+
   var outlooks = List<Outlook>()
   for at, garment in garments {
+    invariant every outlook in outlooks { is_not_too_hopeful(outlook, garments, dates, slots) }
+    invariant every it in 0..at {
+      garments[it].steps.all(step => step.done is not none)
+        or any outlook in outlooks { outlook.garment == it }
+    }
+
     if garment.steps.all(step => step.is_done()) { continue }
-    outcome = outcome_of(garment, days, slots.filter(slot => slot.garment == at))
+    outcome = outcome_of(garment, at, dates, slots)
     is_at_risk = garment.details.needed_by is not none and outcome is not :finishes(_, 0)
     outlooks.push(Outlook { garment: at, outcome, is_at_risk })
   }
@@ -25,13 +32,22 @@ pub fn for_all(garments: [Garment], days: [Day], slots: [Slot]) -> List<Outlook>
   outlooks.sorted_by(it => rank(it, garments[it.garment].details.needed_by))
 }
 
-// `own` has the garment's slots, by day.
-fn outcome_of(garment: Garment, days: [Day], own: [Slot]) -> Outcome {
-  last_day = own.last().map(slot => days[slot.day].date)
+fn outcome_of(garment: Garment, position: Size, dates: [Date], slots: [Slot]) -> Outcome {
+  claim if result is :finishes(day, days_late) {
+    is_finished_by(day, garment, position, dates, slots)
+      and (days_late > 0) == (garment.details.needed_by is some(needed_by) and day > needed_by)
+  }
+
+  own = slots.filter(slot => slot.garment == position)
+  last_day = own.map(slot => dates[slot.day]).max()
   for at, step in garment.steps {
+    invariant every above in 0..at {
+      scheduled(slots, position, above) == to_do(garment.steps[above])
+    }
+
     if own.filter(slot => slot.step == at).sum(slot => slot.minutes) == to_do(step) { continue }
     if not step.is_fitting { return :out_of_hours }
-    return :needs_visit(last_day.map(day_after) else days[0].date)
+    return :needs_visit(last_day.map(day_after) else dates[0])
   }
 
   day = last_day else panic("an unfinished garment has a step, and each of its steps has a slot")
@@ -48,4 +64,45 @@ fn rank(outlook: Outlook, needed_by: Date?) -> (Int, Int) {
     :finishes(day, _) | :needs_visit(day) => (1, day.day_number())
     :out_of_hours => (2, 0)
   }
+}
+
+// ## What the claims mean
+
+// Every unfinished garment has an outlook.
+pub spec fn are_not_too_hopeful(
+  outlooks: [Outlook],
+  garments: [Garment],
+  dates: [Date],
+  slots: [Slot],
+) -> Bool {
+  (every outlook in outlooks { is_not_too_hopeful(outlook, garments, dates, slots) })
+    and every at in 0..garments.size {
+      garments[at].steps.all(step => step.done is not none)
+        or any outlook in outlooks { outlook.garment == at }
+    }
+}
+
+// She's only told a day that it's finished by, and is warned unless that's in time.
+spec fn is_not_too_hopeful(
+  outlook: Outlook,
+  garments: [Garment],
+  dates: [Date],
+  slots: [Slot],
+) -> Bool {
+  garment = garments.get(outlook.garment) else return false
+  :finishes(day, _) =
+    outlook.outcome else return outlook.is_at_risk == (garment.details.needed_by is not none)
+  is_finished_by(day, garment, outlook.garment, dates, slots)
+    and outlook.is_at_risk == (garment.details.needed_by is some(needed_by) and day > needed_by)
+}
+
+spec fn is_finished_by(
+  day: Date,
+  garment: Garment,
+  position: Int,
+  dates: [Date],
+  slots: [Slot],
+) -> Bool {
+  (every at, step in garment.steps { scheduled(slots, position, at) == to_do(step) })
+    and every slot in slots { slot.garment != position or dates[slot.day] <= day }
 }

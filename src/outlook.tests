@@ -3,7 +3,11 @@ import ./booking { date_of, days_with, garment_for }
 // She has an hour on each of four days.
 fn outlooks(garments: [Garment], visits: [(Text, Int)] = []) -> List<Outlook> {
   days = days_with([60; 4], visits)
-  for_all(garments, days, timetable.fill(garments, days, booking.book(garments, days)))
+  for_all(
+    garments,
+    days.map(day => day.date),
+    timetable.fill(garments, days, booking.book(garments, days)),
+  )
 }
 
 fn alone(steps: Str, needed_by: Int? = none, visits: [(Text, Int)] = []) -> Outcome {

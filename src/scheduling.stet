@@ -59,6 +59,16 @@ export query get(sewer: Staff, now: Now, zone: ServerZone, db: State) -> Schedul
     timetable.skips_nothing(result.slots, result.garments) and timetable.keeps_order(result.slots)
   }
 
+  // She's never told that a garment will be finished sooner than the days have it.
+  claim if is_answered {
+    outlook.are_not_too_hopeful(
+      result.outlooks,
+      result.garments,
+      result.days.map(day => day.date),
+      result.slots,
+    )
+  }
+
   user = User.of_staff(sewer)
   work_list = garments.visible_to(db, user)
   upcoming = visits.from_day(db, user, today.date(now, zone))
@@ -69,7 +79,7 @@ export query get(sewer: Staff, now: Now, zone: ServerZone, db: State) -> Schedul
   }
 
   slots = timetable.fill(work_list, days, booking.book(work_list, days))
-  outlooks = outlook.for_all(work_list, days, slots)
+  outlooks = outlook.for_all(work_list, year.map(day => day.date), slots)
   Schedule { days: year, garments: work_list, slots, outlooks }
 }
 

@@ -169,7 +169,7 @@ test "the Schedule is the one that the rules describe" {
     .flat_map(slot => List.filled(slot.minutes, place_of(slot)))
   expect model.fittings() == slots.filter(slot => slot.is_fitting).map(place_of)
 
-  outlooks = outlook.for_all(work_list, days, slots)
+  outlooks = outlook.for_all(work_list, days.map(day => day.date), slots)
   expect outlooks.size == world.wanted.count(it => not it.lengths.is_empty())
   for it in outlooks { expect it.outcome == model.outcome(it.garment, minutes) }
 }
