@@ -2,7 +2,9 @@
 
 A home sewer's work list, arranged around the days that relatives can come to try things on.
 
-She lists each garment as steps with minutes, and marks the fittings. Wearers sign in to follow their own garments and say when they can come. She picks a visit and enters the time that she has, and the app shows what can be ready to try on, shortest first, and what stays stuck until someone comes. The plan counts down as she ticks. Only ticks use up the time that she entered, and passing days don't. NOTES.md has the rules.
+She lists each garment as steps with minutes, and marks the fittings. Wearers sign in to follow their own garments and say when they can come. She picks a visit and enters the time that she has, and the app shows what can be ready to try on, shortest first, and what stays stuck until someone comes. The plan counts down as she ticks. Only ticks use up the time that she entered, and passing days don't.
+
+The Schedule looks across all the visits, from today to a year ahead. She gives each weekday a usual time, and any date its own, and it says what to sew on each day, when each garment will be finished and what will be late. Garments with a "needed by" date are booked first, earliest date first, and another order might meet more dates. NOTES.md has the rules.
 
 ## Starting it
 
@@ -32,21 +34,31 @@ Open http://127.0.0.1:8080 and sign in with those, which makes you the sewer. Th
 - Spare time goes to unfinished garments on the list that need no more fittings, once each, shortest first, until no other would fit.
 - Of two garments with the same work, the one with the lower id goes first. That this is the older one is only tested, and so is that the sewer gets a plan at all, and not an error.
 
+**Her hours and the Schedule**
+- Each of its 367 days has its own time, or else its weekday's, or else none. Today's is less the sewing ticked today, even if that's been removed, and is never below zero.
+- Saving her week, or setting or clearing a date's own time, saves what she typed and changes nothing else. A date's own time is refused just if it's blank, is over 24 hours or is for a day outside the Schedule.
+- No day is given more sewing than it has time for. No step is given more than its minutes, and one that's done is given none.
+- A fitting is only on a day that its wearer comes. All the unticked sewing above it is on earlier days, and any below it is on later days. No step is scheduled unless each one above it is done or is scheduled in full.
+- Every unfinished garment that has steps is listed. It's only given a finishing day if all its steps are scheduled by then, and it's marked just if it's dated and is late or has no such day.
+- An empty schedule would meet those last three. That the work is booked and the days are filled in the order that NOTES.md gives is only tested, against a slow model on 3,000 crowded work lists. So are the days late, the first day that a garment can be tried on, and which of the three answers it gets.
+
 **Who sees and changes what**
 - A saved garment can only be opened for a sewer or its wearer, or by the rules in src/state.stet, which send nothing.
 - A new garment is saved for the wearer that she chose, with no notes, ticks or fitting records from another.
 - A wearer's lists have all of their own garments and upcoming visits, and nobody else's.
-- When a wearer asks for their name, garments or visits, or adds, changes or cancels a visit, the reply doesn't depend on the sewer's notes, her sewing time, or anyone else's name, garments or visits. That holds for refusals too. It covers the seven exports that src/privacy.stet calls, and says nothing of how long a reply takes.
-- No mutation lets a wearer change someone else's visits, or any garment, person or sewing time.
+- When a wearer asks for their name, garments or visits, or adds, changes or cancels a visit, the reply doesn't depend on the sewer's notes, her sewing time, her hours, or anyone else's name, garments or visits. That holds for refusals too. It covers the seven exports that src/privacy.stet calls, and says nothing of how long a reply takes.
+- No mutation lets a wearer change someone else's visits, or any garment, person, sewing time or hours.
 - A wearer can add a visit of their own on any free day that the date rule allows. Adding, changing or canceling one touches no other visit.
 - No mutation gives someone a new name that's another person's, ignoring capitals and spaces at either end.
 - Inviting someone at a new address keeps their name, and changes no garment, visit or other person on the list. That it needs them to be locked out, ends the old account and makes the new one a wearer's is only tested.
 - No mutation leaves a garment or a visit whose person isn't on the list.
 
 These are only tested:
-- That a wearer learns nothing from the other exports, such as signing in or one that's added later, and is kept out of the sewer's. The tests find each export by themselves.
-- Which steps a new garment starts with, and that a request goes through to add or remove a garment, to add or rename a person, to enter her time, or to change or cancel a visit.
+- That a wearer learns nothing from the other exports, such as signing in or one that's added later, and is kept out of the sewer's, which include her hours and the Schedule. The tests find each export by themselves.
+- Which steps a new garment starts with, and that a request goes through to add or remove a garment, to add or rename a person, to enter her time, to save her week or clear a date's time, or to change or cancel a visit.
 - The countdown over a series of changes, which is compared with a diary on drawn histories.
+- What the Plan says that her hours come to, and the order of the Schedule's garments.
+- That a list from before the Schedule opens as it was.
 - That a removed step's id isn't used again.
 - The other rules about dates, accounts and invitations, and which day a refused fitting is told.
 - Screens that are out of date, people acting at once, lost replies, crashes and restarts.
@@ -57,11 +69,12 @@ The proofs take Stet's store, sign-in, clock and comparison of names on trust, i
 ## The code
 - share/steps.stet says what a garment's steps mean, and src/step_changes.stet how they may change.
 - src/planner.stet chooses the work, and src/countdown.stet keeps ticks and entered times in order.
+- src/scheduling.stet makes the Schedule from her time in src/hours.stet. src/booking.stet books the sewing, asking src/room.stet what's possible, src/timetable.stet fills the days, and src/outlook.stet says how far each garment gets.
 - src/state.stet has the saved data and its rules, and src/access.stet says who may see what. Most other files in src/ export what the page calls.
 - src/terms.stet has the words that claims use for the saved data, and src/privacy.stet the proof about a wearer's replies. Neither is run.
 - site/src/ is the page, starting at app.stet, and src/scenes/ tests it against the real server.
 
-The page uses Stet's look, icons, avatars, dialogs, menus, tabs, toasts, tooltips and extra/sortable. It leaves out extra/data_table, since nothing here is a table of columns, and the combobox, since a plain select holds one family. With four screens and no repeated commands, it has no keyboard shortcuts.
+The page uses Stet's look, icons, avatars, dialogs, menus, tabs, toasts, tooltips and extra/sortable. It leaves out extra/data_table, since nothing here is a table of columns, and the combobox, since a plain select holds one family. With five screens and no repeated commands, it has no keyboard shortcuts.
 
 ## Putting it online
 Stet's pages are experimental.

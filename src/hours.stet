@@ -158,6 +158,7 @@ export mutation clear_own_time(
   db.own_times.remove(day)
 }
 
+// `field` is where the form shows a refusal.
 fn within_a_day(hours: Hours?, minutes: Minutes?, field: Str) -> DayMinutes {
   DayMinutes.of(60 * (hours else 0) + (minutes else 0))
     else fail calls.invalid("A day has only 24 hours.", field: field)
