@@ -13,15 +13,29 @@ pub type StepMinutes = Int where 1 <= it <= 1_440, "Enter from 1 to 1,440 minute
 // The server gets a tick's from src/countdown.stet, and not straight from the clock.
 pub data Done { at: Moment, day: Date, note: Note = "" }
 
+// Some minutes that she sewed on a step without finishing it. `at` is as for a tick.
+pub data SewingLog { at: Moment, day: Date, minutes: StepMinutes }
+
+// `logs` has the oldest first. They always leave a minute or more, which is the tick's.
 pub data Step {
   key id: Int,
   title: Title,
   minutes: StepMinutes,
   is_fitting: Bool,
   done: Done? = none,
-}
+  logs: List<SewingLog> = [],
+} where logs.is_empty() or (not is_fitting and logs.sum(log => log.minutes) < minutes)
 
 pub fn Step.is_done(self) -> Bool { @done is not none }
+
+pub fn Step.logged(self) -> Int { @logs.sum(log => log.minutes) }
+
+// What's left of the step, or what its tick counts for once it has one.
+pub fn Step.unlogged(self) -> StepMinutes {
+  claim result + @logs.sum(log => log.minutes) == @minutes
+
+  @minutes - @logged()
+}
 
 // A garment's steps are saved as this type, so no mutation can save them out of order.
 pub type Steps = List<Step> where is_in_order(it)
@@ -76,13 +90,13 @@ fn reach(steps: [Step]) -> Size { steps.find_where(is_fitting_to_come) else step
 pub fn open_steps(steps: [Step]) -> List<Step> { sewing_left(steps[..reach(steps)]) }
 
 pub fn open_minutes(steps: [Step]) -> Int {
-  // This counts all the unticked sewing up to the first unrecorded fitting, and nothing beyond it.
+  // This counts what's left of the unticked sewing up to the first unrecorded fitting, and no more.
   claim result
     == steps[..steps.find_where(step => step.is_fitting and step.done is none) else steps.size]
       .filter(step => not step.is_fitting and step.done is none)
-      .sum(step => step.minutes)
+      .sum(step => step.minutes - step.logs.sum(log => log.minutes))
 
-  total_minutes(open_steps(steps))
+  total_unlogged(open_steps(steps))
 }
 
 // The sewing from the last recorded fitting to the next one, whether or not it's ticked.
@@ -98,7 +112,14 @@ pub fn sewing_left(steps: [Step]) -> List<Step> {
   steps.filter(step => not step.is_fitting and not step.is_done())
 }
 
-pub fn total_minutes(steps: [Step]) -> Int { steps.sum(step => step.minutes) }
+pub fn total_unlogged(steps: [Step]) -> Int { steps.sum(step => step.unlogged()) }
+
+// All the sewing that has been ticked or logged.
+pub fn minutes_sewn(steps: [Step]) -> Int {
+  steps
+    .filter(step => not step.is_fitting)
+    .sum(step => if step.is_done() { Int(step.minutes) } else { step.logged() })
+}
 
 pub type Stage = no_steps | before_fitting | at_fitting | finishing | finished
 

@@ -1,15 +1,20 @@
 // Builds steps from a sketch such as "x30 s45 f15 s60". An s is sewing and an f is a fitting, and
-// they're x and r once they're ticked or recorded. The number is the minutes. Ids count from 1.
+// they're x and r once they're ticked or recorded. The number is the minutes, and any after it are
+// logs, as in "s90-20-25". Ids count from 1.
 pub fn sketch(text: Str) -> List<Step> {
   var steps = List<Step>()
   for word in text.words() {
     id = steps.size + 1
+    numbers = word[1..].split('-')
+      .list()
+      .map(it => StepMinutes(it.to_int() else panic("that isn't a number")))
     steps.push(Step {
       id,
       title: Title("Step {id}"),
-      minutes: StepMinutes(word[1..].to_int() else panic("that isn't a number")),
+      minutes: numbers[0],
       is_fitting: word[0] is 'f' | 'r',
       done: if word[0] is 'x' | 'r' { some_tick() } else { none },
+      logs: numbers[1..].map(log_of),
     })
   }
 
@@ -17,6 +22,10 @@ pub fn sketch(text: Str) -> List<Step> {
 }
 
 pub fn some_tick() -> Done { Done { at: Moment.epoch(), day: time.date(Moment.epoch()) } }
+
+pub fn log_of(minutes: StepMinutes) -> SewingLog {
+  SewingLog { at: some_tick().at, day: some_tick().day, minutes }
+}
 
 // A fitting that's recorded for this day of March.
 pub fn fitted_on(id: Int, day: time.Day) -> Step {
@@ -32,9 +41,15 @@ test "sewing may be done in any order, but not across a fitting" {
 test "the open steps are the unticked ones before the next fitting" {
   steps = sketch("x10 r15 s20 x40 s80 f15 s160 f15 s320")
   expect next_fitting(steps)?.id == 6
-  expect total_minutes(open_steps(steps)) == 100
+  expect total_unlogged(open_steps(steps)) == 100
   expect current_stretch(steps).map(step => step.id) == [3, 4, 5]
-  expect total_minutes(held_steps(steps)) == 480
+  expect total_unlogged(held_steps(steps)) == 480
+}
+
+test "what's sewn, what's open and what's held share out the sewing's minutes" {
+  steps = sketch("x10-3 r15 s90-20-25 x40 f15 s160-1 f15 s320")
+  expect (minutes_sewn(steps), open_minutes(steps), total_unlogged(held_steps(steps)))
+    == (96, 45, 479)
 }
 
 test "a garment's stage follows its steps" {

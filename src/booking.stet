@@ -1,6 +1,6 @@
 // Decides which sewing is booked, and for when. timetable.stet then fills the days.
 import time { Date }
-import ../share/steps { Step, sewing_left, total_minutes }
+import ../share/steps { Step, sewing_left, total_unlogged }
 import ./garments { Garment }
 import ./room { Room }
 
@@ -12,7 +12,8 @@ pub data Day { date: Date, minutes: Size, visitors: List<Text> }
 // counts the bookings that were made before this one.
 pub data Booking { end: Size, due: Int, turn: Int }
 
-// The unticked sewing up to an unrecorded fitting, which is at `end`, or up to the garment's end.
+// The sewing that's left up to an unrecorded fitting, which is at `end`, or up to the garment's
+// end.
 data Stretch { end: Size, work: Int }
 
 // How far a garment has been booked. `next` is its first stretch that isn't, which may start on the
@@ -59,7 +60,7 @@ fn stretches_in(steps: [Step]) -> List<Stretch> {
   var stretches = List<Stretch>(), from = 0
   for end in 0..=steps.size {
     if end == steps.size or (steps[end].is_fitting and not steps[end].is_done()) {
-      stretches.push(Stretch { end, work: total_minutes(sewing_left(steps[from..end])) })
+      stretches.push(Stretch { end, work: total_unlogged(sewing_left(steps[from..end])) })
       from = end
     }
   }

@@ -58,6 +58,18 @@ test "a garment that's ready needs no time, and the older of two equals goes fir
   expect plan([], ["ann"], 60).to_fit.is_empty()
 }
 
+test "only what's left of a step counts, also in choosing the shortest" {
+  garments = [
+    garment("skirt", "ann", sketch("s90 f15")),
+    garment("dress", "ann", sketch("s120-50 f15")),
+    garment("bib", "ann", sketch("s20")),
+    garment("quilt", "ann", sketch("s500-400-90")),
+  ]
+  expect ids(plan(garments, ["ann"], 70).to_fit) == ["dress"]
+  expect ids(plan(garments, ["ann"], 160).to_fit) == ["dress", "skirt"]
+  expect ids(plan(garments, ["ann"], 189).to_finish) == ["quilt"]
+}
+
 type Short = Int where 1 <= it <= 40
 
 test "no other choice would get more garments to a fitting" (lengths: List<Short>, minutes: u8) {

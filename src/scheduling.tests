@@ -9,14 +9,15 @@ const day_count = 9
 
 type Wearer = ann | bo
 
-// A step is sewing of that many minutes, or a fitting if its length is 0.
-data Wanted { wearer: Wearer, lengths: List<Int>, needed_by: Int? }
+// A step is sewing of that many minutes, or a fitting if its length is 0. The real one is given
+// steps that are longer by the minutes in `logged`, and has to count only what's left of them.
+data Wanted { wearer: Wearer, lengths: List<Int>, needed_by: Int?, logged: List<Int> = [] }
 data World { wanted: List<Wanted>, time: List<Int>, comes: List<List<Bool>> }
 
 // Generated values lean toward empty lists and zeros, where garments never compete for time.
 fn crowded_world(seed: u64) -> World {
   var rng = random.new(seed)
-  wanted = List.filled_by(4, _ => Wanted {
+  var wanted = List.filled_by(4, _ => Wanted {
     wearer: Wearer.all[rng.below(2)],
     lengths: List.filled_by(rng.below(7), _ => max(0, rng.below(5) - 1)),
     needed_by: if rng.below(2) == 0 { none } else { [-1, 0, 3, 4, 5, 8, 10][rng.below(7)] },
@@ -24,6 +25,7 @@ fn crowded_world(seed: u64) -> World {
 
   time = List.filled_by(day_count, _ => rng.below(5))
   comes = List.filled_by(2, _ => List.filled_by(day_count, _ => rng.below(5) < 2))
+  for edit it in wanted { it.logged = it.lengths.map(_ => max(0, rng.below(8) - 4)) }
   World { wanted, time, comes }
 }
 
@@ -139,8 +141,13 @@ fn Model.outcome(self, garment: Int, minutes: [(Int, Int, Int)]) -> Outcome {
 }
 
 fn as_garment(wanted: Wanted) -> Garment {
-  steps = wanted.lengths.map(it => if it == 0 { Text("f7") } else { "s{it}" }).join(" ")
-  garment_for(wanted.wearer.name, steps, wanted.needed_by)
+  steps = List.filled_by(wanted.lengths.size, at => match (wanted.lengths[at], wanted.logged[at]) {
+    (0, _) => Text("f7")
+    (left, 0) => "s{left}"
+    (left, logged) => "s{left + logged}-{logged}"
+  })
+
+  garment_for(wanted.wearer.name, steps.join(" "), wanted.needed_by)
 }
 
 fn as_days(world: World) -> List<booking.Day> {

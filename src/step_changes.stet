@@ -11,13 +11,14 @@ const max_steps = 60
 pub data Outline { title: Title, minutes: StepMinutes, is_fitting: Bool }
 
 pub fn Outline.of_step(step: Step) -> Outline {
-  claim rewritten(step, result) == step
+  claim suits_logs(step, result) and rewritten(step, result) == step
 
   Outline { title: step.title, minutes: step.minutes, is_fitting: step.is_fitting }
 }
 
 pub fn Outline.to_step(self, id: Int) -> Step {
-  claim result.id == id and result.done is none and result == rewritten(result, self)
+  claim result.id == id and result.done is none and result.logs.is_empty()
+  claim result == rewritten(result, self)
 
   Step { id, title: @title, minutes: @minutes, is_fitting: @is_fitting }
 }
@@ -106,16 +107,30 @@ pub fn with_changed(steps: Steps, at: Size, outline: Outline) -> Steps {
   spec wanted = steps[..at] + [rewritten(steps[at], outline)] + steps[at + 1..]
   spec keeps_kind = outline.is_fitting == steps[at].is_fitting
   claim if succeeds { result == wanted }
-  claim succeeds == (keeps_kind or (steps[at].done is none and keeps_turns(wanted)))
+  claim succeeds
+    == (suits_logs(steps[at], outline)
+      and (keeps_kind or (steps[at].done is none and keeps_turns(wanted))))
 
   // Otherwise a tick could pass for a fitting that never happened.
   if steps[at].is_done() and outline.is_fitting != steps[at].is_fitting {
     fail calls.invalid("Undo this step before you change whether it's a fitting.")
   }
 
+  check_suits_logs(steps[at], outline)
   var changed: List<Step> = copy steps
-  changed[at] = Step { ..outline.to_step(steps[at].id), done: steps[at].done }
+  changed[at] = Step { ..outline.to_step(steps[at].id), done: steps[at].done, logs: steps[at].logs }
   checked(changed)
+}
+
+fn check_suits_logs(step: Step, outline: Outline) {
+  claim succeeds == suits_logs(step, outline)
+
+  if step.logs.is_empty() { return }
+  so_far = "You've logged {step.logged().with_noun("minute", "minutes")} on this step"
+  if outline.is_fitting { fail calls.invalid("{so_far}, so it can't be a fitting.") }
+  if outline.minutes <= step.logged() {
+    fail calls.invalid("{so_far}, so it needs more than that.")
+  }
 }
 
 pub fn with_removed(steps: Steps, at: Size) -> Steps {
@@ -241,8 +256,16 @@ pub spec fn passes_by_date(steps: [Step], at: Size, before: Int?) -> Bool {
   if to < at { none_before(others[to..at], done.day) } else { none_after(others[at..to], done.day) }
 }
 
-// A step keeps its id, and its tick or record.
+// A step that has logs stays sewing, and stays longer than they are.
+pub spec fn suits_logs(step: Step, outline: Outline) -> Bool {
+  step.logs.is_empty()
+    or (not outline.is_fitting and outline.minutes > step.logs.sum(log => log.minutes))
+}
+
+// A step keeps its id, its logs, and its tick or record.
 pub spec fn rewritten(step: Step, outline: Outline) -> Step {
+  require suits_logs(step, outline)
+
   Step { ..step, title: outline.title, minutes: outline.minutes, is_fitting: outline.is_fitting }
 }
 

@@ -37,6 +37,26 @@ test "a tick can't be turned into a recorded fitting" {
   expect with_changed(steps_like("x1 s1"), 0, Outline.of_step(new_seam))[0].is_done()
 }
 
+test "a step keeps its logs when it's ticked, unticked, changed or moved" {
+  steps = steps_like("s90-20-25 s5")
+  expect with_done(steps, 0, some_tick()) == sketch("x90-20-25 s5")
+  expect with_undone(steps_like("x90-20-25 s5"), 0) == steps
+  expect with_changed(steps, 0, Outline { ..Outline.of_step(steps[0]), minutes: 46 })
+    == sketch("s46-20-25 s5")
+  expect with_moved(steps, 0, before: none) == [steps[1], steps[0]]
+}
+
+test "a step can't be made as short as its logs, even once it's ticked" {
+  shorter = Outline { ..Outline.of_step(new_seam), minutes: each(1, 44, 45) }
+  expect with_changed(steps_like(each("s90-20-25", "x90-20-25")), 0, shorter) fails e
+    and e.message == "You've logged 45 minutes on this step, so it needs more than that."
+}
+
+test "a step that has logs can't be made a fitting" {
+  expect with_changed(steps_like("s90-1"), 0, Outline.of_step(new_fitting)) fails e
+    and e.message == "You've logged 1 minute on this step, so it can't be a fitting."
+}
+
 test "a step moves to before another, or to the end" {
   steps = steps_like("s1 s1 f1 s1")
   expect ids(with_moved(steps, 0, before: 4)) == [2, 3, 1, 4]

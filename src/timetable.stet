@@ -11,7 +11,7 @@ import ./garments { Garment }
 // positions in their lists.
 pub data Slot { day: Size, garment: Size, step: Size, minutes: Int, is_fitting: Bool }
 
-// `left` has the minutes of each of a garment's steps that aren't done or on any day yet.
+// `left` has the minutes of each of a garment's steps that aren't sewn or on any day yet.
 data Progress { left: List<Int>, fitted_on: Size? = none }
 
 // Its methods take `days` only for their claims.
@@ -69,9 +69,10 @@ pub fn fill(garments: [Garment], days: [Day], bookings: [List<Booking>]) -> List
 }
 
 pub fn to_do(step: Step) -> Int {
-  claim result == if step.done is none { step.minutes } else { 0 }
+  claim result
+    == if step.done is none { step.minutes - step.logs.sum(log => log.minutes) } else { 0 }
 
-  if step.is_done() { 0 } else { step.minutes }
+  if step.is_done() { 0 } else { step.unlogged() }
 }
 
 fn Progress.next_step(self) -> Size? { @left.find_where(minutes => minutes > 0) }

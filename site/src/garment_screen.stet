@@ -7,7 +7,7 @@ import time { Date }
 import widgets/dialog
 import widgets/menus { Menu, MenuItem }
 import widgets/toasts
-import ../../share/steps { held_steps, open_minutes, total_minutes }
+import ../../share/steps { held_steps, minutes_sewn, open_minutes, total_unlogged }
 import ../../src/account
 import ../../src/garments { Garment, Notes, WithNotes }
 import ../../src/today
@@ -90,7 +90,7 @@ view StepsCard(garment: Garment, today: Date, may_change: Bool) {
 
 view Standing(garment: Garment) {
   live steps = garment.steps
-  live sewn = total_minutes(@steps.filter(step => step.is_done() and not step.is_fitting))
+  live sewn = minutes_sewn(@steps)
 
   <div class="card stack">
     <h2>{words.status(@steps)}</h2>
@@ -101,7 +101,7 @@ view Standing(garment: Garment) {
       <dt>"Can be sewn now"</dt>
       <dd>{words.length(open_minutes(@steps))}</dd>
       <dt>"Waits for a fitting"</dt>
-      <dd>{words.length(total_minutes(held_steps(@steps)))}</dd>
+      <dd>{words.length(total_unlogged(held_steps(@steps)))}</dd>
     </dl>
   </div>
 }

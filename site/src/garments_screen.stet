@@ -2,7 +2,7 @@
 import icons { Icon }
 import time { Date }
 import widgets/tabs
-import ../../share/steps { Stage, sewing_left, stage, total_minutes }
+import ../../share/steps { Stage, sewing_left, stage, total_unlogged }
 import ../../src/garments { Garment }
 import ../../src/people
 import ../../src/today
@@ -25,7 +25,7 @@ view GarmentsScreen(
   live current_day = await Server.today.get()
   live shown = @everything.filter(garment => @wearer.is_empty() or garment.wearer_id == @wearer)
   live on_shelf = @shown.filter(garment => shelf_of(garment) == @shelf)
-  live minutes_left = @shown.sum(garment => total_minutes(sewing_left(garment.steps)))
+  live minutes_left = @shown.sum(garment => total_unlogged(sewing_left(garment.steps)))
 
   <title>"Garments"</title>
   <header>

@@ -1,7 +1,7 @@
 // What a plan leaves waiting, either for more time or for its wearer.
 import avatar { Avatar }
 import time { Date }
-import ../../share/steps { Step, held_steps, open_minutes, total_minutes }
+import ../../share/steps { Step, held_steps, open_minutes, total_unlogged }
 import ../../src/planning { Overview }
 import ../../src/visits { Visit }
 import ./plan_work { Brief, total_work }
@@ -57,7 +57,7 @@ fn next_visit(visits: [Visit], person_id: Str) -> Date? {
 
 pub view Stuck(overview: Overview) {
   live stuck = overview.plan.stuck
-  live held = @stuck.sum(garment => total_minutes(held_steps(garment.steps)))
+  live held = @stuck.sum(garment => total_unlogged(held_steps(garment.steps)))
 
   <div class="stack stuck">
     <hgroup>
@@ -95,7 +95,7 @@ pub view Stuck(overview: Overview) {
 }
 
 fn how_stuck(steps: [Step]) -> Text {
-  (open, held) = (open_minutes(steps), total_minutes(held_steps(steps)))
+  (open, held) = (open_minutes(steps), total_unlogged(held_steps(steps)))
   when = if open == 0 { "Stuck now" } else { "Stuck after {words.length(open)}" }
   if held == 0 { when } else { "{when}, with {words.length(held)} to go" }
 }
