@@ -1,5 +1,6 @@
 // The moments by which the countdown tells whether a tick came after the time was entered. A clock
 // can be set back, so each is moved on as far as it takes to keep them in their true order.
+// A log counts as a tick here.
 import time { Date }
 import server/backend { Staff, User }
 import ./access

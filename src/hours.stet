@@ -2,7 +2,7 @@
 import calls { Edit, Seen }
 import time { Date }
 import server/backend { Now, ServerZone, Staff }
-import ../share/steps { Step }
+import ../share/steps { Step, total_unlogged }
 import ../share/visiting
 import ./access
 import ./garments { Garment }
@@ -20,7 +20,7 @@ pub data OwnTime { key day: Date, minutes: Int }
 // `week` starts on Monday, and `own_times` leaves out the days that have passed.
 pub data Settings { week: List<UsualTime>, own_times: List<OwnTime> }
 
-// `minutes` is the time that she gave the day, and `left` is what today's ticks leave of it.
+// `minutes` is the time that she gave the day, and `left` is what today's sewing leaves of it.
 pub data Day { key date: Date, minutes: DayMinutes, left: DayMinutes }
 
 const weekdays: List<Weekday> = [1, 2, 3, 4, 5, 6, 7]
@@ -46,16 +46,17 @@ pub fn days(
 fn sewn_on(day: Date, zone: ServerZone, work_list: [Garment], removed: [Tick]) -> Size {
   claim result == time_used(day, zone, work_list, removed)
 
-  work_list.sum(garment => minutes_ticked_on(day, garment.steps))
+  work_list.sum(garment => minutes_sewn_on(day, garment.steps))
     + removed
       .filter(tick => (tick.day else today.date(tick.at, zone)) == day)
       .sum(tick => tick.minutes)
 }
 
-fn minutes_ticked_on(day: Date, steps: [Step]) -> Size {
+fn minutes_sewn_on(day: Date, steps: [Step]) -> Size {
   claim result == steps.sum(step => time_used_by(step, day))
 
-  steps.filter(step => not step.is_fitting and step.done?.day == day).sum(step => step.minutes)
+  total_unlogged(steps.filter(step => not step.is_fitting and step.done?.day == day))
+    + steps.sum(step => step.logs.filter(log => log.day == day).sum(log => log.minutes))
 }
 
 // Adds up the time that's left on the days before the visit.
@@ -200,8 +201,10 @@ spec fn time_used(day: Date, zone: ServerZone, work_list: [Garment], removed: [T
 }
 
 spec fn time_used_by(step: Step, day: Date) -> Int {
-  done = step.done else return 0
-  if step.is_fitting or done.day != day { 0 } else { step.minutes }
+  by_logs = step.logs.sum(log => if log.day == day { log.minutes } else { 0 })
+  done = step.done else return by_logs
+  if step.is_fitting or done.day != day { return by_logs }
+  by_logs + step.minutes - step.logs.sum(log => log.minutes)
 }
 
 spec fn changes_just_own_time(before: State, after: State, day: Date) -> Bool {

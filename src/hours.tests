@@ -1,6 +1,7 @@
 import tasks
 import zone
 import server/scenarios { TestClient, kill, move_clock, start, wait }
+import ../share/steps { Done, sketch, some_tick }
 import ./account { as_sewer }
 import ./garments { add_skirt, remove_as_seen }
 import ./main { march, play, play_in_zone }
@@ -206,4 +207,11 @@ test "a tick that was kept with no day counts on the day of its moment" {
   kept = [Tick { step_id: 1, at: march(1).start_of_day() + 20h, minutes: 30 }]
   tokyo = ServerZone(zone.parse_posix("JST-9") else panic("that's a zone"))
   expect sewn_on(march(1), tokyo, [], kept) == 0 and sewn_on(march(2), tokyo, [], kept) == 30
+}
+
+test "a log comes off its own day, and a later tick takes only the rest" {
+  logs = sketch("s90-20-25 s30-5")
+  steps = [Step { ..logs[0], done: Done { ..some_tick(), day: march(2) } }, logs[1]]
+  expect [some_tick().day, march(1), march(2)].map(day => minutes_sewn_on(day, steps))
+    == [50, 0, 45]
 }

@@ -2,7 +2,7 @@
 import calls
 import time { Date }
 import server/backend { Now, ServerZone, Staff, User }
-import ../share/steps { Step }
+import ../share/steps { Step, total_unlogged }
 import ./access
 import ./countdown
 import ./garments
@@ -19,7 +19,7 @@ import ./visits { Visit }
 pub type Hours = Int where 0 <= it <= 999, "Enter a whole number of hours, up to 999."
 pub type Minutes = Int where 0 <= it <= 9_999, "Enter a whole number of minutes, up to 9,999."
 
-// `sewn` is the minutes of the steps that she has ticked since she entered her time.
+// `sewn` is the minutes that she has ticked or logged since she entered her time.
 pub data Budget { entered: Int, sewn: Int, left: Size }
 
 pub data Overview {
@@ -112,17 +112,18 @@ fn count_down(entered: SewingTime, work_list: [Garment], removed: [Tick]) -> Bud
   claim result.left <= entered.minutes
   claim is_what_remains(result, entered, work_list, removed)
 
-  sewn = work_list.sum(garment => minutes_ticked_since(garment.steps, entered.at))
+  sewn = work_list.sum(garment => minutes_sewn_since(garment.steps, entered.at))
     + removed.filter(tick => tick.at >= entered.at).sum(tick => tick.minutes)
   Budget { entered: entered.minutes, sewn, left: max(0, entered.minutes - sewn) }
 }
 
-fn minutes_ticked_since(steps: [Step], since: Moment) -> Int {
+fn minutes_sewn_since(steps: [Step], since: Moment) -> Int {
   claim result == steps.sum(step => time_used(step, since))
 
-  steps
-    .filter(step => not step.is_fitting and step.done is some(done) and done.at >= since)
-    .sum(step => step.minutes)
+  ticked =
+    steps.filter(step => not step.is_fitting and step.done is some(done) and done.at >= since)
+  total_unlogged(ticked)
+    + steps.sum(step => step.logs.filter(log => log.at >= since).sum(log => log.minutes))
 }
 
 // Says how much sewing time she has from now until that day.
@@ -189,8 +190,10 @@ spec fn is_what_remains(
     and budget.left == if sewn < entered.minutes { entered.minutes - sewn } else { 0 }
 }
 
-// A fitting's minutes are spent during the visit, and an earlier tick's were already gone.
+// A fitting's minutes are spent during the visit, and an earlier tick's or log's were already gone.
 spec fn time_used(step: Step, since: Moment) -> Int {
-  done = step.done else return 0
-  if step.is_fitting or done.at < since { 0 } else { step.minutes }
+  by_logs = step.logs.sum(log => if log.at < since { 0 } else { log.minutes })
+  done = step.done else return by_logs
+  if step.is_fitting or done.at < since { return by_logs }
+  by_logs + step.minutes - step.logs.sum(log => log.minutes)
 }

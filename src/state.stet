@@ -59,23 +59,37 @@ pub data SewingTime { minutes: Size, at: Moment }
 pub type Weekday = Int where 1 <= it <= 7  // Monday is 1.
 pub type DayMinutes = Int where 0 <= it <= 1_440
 
-// Sewing time that has been spent. It has no title, since it isn't saved as a `Private`. `day`
-// is none in the ticks that were kept before there was a Schedule.
+// Sewing time that has been spent, by a tick or a log. It has no title, since it isn't saved as a
+// `Private`. `day` is none in the ticks that were kept before there was a Schedule.
 pub data Tick { step_id: Int, at: Moment, minutes: StepMinutes, day: Date? = none }
 
 pub fn ticks_in(steps: [Step]) -> List<Tick> {
-  claim result.size == steps.count(step => not step.is_fitting and step.done is not none)
+  claim result.size
+    == steps.count(step => not step.is_fitting and step.done is not none)
+      + steps.sum(step => step.logs.size)
   claim every step in steps {
     if not step.is_fitting and step.done is some(done) {
-      result.has(Tick { step_id: step.id, at: done.at, minutes: step.minutes, day: done.day })
+      result.has(Tick { step_id: step.id, at: done.at, minutes: step.unlogged(), day: done.day })
     }
   }
 
-  steps.filter_map(step => {
+  claim every step in steps {
+    every log in step.logs {
+      result.has(Tick { step_id: step.id, at: log.at, minutes: log.minutes, day: log.day })
+    }
+  }
+
+  ticks = steps.filter_map(step => {
     if step.is_fitting { return none }
     done = try step.done
-    Tick { step_id: step.id, at: done.at, minutes: step.minutes, day: done.day }
+    Tick { step_id: step.id, at: done.at, minutes: step.unlogged(), day: done.day }
   })
+
+  ticks + steps.flat_map(logs_as_ticks)
+}
+
+fn logs_as_ticks(step: Step) -> List<Tick> {
+  step.logs.map(log => Tick { step_id: step.id, at: log.at, minutes: log.minutes, day: log.day })
 }
 
 pub type State {
@@ -87,7 +101,7 @@ pub type State {
   pub visits: store.Table<(Text, Date), Visit> = store.Table(),     // by person and day
   pub sewing_times: store.Table<Date, SewingTime> = store.Table(),  // by the day of the visit
 
-  // The ticks of the steps that have been removed, by the id of the garment, which may be gone too.
+  // The ticks and logs of removed steps, by the id of the garment, which may be gone too.
   pub removed_ticks: store.Table<Text, List<Tick>> = store.Table(),
 
   // Her hours. A weekday with no row has none, and a date's own time replaces its weekday's.
@@ -169,7 +183,7 @@ pub State is saved_state.Stored {
         .all(tick => staying.any(step => step.id == tick.step_id) or kept.has(tick))
     })
 
-    kept_ticks = tx.keeps_rule("a step that's removed leaves its tick behind", loses_no_tick)
+    kept_ticks = tx.keeps_rule("a step that's removed leaves its time spent", loses_no_tick)
     proved require kept_ticks
 
     only_adds_ticks = removed_ticks.all_changes(before.removed_ticks, (_, was, now) => {

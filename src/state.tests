@@ -106,6 +106,18 @@ test "a step that's removed leaves its tick behind, with its time, its day and i
   expect is_removed == (kept == first_tick)
 }
 
+test "a step that's removed leaves each log's time behind too, and its tick has only the rest" {
+  var before = sample_state()
+  before.garments.put("begun", skirt_for("ann-id", "x30-4-6"))
+  kept: List<StepMinutes> = each([20, 4, 6], [30], [20, 4], [4, 6], [30, 4, 6])
+  is_removed = is_allowed("rosa", db => {
+    db.removed_ticks.put("begun", kept.map(minutes => Tick { ..first_tick, minutes }))
+    db.garments.remove("begun")
+  }, before)
+
+  expect is_removed == (kept == [20, 4, 6])
+}
+
 test "a tick that's left behind is never changed or lost" {
   second_tick = Tick { ..first_tick, step_id: 2 }
   var before = sample_state()
