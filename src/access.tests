@@ -2,10 +2,11 @@ import calls { Edit, Seen }
 import server/access_test { Customer }
 import server/scenarios { TestClient, anonymous }
 import server/two_worlds
-import ../share/steps { Note, Title, some_tick }
+import ../share/steps { Note, Title, log_of, some_tick }
 import ./account { as_sewer }
 import ./garments { add_skirt }
 import ./hours { week_of }
+import ./logbook
 import ./main { march, play }
 import ./outlines
 import ./people { Name, invited }
@@ -99,6 +100,8 @@ fn pry(outsider: TestClient, garment_id: Str) {
   place = Place { garment_id, step_id: 1 }
   outline = Outline { title: "Cut out the pieces", minutes: 30, is_fitting: false }
   _ = outsider.post_call(Server.garments.change_notes(garment_id, Edit.of("", "Hello")))
+  _ = outsider.post_call(Server.logbook.add(place, 5))
+  _ = outsider.post_call(Server.logbook.take_back(place, Seen.of([log_of(5)])))
   _ = outsider.post_call(Server.outlines.change(place, Edit.of(outline, outline)))
   _ = outsider.post_call(Server.progress.record_fitting(place, Fitting { day: march(1) }))
   _ = outsider.post_call(Server.progress.undo_fitting(place, Seen.of(some_tick())))

@@ -5,6 +5,7 @@ import ./account
 import ./account_mail
 import ./garments
 import ./hours
+import ./logbook
 import ./outlines
 import ./people
 import ./planning
@@ -26,6 +27,7 @@ pub fn add(edit router: backend.Router) {
   account.add_routes(edit router)
   garments.add_routes(edit router)
   hours.add_routes(edit router)
+  logbook.add_routes(edit router)
   outlines.add_routes(edit router)
   people.add_routes(edit router)
   planning.add_routes(edit router)

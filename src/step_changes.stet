@@ -3,7 +3,9 @@
 // and just when it refuses. None of them panics, so the guard on `Steps` never has to step in.
 import calls
 import time { Date }
-import ../share/steps { Done, Step, StepMinutes, Steps, Title, dependent, holdup, is_in_order }
+import ../share/steps {
+  Done, SewingLog, Step, StepMinutes, Steps, Title, dependent, holdup, is_in_order,
+}
 
 const max_steps = 60
 
@@ -79,6 +81,47 @@ pub fn with_undone(steps: Steps, at: Size) -> Steps {
 
   var changed: List<Step> = copy steps
   changed[at].done = none
+  changed
+}
+
+// `when` is the tick that the step gets if this is all that's left. Otherwise it dates the log.
+pub fn with_logged(steps: Steps, at: Size, minutes: Int, when: Done) -> Steps {
+  require at < steps.size
+  claim never panics
+  claim succeeds == (after_logging(steps, at, minutes, when) is not none)
+  claim if succeeds { result == after_logging(steps, at, minutes, when) }
+
+  if steps[at].is_fitting {
+    fail calls.invalid("That's a fitting, so record it instead.")
+  }
+
+  if steps[at].is_done() { fail calls.invalid("That step is already ticked.") }
+  left = steps[at].unlogged()
+  if not (1 <= minutes <= left) {
+    fail calls.invalid(
+      "Enter from 1 to {left}, which is what's left of this step.",
+      field: "minutes",
+    )
+  }
+
+  if minutes == left { return with_done(steps, at, when) }
+  log = SewingLog { at: when.at, day: when.day, minutes }
+  var changed: List<Step> = copy steps
+  changed[at] = Step { ..steps[at], logs: steps[at].logs + [log] }
+  changed
+}
+
+pub fn without_last_log(steps: Steps, at: Size) -> Steps {
+  require at < steps.size
+  claim never panics
+  claim succeeds == (after_taking_back(steps, at) is not none)
+  claim if succeeds { result == after_taking_back(steps, at) }
+
+  logs = steps[at].logs
+  if steps[at].is_done() { fail calls.invalid("Untick this step first.") }
+  if logs.is_empty() { fail calls.invalid("Nothing is logged on that step.") }
+  var changed: List<Step> = copy steps
+  changed[at] = Step { ..steps[at], logs: logs[..logs.size - 1] }
   changed
 }
 
@@ -254,6 +297,28 @@ pub spec fn passes_by_date(steps: [Step], at: Size, before: Int?) -> Bool {
   others = steps[..at] + steps[at + 1..]
   to = others.find_where(other => other.id == before) else others.size
   if to < at { none_before(others[to..at], done.day) } else { none_after(others[at..to], done.day) }
+}
+
+// An unticked sewing step gets one more log, or else its tick if that's all that was left and no
+// fitting holds it. This is none for any other step or amount.
+pub spec fn after_logging(steps: [Step], at: Size, minutes: Int, tick: Done) -> [Step]? {
+  step = steps[at]
+  left = step.minutes - step.logs.sum(log => log.minutes)
+  if step.is_fitting or step.done is not none or minutes < 1 or minutes > left { return none }
+  if minutes < left {
+    logs = step.logs + [SewingLog { at: tick.at, day: tick.day, minutes }]
+    return steps[..at] + [Step { ..step, logs }] + steps[at + 1..]
+  }
+
+  if steps[..at].any(earlier => earlier.is_fitting and earlier.done is none) { return none }
+  steps[..at] + [Step { ..step, done: tick }] + steps[at + 1..]
+}
+
+// This is none unless the step is unticked and has a log.
+pub spec fn after_taking_back(steps: [Step], at: Size) -> [Step]? {
+  step = steps[at]
+  if step.done is not none or step.logs.is_empty() { return none }
+  steps[..at] + [Step { ..step, logs: step.logs[..step.logs.size - 1] }] + steps[at + 1..]
 }
 
 // A step that has logs stays sewing, and stays longer than they are.

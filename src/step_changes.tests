@@ -37,6 +37,24 @@ test "a tick can't be turned into a recorded fitting" {
   expect with_changed(steps_like("x1 s1"), 0, Outline.of_step(new_seam))[0].is_done()
 }
 
+test "logs add up, and logging all that's left is a tick" {
+  expect with_logged(steps_like("s90-20"), 0, 69, some_tick()) == sketch("s90-20-69")
+  expect with_logged(steps_like("s90-20"), 0, 70, some_tick()) == sketch("x90-20")
+  expect with_logged(steps_like("s1"), 0, 1, some_tick()) == sketch("x1")
+}
+
+test "a step that waits for a fitting can be logged on, but not to its end" {
+  expect with_logged(steps_like("f1 s30"), 1, 29, some_tick()) == sketch("f1 s30-29")
+  expect with_logged(steps_like("f1 s30"), 1, 30, some_tick()) fails e
+    and e.message == "“Step 2” has to wait until “Step 1” is recorded."
+}
+
+test "logs are taken back from the last one" {
+  expect without_last_log(steps_like("s90-20-25"), 0) == sketch("s90-20")
+  expect without_last_log(steps_like(each("s90", "f90")), 0) fails e
+    and e.message == "Nothing is logged on that step."
+}
+
 test "a step keeps its logs when it's ticked, unticked, changed or moved" {
   steps = steps_like("s90-20-25 s5")
   expect with_done(steps, 0, some_tick()) == sketch("x90-20-25 s5")
