@@ -1,14 +1,18 @@
 // Checks the time that's left against a diary, which knows only the order that things were done in.
 import calls { Edit, Seen }
+import random
 import time
 import server/scenarios { TestClient, kill, move_clock, start }
 import ../share/steps { StepMinutes }
 import ./account { as_sewer }
 import ./garments { add_skirt, remove_as_seen }
+import ./hours { give_week }
+import ./logbook { log_on, take_back_last }
 import ./main { march, play }
 import ./outlines
 import ./planning
 import ./progress { Place, tick }
+import ./scheduling
 import ./step_changes { Outline }
 import ./visits { come }
 import ./people
@@ -21,6 +25,8 @@ type Action =
   | enter_time(VisitDay)
   | tick(Seam)
   | untick(Seam)
+  | log(Seam)
+  | take_back(Seam)
   | lengthen(Seam)
   | remove_step(Seam)
   | remove_garment(Seam)
@@ -31,7 +37,8 @@ type Action =
 
 type Actions = List<Action> where it.size <= 12
 
-// `charged` has the days whose time was entered before it was ticked, and hasn't been since.
+// `charged` has the days whose time was entered before it was ticked, and hasn't been since. `logs`
+// has the same for each log.
 data Entry {
   wearer_id: Text,
   place: Place,
@@ -39,13 +46,45 @@ data Entry {
   is_ticked: Bool = false,
   is_removed: Bool = false,
   charged: List<Int> = [],
+  logs: List<List<Int>> = [],
 }
 
 const entered = 1_000
+const log_length = 15
+
+fn Entry.left(self) -> Int { @minutes - log_length * @logs.size }
+
+fn Entry.charge(self, day: Int) -> Int {
+  log_length * @logs.count(days => days.has(day)) + if @charged.has(day) { @left() } else { 0 }
+}
+
+fn Entry.sewn(self) -> Int {
+  if @is_ticked { @minutes } else { log_length * @logs.size }
+}
 
 test "the time left is what she entered, less what she has sewn since" (actions: Actions)
     with scenarios {
   set_time_limit(5m)
+  follow(actions)
+}
+
+// Generated lists seldom come back to one step, which it takes to log, tick, untick and take back.
+test "the same holds through a long day of logs on one skirt" with scenarios {
+  set_time_limit(5m)
+  var rng = random.new(u64(each(0..4)))
+  follow(
+    List.filled_by(40, _ => {
+      seam = Seam(rng.below(2))
+      choices: List<Action> = [
+        :log(seam), :log(seam), :take_back(seam), :tick(seam), :untick(seam), :untick(seam),
+        :lengthen(seam), :enter_time(VisitDay(6 + seam)), :set_clock_back,
+      ]
+      choices[rng.below(choices.size)]
+    }) + [:remove_step(0), :remove_wearer(1)]
+  )
+}
+
+fn follow(actions: [Action]) {
   play(() => {
     rosa = as_sewer()
     var diary = set_up(rosa)
@@ -54,14 +93,21 @@ test "the time left is what she entered, less what she has sewn since" (actions:
     for action in actions {
       take_action(rosa, edit diary, action)
       for day in [time.Day(6), 7] {
-        sewn = diary.filter(entry => entry.charged.has(day)).sum(entry => entry.minutes)
+        sewn = diary.sum(entry => entry.charge(day))
         expect rosa.send(Server.planning.overview(march(day))).budget?.left == entered - sewn
       }
+
+      // Nobody comes for these skirts' fittings, so only the seams are scheduled.
+      schedule = rosa.send(Server.scheduling.get())
+      expect schedule.days[0].left == entered - diary.sum(entry => entry.sewn())
+      expect schedule.slots.filter(slot => not slot.is_fitting).sum(slot => slot.minutes)
+        == diary.filter(entry => not entry.is_removed).sum(entry => entry.minutes - entry.sewn())
     }
   })
 }
 
 fn set_up(rosa: TestClient) -> List<Entry> {
+  give_week(rosa, [entered; 7])
   id = rosa.send(Server.people.add("Junie", none))
   for day in [march(6), march(7)] { come(rosa, id, day) }
   var diary = List<Entry>()
@@ -79,10 +125,15 @@ fn take_action(rosa: TestClient, edit diary: List<Entry>, action: Action) {
   match action {
     :enter_time(day) => {
       rosa.send(Server.planning.set_time(march(day), none, entered))
-      for edit entry in diary { entry.charged.retain(other => other != day) }
+      for edit entry in diary {
+        entry.charged.retain(other => other != day)
+        for edit days in entry.logs { days.retain(other => other != day) }
+      }
     }
     :tick(seam)
       | :untick(seam)
+      | :log(seam)
+      | :take_back(seam)
       | :lengthen(seam)
       | :remove_step(seam) => if not diary[seam].is_removed {
         change_step(rosa, edit diary[seam], action)
@@ -131,6 +182,22 @@ fn change_step(rosa: TestClient, edit entry: Entry, action: Action) {
       rosa.send(Server.progress.set_ticked(entry.place, false))
       entry.charged = []
       entry.is_ticked = false
+    }
+    :log(_) => if entry.is_ticked or entry.left() < log_length {
+      expect log_on(rosa, entry.place, log_length) fails _
+    } else if entry.left() == log_length {
+      log_on(rosa, entry.place, log_length)
+      entry.charged = [6, 7]
+      entry.is_ticked = true
+    } else {
+      log_on(rosa, entry.place, log_length)
+      entry.logs.push([6, 7])
+    }
+    :take_back(_) => if entry.is_ticked or entry.logs.is_empty() {
+      expect take_back_last(rosa, entry.place) fails _
+    } else {
+      take_back_last(rosa, entry.place)
+      _ = entry.logs.pop()
     }
     :lengthen(_) => {
       entry.minutes += 7
