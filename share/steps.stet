@@ -28,6 +28,8 @@ pub data Step {
 
 pub fn Step.is_done(self) -> Bool { @done is not none }
 
+pub fn Step.is_part_sewn(self) -> Bool { not @is_done() and not @logs.is_empty() }
+
 pub fn Step.logged(self) -> Int { @logs.sum(log => log.minutes) }
 
 // What's left of the step, or what its tick counts for once it has one.

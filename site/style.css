@@ -67,6 +67,10 @@ label.step-line:not(.held):hover { background: var(--muted); cursor: pointer }
 .mark { display: grid; place-items: center; color: var(--muted-foreground) }
 .step-title { flex: 1; min-width: 0; overflow-wrap: anywhere }
 .minutes { flex: none; min-width: 4.7rem; text-align: end; color: var(--muted-foreground); font-variant-numeric: tabular-nums }
+.minutes small { display: block }
+.sewing-step { display: grid; grid-template-columns: minmax(0, 1fr) 3.25rem; align-items: center }
+.steps:has(.sewing-step) .fitting-step .minutes { margin-inline-end: 3.25rem }
+.last-log { display: flex; grid-column: 1 / -1; flex-wrap: wrap; align-items: center; gap: 0 0.4rem; margin: -0.4rem 0 0.2rem; padding-inline-start: 2.75rem; color: var(--muted-foreground) }
 .held, .ticked .step-title { color: var(--muted-foreground) }
 .ticked .step-title { text-decoration: line-through; text-decoration-color: var(--ring) }
 .ticked .mark { color: var(--primary-text) }
@@ -79,6 +83,7 @@ label.step-line:not(.held):hover { background: var(--muted); cursor: pointer }
 
 @media (max-width: 600px) {
   .step-line, .fitting-step { gap: 0.5rem; padding-inline: 0.5rem }
+  .last-log { padding-inline-start: 2.25rem }
   .fitting-step { flex-wrap: wrap }
   .fitting-step > button { flex-basis: 100%; order: 1 }
   .minutes { min-width: 0 }

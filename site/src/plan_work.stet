@@ -6,7 +6,8 @@ import ../../src/garments { Garment }
 import ../../src/planning { Overview }
 import ./drawings { Picture }
 import ./garment_card { NeededBy }
-import ./ticking { RecordButton, TickBox }
+import ./sewing_step { SewingStep }
+import ./ticking { RecordButton }
 import ./words
 
 pub fn total_work(garments: [Garment]) -> Int { garments.sum(it => open_minutes(it.steps)) }
@@ -70,7 +71,7 @@ view Job(garment: Garment, today: Date, fitting_day: Date? = none) {
     </div>
     <ol class="steps">
       for step in current_stretch(garment.steps) {
-        <li><TickBox garment={garment} step={step}/></li>
+        <SewingStep garment={garment} step={step}/>
       }
       if next_fitting(garment.steps) is some(fitting) {
         <li class="fitting-step" tabindex="-1">

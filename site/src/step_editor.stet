@@ -10,7 +10,7 @@ import ../../src/outlines
 import ../../src/progress { Place }
 import ../../src/step_changes { Outline }
 import ./layout { DialogButtons, Field }
-import ./words
+import ./ticking { StepLength }
 
 // To leave the editor, set `is_closing` and submit new-step-form. It sends `on.close` once nothing
 // that's typed would be lost.
@@ -54,7 +54,7 @@ view EditableStep(garment_id: Text, step: Step) {
     skip if running
 
     // Other steps are quick to type again, but these lose a record or let held steps be ticked.
-    needs_asking = step.is_fitting or step.is_done()
+    needs_asking = step.is_fitting or step.is_done() or step.is_part_sewn()
     question = "Remove “{step.title}”?"
     if not needs_asking
         or await dialog.confirm(question, accept: "Remove it", is_destructive: true) {
@@ -67,7 +67,7 @@ view EditableStep(garment_id: Text, step: Step) {
       <span class="step-title">{step.title}</span>
       if step.is_fitting { <span class="badge warning">"Fitting"</span> }
       if step.is_done() { <span class="badge success">"Done"</span> }
-      <span class="minutes">{words.length(step.minutes)}</span>
+      <StepLength step={step}/>
     </div>
     <button class="ghost icon" aria-label="Edit {step.title}" on.click={@is_editing = true}>
       <Icon name={icons.pencil}/>

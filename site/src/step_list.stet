@@ -7,7 +7,8 @@ import widgets/dialog
 import ../../share/steps { Done, Step, dependent, holdup }
 import ../../src/garments { Garment }
 import ../../src/progress { Place }
-import ./ticking { RecordButton, TickBox }
+import ./sewing_step { SewingStep }
+import ./ticking { RecordButton, StepLength }
 import ./words
 
 pub view StepList(garment: Garment, today: Date, may_change: Bool) {
@@ -26,7 +27,7 @@ pub view StepList(garment: Garment, today: Date, may_change: Bool) {
           <span class="minutes">{words.length(step.minutes)}</span>
         </li>
       } else if may_change {
-        <li><TickBox garment={garment} step={step} is_held={is_held}/></li>
+        <SewingStep garment={garment} step={step} is_held={is_held}/>
       } else {
         <li><PlainLine step={step}/></li>
       }
@@ -40,7 +41,7 @@ view PlainLine(step: Step) {
       if step.is_done() { <Icon name={icons.check}/> } else { <Icon name={icons.circle_dashed}/> }
     </span>
     <span class="step-title">{step.title}</span>
-    <span class="minutes">{words.length(step.minutes)}</span>
+    <StepLength step={step}/>
   </div>
 }
 

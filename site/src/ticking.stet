@@ -27,9 +27,20 @@ pub view TickBox(garment: Garment, step: Step, is_held: Bool = false, scheduled:
     } else {
       <span class="step-title">{step.title}</span>
       if is_held { <Icon name={icons.lock}/> }
-      <span class="minutes">{words.length(step.minutes)}</span>
+      <StepLength step={step}/>
     }
   </label>
+}
+
+pub view StepLength(step: Step) {
+  <span class="minutes">
+    if step.is_part_sewn() {
+      "{words.length(step.unlogged())} left"
+      <small>"of {words.length(step.minutes)}"</small>
+    } else {
+      {words.length(step.minutes)}
+    }
+  </span>
 }
 
 // A step among other garments' on a day of the Schedule, which may have only some of its minutes.

@@ -69,7 +69,7 @@ view Spending(budget: Budget, overview: Overview) {
     if budget.left > 0 { <Tape garments={@suggested} minutes={budget.left}/> }
     if budget.sewn > 0 {
       <small class="muted">
-        "You had {words.length(budget.entered)}, and have since ticked off {words.length(budget.sewn)}."
+        "You had {words.length(budget.entered)}, and have since sewn {words.length(budget.sewn)}."
       </small>
     }
   </div>

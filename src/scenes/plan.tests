@@ -84,7 +84,7 @@ test "she works through the plan, which doesn't grow as she ticks, and records t
     tab.click("Sew the darts and baste the sides, Wool skirt")
     expect tab.texts(css(".to-fit h3")) == ["Wool skirt"]
       and tab.texts(css(".to-fit .work")) == ["Ready"]
-    expect tab.is_visible("You had 2 h 10 min, and have since ticked off 1 h 10 min.")
+    expect tab.is_visible("You had 2 h 10 min, and have since sewn 1 h 10 min.")
     expect tab.value("Hours") == "1" and tab.value("Minutes") == "0"
 
     tab.click("Record fitting, Wool skirt")

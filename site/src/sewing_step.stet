@@ -1,0 +1,77 @@
+// A sewing step as the sewer works on it: she can tick it, log part of it, or take back a log.
+import calls
+import widgets/dialog
+import ../../share/steps { SewingLog, Step }
+import ../../src/garments { Garment }
+import ../../src/logbook
+import ../../src/progress { Place }
+import ./layout { DialogButtons, Field }
+import ./ticking { TickBox }
+import ./words
+
+pub view SewingStep(garment: Garment, step: Step, is_held: Bool = false) {
+  <li class="sewing-step" tabindex="-1">
+    <TickBox garment={garment} step={step} is_held={is_held}/>
+    if not step.is_done() {
+      <LogButton garment={garment} step={step}/>
+      if step.logs.last() is some(log) { <LastLog garment={garment} step={step} log={log}/> }
+    }
+  </li>
+}
+
+view LogButton(garment: Garment, step: Step) {
+  var is_open = false
+
+  <button
+    class="small"
+    aria-label="Log minutes on {step.title}, {garment.details.title}"
+    on.click={@is_open = true}
+  >
+    "Log"
+  </button>
+  if @is_open {
+    <dialog.Dialog aria-label="Log minutes" on.close={@is_open = false}>
+      <LogForm garment={garment} step={step} on.close={@is_open = false}/>
+    </dialog.Dialog>
+  }
+}
+
+view LogForm(garment: Garment, step: Step, on.close) {
+  <form
+    on.submit={
+      await Server.logbook.add(Place { garment_id: garment.id, step_id: step.id }, form)
+      on.close()
+    }
+  >
+    <hgroup>
+      <h2>{step.title}</h2>
+      <p>"{garment.details.title}, for {garment.wearer}"</p>
+    </hgroup>
+    <Field
+      label="Minutes just sewn"
+      name="minutes"
+      inputmode="numeric"
+      autocomplete="off"
+      required
+      autofocus
+    />
+    <p class="muted">"It has {step.unlogged().with_noun("minute", "minutes")} left."</p>
+    <DialogButtons accept="Log it" on.cancel={on.close()}/>
+  </form>
+}
+
+view LastLog(garment: Garment, step: Step, log: SewingLog) {
+  live decision = calls.deciding_on(step.logs)
+  live place = Place { garment_id: garment.id, step_id: step.id }
+
+  <p class="last-log">
+    <small>"Last logged {words.length(log.minutes)} on {words.short_day(log.day)}"</small>
+    <button
+      class="small ghost"
+      aria-label="Take back the last log on {step.title}, {garment.details.title}"
+      on.click={await Server.logbook.take_back(@place, @decision.seen)}
+    >
+      "Take back"
+    </button>
+  </p>
+}
