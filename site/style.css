@@ -70,7 +70,7 @@ label.step-line:not(.held):hover { background: var(--muted); cursor: pointer }
 .minutes small { display: block }
 .sewing-step { display: grid; grid-template-columns: minmax(0, 1fr) 3.25rem; align-items: center }
 .steps:has(.sewing-step) .fitting-step .minutes { margin-inline-end: 3.25rem }
-.last-log { display: flex; grid-column: 1 / -1; flex-wrap: wrap; align-items: center; gap: 0 0.4rem; margin: -0.4rem 0 0.2rem; padding-inline-start: 2.75rem; color: var(--muted-foreground) }
+.last-log { display: flex; grid-column: 1 / -1; flex-wrap: wrap; align-items: center; gap: 0 0.75rem; margin: -0.4rem 0 0.2rem; padding-inline-start: 2.75rem; color: var(--muted-foreground) }
 .held, .ticked .step-title { color: var(--muted-foreground) }
 .ticked .step-title { text-decoration: line-through; text-decoration-color: var(--ring) }
 .ticked .mark { color: var(--primary-text) }

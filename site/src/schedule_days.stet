@@ -2,11 +2,12 @@
 import icons { Icon }
 import locale
 import time { Date }
-import ../../share/steps { next_fitting }
+import ../../share/steps { holdup, next_fitting }
 import ../../src/garments { Garment }
 import ../../src/scheduling { Schedule }
 import ../../src/timetable { Slot }
-import ./ticking { RecordButton, StepWords, TickBox }
+import ./sewing_step { SewingStep }
+import ./ticking { RecordButton, StepWords }
 import ./visit_list { DayTile }
 import ./words
 
@@ -20,12 +21,10 @@ pub view Today(schedule: Schedule) {
     <article class="card job">
       <DayHeading schedule={schedule} day={0} slots={@slots}/>
       <ol class="steps">
-        // A step keeps its row when it's ticked, so that a slip can be undone.
-        for slot in ticked_on(@today, schedule.garments) + @sewing key ids(schedule, slot) {
+        // A step keeps its row when it's ticked or logged on, so that a slip can be undone.
+        for slot in sewn_on(@today, schedule.garments, @sewing) + @sewing key ids(schedule, slot) {
           garment = schedule.garments[slot.garment]
-          <li>
-            <TickBox garment={garment} step={garment.steps[slot.step]} scheduled={slot.minutes}/>
-          </li>
+          <SewingStep garment={garment} step={garment.steps[slot.step]} is_held={holdup(garment.steps, slot.step) is not none} scheduled={slot.minutes}/>
         }
         <Fittings schedule={schedule} slots={@slots}/>
       </ol>
@@ -39,20 +38,23 @@ fn ids(schedule: Schedule, slot: Slot) -> (Text, Int) {
   (garment.id, garment.steps[slot.step].id)
 }
 
-// Returns the sewing in the order that it was ticked.
-fn ticked_on(today: Date, garments: [Garment]) -> List<Slot> {
-  var ticked = List<(Moment, Slot)>()
+// Returns the steps that were ticked or logged on today, in the order that they were last sewn,
+// apart from those that are still in today's `sewing`.
+fn sewn_on(today: Date, garments: [Garment], sewing: [Slot]) -> List<Slot> {
+  var sewn = List<(Moment, Slot)>()
   for garment, it in garments {
     for at, step in it.steps {
-      if not step.is_fitting and step.done is some(done) and done.day == today {
-        ticked.push(
-          (done.at, Slot { day: 0, garment, step: at, minutes: step.minutes, is_fitting: false })
-        )
-      }
+      if step.is_fitting { continue }
+      logs = step.logs.filter(log => log.day == today)
+      ticked_at = if step.done?.day == today { step.done?.at } else { none }
+      moment = ticked_at else logs.last()?.at else continue
+      if sewing.any(slot => slot.garment == garment and slot.step == at) { continue }
+      minutes = if ticked_at is none { 0 } else { step.unlogged() + logs.sum(log => log.minutes) }
+      sewn.push((moment, Slot { day: 0, garment, step: at, minutes, is_fitting: false }))
     }
   }
 
-  ticked.sorted_by(entry => entry.0).map(entry => entry.1)
+  sewn.sorted_by(entry => entry.0).map(entry => entry.1)
 }
 
 pub view LaterDays(schedule: Schedule) {

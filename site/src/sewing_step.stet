@@ -9,17 +9,22 @@ import ./layout { DialogButtons, Field }
 import ./ticking { TickBox }
 import ./words
 
-pub view SewingStep(garment: Garment, step: Step, is_held: Bool = false) {
+// On the Schedule, `scheduled` has the step's minutes for today, which may be 0.
+pub view SewingStep(garment: Garment, step: Step, is_held: Bool = false, scheduled: Int? = none) {
   <li class="sewing-step" tabindex="-1">
-    <TickBox garment={garment} step={step} is_held={is_held}/>
+    <TickBox garment={garment} step={step} is_held={is_held} scheduled={scheduled}/>
     if not step.is_done() {
-      <LogButton garment={garment} step={step}/>
+      <LogButton
+        garment={garment}
+        step={step}
+        suggested={if scheduled == 0 { none } else { scheduled }}
+      />
       if step.logs.last() is some(log) { <LastLog garment={garment} step={step} log={log}/> }
     }
   </li>
 }
 
-view LogButton(garment: Garment, step: Step) {
+view LogButton(garment: Garment, step: Step, suggested: Int?) {
   var is_open = false
 
   <button
@@ -31,14 +36,15 @@ view LogButton(garment: Garment, step: Step) {
   </button>
   if @is_open {
     <dialog.Dialog aria-label="Log minutes" on.close={@is_open = false}>
-      <LogForm garment={garment} step={step} on.close={@is_open = false}/>
+      <LogForm garment={garment} step={step} suggested={suggested} on.close={@is_open = false}/>
     </dialog.Dialog>
   }
 }
 
-view LogForm(garment: Garment, step: Step, on.close) {
+view LogForm(garment: Garment, step: Step, suggested: Int?, on.close) {
   <form
     on.submit={
+      // allow(unchecked-edit): the form only suggests the Schedule's minutes, and replaces nothing.
       await Server.logbook.add(Place { garment_id: garment.id, step_id: step.id }, form)
       on.close()
     }
@@ -52,6 +58,7 @@ view LogForm(garment: Garment, step: Step, on.close) {
       name="minutes"
       inputmode="numeric"
       autocomplete="off"
+      value={suggested}
       required
       autofocus
     />
@@ -67,7 +74,7 @@ view LastLog(garment: Garment, step: Step, log: SewingLog) {
   <p class="last-log">
     <small>"Last logged {words.length(log.minutes)} on {words.short_day(log.day)}"</small>
     <button
-      class="small ghost"
+      class="small link"
       aria-label="Take back the last log on {step.title}, {garment.details.title}"
       on.click={await Server.logbook.take_back(@place, @decision.seen)}
     >

@@ -24,6 +24,7 @@ pub view TickBox(garment: Garment, step: Step, is_held: Bool = false, scheduled:
     />
     if scheduled is some(minutes) {
       <StepWords garment={garment} step={step} scheduled={minutes}/>
+      if is_held { <Icon name={icons.lock}/> }
     } else {
       <span class="step-title">{step.title}</span>
       if is_held { <Icon name={icons.lock}/> }
@@ -48,11 +49,18 @@ pub view StepWords(garment: Garment, step: Step, scheduled: Int) {
   <span class="step-title">
     {step.title}
     <small>"{garment.details.title}, for {garment.wearer}"</small>
+    if step.is_part_sewn() {
+      <small>"{words.length(step.unlogged())} left of {words.length(step.minutes)}"</small>
+    }
   </span>
-  <span class="minutes">
-    {words.length(scheduled)}
-    if scheduled < step.minutes { <small>"of {words.length(step.minutes)}"</small> }
-  </span>
+  if scheduled > 0 {
+    <span class="minutes">
+      {words.length(scheduled)}
+      if scheduled < step.minutes and not step.is_part_sewn() {
+        <small>"of {words.length(step.minutes)}"</small>
+      }
+    </span>
+  }
 }
 
 pub view RecordButton(garment: Garment, step: Step, today: Date) {

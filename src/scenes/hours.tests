@@ -64,7 +64,7 @@ test "a tick uses today's time through a change of hours and its removal, and on
     tab.click("Cut, Cape")
     (heading, sew) =
       ("Mar 1 Monday 20 min left of 1 h 0 min to spare", "Sew Cape, for Maya 20 min of 3 h 20 min")
-    expect becomes_true(15s, () => days(tab)[0] == "{heading} Cut Cape, for Maya 40 min {sew}")
+    expect becomes_true(15s, () => days(tab)[0] == "{heading} Cut Cape, for Maya 40 min {sew} Log")
     expect outlooks(tab) == ["Cape For Maya Finishes Thu, Mar 4"]
 
     give_own_time(tab, "2027-03-01", "", "30")
@@ -74,7 +74,7 @@ test "a tick uses today's time through a change of hours and its removal, and on
 
     tab.click("Clear Mon, Mar 1")
     rosa.send(Server.outlines.remove(cape, Seen.of(rosa.send(Server.garments.one(cape)).steps[0])))
-    expect becomes_true(15s, () => days(tab)[0] == "{heading} {sew}")
+    expect becomes_true(15s, () => days(tab)[0] == "{heading} {sew} Log")
 
     // The screen is still open when the day turns.
     scenarios.move_clock(16h)

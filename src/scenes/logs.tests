@@ -1,12 +1,12 @@
 import test_tabs { BrowserTab, becomes_true, css }
-import server/scenarios { wait }
+import server/scenarios { kill, start, wait }
 import ../account { as_sewer }
 import ../garments
 import ../logbook { log_on, step_at, take_back_last }
-import ../main { play }
+import ../main { march, play }
 import ../progress { Place }
 import ./plan { enter_time }
-import ./schedule { add_garment, coming, on_weekdays }
+import ./schedule { add_garment, coming, days, on_weekdays, outlooks }
 
 with scenarios, test_tabs
 
@@ -139,5 +139,104 @@ test "a wearer sees what's left, but can't log minutes or take a log back" {
     expect log_on(maya.client, sew, 5) fails e and e.kind is :forbidden
     expect take_back_last(maya.client, sew) fails e and e.kind is :forbidden
     expect step_at(sew).logged() == 45
+  })
+}
+
+fn today(tab: BrowserTab) -> Text { days(tab)[0] }
+
+fn next_morning(tab: BrowserTab) {
+  wait(24h)
+  tab.reload()
+}
+
+test "an hour of a toile is logged as suggested, and the next day has only the rest" {
+  play(() => {
+    (rosa, maya) = (on_weekdays(), coming("Maya", [3, 8]))
+    steps = "Toile 90, First, Body 120, Second, Lining 60"
+    _ = add_garment(maya, "Jacket", steps, needed_by: march(12))
+    tab = rosa.open_tab("/schedule")
+    tab.click("Log minutes on Toile, Jacket")
+    expect tab.value("Minutes just sewn") == "60"
+    tab.click("Log it")
+    toile = "Toile Jacket, for Maya 30 min left of 1 h 30 min"
+    buttons = "Log Last logged 1 h on Mon, Mar 1 Take back"
+    later = [
+      "Mar 2 Tuesday tomorrow 30 min to spare {toile} 30 min",
+      "Mar 3 Wednesday in 2 days 1 h to spare First Jacket, a fitting with Maya",
+      "Mar 4 Thursday in 3 days 0 min to spare Body Jacket, for Maya 1 h of 2 h",
+      "Mar 5 Friday in 4 days 0 min to spare Body Jacket, for Maya 1 h of 2 h",
+      "Mar 8 Monday in 7 days 1 h to spare Second Jacket, a fitting with Maya",
+      "Mar 9 Tuesday in 8 days 0 min to spare Lining Jacket, for Maya 1 h",
+    ]
+    expect days(tab)[1..] == later
+    expect today(tab)
+      == "Mar 1 Monday 0 min left of 1 h 0 min to spare {toile} {buttons} There's no sewing left for today."
+    expect outlooks(tab) == ["Jacket For Maya Needed Mar 12 Finishes Tue, Mar 9"]
+
+    next_morning(tab)
+    unticked = "Mar 2 Tuesday 1 h left of 1 h 30 min to spare {toile} 30 min {buttons}"
+    ticked = "Mar 2 Tuesday 30 min left of 1 h 30 min to spare Toile Jacket, for Maya 30 min of 1 h 30 min There's no sewing left for today."
+    expect today(tab) == unticked
+    tab.click("Toile, Jacket")
+    expect becomes_true(15s, () => today(tab) == ticked)
+    tab.click("Toile, Jacket")
+    expect becomes_true(15s, () => today(tab) == unticked)
+    log_minutes(tab, "Toile, Jacket", "30")
+    expect today(tab) == ticked and tab.is_checked("Toile, Jacket")
+    tab.click("Toile, Jacket")
+    expect becomes_true(15s, () => today(tab) == unticked)
+  })
+}
+
+test "a log that's taken back gives its minutes to its own day, and to no other" {
+  play(() => {
+    rosa = on_weekdays()
+    _ = add_garment(coming("Maya", []), "Cape", "Sew 200")
+    tab = rosa.open_tab("/schedule")
+    log_minutes(tab, "Sew, Cape", "20")
+    tab.click("Log minutes on Sew, Cape")
+    expect tab.value("Minutes just sewn") == "40"
+    tab.click("Cancel")
+    log_minutes(tab, "Sew, Cape", "25")
+    expect today(tab)
+      == "Mar 1 Monday 15 min left of 1 h 0 min to spare Sew Cape, for Maya 2 h 35 min left of 3 h 20 min 15 min Log Last logged 25 min on Mon, Mar 1 Take back"
+    expect outlooks(tab) == ["Cape For Maya Finishes Thu, Mar 4"]
+
+    tab.click("Take back the last log on Sew, Cape")
+    after = "Mar 1 Monday 40 min left of 1 h 0 min to spare Sew Cape, for Maya 3 h left of 3 h 20 min 40 min Log Last logged 20 min on Mon, Mar 1 Take back"
+    expect today(tab) == after
+    kill()
+    start([])
+    tab.reload()
+    expect today(tab) == after
+
+    next_morning(tab)
+    tab.click("Take back the last log on Sew, Cape")
+    expect today(tab)
+      == "Mar 2 Tuesday 1 h left of 1 h 0 min to spare Sew Cape, for Maya 1 h of 3 h 20 min Log"
+    expect outlooks(tab) == ["Cape For Maya Finishes Fri, Mar 5"]
+  })
+}
+
+test "today keeps a step that was logged on elsewhere, suggests nothing for it, and then drops it" {
+  play(() => {
+    rosa = on_weekdays()
+    cape = add_garment(coming("Maya", []), "Cape", "Sew 200, Fitting, Hem 30")
+    log_on(rosa, Place { garment_id: cape, step_id: 3 }, 10)
+    tab = rosa.open_tab("/schedule")
+    expect tab.texts(css(".today .step-line"))
+      == ["Hem Cape, for Maya 20 min left of 30 min", "Sew Cape, for Maya 50 min of 3 h 20 min"]
+    expect tab.is_disabled("Hem, Cape") and not tab.is_disabled("Sew, Cape")
+    tab.click("Log minutes on Hem, Cape")
+    expect tab.value("Minutes just sewn") == ""
+    tab.click("Cancel")
+
+    if each(true, false) {
+      next_morning(tab)
+    } else {
+      tab.click("Take back the last log on Hem, Cape")
+    }
+
+    expect tab.texts(css(".today .step-line")) == ["Sew Cape, for Maya 1 h of 3 h 20 min"]
   })
 }

@@ -63,7 +63,7 @@ test "two visits share out the garments, and the Plan says what her hours come t
     expect tab.is_visible("Your hours come to 4 h before this visit.")
     tab.click("Schedule")
     expect days(tab) == [
-      "Mar 1 Monday 1 h left of 1 h 0 min to spare Cut Skirt, for Maya 1 h",
+      "Mar 1 Monday 1 h left of 1 h 0 min to spare Cut Skirt, for Maya 1 h Log",
       "Mar 2 Tuesday tomorrow 0 min to spare Cut Dress, for Maya 1 h of 2 h",
       "Mar 3 Wednesday in 2 days 0 min to spare Cut Dress, for Maya 1 h of 2 h Fitting Skirt, a fitting with Maya",
       "Mar 4 Thursday in 3 days 30 min to spare Hem Skirt, for Maya 30 min",
@@ -90,7 +90,7 @@ test "a dated jacket goes before a shorter skirt, though the Plan still suggests
     _ = skirt_and_jacket()
     tab = rosa.open_tab("/schedule")
     expect days(tab) == [
-      "Mar 1 Monday 1 h left of 1 h 0 min to spare Toile Jacket, for Maya 1 h of 1 h 30 min",
+      "Mar 1 Monday 1 h left of 1 h 0 min to spare Toile Jacket, for Maya 1 h of 1 h 30 min Log",
       "Mar 2 Tuesday tomorrow 0 min to spare Toile Jacket, for Maya 30 min of 1 h 30 min Cut Skirt, for Maya 30 min of 1 h",
       "Mar 3 Wednesday in 2 days 30 min to spare Cut Skirt, for Maya 30 min of 1 h First Jacket, a fitting with Maya",
       "Mar 4 Thursday in 3 days 0 min to spare Body Jacket, for Maya 1 h of 2 h",
@@ -181,7 +181,8 @@ test "two fittings share today's visit, and what follows waits for tomorrow or t
       tab.click("Record it")
     }
 
-    expect days(tab) == ["Mar 1 Monday 1 h left of 1 h 30 min to spare Hem Cape, for Maya 30 min"]
+    expect days(tab)
+      == ["Mar 1 Monday 1 h left of 1 h 30 min to spare Hem Cape, for Maya 30 min Log"]
   })
 }
 
