@@ -1,5 +1,6 @@
 #!/usr/bin/env python3
-"""Gives the built server 500 garments of the most steps allowed, and checks their plan and schedule."""
+"""Gives the built server 500 garments of the most steps allowed, and checks their plan and schedule.
+It also gives a step the most logs that it can have."""
 import datetime
 import json
 import os
@@ -81,6 +82,28 @@ def check_schedule():
     assert [outlook["is_at_risk"] for outlook in schedule["outlooks"]] == [True] * 250 + [False] * 250
 
 
+def check_logs():
+    """The longest step is logged a minute at a time."""
+    wearer_id = call("people/add", name="Maya")
+    details = {"title": "Quilt", "kind": "other", "color": "plum"}
+    quilt = call("garments/add", wearer_id=wearer_id, details=details, start="no_steps")
+    call("outlines/add", garment_id=quilt, outline={"title": "Sew", "minutes": 1440, "is_fitting": False})
+    day = str(datetime.date.today() + datetime.timedelta(days=7))
+    call("visits/add", person_id=wearer_id, arrangement={"day": day})
+    call("planning/set_time", day=day, hours=25)
+
+    place = {"garment_id": quilt, "step_id": 1}
+    for _ in range(1440):
+        call("logbook/add", place=place, minutes=1)
+    [step] = call("garments/one", id=quilt)["steps"]
+    assert step["done"] and len(step["logs"]) == 1439
+
+    call("progress/set_ticked", place=place, is_ticked=False)
+    call("logbook/take_back", place=place, seen=step["logs"])
+    call("garments/remove", seen={"garment": call("garments/one", id=quilt), "notes": ""})
+    assert call("planning/overview", picked=day)["budget"]["left"] == 1500 - 1438
+
+
 def on_a_new_server(check):
     with tempfile.TemporaryDirectory() as folder:
         settings = {"DATA": f"{folder}/data", "ADMIN_EMAIL": "rosa@example.com", "ADMIN_PASSWORD": "a-password"}
@@ -96,3 +119,4 @@ def on_a_new_server(check):
 
 on_a_new_server(check_plan)
 on_a_new_server(check_schedule)
+on_a_new_server(check_logs)
