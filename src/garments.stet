@@ -77,7 +77,8 @@ export mutation add(
   details: Details,
   start: Start,
 ) -> Text {
-  // It's saved for the wearer that she chose, and takes no notes or ticks from another garment.
+  // It's saved for the wearer that she chose, and takes no notes, ticks or logs from another
+  // garment.
   claim if succeeds {
     db.garments.differs_only_at(old db.garments, result)
       and (old db).garments.row(result) is none
@@ -85,7 +86,7 @@ export mutation add(
       and saved_garment(db, result) is some(saved)
       and saved.details == details
       and saved.notes == ""
-      and every step in saved.steps { step.done is none }
+      and every step in saved.steps { step.done is none and step.logs.is_empty() }
   }
 
   user = User.of_staff(sewer)
@@ -98,7 +99,7 @@ export mutation add(
 
   var garment = state.Garment { details }
   for outline in outlines {
-    invariant every step in garment.steps { step.done is none }
+    invariant every step in garment.steps { step.done is none and step.logs.is_empty() }
 
     garment.add_step(garment.steps.size, outline)
   }

@@ -2,7 +2,7 @@
 import calls { Edit, Seen }
 import time { Date }
 import server/backend { Now, ServerZone, Staff }
-import ../share/steps { Step, total_unlogged }
+import ../share/steps { Step }
 import ../share/visiting
 import ./access
 import ./garments { Garment }
@@ -55,8 +55,17 @@ fn sewn_on(day: Date, zone: ServerZone, work_list: [Garment], removed: [Tick]) -
 fn minutes_sewn_on(day: Date, steps: [Step]) -> Size {
   claim result == steps.sum(step => time_used_by(step, day))
 
-  total_unlogged(steps.filter(step => not step.is_fitting and step.done?.day == day))
-    + steps.sum(step => step.logs.filter(log => log.day == day).sum(log => log.minutes))
+  steps.sum(step => sewn_of_step(step, day))
+}
+
+fn sewn_of_step(step: Step, day: Date) -> Size {
+  claim result == time_used_by(step, day)
+
+  // No minute both comes off the day and is still to sew, or comes off twice.
+  claim result + (if step.done is none { step.unlogged() } else { 0 }) <= step.minutes
+
+  logged = step.logs.filter(log => log.day == day).sum(log => log.minutes)
+  if not step.is_fitting and step.done?.day == day { logged + step.unlogged() } else { logged }
 }
 
 // Adds up the time that's left on the days before the visit.

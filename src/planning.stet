@@ -2,7 +2,7 @@
 import calls
 import time { Date }
 import server/backend { Now, ServerZone, Staff, User }
-import ../share/steps { Step, total_unlogged }
+import ../share/steps { Step }
 import ./access
 import ./countdown
 import ./garments
@@ -120,10 +120,18 @@ fn count_down(entered: SewingTime, work_list: [Garment], removed: [Tick]) -> Bud
 fn minutes_sewn_since(steps: [Step], since: Moment) -> Int {
   claim result == steps.sum(step => time_used(step, since))
 
-  ticked =
-    steps.filter(step => not step.is_fitting and step.done is some(done) and done.at >= since)
-  total_unlogged(ticked)
-    + steps.sum(step => step.logs.filter(log => log.at >= since).sum(log => log.minutes))
+  steps.sum(step => sewn_of_step(step, since))
+}
+
+fn sewn_of_step(step: Step, since: Moment) -> Int {
+  claim result == time_used(step, since)
+
+  // No minute both comes off her time and is still to sew, or comes off twice.
+  claim result + (if step.done is none { step.unlogged() } else { 0 }) <= step.minutes
+
+  logged = step.logs.filter(log => log.at >= since).sum(log => log.minutes)
+  is_ticked = not step.is_fitting and step.done is some(done) and done.at >= since
+  if is_ticked { logged + step.unlogged() } else { logged }
 }
 
 // Says how much sewing time she has from now until that day.

@@ -7,7 +7,7 @@ import server/private_rows { Private }
 import server/saved_state
 import server/store
 import ../share/details { Details }
-import ../share/steps { Note, Step, StepMinutes, Steps }
+import ../share/steps { Note, Step, StepMinutes, Steps, sewing_left, total_unlogged }
 import ./roles { Role }
 import ./step_changes
 import ./step_changes { Outline }
@@ -79,17 +79,28 @@ pub fn ticks_in(steps: [Step]) -> List<Tick> {
     }
   }
 
-  ticks = steps.filter_map(step => {
-    if step.is_fitting { return none }
-    done = try step.done
-    Tick { step_id: step.id, at: done.at, minutes: step.unlogged(), day: done.day }
-  })
+  claim every tick in result {
+    any step in steps { step.id == tick.step_id }
+  }
 
-  ticks + steps.flat_map(logs_as_ticks)
+  steps.flat_map(ticks_of)
 }
 
-fn logs_as_ticks(step: Step) -> List<Tick> {
-  step.logs.map(log => Tick { step_id: step.id, at: log.at, minutes: log.minutes, day: log.day })
+fn ticks_of(step: Step) -> List<Tick> {
+  // No minute counts twice: what's spent and what's left come to exactly the step's minutes.
+  claim if not step.is_fitting {
+    result.sum(tick => tick.minutes) + total_unlogged(sewing_left([step])) == step.minutes
+  }
+
+  claim every tick in result { tick.step_id == step.id }
+
+  var ticks =
+    step.logs.map(log => Tick { step_id: step.id, at: log.at, minutes: log.minutes, day: log.day })
+  if not step.is_fitting and step.done is some(done) {
+    ticks.push(Tick { step_id: step.id, at: done.at, minutes: step.unlogged(), day: done.day })
+  }
+
+  ticks
 }
 
 pub type State {

@@ -24,7 +24,12 @@ pub view Today(schedule: Schedule) {
         // A step keeps its row when it's ticked or logged on, so that a slip can be undone.
         for slot in sewn_on(@today, schedule.garments, @sewing) + @sewing key ids(schedule, slot) {
           garment = schedule.garments[slot.garment]
-          <SewingStep garment={garment} step={garment.steps[slot.step]} is_held={holdup(garment.steps, slot.step) is not none} scheduled={slot.minutes}/>
+          <SewingStep
+            garment={garment}
+            step={garment.steps[slot.step]}
+            is_held={holdup(garment.steps, slot.step) is not none}
+            scheduled={slot.minutes}
+          />
         }
         <Fittings schedule={schedule} slots={@slots}/>
       </ol>
