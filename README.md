@@ -14,55 +14,59 @@ Open http://127.0.0.1:8080 and sign in with those, which makes you the sewer. Th
 
 ## What's proved and what's tested
 
-`stet prove` shows these for every input.
+`stet prove` shows the rules under these five headings for every input, except where one says that a part is only tested.
 
 **Steps**
 - A garment is never saved with a step ticked after an unrecorded fitting, or with a fitting recorded before its steps are ticked.
-- No mutation puts a recorded fitting above one with an earlier day, unless those two were already saved that way.
-- Ticking, unticking, recording, undoing, adding, changing, moving and removing a step each save just that change. No other step, tick, log, record or garment is touched. Undoing a fitting never unticks a sewing step.
-- A garment is only removed if its details, steps and notes are as the request says that she saw them, and no other is touched.
-- The sewer's request to tick, untick, add or move is refused only if it would break the order of ticks and fittings, moves one recorded fitting past another so that the later day is first, names no such garment or step, ticks or unticks a fitting, or adds a 61st step. For recording, undoing, changing and removing, it's proved exactly when the steps allow it, and only tested that her request then goes through, since it also has to pass the checks on dates and out-of-date screens.
+- No change puts a recorded fitting above one with an earlier day, unless those two were already saved that way.
+- Ticking, unticking, recording, undoing, adding, changing, moving and removing a step each save just that change, with any steps that a fitting adds. No other step, tick, log, record or garment is touched. Undoing a fitting never unticks a sewing step.
+- A garment is only removed if its details, steps and notes are still as she saw them, and no other is touched.
+- The sewer can always tick, untick, add or move a step, unless that would break the first two rules, tick or untick a fitting, or add a 61st step, or the garment or step has gone.
 
 **Logs**
 - No minute of a step counts twice. Its logs, together with its tick or what's left, come to exactly its minutes, and they always leave at least one. A fitting never has a log.
-- Logging adds just that log, or ticks the step if it's all that was left. The sewer's request is refused just if it names no unticked sewing step, isn't from 1 to what's left, or would tick a step that waits for a fitting.
-- Taking back removes just the last log, and only if the step is unticked and its logs are those that the request says she saw. That her request then goes through is only tested.
-- A step that has logs is never changed to a fitting, or to their total or less.
+- Logging adds just that log, or ticks the step if it's all that was left. She can log from 1 minute to all that's left on any unticked sewing step, unless that would tick a step that waits for a fitting. Any other log is refused.
+- Taking back removes just the last log, and only if the step is unticked and its logs are still as she saw them.
+- A step that has logs is never changed to a fitting, or shortened to their total or less.
 
-**The plan**
-- It's for the day that she picked, or else for the next visit. It's made from all the garments, the people who come that day, and the time that she has left.
+**The Plan**
+- It's for the day that she picked, if anyone comes then, or else for the next visit. It's made from all the garments, the people who come that day, and the time that she has left.
 - The time left is what she entered for that day, less the ticks and logs made since, and is never below zero. A tick counts for the minutes that its step has now, or had when it was removed, less the step's logs.
 - A new tick or log counts against every time that has been entered, and no earlier one counts against a new one, even if the clock is set back.
-- No mutation removes a sewing step or a garment without saving the time of its ticks and logs for the countdown, and none changes or drops that afterward.
-- Removing a step, a garment or a person changes no time that she entered, and no tick or log of a step that stays.
+- Removing a step, a garment or a person never gives back time. The removed ticks and logs still count, for good, and no other tick, log or entered time is changed.
 - The suggested work never adds up to more than the time left. A garment's work is what's left of its unticked sewing before its next fitting.
 - Fittings are suggested only for that day's visitors, shortest first, and none is left out that would still fit. Every other garment that needs a fitting is listed as out of reach or stuck.
 - Spare time goes to unfinished garments on the list that need no more fittings, once each, shortest first, until no other would fit.
-- Of two garments with the same work, the one with the lower id goes first. That this is the older one is only tested, and so is that the sewer gets a plan at all, and not an error.
+- Two garments with the same work keep their order on the list. That the list has the oldest first is only tested.
 
 **Her hours and the Schedule**
-- Each of its 367 days has its own time, or else its weekday's, or else none. Today's is less the sewing ticked or logged today, even if that's been removed, and is never below zero.
-- Saving her week, or setting or clearing a date's own time, saves what she typed and changes nothing else. A date's own time is refused just if it's blank, is over 24 hours or is for a day outside the Schedule.
+- Each of the Schedule's 367 days has its own time, or else its weekday's, or else none. Today's is less the sewing ticked or logged today, even if that's been removed, and is never below zero.
+- Saving her week saves what she typed, and changes nothing but the week. That the form shows her saved week, and that a weekday she didn't retype keeps its time, is only tested.
+- Setting or clearing a date's own time changes only that date. A time is refused just if it's blank, is over 24 hours or is for a day outside the Schedule.
 - No day is given more sewing than it has time for. No step is given more than what's left of it, and one that's done is given none.
 - A fitting is only on a day that its wearer comes. All the unticked sewing above it is on earlier days, and any below it is on later days. No step is scheduled unless each one above it is done or is scheduled in full.
-- Every unfinished garment that has steps is listed. It's only given a finishing day if all its steps are scheduled by then, and it's marked just if it's dated and is late or has no such day.
-- An empty schedule would meet those last three. That the work is booked and the days are filled in the order that NOTES.md gives is only tested, against a slow model on 3,000 crowded work lists. So are the days late, the first day that a garment can be tried on, and which of the three answers it gets.
+- Every unfinished garment that has steps is listed. It's only given a finishing day if all its steps are scheduled by then, and one with a "needed by" date is marked just if it's late or has no finishing day.
+
+So the Schedule never overfills a day or promises too early a finish, but one that scheduled nothing would meet those rules too. That it uses her time and everyone's visits, in the order that NOTES.md gives, is only tested. So is how many days late a garment is, and whether it's said to need another visit, and from when, or more hours. Those tests include a comparison with a slow model on 3,000 small, crowded work lists.
 
 **Who sees and changes what**
-- A saved garment can only be opened for a sewer or its wearer, or by the rules in src/state.stet, which send nothing.
+- A saved garment can only be opened for a sewer or its wearer.
 - A new garment is saved for the wearer that she chose, with no notes, ticks, logs or fitting records from another.
 - A wearer's lists have all of their own garments and upcoming visits, and nobody else's.
-- When a wearer asks for their name, garments or visits, or adds, changes or cancels a visit, the reply doesn't depend on the sewer's notes, her sewing time, her hours, or anyone else's name, garments or visits. That holds for refusals too. It covers the seven exports that src/privacy.stet calls, and says nothing of how long a reply takes.
-- No mutation lets a wearer change someone else's visits, or any garment, person, sewing time or hours.
-- A wearer can add a visit of their own on any free day that the date rule allows. Adding, changing or canceling one touches no other visit.
-- No mutation gives someone a new name that's another person's, ignoring capitals and spaces at either end.
+- When a wearer asks for their name, garments or visits, or adds, changes or cancels a visit, the reply doesn't depend on the sewer's notes, her sewing time, her hours, or anyone else's name, garments or visits. That holds for refusals too. It says nothing of how long a reply takes.
+- A wearer can't change someone else's visits, or any garment, person, sewing time or hours.
+- A wearer can add a visit of their own on any day from today to a year ahead that they aren't already down for. Adding, changing or canceling one touches no other visit.
+- Nobody is given a new name that's another person's, ignoring capitals and spaces at either end.
 - Inviting someone at a new address keeps their name, and changes no garment, visit or other person on the list. That it needs them to be locked out, ends the old account and makes the new one a wearer's is only tested.
-- No mutation leaves a garment or a visit whose person isn't on the list.
+- No change leaves a garment or a visit whose person isn't on the list.
 
 These are only tested:
-- That a wearer learns nothing from the other exports, such as signing in or one that's added later, and is kept out of the sewer's, which include logging, her hours and the Schedule. The tests find each export by themselves.
-- Which steps a new garment starts with, and that a request goes through to add or remove a garment, to add or rename a person, to enter her time, to save her week or clear a date's time, or to change or cancel a visit.
-- The countdown, today's time and the work left over a series of changes, which are compared with a diary on drawn histories.
+- That a wearer learns nothing from any other request, such as signing in, and is refused the sewer's, which include logging, her hours and the Schedule. The tests find each kind of request by themselves.
+- That an invitation gives the right account to the right person. The rules on who sees what rely on that.
+- That a proper request succeeds, except where a rule above says when it's refused. For instance, that she can record a fitting or take back a log, and that she gets a Plan or a Schedule and not an error.
+- Which day is today in her time zone.
+- Which steps a new garment starts with.
+- The Plan's time left, today's time and the work left over a series of changes, which are compared with a diary on random histories.
 - What the Plan says that her hours come to, and the order of the Schedule's garments.
 - That a list from before the Schedule, or from before logs, opens as it was.
 - That a removed step's id isn't used again.
