@@ -1,6 +1,7 @@
 // Compares the Schedule with a model that follows the rules' own words, a minute at a time. It
 // shares no code with the real one: it searches for arrangements, and holds fittings as booked.
 import random
+import time { Date }
 import ./booking { date_of, days_with, garment_for }
 import ./outlook { Outcome }
 import ./room { Span, can_arrange }
@@ -182,3 +183,44 @@ test "the Schedule is the one that the rules describe" {
 }
 
 fn place_of(slot: Slot) -> (Int, Int, Int) { (slot.day, slot.garment, slot.step) }
+
+// The position of the first garment's first fitting that's on no day.
+fn first_unheld(garment: Garment, slots: [Slot]) -> Int? {
+  List.filled_by(garment.steps.size, at => at).first_where(at => {
+    garment.steps[at].is_fitting and not slots.any(slot => slot.garment == 0 and slot.step == at)
+  })
+}
+
+// The earliest day that she's told to ask for a visit from.
+fn day_to_ask_for(told: Outlook) -> Date? {
+  if told.outcome is :needs_visit(from) { from } else { none }
+}
+
+// This doesn't use the model, but adds each visit in turn and sees what comes of it.
+test "a wearer's only garment, if it's dated, names the first day that a new visit gets it fitted" {
+  set_time_limit(2m)
+  world = crowded_world(u64(each(0..3_000)))
+  var work_list = world.wanted.map(as_garment), days = as_days(world)
+  if work_list[0].details.needed_by is none { return }
+  for edit day in days {
+    if day.visitors.has(work_list[0].wearer_id) { day.visitors.push("cy") }
+  }
+
+  work_list[0].wearer_id = "cy"
+  slots = timetable.fill(work_list, days, booking.book(work_list, days))
+  step = first_unheld(work_list[0], slots) else return
+  first_that_works = List.filled_by(day_count, day => day).first_where(day => {
+    var with_visit = copy days
+    with_visit[day].visitors.push("cy")
+    timetable.fill(work_list, with_visit, booking.book(work_list, with_visit))
+      .any(slot => place_of(slot) == (day, 0, step))
+  })
+
+  outlooks = outlook.for_all(work_list, days.map(day => day.date), slots)
+  named = day_to_ask_for(outlooks.first_where(it => it.garment == 0) else panic("it's unfinished"))
+  if first_that_works is some(day) {
+    expect named == date_of(day)
+  } else {
+    expect named is none or named == date_of(day_count)
+  }
+}
