@@ -1,6 +1,7 @@
 # Notes
 
 ## Open questions about the spec
+- Is the middle of case 2 in the ticket "A misleading day" meant to have the skirt needed by March 5? With March 4, it says that the dress "could be tried on from March 5". But the skirt's Cut and Hem are then booked for 150 of the 240 minutes through March 4, and the dress needs 120, so a visit on March 5 gets no fitting. The Schedule keeps rule 14 and the ticket's own definition, and adds no line there. With the skirt needed by March 5, it gives just the days that the case does.
 - Should removing a step give back the time that was logged on it? The ticket says that logs "go when it's removed", and rule 3 says that removing never gives back time. So the logs go, and their minutes stay spent, as a tick's do.
 
 ## Rules that must always hold
@@ -17,6 +18,7 @@
 11. The Schedule gives no day more sewing than it has time for, and schedules no minute of work twice.
 12. A fitting is scheduled only on a day that its wearer comes, after all the sewing before it, and before any that follows it.
 13. No minute of a step counts twice. Its logs, together with its tick or what's left, come to exactly its minutes.
+14. If a wearer's only garment "could be tried on from" a day, adding a visit on that day gets the fitting booked.
 
 | Who | Sees | Can change |
 |-|-|-|
@@ -68,6 +70,7 @@
 - Garments with a "needed by" date are booked first, earliest date first. Each fitting in turn gets its wearer's earliest possible visit. If all do, the remaining sewing is booked to end by that date, or else by the earliest possible later day. A date beyond the Schedule is booked as its last day.
 - Then, visit day by visit day, the visitors' undated garments are booked for their next unbooked fitting where possible, shortest work first.
 - Each day is filled in turn, keeping each garment's steps in their listed order. Booked sewing that may start goes first: the soonest due, and then the first booked. Free time goes to unbooked sewing that no fitting holds: dated garments first, by date, then the least work left before a fitting or the end, and then the first added.
-- An unfinished garment shows the day of its last step, which may be a fitting, and any days late; or that it needs another visit, and the first day that it can be tried on; or that her hours won't get it that far within the year. Dated garments that are late or have no finishing day come first, by date, and are marked. The rest follow by the day that they show.
+- An unfinished garment shows the day of its last step, which may be a fitting, and any days late; or that it needs another visit, and the first day that it can be tried on with the sewing as scheduled; or that her hours won't get it that far within the year. Dated garments that are late or have no finishing day come first, by date, and are marked. The rest follow by the day that they show.
+- If a dated garment has a fitting that isn't booked, the Schedule finds its first day for which that booking would be possible if the wearer came then. That counts only the bookings made before the garment's turn, and its own earlier fittings. If the day is earlier than the one shown, or none is shown, the garment adds that it "could be tried on from" then. That changes no booking, no day's sewing and no garment's place in the list.
 - A garment with no steps has nothing to schedule, so it's only named below the others.
 - Today also lists the steps that she has ticked or logged on today, once each, so that a slip can be mended. Ticking a split step ticks all that's left of it.

@@ -6,6 +6,10 @@ She lists each garment as steps with minutes, and marks the fittings. Wearers si
 
 The Schedule looks across all the visits, from today to a year ahead. She gives each weekday a usual time, and any date its own, and it says what to sew on each day, when each garment will be finished and what will be late. Garments with a "needed by" date are booked first, earliest date first, and another order might meet more dates. NOTES.md has the rules.
 
+A garment that needs another visit can show two days:
+- **"Needs another visit, from…"** is the first day that it can be tried on if the sewing is done as it's now scheduled.
+- **"Could be tried on from…, if it's sewn sooner"** is the first day that a new visit could be booked for, which would move its sewing forward. Only a garment with a "needed by" date has it, and only if that's earlier or there's no other day. The wearer's other garments may take a new visit first.
+
 ## Starting it
 
     ADMIN_EMAIL=rosa@example.com ADMIN_PASSWORD=choose-a-password stet run
@@ -47,7 +51,7 @@ Open http://127.0.0.1:8080 and sign in with those, which makes you the sewer. Th
 - A fitting is only on a day that its wearer comes. All the unticked sewing above it is on earlier days, and any below it is on later days. No step is scheduled unless each one above it is done or is scheduled in full.
 - Every unfinished garment that has steps is listed. It's only given a finishing day if all its steps are scheduled by then, and one with a "needed by" date is marked just if it's late or has no finishing day.
 
-So the Schedule never overfills a day or promises too early a finish, but one that scheduled nothing would meet those rules too. That it uses her time and everyone's visits, in the order that NOTES.md gives, is only tested. So is how many days late a garment is, and whether it's said to need another visit, and from when, or more hours. Those tests include a comparison with a slow model on 3,000 small, crowded work lists.
+So the Schedule never overfills a day or promises too early a finish, but one that scheduled nothing would meet those rules too. That it uses her time and everyone's visits, in the order that NOTES.md gives, is only tested. So is how many days late a garment is, and whether it's said to need another visit, and from when, or more hours. So is the day that it could be tried on from, and that a visit on that day gets the fitting booked. Those tests include a comparison with a slow model on 3,000 small, crowded work lists, where each possible new visit is tried too.
 
 **Who sees and changes what**
 - A saved garment can only be opened for a sewer or its wearer.

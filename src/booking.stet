@@ -12,6 +12,11 @@ pub data Day { date: Date, minutes: Size, visitors: List<Text> }
 // counts the bookings that were made before this one.
 pub data Booking { end: Size, due: Int, turn: Int }
 
+// A garment's bookings, in the order of its steps. If it's dated and has a fitting that isn't
+// booked, `possible_visit` is the first day that this could have been booked for, had its wearer
+// come then.
+pub data Booked { bookings: List<Booking>, possible_visit: Size? }
+
 // The sewing that's left up to an unrecorded fitting, which is at `end`, or up to the garment's
 // end.
 data Stretch { end: Size, work: Int }
@@ -23,12 +28,13 @@ type Progress {
   next: Size = 0,
   start: Int = 0,
   bookings: List<Booking> = [],
+  possible_visit: Size? = none,
 }
 
 type Diary { room: Room, turn: Int = 0 }
 
-// Returns each garment's bookings, in the order of its steps. `garments` has the oldest first.
-pub fn book(garments: [Garment], days: [Day]) -> List<List<Booking>> {
+// Returns what's booked for each of the garments, which have the oldest first.
+pub fn book(garments: [Garment], days: [Day]) -> List<Booked> {
   var diary = Diary { room: Room(days.map(day => day.minutes)) }
   var progress = garments.map(garment => Progress { stretches: stretches_in(garment.steps) })
   positions = List.filled_by(garments.size, at => at)
@@ -41,7 +47,11 @@ pub fn book(garments: [Garment], days: [Day]) -> List<List<Booking>> {
       }
     }
 
-    progress[at].book_finish(edit diary, days, needed_by)
+    if progress[at].needs_fitting() {
+      progress[at].possible_visit = progress[at].first_possible_visit(diary.room, days.size)
+    } else {
+      progress[at].book_finish(edit diary, days, needed_by)
+    }
   }
 
   undated = positions.filter(at => garments[at].details.needed_by is none)
@@ -52,7 +62,7 @@ pub fn book(garments: [Garment], days: [Day]) -> List<List<Booking>> {
     }
   }
 
-  progress.map(it => copy it.bookings)
+  progress.map(it => Booked { bookings: it.bookings, possible_visit: it.possible_visit })
 }
 
 // There's always a last stretch, which may have no work.
@@ -80,9 +90,17 @@ fn Progress.book_fittings(edit self, edit diary: Diary, visit: Int) {
   }
 }
 
+fn Progress.first_possible_visit(self, room: Room, day_count: Size) -> Size? {
+  work = @next_stretch().work
+  for visit in @start..day_count {
+    if work == 0 or room.allows(@start, visit - 1, work) { return visit }
+  }
+
+  none
+}
+
 // A date that has passed is tried as today, and one that's beyond the days as the last of them.
 fn Progress.book_finish(edit self, edit diary: Diary, days: [Day], needed_by: Date) {
-  if @needs_fitting() { return }
   wanted = days.find_last_where(day => day.date <= needed_by) else 0
   for due in wanted..days.size {
     if @book_sewing(edit diary, due) { return }

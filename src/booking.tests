@@ -28,7 +28,7 @@ pub fn days_with(time: [Size], visits: [(Text, Int)]) -> List<Day> {
 // Lists each garment's bookings as "turn:due", with an hour on each of ten days.
 fn booked(garments: [Garment], visits: [(Text, Int)]) -> List<Text> {
   book(garments, days_with([60; 10], visits))
-    .map(bookings => bookings.map(it => "{it.turn}:{it.due}").join(" "))
+    .map(own => own.bookings.map(it => "{it.turn}:{it.due}").join(" "))
 }
 
 test "dated garments go first, by date and then by age, and each fitting gets the earliest visit" {

@@ -1,18 +1,25 @@
 // Says how far the timetable gets each unfinished garment.
 import time { Date }
+import ./booking { Booked }
 import ./garments { Garment }
 import ./timetable { Slot, scheduled, to_do }
 
 pub type Outcome =
   | finishes(day: Date, days_late: Size)
-  | needs_visit(from: Date)  // `from` is the first day that it can be tried on.
+  | needs_visit(from: Date)  // `from` is the first day that it can be tried on, as it's scheduled.
   | out_of_hours
 
 // `garment` is a position in the list. It's at risk if it's dated, and is late or doesn't finish.
-pub data Outlook { key garment: Size, outcome: Outcome, is_at_risk: Bool }
+// `if_sewn_sooner` is a day that it could be tried on from, where that's better than its outcome's.
+pub data Outlook { key garment: Size, outcome: Outcome, is_at_risk: Bool, if_sewn_sooner: Date? }
 
 // Those at risk come first, by the day that they're needed, and then the rest by their own day.
-pub fn for_all(garments: [Garment], dates: [Date], slots: [Slot]) -> List<Outlook> {
+pub fn for_all(
+  garments: [Garment],
+  dates: [Date],
+  booked: [Booked],
+  slots: [Slot],
+) -> List<Outlook> {
   claim are_not_too_hopeful(result, garments, dates, slots)
 
   var outlooks = List<Outlook>()
@@ -26,7 +33,8 @@ pub fn for_all(garments: [Garment], dates: [Date], slots: [Slot]) -> List<Outloo
     if garment.steps.all(step => step.is_done()) { continue }
     outcome = outcome_of(garment, at, dates, slots)
     is_at_risk = garment.details.needed_by is not none and outcome is not :finishes(_, 0)
-    outlooks.push(Outlook { garment: at, outcome, is_at_risk })
+    if_sewn_sooner = sooner_than(outcome, booked[at].possible_visit.map(day => dates[day]))
+    outlooks.push(Outlook { garment: at, outcome, is_at_risk, if_sewn_sooner })
   }
 
   outlooks.sorted_by(it => rank(it, garments[it.garment].details.needed_by))
@@ -52,6 +60,11 @@ fn outcome_of(garment: Garment, position: Size, dates: [Date], slots: [Slot]) ->
 
   day = last_day else panic("an unfinished garment has a step, and each of its steps has a slot")
   :finishes(day, max(0, time.days_between(garment.details.needed_by else day, day)))
+}
+
+fn sooner_than(outcome: Outcome, possible: Date?) -> Date? {
+  day = try possible
+  if outcome is :needs_visit(from) and from <= day { none } else { day }
 }
 
 fn day_after(day: Date) -> Date {

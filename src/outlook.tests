@@ -3,11 +3,8 @@ import ./booking { date_of, days_with, garment_for }
 // She has an hour on each of four days.
 fn outlooks(garments: [Garment], visits: [(Text, Int)] = []) -> List<Outlook> {
   days = days_with([60; 4], visits)
-  for_all(
-    garments,
-    days.map(day => day.date),
-    timetable.fill(garments, days, booking.book(garments, days)),
-  )
+  booked = booking.book(garments, days)
+  for_all(garments, days.map(day => day.date), booked, timetable.fill(garments, days, booked))
 }
 
 fn alone(steps: Str, needed_by: Int? = none, visits: [(Text, Int)] = []) -> Outcome {
@@ -31,6 +28,20 @@ test "it can be tried on the day after its sewing ends, or today if that's all t
 test "her hours may not reach its end or its next fitting" {
   expect alone(each("s241", "s241 f5")) is :out_of_hours
   expect alone("f5 s1", visits: [("ann", 3)]) is :out_of_hours
+}
+
+test "the day that it could be tried on from follows its own booked fittings, and is in the days" {
+  quilt = garment_for("bo", "s120", needed_by: 3)
+  coat = garment_for("ann", "s60 f5 s60 f5", needed_by: 2)
+  expect outlooks([coat, quilt], [("ann", 1)])[0].if_sewn_sooner == date_of(3)
+  expect outlooks([coat, quilt])[0].if_sewn_sooner == date_of(1)
+  expect outlooks([
+    garment_for("ann", each("f5", "s181 f5"), needed_by: 2),
+    quilt,
+  ])[0].if_sewn_sooner is none
+
+  cape = garment_for("ann", "f5 s60 f5", needed_by: 2)
+  expect outlooks([cape, quilt], [("ann", 0)])[0].if_sewn_sooner == date_of(2)
 }
 
 test "dated garments that are late or don't finish come first, and finished ones are left out" {

@@ -23,9 +23,14 @@ pub fn Room.new(time: [Int]) -> Room {
   Room { spans }
 }
 
-// Books the work within those days, both included, or returns false if that isn't possible.
+// Says whether the work could be booked within those days, both included.
+pub fn Room.allows(self, first: Int, last: Int, work: Int) -> Bool {
+  first <= last and work <= @spans[first][last]
+}
+
+// Books the work within those days, or returns false if that isn't possible.
 pub fn Room.book(edit self, first: Int, last: Int, work: Int) -> Bool {
-  if last < first or @spans[first][last] < work { return false }
+  if not @allows(first, last, work) { return false }
 
   // A span that includes these days loses the work. Any other has no more room than the shortest
   // one that includes it and them, and this order comes to that one first.

@@ -78,8 +78,9 @@ export query get(sewer: Staff, now: Now, zone: ServerZone, db: State) -> Schedul
     every id in day.visitors { db.visits.row((id, year[at].date)) is not none }
   }
 
-  slots = timetable.fill(work_list, days, booking.book(work_list, days))
-  outlooks = outlook.for_all(work_list, year.map(day => day.date), slots)
+  booked = booking.book(work_list, days)
+  slots = timetable.fill(work_list, days, booked)
+  outlooks = outlook.for_all(work_list, year.map(day => day.date), booked, slots)
   Schedule { days: year, garments: work_list, slots, outlooks }
 }
 

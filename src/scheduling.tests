@@ -33,7 +33,13 @@ fn crowded_world(seed: u64) -> World {
 // What's booked for each step: a fitting's day, or when sewing is due and its booking's turn.
 data Piece { left: Int, is_fitting: Bool, fitted: Int? = none, booked: (Int, Int)? = none }
 
-type Model { world: World, pieces: List<List<Piece>>, spans: List<Span> = [] }
+// `could_come` has the first day that a dated garment's unbooked fitting would be possible.
+type Model {
+  world: World,
+  pieces: List<List<Piece>>,
+  spans: List<Span> = [],
+  could_come: Map<Int, Int> = Map(),
+}
 
 // The steps from the last booked fitting to the next one or the end, and the day they may start.
 fn Model.unbooked(self, garment: Int) -> (Int, Int, Int) {
@@ -70,11 +76,22 @@ fn Model.book_fitting(edit self, garment: Int, day: Int) -> Bool {
   true
 }
 
+fn Model.first_day_if_they_came(self, garment: Int) -> Int? {
+  List.filled_by(day_count, day => day).first_where(day => {
+    var imagined = copy self
+    imagined.world.comes[Int(@world.wanted[garment].wearer)][day] = true
+    imagined.book_fitting(garment, day)
+  })
+}
+
 fn Model.book_dated(edit self, garment: Int, needed_by: Int) {
   while @unbooked(garment).1 < @pieces[garment].size {
     var day = 0
     while day < day_count and not @book_fitting(garment, day) { day += 1 }
-    if day == day_count { return }
+    if day == day_count {
+      if @first_day_if_they_came(garment) is some(first) { @could_come[garment] = first }
+      return
+    }
   }
 
   for due in min(needed_by, day_count - 1)..day_count {
@@ -141,6 +158,16 @@ fn Model.outcome(self, garment: Int, minutes: [(Int, Int, Int)]) -> Outcome {
   if stuck.is_fitting { :needs_visit(date_of(last + 1)) } else { :out_of_hours }
 }
 
+fn Model.added_line(self, garment: Int, shown: Outcome) -> Date? {
+  day = date_of(try @could_come.get(garment))
+  is_added = match shown {
+    :needs_visit(from) => day < from
+    else => true
+  }
+
+  if is_added { day } else { none }
+}
+
 fn as_garment(wanted: Wanted) -> Garment {
   steps = List.filled_by(wanted.lengths.size, at => match (wanted.lengths[at], wanted.logged[at]) {
     (0, _) => Text("f7")
@@ -171,15 +198,19 @@ test "the Schedule is the one that the rules describe" {
   minutes = model.sew()
 
   (work_list, days) = (world.wanted.map(as_garment), as_days(world))
-  slots = timetable.fill(work_list, days, booking.book(work_list, days))
+  booked = booking.book(work_list, days)
+  slots = timetable.fill(work_list, days, booked)
   expect minutes == slots
     .filter(slot => not slot.is_fitting)
     .flat_map(slot => List.filled(slot.minutes, place_of(slot)))
   expect model.fittings() == slots.filter(slot => slot.is_fitting).map(place_of)
 
-  outlooks = outlook.for_all(work_list, days.map(day => day.date), slots)
+  outlooks = outlook.for_all(work_list, days.map(day => day.date), booked, slots)
   expect outlooks.size == world.wanted.count(it => not it.lengths.is_empty())
-  for it in outlooks { expect it.outcome == model.outcome(it.garment, minutes) }
+  for it in outlooks {
+    expect it.outcome == model.outcome(it.garment, minutes)
+    expect it.if_sewn_sooner == model.added_line(it.garment, it.outcome)
+  }
 }
 
 fn place_of(slot: Slot) -> (Int, Int, Int) { (slot.day, slot.garment, slot.step) }
@@ -193,6 +224,7 @@ fn first_unheld(garment: Garment, slots: [Slot]) -> Int? {
 
 // The earliest day that she's told to ask for a visit from.
 fn day_to_ask_for(told: Outlook) -> Date? {
+  if told.if_sewn_sooner is some(day) { return day }
   if told.outcome is :needs_visit(from) { from } else { none }
 }
 
@@ -207,7 +239,8 @@ test "a wearer's only garment, if it's dated, names the first day that a new vis
   }
 
   work_list[0].wearer_id = "cy"
-  slots = timetable.fill(work_list, days, booking.book(work_list, days))
+  booked = booking.book(work_list, days)
+  slots = timetable.fill(work_list, days, booked)
   step = first_unheld(work_list[0], slots) else return
   first_that_works = List.filled_by(day_count, day => day).first_where(day => {
     var with_visit = copy days
@@ -216,7 +249,7 @@ test "a wearer's only garment, if it's dated, names the first day that a new vis
       .any(slot => place_of(slot) == (day, 0, step))
   })
 
-  outlooks = outlook.for_all(work_list, days.map(day => day.date), slots)
+  outlooks = outlook.for_all(work_list, days.map(day => day.date), booked, slots)
   named = day_to_ask_for(outlooks.first_where(it => it.garment == 0) else panic("it's unfinished"))
   if first_that_works is some(day) {
     expect named == date_of(day)

@@ -4,7 +4,7 @@
 // garment is ready for, which is the booked one: taking the soonest due first meets every booking,
 // and an earlier visit would have been booked if it were possible.
 import ../share/steps { Step }
-import ./booking { Booking, Day }
+import ./booking { Booked, Booking, Day }
 import ./garments { Garment }
 
 // Some of a step's minutes, or a whole fitting, on one day. `day`, `garment` and `step` are
@@ -18,7 +18,7 @@ data Progress { left: List<Int>, fitted_on: Size? = none }
 type Timetable { slots: List<Slot>, progress: List<Progress> }
 
 // Returns the slots by day, with each day's sewing in the order that it's to be done.
-pub fn fill(garments: [Garment], days: [Day], bookings: [List<Booking>]) -> List<Slot> {
+pub fn fill(garments: [Garment], days: [Day], booked: [Booked]) -> List<Slot> {
   claim every day in 0..days.size { sewing_on(result, day) <= days[day].minutes }
   claim every slot in result {
     slot.day < days.size
@@ -54,7 +54,7 @@ pub fn fill(garments: [Garment], days: [Day], bookings: [List<Booking>]) -> List
     }
 
     var spare = days[day].minutes
-    for at in in_turn(garments, table.progress, bookings) {
+    for at in in_turn(garments, table.progress, booked) {
       invariant table.is_sound(garments, days) and table.has_come_to(day)
       invariant every it: Int {
         sewing_on(table.slots, it)
@@ -137,11 +137,11 @@ fn Timetable.add(edit self, slot: Slot) {
 }
 
 // Returns the positions of the unfinished garments, in the order that they get a day's time.
-fn in_turn(garments: [Garment], progress: [Progress], bookings: [List<Booking>]) -> List<Size> {
+fn in_turn(garments: [Garment], progress: [Progress], booked: [Booked]) -> List<Size> {
   var queue = List<((Int, Int, Int), Size)>()
   for at, garment in garments {
     step = progress[at].next_step() else continue
-    queue.push((urgency(garment, progress[at], bookings[at], step), at))
+    queue.push((urgency(garment, progress[at], booked[at].bookings, step), at))
   }
 
   queue.sorted().map(entry => entry.1)

@@ -64,11 +64,31 @@ test "only the bookings before its turn count, and an undated garment has no suc
       "{dress_card} Needs another visit, from Fri, Mar 5 No finishing day {could_be_from("Wed, Mar 3")}"
     )
 
-    set_needed_by(skirt, march(4))
+    set_needed_by(skirt, march(5))
     tab.reload()
     expect outlooks(tab).has(
       "{dress_card} Needs another visit, from Sat, Mar 6 No finishing day {could_be_from("Fri, Mar 5")}"
     )
+
+    set_needed_by(dress, none)
+    tab.reload()
+    expect outlooks(tab).has("Dress For Maya Needs another visit, from Sat, Mar 6")
+  })
+}
+
+// The skirt's Cut and Hem take 150 of the 240 minutes through March 4, and the dress needs 120.
+test "no day is offered that an earlier garment's finishing leaves too little time for" {
+  play(() => {
+    (rosa, maya) = (on_weekdays(), coming("Maya", []))
+    _ = add_garment(coming("Leo", [3]), "Skirt", "Cut 120, Fitting, Hem 30", needed_by: march(4))
+    dress = add_dress(maya)
+    tab = rosa.open_tab("/schedule")
+    waiting = "{dress_card} Needs another visit, from Sat, Mar 6 No finishing day"
+    expect outlooks(tab).has(waiting)
+
+    come(maya.client, maya.id, march(5))
+    tab.reload()
+    expect outlooks(tab).has(waiting)
 
     set_needed_by(dress, none)
     tab.reload()
