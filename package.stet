@@ -11,6 +11,8 @@ limits src/main.stet
 // The sites that the page may load from or send to. It checks each address against this as it runs (stet doc NEEDS, Pages).
 limits site
   may connect to self
+  // A click outside these closes them, and would lose what was typed.
+  nobody may use widgets/dialog.Dialog, widgets/dialog.Sheet
 
 ui site/
 shared share/  // Both the server and the page may import these files, so anyone can read them.

@@ -1,9 +1,10 @@
 // A dialog that has a form stays open until it's saved or canceled.
 import test_tabs { BrowserTab, css }
-import server/scenarios
+import server/scenarios { stored_rows }
 import ../account { as_sewer }
 import ../garments
 import ../main { play }
+import ../people
 import ./schedule { add_garment, coming }
 
 with scenarios, test_tabs
@@ -11,6 +12,13 @@ with scenarios, test_tabs
 fn click_outside(tab: BrowserTab) {
   tab.point_at(css("dialog"), -10.0, -10.0)
   tab.pointer_down()
+  tab.pointer_up()
+}
+
+fn drag_outside(tab: BrowserTab) {
+  tab.point_at(css("dialog"), -10.0, 200.0)
+  tab.pointer_down()
+  for y in [180.0, 60.0, -60.0] { tab.point_at(css("dialog"), -10.0, y) }
   tab.pointer_up()
 }
 
@@ -44,5 +52,46 @@ test "so does a wearer's note about a visit" {
     tab.type("Note", "After lunch")
     click_outside(tab)
     expect tab.count(css("dialog")) == 1 and tab.value("Note") == "After lunch"
+  })
+}
+
+// A dialog's screen, the presses that open it, and one of its fields.
+table Form    | screen: Str | presses: Str                                | field: Str {
+  fitting     | "dress"     | "Record fitting, Dress"                     | "Minutes of alterations"
+  log         | "dress"     | "Log minutes on Hem, Dress"                 | "Minutes just sewn"
+  step        | "dress"     | "Edit steps; Edit Hem"                      | "How many minutes"
+  details     | "dress"     | "More for this garment; Change its details" | "Garment"
+  week        | "/schedule" | "Change my week"                            | "Monday, minutes"
+  own_time    | "/schedule" | "Give a date its own time"                  | "Minutes"
+  new_visit   | "/visits"   | "Add a visit"                               | "Note"
+  visit       | "/visits"   | "More for Maya, Fri, Mar 5; Change"         | "Note"
+  name        | "/people"   | "More for Maya; Rename"                     | "New name"
+  invitation  | "/people"   | "Invite Junie"                              | "Their email"
+  new_address | "/people"   | "More for Maya; Invite at a new address"    | "New email"
+}
+
+test "no form's dialog is closed by a click, a tap or a drag outside, but Cancel and Escape close it" {
+  set_time_limit(5m)
+  play(() => {
+    (rosa, maya, form) = (as_sewer(), coming("Maya", [5]), each(Form.all))
+    dress = add_garment(maya, "Dress", "Fitting, Hem 30")
+    _ = rosa.send(Server.people.add("Junie", none))
+    rosa.send(Server.people.set_locked_out(maya.id, true))
+    tab = rosa.open_tab(if form.screen == "dress" { "/garments/{dress}" } else { form.screen })
+    for press in form.presses.split(';') { tab.click(press.trim()) }
+    tab.type(form.field, "23")
+    before = tab.screen()
+
+    click_outside(tab)
+    expect tab.count(css("dialog")) == 1
+    tab.finger_down(css("dialog"), -10.0, -10.0)
+    tab.finger_up()
+    expect tab.count(css("dialog")) == 1
+    drag_outside(tab)
+    expect tab.screen() == before and tab.value(form.field) == "23"
+
+    saved = stored_rows()
+    if each(true, false) { tab.press("escape") } else { tab.click("Cancel") }
+    expect tab.count(css("dialog")) == 0 and stored_rows() == saved
   })
 }
