@@ -19,6 +19,7 @@
 12. A fitting is scheduled only on a day that its wearer comes, after all the sewing before it, and before any that follows it.
 13. No minute of a step counts twice. Its logs, together with its tick or what's left, come to exactly its minutes.
 14. If a wearer's only garment "could be tried on from" a day, adding a visit on that day gets the fitting booked.
+15. A click outside a dialog never loses what was entered in it.
 
 | Who | Sees | Can change |
 |-|-|-|
@@ -32,6 +33,7 @@
 - Someone can only be removed if they have no account and no garments. Someone with an account is locked out instead. Their visits stay in the plan, since they may still come.
 - Someone who is locked out can be invited at a new address. She's asked first, since that ends the old account for good: it can't sign in, reset its password or be let back in, and its address is free for someone else. The person keeps their name, garments, ticks, fittings and visits. The new account is a wearer's, and is like any other invitation. If they aren't locked out, or the address is invalid or in use, even by their old account, nothing changes.
 - Nobody is added or renamed to another person's name, ignoring capitals and spaces at either end. She's told to add an initial, and no invitation is sent. The capitals of someone's own name can always be changed. Two people who already share a name stay on the list, and either can be renamed. A sewer who is added by ADMIN_EMAIL gets a number if the name from her address is taken, as in "Rosa 2".
+- A click or tap outside a dialog that has a form does nothing, for a wearer too. Cancel and Escape close it without saving.
 - A garment stays with its wearer.
 - The sewing steps between two fittings can be ticked in any order.
 - If the next step's name or minutes has any text, "Done editing" adds it as "Add step" would, once, and then closes. If it's incomplete or refused, the editor stays open, keeps the typing and says why.

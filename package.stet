@@ -11,7 +11,7 @@ limits src/main.stet
 // The sites that the page may load from or send to. It checks each address against this as it runs (stet doc NEEDS, Pages).
 limits site
   may connect to self
-  // A click outside these closes them, and would lose what was typed.
+  // A click outside these closes them, and would lose what was typed. Use FormDialog.
   nobody may use widgets/dialog.Dialog, widgets/dialog.Sheet
 
 ui site/

@@ -1,12 +1,11 @@
 // Adding a garment, and changing its details.
 import editing { Draft }
 import router
-import widgets/dialog
 import ../../share/details { Color, Details, Kind }
 import ../../src/garments { Garment, Start }
 import ../../src/people
 import ./drawings { Picture }
-import ./layout { DialogButtons, Field, Shell }
+import ./layout { DialogButtons, Field, FormDialog, Shell }
 import ./people_screen { PersonSelect }
 
 view NewGarmentScreen() at "/new-garment" in Shell {
@@ -66,7 +65,7 @@ fn parse_start(choice: Str) -> Start {
 pub view DetailsDialog(garment: Garment, on.close) {
   var draft = Draft.of(garment.details)
 
-  <dialog.Dialog class="roomy" aria-label="Details" on.close={on.close()}>
+  <FormDialog class="roomy" aria-label="Details" on.close={on.close()}>
     <form
       edits={edit @draft}
       key={garment.id}
@@ -79,7 +78,7 @@ pub view DetailsDialog(garment: Garment, on.close) {
       <DetailFields details={edit @draft}/>
       <DialogButtons accept="Save" on.cancel={on.close()}/>
     </form>
-  </dialog.Dialog>
+  </FormDialog>
 }
 
 view DetailFields(edit details: Draft<Details>) {

@@ -4,9 +4,8 @@ import editing { Draft }
 import icons { Icon }
 import locale
 import time { Date }
-import widgets/dialog
 import ../../src/hours { OwnTime, Settings, UsualTime }
-import ./layout { DialogButtons, Field }
+import ./layout { DialogButtons, Field, FormDialog }
 import ./words
 
 pub view HoursCard(settings: Settings, today: Date) {
@@ -76,7 +75,7 @@ view OwnTimeRow(own: OwnTime, today: Date) {
 view WeekDialog(week: List<UsualTime>, today: Date, on.close) {
   var draft = Draft.of(week)
 
-  <dialog.Dialog aria-label="My usual week" on.close={on.close()}>
+  <FormDialog aria-label="My usual week" on.close={on.close()}>
     <form
       edits={edit @draft}
       key={"week"}
@@ -115,11 +114,11 @@ view WeekDialog(week: List<UsualTime>, today: Date, on.close) {
       }
       <DialogButtons accept="Save" on.cancel={on.close()}/>
     </form>
-  </dialog.Dialog>
+  </FormDialog>
 }
 
 view OwnTimeDialog(today: Date, on.close) {
-  <dialog.Dialog aria-label="A date's own time" on.close={on.close()}>
+  <FormDialog aria-label="A date's own time" on.close={on.close()}>
     <form
       on.submit={
         // allow(unchecked-edit): she says afresh what that day has, whatever was saved before.
@@ -138,5 +137,5 @@ view OwnTimeDialog(today: Date, on.close) {
       </div>
       <DialogButtons accept="Save" on.cancel={on.close()}/>
     </form>
-  </dialog.Dialog>
+  </FormDialog>
 }

@@ -77,6 +77,11 @@ view NavLink(section: Str, children: view()) {
 // the div.
 pub view Field(label: Str, ...input) {<div><label>{label} <input .../></label></div>}
 
+// A dialog for a form, which a click outside leaves open. Escape sends `on.close`.
+pub view FormDialog(on.close, children: view(), ...dialog) {
+  <dialog.AlertDialog role="dialog" on.close={on.close()} ...>children()</dialog.AlertDialog>
+}
+
 // The buttons at the foot of a form that's in a dialog.
 pub view DialogButtons(accept: Str, on.cancel) {
   <footer>

@@ -8,7 +8,7 @@ import widgets/dialog
 import widgets/menus { Menu, MenuItem }
 import widgets/toasts
 import ../../src/people { Account, Person }
-import ./layout { DialogButtons, Field, Shell }
+import ./layout { DialogButtons, Field, FormDialog, Shell }
 
 view PeopleScreen() at "/people" in Shell {
   live everyone = await Server.people.list()
@@ -166,7 +166,7 @@ view AccountItems(person: Person, account: Account) {
 view RenameDialog(person: Person, on.close) {
   var draft = Draft.of(person.name)
 
-  <dialog.Dialog aria-label="Rename {person.name}" on.close={on.close()}>
+  <FormDialog aria-label="Rename {person.name}" on.close={on.close()}>
     <form
       edits={edit @draft}
       key={person.id}
@@ -179,11 +179,11 @@ view RenameDialog(person: Person, on.close) {
       <Field label="New name" value={edit @draft} required autofocus/>
       <DialogButtons accept="Save" on.cancel={on.close()}/>
     </form>
-  </dialog.Dialog>
+  </FormDialog>
 }
 
 view InviteDialog(person: Person, on.close) {
-  <dialog.Dialog aria-label="Invitation for {person.name}" on.close={on.close()}>
+  <FormDialog aria-label="Invitation for {person.name}" on.close={on.close()}>
     <form
       on.submit={
         await Server.people.invite(person.id, form)
@@ -194,7 +194,7 @@ view InviteDialog(person: Person, on.close) {
       <Field label="Their email" name="email" type="email" required autocomplete="off" autofocus/>
       <DialogButtons accept="Send invitation" on.cancel={on.close()}/>
     </form>
-  </dialog.Dialog>
+  </FormDialog>
 }
 
 view NewAddressDialog(seen: Seen<Person>, on.close) {
@@ -209,7 +209,7 @@ view NewAddressDialog(seen: Seen<Person>, on.close) {
     }
   }
 
-  <dialog.Dialog aria-label="New address for {@person.name}" on.close={on.close()}>
+  <FormDialog aria-label="New address for {@person.name}" on.close={on.close()}>
     <form on.submit={await ask_and_invite(form)}>
       <hgroup>
         <h2>"Invite {@person.name} at a new address"</h2>
@@ -220,5 +220,5 @@ view NewAddressDialog(seen: Seen<Person>, on.close) {
       <Field label="New email" name="email" type="email" required autocomplete="off" autofocus/>
       <DialogButtons accept="Send invitation" on.cancel={on.close()}/>
     </form>
-  </dialog.Dialog>
+  </FormDialog>
 }

@@ -1,11 +1,10 @@
 // A sewing step as the sewer works on it: she can tick it, log part of it, or take back a log.
 import calls
-import widgets/dialog
 import ../../share/steps { SewingLog, Step }
 import ../../src/garments { Garment }
 import ../../src/logbook
 import ../../src/progress { Place }
-import ./layout { DialogButtons, Field }
+import ./layout { DialogButtons, Field, FormDialog }
 import ./ticking { TickBox }
 import ./words
 
@@ -35,9 +34,9 @@ view LogButton(garment: Garment, step: Step, suggested: Int?) {
     "Log"
   </button>
   if @is_open {
-    <dialog.Dialog aria-label="Log minutes" on.close={@is_open = false}>
+    <FormDialog aria-label="Log minutes" on.close={@is_open = false}>
       <LogForm garment={garment} step={step} suggested={suggested} on.close={@is_open = false}/>
-    </dialog.Dialog>
+    </FormDialog>
   }
 }
 

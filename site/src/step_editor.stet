@@ -9,7 +9,7 @@ import ../../src/garments { Garment }
 import ../../src/outlines
 import ../../src/progress { Place }
 import ../../src/step_changes { Outline }
-import ./layout { DialogButtons, Field }
+import ./layout { DialogButtons, Field, FormDialog }
 import ./ticking { StepLength }
 
 // To leave the editor, set `is_closing` and submit new-step-form. It sends `on.close` once nothing
@@ -18,6 +18,7 @@ pub view StepEditor(garment: Garment, edit is_closing: Bool, on.close) {
   // A step stays where it was dropped until the server answers, and goes back if that's a refusal.
   live moves = Server.outlines.move.pending.map(call => (call.args.place.step_id, call.args.before))
   live steps = after_moves(garment.steps, @moves)
+  var edited_id: Int? = none
 
   <Sortable
     class="editable-steps"
@@ -30,8 +31,15 @@ pub view StepEditor(garment: Garment, edit is_closing: Bool, on.close) {
       value.before,
     )}
   >
-    view row(step) { <EditableStep garment_id={garment.id} step={step}/> }
+    view row(step) {
+      <EditableStep garment_id={garment.id} step={step} on.edit={@edited_id = step.id}/>
+    }
   </Sortable>
+
+  // This isn't in the step's row, where a drag beside the dialog would move the step.
+  if @steps.first_where(step => step.id == @edited_id) is some(step) {
+    <StepDialog key={step.id} garment_id={garment.id} step={step} on.close={@edited_id = none}/>
+  }
   <NewStepForm garment_id={garment.id} is_closing={edit @is_closing} on.close={on.close()}/>
 }
 
@@ -46,9 +54,8 @@ fn after_moves(saved: [Step], moves: [(Int, Int?)]) -> List<Step> {
   steps
 }
 
-view EditableStep(garment_id: Text, step: Step) {
+view EditableStep(garment_id: Text, step: Step, on.edit) {
   live decision = calls.deciding_on(step)
-  var is_editing = false
 
   action remove() {
     skip if running
@@ -69,23 +76,20 @@ view EditableStep(garment_id: Text, step: Step) {
       if step.is_done() { <span class="badge success">"Done"</span> }
       <StepLength step={step}/>
     </div>
-    <button class="ghost icon" aria-label="Edit {step.title}" on.click={@is_editing = true}>
+    <button class="ghost icon" aria-label="Edit {step.title}" on.click={on.edit()}>
       <Icon name={icons.pencil}/>
     </button>
     <button class="ghost icon" aria-label="Remove {step.title}" on.click={remove()}>
       <Icon name={icons.x}/>
     </button>
   </div>
-  if @is_editing {
-    <StepDialog garment_id={garment_id} step={step} on.close={@is_editing = false}/>
-  }
 }
 
 view StepDialog(garment_id: Text, step: Step, on.close) {
   var draft =
     Draft.of(Outline { title: step.title, minutes: step.minutes, is_fitting: step.is_fitting })
 
-  <dialog.Dialog aria-label="Edit a step" on.close={on.close()}>
+  <FormDialog aria-label="Edit a step" on.close={on.close()}>
     <form
       edits={edit @draft}
       key={step.id}
@@ -103,7 +107,7 @@ view StepDialog(garment_id: Text, step: Step, on.close) {
       </label>
       <DialogButtons accept="Save" on.cancel={on.close()}/>
     </form>
-  </dialog.Dialog>
+  </FormDialog>
 }
 
 view NewStepForm(garment_id: Text, edit is_closing: Bool, on.close) {

@@ -1,12 +1,11 @@
 // The controls that tick a step and record a fitting.
 import icons { Icon }
 import time { Date }
-import widgets/dialog
 import widgets/toasts
 import ../../share/steps { Step }
 import ../../src/garments { Garment }
 import ../../src/progress { Fitting, Place }
-import ./layout { DialogButtons, Field }
+import ./layout { DialogButtons, Field, FormDialog }
 import ./words
 
 // The tick shows at once, and goes back if the server refuses it.
@@ -74,9 +73,9 @@ pub view RecordButton(garment: Garment, step: Step, today: Date) {
     "Record fitting"
   </button>
   if @is_open {
-    <dialog.Dialog aria-label="Record a fitting" on.close={@is_open = false}>
+    <FormDialog aria-label="Record a fitting" on.close={@is_open = false}>
       <FittingForm garment={garment} step={step} today={today} on.close={@is_open = false}/>
-    </dialog.Dialog>
+    </FormDialog>
   }
 }
 

@@ -1,16 +1,15 @@
 // Adding a visit, and changing one.
 import editing { Draft }
 import time { Date }
-import widgets/dialog
 import ../../src/account { Me }
 import ../../src/people
 import ../../src/visits { Arrangement, Visit }
-import ./layout { DialogButtons, Field }
+import ./layout { DialogButtons, Field, FormDialog }
 import ./people_screen { PersonSelect }
 
 // A wearer's visit is their own, and the sewer says whose she is adding.
 pub view NewVisitDialog(me: Me, day: Date? = none, on.close) {
-  <dialog.Dialog aria-label="A new visit" on.close={on.close()}>
+  <FormDialog aria-label="A new visit" on.close={on.close()}>
     <form
       on.submit={
         // allow(unchecked-edit): the form only suggests a day, and replaces nothing.
@@ -34,7 +33,7 @@ pub view NewVisitDialog(me: Me, day: Date? = none, on.close) {
       />
       <DialogButtons accept="Add the visit" on.cancel={on.close()}/>
     </form>
-  </dialog.Dialog>
+  </FormDialog>
 }
 
 view Visitor() {
@@ -46,7 +45,7 @@ view Visitor() {
 pub view ChangeVisitDialog(visit: Visit, on.close) {
   var draft = Draft.of(Arrangement { day: visit.day, note: visit.note })
 
-  <dialog.Dialog aria-label="Change a visit" on.close={on.close()}>
+  <FormDialog aria-label="Change a visit" on.close={on.close()}>
     <form
       edits={edit @draft}
       key={(visit.person_id, visit.day)}
@@ -60,5 +59,5 @@ pub view ChangeVisitDialog(visit: Visit, on.close) {
       <Field label="Note" value={edit @draft.note} autocomplete="off"/>
       <DialogButtons accept="Save" on.cancel={on.close()}/>
     </form>
-  </dialog.Dialog>
+  </FormDialog>
 }

@@ -1,5 +1,5 @@
 // A dialog that has a form stays open until it's saved or canceled.
-import test_tabs { BrowserTab, css }
+import test_tabs { BrowserTab, becomes_true, css, role }
 import server/scenarios { stored_rows }
 import ../account { as_sewer }
 import ../garments
@@ -9,8 +9,8 @@ import ./schedule { add_garment, coming }
 
 with scenarios, test_tabs
 
-fn click_outside(tab: BrowserTab) {
-  tab.point_at(css("dialog"), -10.0, -10.0)
+fn click_outside(tab: BrowserTab, dialog: Str = "dialog") {
+  tab.point_at(css(dialog), -10.0, -10.0)
   tab.pointer_down()
   tab.pointer_up()
 }
@@ -81,6 +81,7 @@ test "no form's dialog is closed by a click, a tap or a drag outside, but Cancel
     for press in form.presses.split(';') { tab.click(press.trim()) }
     tab.type(form.field, "23")
     before = tab.screen()
+    expect tab.count(role(:dialog)) == 1
 
     click_outside(tab)
     expect tab.count(css("dialog")) == 1
@@ -93,5 +94,25 @@ test "no form's dialog is closed by a click, a tap or a drag outside, but Cancel
     saved = stored_rows()
     if each(true, false) { tab.press("escape") } else { tab.click("Cancel") }
     expect tab.count(css("dialog")) == 0 and stored_rows() == saved
+  })
+}
+
+test "a click outside loses nothing while a question is over the form, or she has to sign in again" {
+  play(() => {
+    (rosa, maya) = (as_sewer(), coming("Maya", []))
+    mayas = maya.client.open_tab("/visits")
+    rosa.send(Server.people.set_locked_out(maya.id, true))
+    expect becomes_true(1m, () => mayas.is_visible("Your session has ended."))
+    mayas.type("Email", "maya@example.com")
+    click_outside(mayas)
+    expect mayas.value("Email") == "maya@example.com"
+
+    tab = rosa.open_tab("/people")
+    for press in ["More for Maya", "Invite at a new address"] { tab.click(press) }
+    tab.type("New email", "maya.new@example.com")
+    tab.click("Send invitation")
+    click_outside(tab, "dialog.confirm")
+    tab.press("escape")
+    expect tab.value("New email") == "maya.new@example.com"
   })
 }
