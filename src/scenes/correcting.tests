@@ -1,9 +1,12 @@
 // Correcting a fitting, by undoing it and recording it again.
+import calls { Seen }
 import test_tabs { BrowserTab, css }
 import server/scenarios
 import ../account { as_sewer }
 import ../garments
-import ../main { play }
+import ../logbook { step_at }
+import ../main { march, play }
+import ../progress { Fitting, Place, tick }
 import ./schedule { add_garment, coming }
 
 with scenarios, test_tabs
@@ -41,5 +44,38 @@ test "the form of a fitting that's the last step names no other" {
     tab.click("Cut, Cape")
     tab.click("Record fitting, Cape")
     expect tab.is_visible("Record it") and tab.count(css(".already-listed")) == 0
+  })
+}
+
+test "wherever a fitting is recorded again, its form names all that it added, and then what follows" {
+  set_time_limit(5m)
+  play(() => {
+    (rosa, later) = (as_sewer(), each(0, 1, 3))
+    steps = ["Cut 10", "Fitting", "Hem 25", "Last", "Press 5"][..2 + later].join(", ")
+    place = Place { garment_id: add_garment(coming("Maya", [1]), "Dress", steps), step_id: 2 }
+    tick(rosa, place.garment_id, [1])
+    fitting = Fitting {
+      day: march(1),
+      alteration_minutes: each(none, 40),
+      needs_another: each(false, true),
+    }
+
+    rosa.send(Server.progress.record_fitting(place, fitting))
+    rosa.send(
+      Server.progress.undo_fitting(place, Seen.of(step_at(place).done else panic("recorded")))
+    )
+
+    var named = List<Text>()
+    if fitting.alteration_minutes is not none { named.push("Make the alterations 40 min") }
+    if fitting.needs_another { named.push("Try it on again 15 min") }
+    for step in ["Hem 25 min", "Last 15 min", "Press 5 min"][..later] { named.push(step) }
+    named.truncate(2)
+    tab = rosa.open_tab("/garments/{place.garment_id}")
+    for screen in ["/garments/{place.garment_id}", "/plan", "/schedule"] {
+      tab.visit(screen)
+      tab.click("Record fitting, Dress")
+      expect already_listed(tab) == named
+      tab.click("Cancel")
+    }
   })
 }
