@@ -40,6 +40,7 @@
 - She may remove an unrecorded fitting, move it or change it to sewing, which frees the steps after it. Only removing asks first.
 - A garment isn't removed if its details, steps or notes have changed since she saw them. She's told, and can press again.
 - A fitting can be recorded without a visit, since people drop in, for today or any day in the past year. Recording one can add alterations and a second fitting straight after it, and those stay if it's undone. If they would take the garment past 60 steps, nothing is recorded.
+- The question before undoing a fitting says that any steps that it added will stay. A fitting's form names the next two steps after it, or those that there are, with their minutes, and says that it adds to them.
 - A fitting isn't recorded for a day before that of any fitting above it, and the refusal names the latest such day. The same day is fine, and ticks don't limit it. Nor is one recorded fitting moved past another if that would put the later day first. Fittings that were already saved out of order stay so, and the garment can still be worked on.
 - Ticks and fittings are undone from the last one back. A garment has up to 60 steps, each of 1 to 1,440 minutes.
 - A visit is for a whole day, from today to a year ahead. Each person has at most one on a day.

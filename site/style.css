@@ -69,7 +69,7 @@ label.step-line:not(.held):hover { background: var(--muted); cursor: pointer }
 .minutes { flex: none; min-width: 4.7rem; text-align: end; color: var(--muted-foreground); font-variant-numeric: tabular-nums }
 .minutes small { display: block }
 .sewing-step { display: grid; grid-template-columns: minmax(0, 1fr) 3.25rem; align-items: center }
-.steps:has(.sewing-step) .fitting-step .minutes { margin-inline-end: 3.25rem }
+.steps:has(.sewing-step) .fitting-step > .minutes { margin-inline-end: 3.25rem }
 .last-log { display: flex; grid-column: 1 / -1; flex-wrap: wrap; align-items: center; gap: 0 0.75rem; margin: -0.4rem 0 0.2rem; padding-inline-start: 2.75rem; color: var(--muted-foreground) }
 .held, .ticked .step-title { color: var(--muted-foreground) }
 .ticked .step-title { text-decoration: line-through; text-decoration-color: var(--ring) }
@@ -80,6 +80,8 @@ label.step-line:not(.held):hover { background: var(--muted); cursor: pointer }
 .fitting-step q { margin-top: 0.2rem; color: inherit; font-style: italic; white-space: pre-wrap }
 .steps > .recorded { background: var(--success-soft); outline-color: var(--success-mark) }
 .recorded .mark { color: var(--success) }
+.already-listed { display: grid; gap: 0.3rem; padding: 0.75rem; border-radius: var(--radius); background: var(--muted) }
+.already-listed li { display: flex; gap: 0.75rem }
 
 @media (max-width: 600px) {
   .step-line, .fitting-step { gap: 0.5rem; padding-inline: 0.5rem }

@@ -67,7 +67,7 @@ view UndoButton(garment: Garment, step: Step, done: Done) {
     class="small ghost"
     aria-label="Undo {step.title}"
     on.click={
-      detail = "Its date and its note will be lost."
+      detail = "Its date and its note will be lost. Any steps that it added will stay on the list."
       if await dialog.confirm(
         "Undo this fitting?",
         detail,

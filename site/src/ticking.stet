@@ -92,6 +92,7 @@ view FittingForm(garment: Garment, step: Step, today: Date, on.close) {
       <h2>{step.title}</h2>
       <p>"{garment.details.title}, for {garment.wearer}"</p>
     </hgroup>
+    <AlreadyListed steps={garment.steps} fitting_id={step.id}/>
     <div class="pair">
       <Field label="Tried on" name="day" type="date" value={today} required/>
       <Field
@@ -113,4 +114,21 @@ view FittingForm(garment: Garment, step: Step, today: Date, on.close) {
     <label><input name="needs_another" type="checkbox"/> "It needs trying on again"</label>
     <DialogButtons accept="Record it" on.cancel={on.close()}/>
   </form>
+}
+
+// A fitting adds up to two steps straight after it, and those stay if it's undone.
+view AlreadyListed(steps: [Step], fitting_id: Int) {
+  at = steps.find_where(step => step.id == fitting_id) else return
+  following = steps[at + 1..min(at + 3, steps.size)]
+  if not following.is_empty() {
+    <div class="already-listed">
+      <strong>"Already on the list after this fitting:"</strong>
+      <ol class="steps">
+        for step in following {
+          <li><span class="step-title">{step.title}</span><StepLength step={step}/></li>
+        }
+      </ol>
+      <small class="muted">"Any alterations or extra fitting that you enter here will add to these."</small>
+    </div>
+  }
 }
