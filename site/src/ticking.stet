@@ -120,6 +120,7 @@ view FittingForm(garment: Garment, step: Step, today: Date, on.close) {
 view AlreadyListed(steps: [Step], fitting_id: Int) {
   at = steps.find_where(step => step.id == fitting_id) else return
   following = steps[at + 1..min(at + 3, steps.size)]
+
   if not following.is_empty() {
     <div class="already-listed">
       <strong>"Already on the list after this fitting:"</strong>
@@ -128,7 +129,9 @@ view AlreadyListed(steps: [Step], fitting_id: Int) {
           <li><span class="step-title">{step.title}</span><StepLength step={step}/></li>
         }
       </ol>
-      <small class="muted">"Any alterations or extra fitting that you enter here will add to these."</small>
+      <small class="muted">
+        "Any alterations or extra fitting that you enter here will add to these."
+      </small>
     </div>
   }
 }
