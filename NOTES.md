@@ -20,6 +20,7 @@
 13. No minute of a step counts twice. Its logs, together with its tick or what's left, come to exactly its minutes.
 14. If a wearer's only garment "could be tried on from" a day, adding a visit on that day gets the fitting booked.
 15. A click outside a dialog never loses what was entered in it.
+16. An earlier day's tick is never undone on a page without asking.
 
 | Who | Sees | Can change |
 |-|-|-|
@@ -43,6 +44,7 @@
 - The question before undoing a fitting says that any steps that it added will stay. A fitting's form names the next two steps after it, or those that there are, with their minutes, and says that it adds to them.
 - A fitting isn't recorded for a day before that of any fitting above it, and the refusal names the latest such day. The same day is fine, and ticks don't limit it. Nor is one recorded fitting moved past another if that would put the later day first. Fittings that were already saved out of order stay so, and the garment can still be worked on.
 - Ticks and fittings are undone from the last one back. A garment has up to 60 steps, each of 1 to 1,440 minutes.
+- Unticking a step that was ticked on an earlier day asks first. The question names that day, and says that ticking it again will count as new sewing. Declining leaves it ticked. If the page was too far out of date to ask, the step stays ticked, she's told, and she can press again. A tick from today is undone without asking.
 - A visit is for a whole day, from today to a year ahead. Each person has at most one on a day.
 - Only ticks and logs use up the time that she entered, and passing days don't. Each that's made after the time was entered comes off it, and unticking the step or taking back the log gives that back. Removing the step, its garment or their wearer doesn't, so undo a mistake before removing it. A tick counts for the minutes that its step has now, less the step's logs, so lowering them gives time back, and raising them uses more. A step that's unticked and ticked again counts as newly sewn. Entering the time again starts afresh.
 - A garment's remaining work is what's left of the unticked sewing before its next fitting. The fitting's own minutes are spent during the visit, so they don't come out of the sewing time.

@@ -7,7 +7,9 @@ import ./access
 import ./countdown
 import ./roles { Role }
 import ./state { Garment, State }
-import ./step_changes { Outline, keeps_turns, none_after, position, with_done, with_undone }
+import ./step_changes {
+  Outline, in_words, keeps_turns, none_after, position, with_done, with_undone,
+}
 import ./terms { changes_just_steps, replaced, saved_steps }
 import ./today
 
@@ -23,6 +25,8 @@ pub data Fitting {
 }
 
 // This takes the new value and isn't a toggle, so two devices that tick the same step agree.
+// A page that unticks without asking sets `only_todays`, since it may not know that the day is
+// over.
 export mutation set_ticked(
   sewer: Staff,
   now: Now,
@@ -30,16 +34,28 @@ export mutation set_ticked(
   edit db: State,
   place: Place,
   is_ticked: Bool,
+  only_todays: Bool = false,
 ) {
   spec tick = Done { at: countdown.moment_for_tick(old db, sewer, now), day: today.date(now, zone) }
   spec done = if is_ticked { some(tick) } else { none }
-  spec wanted = after_tick(saved_steps(old db, place.garment_id), place.step_id, done)
+  spec was = saved_steps(old db, place.garment_id)
+  spec wanted = after_tick(was, place.step_id, done)
+  spec is_kept = only_todays and not is_ticked and is_done_before(was, place.step_id, tick.day)
   claim if succeeds {
     wanted is some(steps) and changes_just_steps(old db, db, place.garment_id, steps)
   }
 
   claim if sewer.role >= Role.sewer.rank() {
-    succeeds == (wanted is some(steps) and keeps_turns(steps))
+    succeeds == (wanted is some(steps) and keeps_turns(steps) and not is_kept)
+  }
+
+  // Unless she was asked, every tick from an earlier day is still there.
+  claim if succeeds and only_todays {
+    every at, step in was {
+      if step.done is some(it) and it.day < tick.day {
+        saved_steps(db, place.garment_id)[at] == step
+      }
+    }
   }
 
   moment = countdown.moment_for_tick(db, sewer, now)
@@ -50,12 +66,24 @@ export mutation set_ticked(
     }
 
     if garment.steps[at].is_done() == is_ticked { return }
+    if only_todays {
+      check_not_done_before(garment.steps[at], today.date(now, zone))
+    }
+
     garment.steps = if is_ticked {
       with_done(garment.steps, at, Done { at: moment, day: today.date(now, zone) })
     } else {
       with_undone(garment.steps, at)
     }
   })
+}
+
+fn check_not_done_before(step: Step, current_day: Date) {
+  if step.done is some(done) and done.day < current_day {
+    fail calls.invalid(
+      "“{step.title}” was ticked on {in_words(done.day)}, and not today. Untick it again if you mean to."
+    )
+  }
 }
 
 // Records a fitting, and puts any work that came of it straight after it.
@@ -151,6 +179,12 @@ spec fn after_tick(steps: [Step], id: Int, tick: Done?) -> [Step]? {
   if steps[at].is_fitting { return none }
   if tick is not none and steps[at].done is not none { return steps }
   replaced(steps, at, Step { ..steps[at], done: tick })
+}
+
+spec fn is_done_before(steps: [Step], id: Int, day: Date) -> Bool {
+  steps.find_where(step => step.id == id) is some(at)
+    and steps[at].done is some(done)
+    and done.day < day
 }
 
 // This is none unless there's such a fitting.

@@ -246,7 +246,7 @@ fn latest_fitting(steps: [Step]) -> (Title, Date)? {
   steps.filter_map(step => (copy step.title, try fitted_day(step))).max_by(fitting => fitting.1)
 }
 
-fn in_words(day: Date) -> Text { "{time.month_names[day.month - 1]} {day.day}, {day.year}" }
+pub fn in_words(day: Date) -> Text { "{time.month_names[day.month - 1]} {day.day}, {day.year}" }
 
 fn checked(take steps: List<Step>) -> Steps {
   claim succeeds == keeps_turns(old steps)

@@ -71,7 +71,7 @@ view Job(garment: Garment, today: Date, fitting_day: Date? = none) {
     </div>
     <ol class="steps">
       for step in current_stretch(garment.steps) {
-        <SewingStep garment={garment} step={step}/>
+        <SewingStep garment={garment} step={step} today={today}/>
       }
       if next_fitting(garment.steps) is some(fitting) {
         <li class="fitting-step" tabindex="-1">

@@ -27,6 +27,7 @@ pub view Today(schedule: Schedule) {
           <SewingStep
             garment={garment}
             step={garment.steps[slot.step]}
+            today={@today}
             is_held={holdup(garment.steps, slot.step) is not none}
             scheduled={slot.minutes}
           />

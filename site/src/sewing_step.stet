@@ -1,5 +1,6 @@
 // A sewing step as the sewer works on it: she can tick it, log part of it, or take back a log.
 import calls
+import time { Date }
 import ../../share/steps { SewingLog, Step }
 import ../../src/garments { Garment }
 import ../../src/logbook
@@ -9,9 +10,9 @@ import ./ticking { TickBox }
 import ./words
 
 // On the Schedule, `scheduled` has the step's minutes for today, which may be 0.
-pub view SewingStep(garment: Garment, step: Step, is_held: Bool = false, scheduled: Int? = none) {
+pub view SewingStep(garment: Garment, step: Step, today: Date, is_held: Bool = false, scheduled: Int? = none) {
   <li class="sewing-step" tabindex="-1">
-    <TickBox garment={garment} step={step} is_held={is_held} scheduled={scheduled}/>
+    <TickBox garment={garment} step={step} today={today} is_held={is_held} scheduled={scheduled}/>
     if not step.is_done() {
       <LogButton
         garment={garment}

@@ -27,7 +27,7 @@ pub view StepList(garment: Garment, today: Date, may_change: Bool) {
           <span class="minutes">{words.length(step.minutes)}</span>
         </li>
       } else if may_change {
-        <SewingStep garment={garment} step={step} is_held={is_held}/>
+        <SewingStep garment={garment} step={step} today={today} is_held={is_held}/>
       } else {
         <li><PlainLine step={step}/></li>
       }

@@ -1,6 +1,8 @@
 // The controls that tick a step and record a fitting.
 import icons { Icon }
+import locale
 import time { Date }
+import widgets/dialog
 import widgets/toasts
 import ../../share/steps { Step }
 import ../../src/garments { Garment }
@@ -9,9 +11,20 @@ import ./layout { DialogButtons, Field, FormDialog }
 import ./words
 
 // The tick shows at once, and goes back if the server refuses it.
-pub view TickBox(garment: Garment, step: Step, is_held: Bool = false, scheduled: Int? = none) {
+pub view TickBox(garment: Garment, step: Step, today: Date, is_held: Bool = false, scheduled: Int? = none) {
   live place = Place { garment_id: garment.id, step_id: step.id }
-  live is_ticked = Server.progress.set_ticked.pending_for(@place)?.is_ticked else step.is_done()
+  live pending = Server.progress.set_ticked.pending_for(@place)?.is_ticked
+  live is_ticked = @pending else step.is_done()
+
+  action ask_and_untick(ticked_on: Date) {
+    skip if running
+
+    day = "{locale.date(ticked_on, :weekday)}, {locale.date(ticked_on)}"
+    detail = "You ticked it on {day}. Ticking it again will count as new sewing."
+    if await dialog.confirm("Untick “{step.title}”?", detail, accept: "Untick it", decline: "Keep it ticked", is_destructive: true) {
+      Server.progress.set_ticked(@place, false)
+    }
+  }
 
   <label class="step-line" class.ticked={@is_ticked} class.held={is_held}>
     <input
@@ -19,7 +32,14 @@ pub view TickBox(garment: Garment, step: Step, is_held: Bool = false, scheduled:
       aria-label="{step.title}, {garment.details.title}"
       checked={@is_ticked}
       disabled={is_held}
-      on.change={Server.progress.set_ticked(@place, checked)}
+      on.change={
+        // While a tick is on its way, `step` may still have the one before it.
+        if not checked and @pending is none and step.done is some(done) and done.day < today {
+          ask_and_untick(done.day)
+        } else {
+          Server.progress.set_ticked(@place, checked, only_todays: true)
+        }
+      }
     />
     if scheduled is some(minutes) {
       <StepWords garment={garment} step={step} scheduled={minutes}/>
