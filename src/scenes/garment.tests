@@ -104,7 +104,7 @@ test "the sewer changes a garment's details, keeps notes on it, and removes it" 
   })
 }
 
-fn ask_to_remove(tab: BrowserTab) {
+pub fn ask_to_remove(tab: BrowserTab) {
   tab.click("More for this garment")
   tab.click("Remove this garment")
 }

@@ -11,7 +11,7 @@ import ./schedule { add_garment, coming, days, on_weekdays, outlooks }
 with scenarios, test_tabs
 
 // `step` is as in "Cut, Dress".
-fn log_minutes(tab: BrowserTab, step: Str, minutes: Str) {
+pub fn log_minutes(tab: BrowserTab, step: Str, minutes: Str) {
   tab.click("Log minutes on {step}")
   tab.type("Minutes just sewn", minutes)
   tab.click("Log it")
