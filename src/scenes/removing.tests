@@ -1,7 +1,12 @@
 // The questions before removing a step or a garment that has sewing on it.
 import test_tabs { BrowserTab, css }
-import server/scenarios
-import ../main { play }
+import server/scenarios { wait }
+import ../account { as_sewer }
+import ../garments
+import ../logbook { log_on }
+import ../main { march, play }
+import ../planning
+import ../progress { Place, record }
 import ./garment { ask_to_remove }
 import ./logs { log_minutes }
 import ./plan { enter_time }
@@ -48,5 +53,63 @@ test "removing a step or a garment warns that its time stays spent, once it has 
     expect tab.is_visible(warning)
     for press in ["Remove it", "Plan"] { tab.click(press) }
     expect time_left(tab) == ("0", "30")
+  })
+}
+
+type Target = step | garment
+
+fn start_removing(tab: BrowserTab, target: Target) {
+  match target {
+    :step => for press in ["Edit steps", "Remove Toile"] { tab.click(press) }
+    :garment => ask_to_remove(tab)
+  }
+}
+
+fn is_on_the_list(toile: Place) -> Bool {
+  as_sewer().send(Server.garments.list()).any(it => it.steps.any(step => step.id == toile.step_id))
+}
+
+test "she's warned just if what she's removing has used some of her time" {
+  set_time_limit(5m)
+  play(() => {
+    rosa = on_weekdays()
+    jacket = add_garment(coming("Maya", [5]), "Jacket", "Fitting, Toile 90")
+    toile = Place { garment_id: jacket, step_id: 2 }
+    rosa.send(Server.planning.set_time(march(5), 2, none))
+    record(rosa, jacket, 1)
+    for minutes in each(List<Int>(), [1], [90], [30, 60]) { log_on(rosa, toile, minutes) }
+    if each(false, true) { rosa.send(Server.progress.set_ticked(toile, false)) }
+
+    tab = rosa.open_tab("/garments/{jacket}")
+    for press in ["Edit steps", "Remove Fitting"] { tab.click(press) }
+    expect declined(tab) == "Remove “Fitting”?"
+    tab.click("Done editing")
+    start_removing(tab, each(Target.all))
+    is_warned = tab.screen().contains(warning)
+    if tab.is_visible("Remove it") { tab.click("Remove it") }
+    expect not is_on_the_list(toile)
+    expect is_warned == (rosa.send(Server.planning.overview(march(5))).budget?.left != 120)
+  })
+}
+
+test "a tick that's saved after she has pressed Remove isn't removed without the warning" {
+  play(() => {
+    rosa = on_weekdays()
+    toile = Place { garment_id: add_garment(coming("Maya", []), "Jacket", "Toile 90"), step_id: 1 }
+    tab = rosa.open_tab("/garments/{toile.garment_id}")
+    tab.set_network(:late_request(3s))
+    tab.click("Toile, Jacket")
+    target = each(Target.all)
+    start_removing(tab, target)
+    wait(20s)
+    expect not tab.screen().contains(warning)
+    if tab.is_visible("Remove it") { tab.click("Remove it") }
+    expect is_on_the_list(toile)
+
+    if target is :step { tab.click("Done editing") }
+    start_removing(tab, target)
+    expect tab.screen().contains(warning)
+    tab.click("Remove it")
+    expect not is_on_the_list(toile)
   })
 }
