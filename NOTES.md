@@ -2,7 +2,6 @@
 
 ## Open questions about the spec
 - Is the middle of case 2 in the ticket "A misleading day" meant to have the skirt needed by March 5? With March 4, it says that the dress "could be tried on from March 5". But the skirt's Cut and Hem are then booked for 150 of the 240 minutes through March 4, and the dress needs 120, so a visit on March 5 gets no fitting. The Schedule keeps rule 14 and the ticket's own definition, and adds no line there. With the skirt needed by March 5, it gives just the days that the case does.
-- Should removing a step give back the time that was logged on it? The ticket says that logs "go when it's removed", and rule 3 says that removing never gives back time. So the logs go, and their minutes stay spent, as a tick's do.
 
 ## Rules that must always hold
 1. No step after a fitting is ticked until that fitting is recorded, however the steps are ticked, unticked, added or moved.
@@ -47,6 +46,7 @@
 - Unticking a step that was ticked on an earlier day asks first. The question names that day, and says that ticking it again will count as new sewing. Declining leaves it ticked. If the page was too far out of date to ask, the step stays ticked, she's told, and she can press again. A tick from today is undone without asking.
 - A visit is for a whole day, from today to a year ahead. Each person has at most one on a day.
 - Only ticks and logs use up the time that she entered, and passing days don't. Each that's made after the time was entered comes off it, and unticking the step or taking back the log gives that back. Removing the step, its garment or their wearer doesn't, so undo a mistake before removing it. A tick counts for the minutes that its step has now, less the step's logs, so lowering them gives time back, and raising them uses more. A step that's unticked and ticked again counts as newly sewn. Entering the time again starts afresh.
+- If a step or a garment has any ticked or logged sewing, the question before removing it says that the time stays spent, and to untick it or take the log back first if it was a mistake. A recorded fitting isn't sewing.
 - A garment's remaining work is what's left of the unticked sewing before its next fitting. The fitting's own minutes are spent during the visit, so they don't come out of the sewing time.
 - The plan is for a day, so the garments of everyone who comes then share the same sewing time.
 - Each visit day has its own time, and a tick or a log comes off every day whose time was entered before it, whoever the garment is for. The time stays with its day if a visit is moved.
@@ -60,7 +60,7 @@
 - Logging all that's left ticks the step, and adds no log. A tick takes only the minutes that were left, and unticking gives back only those, and keeps the logs.
 - A step that waits for a fitting can be logged on, but not for all that's left, since rule 1 forbids that tick.
 - While a step is unticked, she can take back its last log, which gives the minutes back to the day and the entered times that they came off. If its logs have changed since she saw them, she's told, and can press again.
-- Logs move with their step, and go when it's removed, which asks first. A garment that starts with another's steps gets none of its logs.
+- Logs move with their step, and go when it's removed, which asks first. Their time stays spent. A garment that starts with another's steps gets none of its logs.
 - Changing a step's minutes leaves its logs as they are. Lowering them to the logs' total or below is refused, even if it's ticked, and so is changing a step that has logs to a fitting. She's told why.
 
 ### Her hours

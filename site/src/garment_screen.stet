@@ -114,7 +114,8 @@ view GarmentMenu(garment: Garment, notes: Notes) {
     skip if running
 
     question = "Remove {garment.details.title}?"
-    detail = "Its steps, fittings and notes will be lost."
+    var detail = "Its steps, fittings and notes will be lost."
+    if words.time_stays_spent(garment.steps) is some(warning) { detail.add(" {warning}") }
     if await dialog.confirm(question, detail, accept: "Remove it", is_destructive: true) {
       await Server.garments.remove(@decision.seen)
       router.replace("/garments")

@@ -11,6 +11,7 @@ import ../../src/progress { Place }
 import ../../src/step_changes { Outline }
 import ./layout { DialogButtons, Field, FormDialog }
 import ./ticking { StepLength }
+import ./words
 
 // To leave the editor, set `is_closing` and submit new-step-form. It sends `on.close` once nothing
 // that's typed would be lost.
@@ -63,8 +64,9 @@ view EditableStep(garment_id: Text, step: Step, on.edit) {
     // Other steps are quick to type again, but these lose a record or let held steps be ticked.
     needs_asking = step.is_fitting or step.is_done() or step.is_part_sewn()
     question = "Remove “{step.title}”?"
+    detail = words.time_stays_spent([step]) else ""
     if not needs_asking
-        or await dialog.confirm(question, accept: "Remove it", is_destructive: true) {
+        or await dialog.confirm(question, detail, accept: "Remove it", is_destructive: true) {
       await Server.outlines.remove(garment_id, @decision.seen)
     }
   }

@@ -1,7 +1,7 @@
 // How times, days and progress are put into words.
 import locale
 import time { Date }
-import ../../share/steps { Step, open_minutes, stage }
+import ../../share/steps { Step, minutes_sewn, open_minutes, stage }
 
 pub fn length(minutes: Int) -> Text {
   match (minutes / 60, minutes % 60) {
@@ -47,4 +47,10 @@ pub fn status(steps: [Step]) -> Text {
     :finishing => "{to_sew} to finish"
     :finished => "Finished"
   }
+}
+
+// What she has to be told before these steps are removed, if anything.
+pub fn time_stays_spent(steps: [Step]) -> Text? {
+  if minutes_sewn(steps) == 0 { return none }
+  "It has sewing that's ticked or logged, and that time stays spent. If it was a mistake, untick it or take the log back first."
 }

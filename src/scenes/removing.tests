@@ -97,7 +97,7 @@ test "a tick that's saved after she has pressed Remove isn't removed without the
     rosa = on_weekdays()
     toile = Place { garment_id: add_garment(coming("Maya", []), "Jacket", "Toile 90"), step_id: 1 }
     tab = rosa.open_tab("/garments/{toile.garment_id}")
-    tab.set_network(:late_request(3s))
+    tab.set_network(each(:late_request(3s), :late_reply(3s), :lost_reply(1)))
     tab.click("Toile, Jacket")
     target = each(Target.all)
     start_removing(tab, target)
