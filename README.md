@@ -25,7 +25,8 @@ Open http://127.0.0.1:8080 and sign in with those, which makes you the sewer. Th
 - No change puts a recorded fitting above one with an earlier day, unless those two were already saved that way.
 - Ticking, unticking, recording, undoing, adding, changing, moving and removing a step each save just that change, with any steps that a fitting adds. No other step, tick, log, record or garment is touched. Undoing a fitting never unticks a sewing step.
 - A garment is only removed if its details, steps and notes are still as she saw them, and no other is touched.
-- The sewer can always tick, untick, add or move a step, unless that would break the first two rules, tick or untick a fitting, or add a 61st step, or the garment or step has gone.
+- The sewer can always tick, untick, add or move a step, unless that would break the first two rules, tick or untick a fitting, or add a 61st step, or the garment or step has gone, or it's refused by the next rule.
+- An untick that says it's only for today's tick never undoes an earlier day's. That the page says so unless it has asked her is only tested.
 
 **Logs**
 - No minute of a step counts twice. Its logs, together with its tick or what's left, come to exactly its minutes, and they always leave at least one. A fitting never has a log.
@@ -76,7 +77,7 @@ These are only tested:
 - That a removed step's id isn't used again.
 - The other rules about dates, accounts and invitations, and which day a refused fitting is told.
 - Screens that are out of date, people acting at once, lost replies, crashes and restarts.
-- Everything on the page, whose figures, lists and drawings the tests read back.
+- Everything on the page, whose figures, lists, drawings and questions the tests read back. They also click, tap and drag outside each form's dialog, and package.stet forbids the widgets that close at such a click.
 
 The proofs take Stet's store, sign-in, clock and comparison of names on trust, including that only a sewer reaches an export that takes `Staff`. Those about replies say nothing of a call that panics. The rules in src/state.stet are also checked on every change, and its `invariants` are checked at start-up on rows that another release saved.
 
