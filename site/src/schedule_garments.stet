@@ -51,9 +51,7 @@ view OutlookCard(garment: Garment, outlook: Outlook, today: Date) {
       }
     </p>
     if outlook.if_sewn_sooner is some(day) {
-      <p class="sooner">
-        "Could be tried on from {words.day_ahead(day, today)}, if it's sewn sooner"
-      </p>
+      <p>"Could be tried on from {words.day_ahead(day, today)}, if it's sewn sooner"</p>
     }
   </div>
 }

@@ -10,7 +10,13 @@ import ./ticking { TickBox }
 import ./words
 
 // On the Schedule, `scheduled` has the step's minutes for today, which may be 0.
-pub view SewingStep(garment: Garment, step: Step, today: Date, is_held: Bool = false, scheduled: Int? = none) {
+pub view SewingStep(
+  garment: Garment,
+  step: Step,
+  today: Date,
+  is_held: Bool = false,
+  scheduled: Int? = none,
+) {
   <li class="sewing-step" tabindex="-1">
     <TickBox garment={garment} step={step} today={today} is_held={is_held} scheduled={scheduled}/>
     if not step.is_done() {

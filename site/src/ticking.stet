@@ -11,7 +11,13 @@ import ./layout { DialogButtons, Field, FormDialog }
 import ./words
 
 // The tick shows at once, and goes back if the server refuses it.
-pub view TickBox(garment: Garment, step: Step, today: Date, is_held: Bool = false, scheduled: Int? = none) {
+pub view TickBox(
+  garment: Garment,
+  step: Step,
+  today: Date,
+  is_held: Bool = false,
+  scheduled: Int? = none,
+) {
   live place = Place { garment_id: garment.id, step_id: step.id }
   live pending = Server.progress.set_ticked.pending_for(@place)?.is_ticked
   live is_ticked = @pending else step.is_done()
@@ -21,7 +27,13 @@ pub view TickBox(garment: Garment, step: Step, today: Date, is_held: Bool = fals
 
     day = "{locale.date(ticked_on, :weekday)}, {locale.date(ticked_on)}"
     detail = "You ticked it on {day}. Ticking it again will count as new sewing."
-    if await dialog.confirm("Untick “{step.title}”?", detail, accept: "Untick it", decline: "Keep it ticked", is_destructive: true) {
+    if await dialog.confirm(
+      "Untick “{step.title}”?",
+      detail,
+      accept: "Untick it",
+      decline: "Keep it ticked",
+      is_destructive: true,
+    ) {
       Server.progress.set_ticked(@place, false)
     }
   }
