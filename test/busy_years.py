@@ -82,6 +82,24 @@ def check_schedule():
     assert [outlook["is_at_risk"] for outlook in schedule["outlooks"]] == [True] * 250 + [False] * 250
 
 
+def check_sooner():
+    """Nobody comes, and her only time is in a year, which makes the longest search for a visit."""
+    wearer_id = call("people/add", name="Maya")
+    add_garments(wearer_id, fittings=range(1, 60, 2))
+    for garment in call("garments/list"):
+        dated = garment["details"] | {"needed_by": str(datetime.date.today())}
+        call("garments/change", id=garment["id"], details={"was": garment["details"], "now": dated})
+    dates = [day["date"] for day in call("scheduling/get")["days"]]
+    call("hours/set_own_time", day=dates[-2], minutes=2)
+
+    started = time.monotonic()
+    outlooks = call("scheduling/get")["outlooks"]
+    print(f"The schedule with no visits took {time.monotonic() - started:.2f} s.")
+
+    # The first gets those 2 minutes, but any of the others could have.
+    assert [outlook.get("if_sewn_sooner") for outlook in outlooks] == [None] + [dates[-1]] * 499
+
+
 def check_logs():
     """The longest step is logged a minute at a time."""
     wearer_id = call("people/add", name="Maya")
@@ -119,4 +137,5 @@ def on_a_new_server(check):
 
 on_a_new_server(check_plan)
 on_a_new_server(check_schedule)
+on_a_new_server(check_sooner)
 on_a_new_server(check_logs)
