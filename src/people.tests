@@ -1,6 +1,6 @@
 import tasks
-import test_tabs { css }
-import server/scenarios { TestClient, anonymous, checkpoint, wait }
+import test_tabs { becomes_true, css }
+import server/scenarios { TestClient, anonymous, as_user, checkpoint, start, wait }
 import ./account { address_of, as_sewer, mailed_code, signed_in }
 import ./main { play }
 import ./people
@@ -163,4 +163,35 @@ test "a sewer from the settings gets a number if her name is taken" {
   for name in ["rosa", "Rosa 2", long] { db.people.insert(name, state.Person { name: Name(name) }) }
   expect [Name("Ann"), "Rosa", long].map(guess => free_name(db, guess))
     == ["Ann", "Rosa 3", "Sewer 2"]
+}
+
+test "a new ADMIN_EMAIL adds a sewer, even while another can sign in" with scenarios, test_tabs {
+  play(() => {
+    start(["ADMIN_EMAIL=rosa@other.example", "ADMIN_PASSWORD=another-password"])
+    signing_in = Server.account.sign_in("rosa@other.example", "another-password")
+    second = as_user("second").with_login(anonymous().post_call(signing_in))
+    tab = each(as_sewer(), second).open_tab("/people")
+    expect tab.texts(css(".person strong")) == ["Rosa", "Rosa 2"]
+    expect tab.texts(css(".person small")) == ["rosa@example.com", "rosa@other.example"]
+    expect tab.texts(css(".person .badge")) == ["Sewer", "Sewer"]
+  })
+}
+
+test "someone is still Invited once their link's week is over, and can be invited again"
+    with scenarios, test_tabs {
+  play(() => {
+    first = checkpoint()
+    _ = as_sewer().send(Server.people.add("Leo", "leo@example.com"))
+    expired = mailed_code("Leo", first)
+    wait(8 * scenarios.day)
+    expect anonymous().send(Server.reset.set_password(expired, "a-password")) fails _
+    (tab, again) = (as_sewer().open_tab("/people"), checkpoint())
+    expect tab.texts(css(".person .badge")) == ["Invited", "Sewer"]
+
+    tab.click("More for Leo")
+    tab.click("Invite again")
+    anonymous().send(Server.reset.set_password(mailed_code("Leo", again), "a-password"))
+    expect signed_in("Leo").send(Server.account.me()).name == "Leo"
+    expect becomes_true(15s, () => tab.texts(css(".person .badge")) == ["Sewer"])
+  })
 }

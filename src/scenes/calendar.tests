@@ -135,3 +135,13 @@ test "however a visit's form is opened, it ends with the visit, and opens again 
     expect tab.is_visible("Change this visit")
   })
 }
+
+test "the calendar runs from this month to the last day that a visit can be on" {
+  play(() => {
+    tab = as_sewer().open_tab("/visits")
+    expect tab.is_disabled("Previous month")
+    for _ in 0..12 { tab.click("Next month") }
+    expect tab.texts(css(".calendar h2")) == ["March 2028"] and tab.is_disabled("Next month")
+    expect tab.is_enabled("Wednesday, Mar 1") and tab.is_disabled("Thursday, Mar 2")
+  })
+}

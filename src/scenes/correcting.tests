@@ -4,7 +4,7 @@ import test_tabs { BrowserTab, css }
 import server/scenarios
 import ../account { as_sewer }
 import ../garments
-import ../logbook { step_at }
+import ../logbook { log_on, step_at }
 import ../main { march, play }
 import ../progress { Fitting, Place, tick }
 import ./schedule { add_garment, coming }
@@ -77,5 +77,15 @@ test "wherever a fitting is recorded again, its form names all that it added, an
       expect already_listed(tab) == named
       tab.click("Cancel")
     }
+  })
+}
+
+test "a fitting's form says what's left of a step that has been logged on" {
+  play(() => {
+    dress = add_garment(coming("Maya", []), "Dress", "Fitting, Hem 30")
+    log_on(as_sewer(), Place { garment_id: dress, step_id: 2 }, 10)
+    tab = as_sewer().open_tab("/garments/{dress}")
+    tab.click("Record fitting, Dress")
+    expect already_listed(tab) == ["Hem 20 min left of 30 min"]
   })
 }

@@ -1,10 +1,13 @@
-import test_tabs { css }
+import test_tabs { becomes_true, css }
+import time { Date }
 import server/scenarios
 import ../account { as_sewer }
 import ../garments
 import ../main { play }
 import ../people { invited }
+import ../progress { tick }
 import ./family
+import ./schedule { add_garment, coming }
 
 with scenarios, test_tabs
 
@@ -79,5 +82,26 @@ test "a new garment can start from the steps of an earlier one" {
     tab.click("Add garment")
     expect tab.is_visible("For Leo") and tab.is_visible("Make a toile")
     expect tab.is_visible("1 h 30 min to sew, then a fitting")
+  })
+}
+
+test "a garment with no steps has its own group, and one that's finished loses its date" {
+  play(() => {
+    (rosa, maya) = (as_sewer(), coming("Maya", []))
+    _ = add_garment(maya, "Veil", "")
+    cape = add_garment(maya, "Cape", "Hem 30", needed_by: Date { year: 2028, month: 2, day: 1 })
+    tab = rosa.open_tab("/garments")
+    expect tab.texts(css("[data-stage]")) == [
+      "No more fittings needed Cape For Maya Needed Feb 1, 2028 30 min to finish",
+      "Still to be planned Veil For Maya No steps yet",
+    ]
+    tab.click("Finished (0)")
+    expect tab.is_visible("Nothing is finished yet.")
+
+    tick(rosa, cape, [1])
+    expect becomes_true(
+      15s,
+      () => tab.texts(css("[data-stage]")) == ["Ready to wear Cape For Maya Finished"],
+    )
   })
 }

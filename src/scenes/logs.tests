@@ -1,7 +1,7 @@
 import test_tabs { BrowserTab, becomes_true, css }
 import server/scenarios { kill, start, wait }
 import ../account { as_sewer }
-import ../garments
+import ../garments { remove_as_seen }
 import ../logbook { log_on, step_at, take_back_last }
 import ../main { march, play }
 import ../progress { Place }
@@ -238,5 +238,34 @@ test "today keeps a step that was logged on elsewhere, suggests nothing for it, 
     }
 
     expect tab.texts(css(".today .step-line")) == ["Sew Cape, for Maya 1 h of 3 h 20 min"]
+  })
+}
+
+test "the Plan and the Schedule each count their part of a step, and still do once it's removed" {
+  play(() => {
+    rosa = on_weekdays()
+    jacket = add_garment(coming("Maya", [5]), "Jacket", "Toile 90, Body 30, Fitting")
+    log_on(rosa, first_step(jacket), 20)
+    tab = rosa.open_tab("/plan")
+    enter_time(tab, "3", "")
+    log_minutes(tab, "Toile, Jacket", "30")
+    next_morning(tab)
+    tab.click("Toile, Jacket")
+    spent = "You had 3 h, and have since sewn 1 h 10 min."
+    expect becomes_true(15s, () => tab.is_visible(spent))
+    expect (tab.value("Hours"), tab.value("Minutes")) == ("1", "50")
+    expect tab.is_visible("Your hours come to 2 h 20 min before this visit.")
+
+    tab.click("Schedule")
+    expect today(tab)
+      == "Mar 2 Tuesday 20 min left of 1 h 0 min to spare Toile Jacket, for Maya 40 min of 1 h 30 min Body Jacket, for Maya 20 min of 30 min Log"
+    expect tab.is_checked("Toile, Jacket")
+
+    remove_as_seen(rosa, rosa.send(Server.garments.one(jacket)))
+    tab.reload()
+    expect today(tab)
+      == "Mar 2 Tuesday 20 min left of 1 h 20 min to spare There's no sewing left for today."
+    tab.click("Plan")
+    expect (tab.value("Hours"), tab.value("Minutes")) == ("1", "50") and tab.is_visible(spent)
   })
 }

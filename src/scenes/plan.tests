@@ -12,6 +12,7 @@ import ../progress { Fitting, Place }
 import ../visits { come }
 import ./family
 import ./family { Family }
+import ./schedule { coming, on_weekdays }
 
 with scenarios, test_tabs
 
@@ -208,5 +209,19 @@ test "a form for a fitting that's recorded elsewhere can't record the next one b
     )
     expect becomes_true(15s, () => tab.texts(css(".fitting-step strong")) == ["Try it on again"])
     expect not tab.is_visible("Record it")
+  })
+}
+
+test "a plan whose day has passed says so, and moves on to the next visit without its time" {
+  play(() => {
+    (rosa, _) = (on_weekdays(), coming("Maya", [2, 5]))
+    tab = rosa.open_tab("/plan?day=2027-03-02")
+    enter_time(tab, "2", "")
+    scenarios.wait(2 * scenarios.day)
+    tab.reload()
+    expect tab.is_visible("Tuesday, Mar 2 has passed.")
+    expect tab.texts(css("h1")) == ["Maya comes in 2 days"]
+    expect (tab.value("Hours"), tab.value("Minutes")) == ("", "")
+    expect tab.is_visible("Your hours come to 2 h before this visit.")
   })
 }
