@@ -116,13 +116,6 @@ pub fn sewing_left(steps: [Step]) -> List<Step> {
 
 pub fn total_unlogged(steps: [Step]) -> Int { steps.sum(step => step.unlogged()) }
 
-// All the sewing that has been ticked or logged.
-pub fn minutes_sewn(steps: [Step]) -> Int {
-  steps
-    .filter(step => not step.is_fitting)
-    .sum(step => if step.is_done() { Int(step.minutes) } else { step.logged() })
-}
-
 pub type Stage = no_steps | before_fitting | at_fitting | finishing | finished
 
 pub fn stage(steps: [Step]) -> Stage {

@@ -1,3 +1,5 @@
+import ./time_spent { minutes_sewn }
+
 // Builds steps from a sketch such as "x30 s45 f15 s60". An s is sewing and an f is a fitting, and
 // they're x and r once they're ticked or recorded. The number is the minutes, and any after it are
 // logs, as in "s90-20-25". Ids count from 1.

@@ -6,8 +6,9 @@ import calls
 import time { Date }
 import server/backend { Staff, User }
 import server/private_rows { Private }
+import ../share/time_spent { Spent }
 import ./roles { Role }
-import ./state { DayMinutes, Garment, Person, SewingTime, State, Tick, Visit, Weekday }
+import ./state { DayMinutes, Garment, Person, SewingTime, State, Visit, Weekday }
 import ./terms { changes_just_garment, inside, may_see, saved_garment }
 
 fn is_sewer(user: User) -> Bool { user.role >= Role.sewer.rank() }
@@ -166,8 +167,8 @@ pub fn sewing_time(db: State, _sewer: Staff, day: Date?) -> SewingTime? {
 
 pub fn sewing_times(db: State, _sewer: Staff) -> List<SewingTime> { db.sewing_times.all().values() }
 
-pub fn removed_ticks(db: State, _sewer: Staff) -> List<Tick> {
-  db.removed_ticks.all().to_list().flat_map(entry => copy entry.1)
+pub fn removed_sewing(db: State, _sewer: Staff) -> List<Spent> {
+  db.removed_sewing.all().to_list().flat_map(entry => copy entry.1)
 }
 
 // ## Her hours

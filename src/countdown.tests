@@ -3,8 +3,9 @@ import calls { Edit, Seen }
 import random
 import time
 import server/scenarios { TestClient, kill, move_clock, start }
-import ../share/steps { StepMinutes }
+import ../share/steps { Done, StepMinutes, sketch, some_tick }
 import ./account { as_sewer }
+import ./booking { garment_for }
 import ./garments { add_skirt, remove_as_seen }
 import ./hours { give_week }
 import ./logbook { log_on, take_back_last }
@@ -210,4 +211,17 @@ fn change_step(rosa: TestClient, edit entry: Entry, action: Action) {
       entry.is_removed = true
     }
   }
+}
+
+fn sewn_since(at: Moment, steps: [Step]) -> Int {
+  count_down(SewingTime { minutes: 0, at }, [Garment { ..garment_for("ann", ""), steps }], []).sewn
+}
+
+test "a log comes off a time that was entered before it, and a later tick takes only the rest" {
+  (first, second) = (Moment.epoch(), Moment.epoch() + 1h)
+  logs = sketch("s90-20-25 s30-5")
+  expect (sewn_since(first, logs), sewn_since(second, logs)) == (50, 0)
+
+  ticked = [Step { ..logs[0], done: Done { ..some_tick(), at: second } }, logs[1]]
+  expect (sewn_since(first, ticked), sewn_since(second, ticked)) == (95, 45)
 }

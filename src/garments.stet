@@ -4,11 +4,12 @@ import server/backend { Staff, Tx, User }
 import server/private_rows { Private }
 import ../share/details { Details }
 import ../share/steps { Step }
+import ../share/time_spent { Spent, minutes_spent_on }
 import ./access
 import ./state { State }
 import ./step_changes { Outline }
 import ./terms {
-  changes_just_garment, is_on_the_list, is_sewer, keeps_ticks_of, may_see, saved_garment,
+  changes_just_garment, is_on_the_list, is_sewer, keeps_time_spent_on, may_see, saved_garment,
   saved_steps,
 }
 import ./usual_steps
@@ -51,6 +52,12 @@ pub fn visible_to(db: State, user: User) -> List<Garment> {
   }
 
   access.garments(db, user).map(opened => shown(db, user, opened))
+}
+
+// Adds up her logs and ticks that `counts` picks, on the work list's steps and on removed ones.
+pub fn minutes_spent(work_list: [Garment], removed: [Spent], counts: fn(Spent) -> Bool) -> Size {
+  work_list.sum(garment => garment.steps.sum(step => minutes_spent_on(step, counts)))
+    + removed.sum(it => it.minutes_if(counts))
 }
 
 export query list(user: User, db: State) -> List<Garment> {
@@ -125,10 +132,10 @@ export mutation change(sewer: Staff, edit db: State, id: Text, details: Edit<Det
 export mutation remove(sewer: Staff, edit db: State, seen: Seen<WithNotes>) {
   spec seen_id = seen.value.garment.id
   claim if succeeds {
-    identical(db, State { ..old db, garments: db.garments, removed_ticks: db.removed_ticks })
+    identical(db, State { ..old db, garments: db.garments, removed_sewing: db.removed_sewing })
       and db.garments.differs_only_at(old db.garments, seen_id)
       and db.garments.row(seen_id) is none
-      and keeps_ticks_of(old db, db, seen_id, saved_steps(old db, seen_id))
+      and keeps_time_spent_on(old db, db, seen_id, saved_steps(old db, seen_id))
   }
 
   claim if succeeds and saved_garment(old db, seen_id) is some(lost) { shows_all(seen.value, lost) }
@@ -138,7 +145,7 @@ export mutation remove(sewer: Staff, edit db: State, seen: Seen<WithNotes>) {
   user = User.of_staff(sewer)
   opened = access.garment(db, user, id)
   seen.check_unchanged(WithNotes { garment: shown(db, user, opened), notes: opened.garment.notes })
-  db.keep_ticks(id, opened.garment.steps)
+  db.keep_time_spent(id, opened.garment.steps)
   db.garments.remove(id)
 }
 

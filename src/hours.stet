@@ -3,10 +3,11 @@ import calls { Edit, Seen }
 import time { Date }
 import server/backend { Now, ServerZone, Staff }
 import ../share/steps { Step }
+import ../share/time_spent { Spent, minutes_spent_on }
 import ../share/visiting
 import ./access
-import ./garments { Garment }
-import ./state { DayMinutes, State, Tick, Weekday }
+import ./garments { Garment, minutes_spent }
+import ./state { DayMinutes, State, Weekday }
 import ./today
 
 pub type Hours = Int where 0 <= it <= 24, "Enter a whole number of hours, up to 24."
@@ -36,36 +37,23 @@ pub fn days(
   claim are_her_days(result, db, today.date(now, zone), zone, work_list)
 
   current_day = today.date(now, zone)
-  sewn = sewn_on(current_day, zone, work_list, access.removed_ticks(db, sewer))
+  sewn = sewn_on(current_day, zone, work_list, access.removed_sewing(db, sewer))
   visiting.year_from(current_day).map(date => {
     minutes = access.own_time(db, sewer, date) else access.usual_time(db, sewer, date.weekday())
     Day { date, minutes, left: if date == current_day { max(0, minutes - sewn) } else { minutes } }
   })
 }
 
-fn sewn_on(day: Date, zone: ServerZone, work_list: [Garment], removed: [Tick]) -> Size {
+fn sewn_on(day: Date, zone: ServerZone, work_list: [Garment], removed: [Spent]) -> Size {
   claim result == time_used(day, zone, work_list, removed)
 
-  work_list.sum(garment => minutes_sewn_on(day, garment.steps))
-    + removed
-      .filter(tick => (tick.day else today.date(tick.at, zone)) == day)
-      .sum(tick => tick.minutes)
-}
+  prove every step: Step {
+    minutes_spent_on(step, it => it.day == day) == time_used_by(step, day)
+  }
 
-fn minutes_sewn_on(day: Date, steps: [Step]) -> Size {
-  claim result == steps.sum(step => time_used_by(step, day))
-
-  steps.sum(step => sewn_of_step(step, day))
-}
-
-fn sewn_of_step(step: Step, day: Date) -> Size {
-  claim result == time_used_by(step, day)
-
-  // No minute both comes off the day and is still to sew, or comes off twice.
-  claim result + (if step.done is none { step.unlogged() } else { 0 }) <= step.minutes
-
-  logged = step.logs.filter(log => log.day == day).sum(log => log.minutes)
-  if not step.is_fitting and step.done?.day == day { logged + step.unlogged() } else { logged }
+  // The missing days are filled in first, since the proof fails if the closure reads the zone.
+  dated = removed.map(it => Spent { ..it, day: it.day else today.date(it.at, zone) })
+  minutes_spent(work_list, dated, it => it.day == day)
 }
 
 // Adds up the time that's left on the days before the visit.
@@ -179,6 +167,7 @@ fn check_is_in_schedule(day: Date, current_day: Date) {
 }
 
 // ## What the claims mean
+// These don't call share/time_spent.stet, so a slip there can't change them too.
 
 // The list has each day from today to 366 days on, with its own time or else its weekday's. Only
 // today's has any sewing taken off it.
@@ -190,7 +179,7 @@ pub spec fn are_her_days(
   work_list: [Garment],
 ) -> Bool {
   sewn =
-    time_used(current_day, zone, work_list, db.removed_ticks.entries().flat_map(entry => entry.1))
+    time_used(current_day, zone, work_list, db.removed_sewing.entries().flat_map(entry => entry.1))
   days.size == 367 and every at, day in days {
     time.days_between(current_day, day.date) == at
       and day.minutes
@@ -200,13 +189,9 @@ pub spec fn are_her_days(
   }
 }
 
-spec fn time_used(day: Date, zone: ServerZone, work_list: [Garment], removed: [Tick]) -> Int {
+spec fn time_used(day: Date, zone: ServerZone, work_list: [Garment], removed: [Spent]) -> Int {
   work_list.sum(garment => garment.steps.sum(step => time_used_by(step, day)))
-    + removed.sum(tick => if (tick.day else zone.to_local(tick.at).date) == day {
-      tick.minutes
-    } else {
-      0
-    })
+    + removed.sum(it => if (it.day else zone.to_local(it.at).date) == day { it.minutes } else { 0 })
 }
 
 spec fn time_used_by(step: Step, day: Date) -> Int {

@@ -3,6 +3,7 @@ import zone
 import server/scenarios { TestClient, kill, move_clock, start, wait }
 import ../share/steps { Done, sketch, some_tick }
 import ./account { as_sewer }
+import ./booking { garment_for }
 import ./garments { add_skirt, remove_as_seen }
 import ./main { march, play, play_in_zone }
 import ./outlines
@@ -203,15 +204,19 @@ test "her day ends at midnight in her own time zone" {
   })
 }
 
+fn tokyo() -> ServerZone {
+  ServerZone(zone.parse_posix("JST-9") else panic("that's a zone"))
+}
+
 test "a tick that was kept with no day counts on the day of its moment" {
-  kept = [Tick { step_id: 1, at: march(1).start_of_day() + 20h, minutes: 30 }]
-  tokyo = ServerZone(zone.parse_posix("JST-9") else panic("that's a zone"))
-  expect sewn_on(march(1), tokyo, [], kept) == 0 and sewn_on(march(2), tokyo, [], kept) == 30
+  kept = [Spent { step_id: 1, at: march(1).start_of_day() + 20h, minutes: 30 }]
+  expect sewn_on(march(1), tokyo(), [], kept) == 0 and sewn_on(march(2), tokyo(), [], kept) == 30
 }
 
 test "a log comes off its own day, and a later tick takes only the rest" {
   logs = sketch("s90-20-25 s30-5")
   steps = [Step { ..logs[0], done: Done { ..some_tick(), day: march(2) } }, logs[1]]
-  expect [some_tick().day, march(1), march(2)].map(day => minutes_sewn_on(day, steps))
+  work_list = [Garment { ..garment_for("ann", ""), steps }]
+  expect [some_tick().day, march(1), march(2)].map(day => sewn_on(day, tokyo(), work_list, []))
     == [50, 0, 45]
 }

@@ -20,7 +20,11 @@ export mutation add(
   place: Place,
   minutes: Int,
 ) {
-  spec tick = Done { at: countdown.moment_for_tick(old db, sewer, now), day: today.date(now, zone) }
+  spec tick = Done {
+    at: countdown.moment_for_sewing(old db, sewer, now),
+    day: today.date(now, zone),
+  }
+
   spec was = saved_steps(old db, place.garment_id)
   spec wanted = logged_by_id(was, place.step_id, minutes, tick)
   claim if succeeds {
@@ -29,7 +33,7 @@ export mutation add(
 
   claim if sewer.role >= Role.sewer.rank() { succeeds == (wanted is not none) }
 
-  when = Done { at: countdown.moment_for_tick(db, sewer, now), day: today.date(now, zone) }
+  when = Done { at: countdown.moment_for_sewing(db, sewer, now), day: today.date(now, zone) }
   access.change_garment(edit db, sewer, place.garment_id, garment => {
     garment.steps =
       with_logged(garment.steps, position(garment.steps, place.step_id), minutes, when)

@@ -10,7 +10,7 @@ import ./step_changes {
   Outline, keeps_turns, moved, passes_by_date, position, rewritten, with_changed, with_moved,
   with_removed,
 }
-import ./terms { changes_just_steps, keeps_ticks_of, replaced, saved_garment, saved_steps }
+import ./terms { changes_just_steps, keeps_time_spent_on, replaced, saved_garment, saved_steps }
 
 export mutation add(sewer: Staff, edit db: State, garment_id: Text, outline: Outline) {
   spec was = saved_steps(old db, garment_id)
@@ -84,7 +84,7 @@ export mutation remove(sewer: Staff, edit db: State, garment_id: Text, seen: See
   spec was = saved_steps(old db, garment_id)
   claim if succeeds {
     changes_just_steps(
-      State { ..old db, removed_ticks: db.removed_ticks },
+      State { ..old db, removed_sewing: db.removed_sewing },
       db,
       garment_id,
       after_removing(was, seen.value.id),
@@ -93,7 +93,7 @@ export mutation remove(sewer: Staff, edit db: State, garment_id: Text, seen: See
 
   claim if succeeds {
     is_there = was.any(step => step.id == seen.value.id)
-    keeps_ticks_of(old db, db, garment_id, if is_there { [seen.value] } else { [] })
+    keeps_time_spent_on(old db, db, garment_id, if is_there { [seen.value] } else { [] })
   }
 
   var removed = List<Step>()
@@ -104,7 +104,7 @@ export mutation remove(sewer: Staff, edit db: State, garment_id: Text, seen: See
     garment.steps = with_removed(garment.steps, at)
   })
 
-  db.keep_ticks(garment_id, removed)
+  db.keep_time_spent(garment_id, removed)
 }
 
 // ## What the claims mean

@@ -2,25 +2,21 @@
 import calls
 import time { Date }
 import server/backend { Now, ServerZone, Staff, User }
-import ../share/steps { Step }
 import ./access
 import ./countdown
+import ./countdown { Budget, count_down, is_what_remains }
 import ./garments
-import ./garments { Garment }
 import ./hours
 import ./planner
 import ./planner { Plan }
 import ./roles { Role }
-import ./state { SewingTime, State, Tick }
+import ./state { SewingTime, State }
 import ./today
 import ./visits
 import ./visits { Visit }
 
 pub type Hours = Int where 0 <= it <= 999, "Enter a whole number of hours, up to 999."
 pub type Minutes = Int where 0 <= it <= 9_999, "Enter a whole number of minutes, up to 9,999."
-
-// `sewn` is the minutes that she has ticked or logged since she entered her time.
-pub data Budget { entered: Int, sewn: Int, left: Size }
 
 pub data Overview {
   today: Date,
@@ -57,7 +53,7 @@ export query overview(
           budget,
           entered,
           garments.visible_to(db, User.of_staff(sewer)),
-          db.removed_ticks.entries().flat_map(entry => entry.1),
+          db.removed_sewing.entries().flat_map(entry => entry.1),
         )
     }
   }
@@ -96,7 +92,7 @@ export query overview(
   day = if upcoming.any(visit => visit.day == picked) { picked } else { upcoming.first()?.day }
   visitors = visitors_on(day, upcoming)
   work_list = garments.visible_to(db, user)
-  removed = access.removed_ticks(db, sewer)
+  removed = access.removed_sewing(db, sewer)
   budget = access.sewing_time(db, sewer, day).map(it => count_down(it, work_list, removed))
   plan = planner.plan(work_list, visitors, budget?.left else 0)
   hours_before = hours.time_before(day, hours.days(db, sewer, now, zone, work_list))
@@ -105,33 +101,6 @@ export query overview(
 
 fn visitors_on(day: Date?, upcoming: [Visit]) -> List<Text> {
   upcoming.filter(visit => visit.day == day).map(visit => copy visit.person_id)
-}
-
-// Without this, each tick would free its minutes for more work, and the plan would never end.
-fn count_down(entered: SewingTime, work_list: [Garment], removed: [Tick]) -> Budget {
-  claim result.left <= entered.minutes
-  claim is_what_remains(result, entered, work_list, removed)
-
-  sewn = work_list.sum(garment => minutes_sewn_since(garment.steps, entered.at))
-    + removed.filter(tick => tick.at >= entered.at).sum(tick => tick.minutes)
-  Budget { entered: entered.minutes, sewn, left: max(0, entered.minutes - sewn) }
-}
-
-fn minutes_sewn_since(steps: [Step], since: Moment) -> Int {
-  claim result == steps.sum(step => time_used(step, since))
-
-  steps.sum(step => sewn_of_step(step, since))
-}
-
-fn sewn_of_step(step: Step, since: Moment) -> Int {
-  claim result == time_used(step, since)
-
-  // No minute both comes off her time and is still to sew, or comes off twice.
-  claim result + (if step.done is none { step.unlogged() } else { 0 }) <= step.minutes
-
-  logged = step.logs.filter(log => log.at >= since).sum(log => log.minutes)
-  is_ticked = not step.is_fitting and step.done is some(done) and done.at >= since
-  if is_ticked { logged + step.unlogged() } else { logged }
 }
 
 // Says how much sewing time she has from now until that day.
@@ -183,25 +152,4 @@ spec fn is_day_to_plan(day: Date?, db: State, picked: Date?, current_day: Date) 
   planned >= current_day
     and (any id: Text { comes(db, id, day) })
     and if can_be_picked { day == picked } else { is_next }
-}
-
-spec fn is_what_remains(
-  budget: Budget,
-  entered: SewingTime,
-  work_list: [Garment],
-  removed: [Tick],
-) -> Bool {
-  sewn = work_list.sum(garment => garment.steps.sum(step => time_used(step, entered.at)))
-    + removed.sum(tick => if tick.at < entered.at { 0 } else { tick.minutes })
-  budget.entered == entered.minutes
-    and budget.sewn == sewn
-    and budget.left == if sewn < entered.minutes { entered.minutes - sewn } else { 0 }
-}
-
-// A fitting's minutes are spent during the visit, and an earlier tick's or log's were already gone.
-spec fn time_used(step: Step, since: Moment) -> Int {
-  by_logs = step.logs.sum(log => if log.at < since { 0 } else { log.minutes })
-  done = step.done else return by_logs
-  if step.is_fitting or done.at < since { return by_logs }
-  by_logs + step.minutes - step.logs.sum(log => log.minutes)
 }

@@ -1,10 +1,9 @@
 import calls { Edit, Seen }
 import tasks
 import server/scenarios { TestClient, kill, move_clock, start, wait }
-import ../share/steps { StepMinutes }
-import ../share/steps { Done, sketch, some_tick }
+import ../share/steps { Step, StepMinutes }
 import ./account { as_sewer }
-import ./garments { add_skirt, details_of, remove_as_seen }
+import ./garments { Garment, add_skirt, details_of, remove_as_seen }
 import ./main { march, play }
 import ./outlines
 import ./people
@@ -268,13 +267,4 @@ test "of two garments with the same work left, the one that was added first goes
     expect titles(overview_of(home.rosa, march(13)).plan.to_fit)
       == ["Cord trousers", "Wool skirt", "Kilt", "A-line skirt"]
   })
-}
-
-test "a log comes off a time that was entered before it, and a later tick takes only the rest" {
-  (first, second) = (Moment.epoch(), Moment.epoch() + 1h)
-  logs = sketch("s90-20-25 s30-5")
-  expect (minutes_sewn_since(logs, first), minutes_sewn_since(logs, second)) == (50, 0)
-
-  ticked = [Step { ..logs[0], done: Done { ..some_tick(), at: second } }, logs[1]]
-  expect (minutes_sewn_since(ticked, first), minutes_sewn_since(ticked, second)) == (95, 45)
 }

@@ -36,7 +36,11 @@ export mutation set_ticked(
   is_ticked: Bool,
   only_todays: Bool = false,
 ) {
-  spec tick = Done { at: countdown.moment_for_tick(old db, sewer, now), day: today.date(now, zone) }
+  spec tick = Done {
+    at: countdown.moment_for_sewing(old db, sewer, now),
+    day: today.date(now, zone),
+  }
+
   spec done = if is_ticked { some(tick) } else { none }
   spec was = saved_steps(old db, place.garment_id)
   spec wanted = after_tick(was, place.step_id, done)
@@ -58,7 +62,7 @@ export mutation set_ticked(
     }
   }
 
-  moment = countdown.moment_for_tick(db, sewer, now)
+  moment = countdown.moment_for_sewing(db, sewer, now)
   access.change_garment(edit db, sewer, place.garment_id, garment => {
     at = position(garment.steps, place.step_id)
     if garment.steps[at].is_fitting {

@@ -7,7 +7,8 @@ import server/private_rows { Private }
 import server/saved_state
 import server/store
 import ../share/details { Details }
-import ../share/steps { Note, Step, StepMinutes, Steps, sewing_left, total_unlogged }
+import ../share/steps { Note, Step, Steps }
+import ../share/time_spent { Spent, spent_on_steps }
 import ./roles { Role }
 import ./step_changes
 import ./step_changes { Outline }
@@ -59,50 +60,6 @@ pub data SewingTime { minutes: Size, at: Moment }
 pub type Weekday = Int where 1 <= it <= 7  // Monday is 1.
 pub type DayMinutes = Int where 0 <= it <= 1_440
 
-// Sewing time that has been spent, by a tick or a log. It has no title, since it isn't saved as a
-// `Private`. `day` is none in the ticks that were kept before there was a Schedule.
-pub data Tick { step_id: Int, at: Moment, minutes: StepMinutes, day: Date? = none }
-
-pub fn ticks_in(steps: [Step]) -> List<Tick> {
-  claim result.size
-    == steps.count(step => not step.is_fitting and step.done is not none)
-      + steps.sum(step => step.logs.size)
-  claim every step in steps {
-    if not step.is_fitting and step.done is some(done) {
-      result.has(Tick { step_id: step.id, at: done.at, minutes: step.unlogged(), day: done.day })
-    }
-  }
-
-  claim every step in steps {
-    every log in step.logs {
-      result.has(Tick { step_id: step.id, at: log.at, minutes: log.minutes, day: log.day })
-    }
-  }
-
-  claim every tick in result {
-    any step in steps { step.id == tick.step_id }
-  }
-
-  steps.flat_map(ticks_of)
-}
-
-fn ticks_of(step: Step) -> List<Tick> {
-  // No minute counts twice: what's spent and what's left come to exactly the step's minutes.
-  claim if not step.is_fitting {
-    result.sum(tick => tick.minutes) + total_unlogged(sewing_left([step])) == step.minutes
-  }
-
-  claim every tick in result { tick.step_id == step.id }
-
-  var ticks =
-    step.logs.map(log => Tick { step_id: step.id, at: log.at, minutes: log.minutes, day: log.day })
-  if not step.is_fitting and step.done is some(done) {
-    ticks.push(Tick { step_id: step.id, at: done.at, minutes: step.unlogged(), day: done.day })
-  }
-
-  ticks
-}
-
 pub type State {
   pub people: store.Table<Text, Person, store.InMemory, PersonIndexes> = store.Table(),  // by id
 
@@ -113,20 +70,20 @@ pub type State {
   pub sewing_times: store.Table<Date, SewingTime> = store.Table(),  // by the day of the visit
 
   // The ticks and logs of removed steps, by the id of the garment, which may be gone too.
-  pub removed_ticks: store.Table<Text, List<Tick>> = store.Table(),
+  pub removed_sewing: store.Table<Text, List<Spent>> = store.Table(),
 
   // Her hours. A weekday with no row has none, and a date's own time replaces its weekday's.
   pub usual_times: store.Table<Weekday, DayMinutes> = store.Table(),
   pub own_times: store.Table<Date, DayMinutes> = store.Table(),
 }
 
-pub State is store.Tables
+pub State is store.Tables { removed_sewing as "removed_ticks" }
 
 // Call this with the steps that a change removes, since the time that they took is still gone.
-pub fn State.keep_ticks(edit self, garment_id: Str, removed: [Step]) {
-  ticks = ticks_in(removed)
-  if ticks.is_empty() { return }
-  @removed_ticks.put(garment_id, (@removed_ticks.get(garment_id) else []) + ticks)
+pub fn State.keep_time_spent(edit self, garment_id: Str, removed: [Step]) {
+  spent = spent_on_steps(removed)
+  if spent.is_empty() { return }
+  @removed_sewing.put(garment_id, (@removed_sewing.get(garment_id) else []) + spent)
 }
 
 pub const database = saved_state.Database<State>.new()
@@ -147,7 +104,7 @@ pub State is saved_state.Stored {
 
   // These run after every change, and are proved for every mutation.
   fn rules(before: State, after: State, edit tx: saved_state.Tx) {
-    State { people, garments, visits, sewing_times, removed_ticks, usual_times, own_times } = after
+    State { people, garments, visits, sewing_times, removed_sewing, usual_times, own_times } = after
     is_sewer = tx.role >= Role.sewer.rank()
 
     kept_people = tx.keeps_rule(
@@ -177,7 +134,7 @@ pub State is saved_state.Stored {
     kept_times = tx.keeps_rule(
       "only the sewer can change her sewing time",
       sewing_times.all_changes(before.sewing_times, (_, _, _) => is_sewer)
-        and removed_ticks.all_changes(before.removed_ticks, (_, _, _) => is_sewer),
+        and removed_sewing.all_changes(before.removed_sewing, (_, _, _) => is_sewer),
     )
     proved require kept_times
 
@@ -189,15 +146,15 @@ pub State is saved_state.Stored {
     proved require kept_hours
 
     loses_no_tick = garments.all_changes(before.garments, (id, was, now) => {
-      (staying, kept) = (steps_inside(now), removed_ticks.get(id) else [])
-      ticks_in(steps_inside(was))
-        .all(tick => staying.any(step => step.id == tick.step_id) or kept.has(tick))
+      (staying, kept) = (steps_inside(now), removed_sewing.get(id) else [])
+      spent_on_steps(steps_inside(was))
+        .all(spent => staying.any(step => step.id == spent.step_id) or kept.has(spent))
     })
 
     kept_ticks = tx.keeps_rule("a step that's removed leaves its time spent", loses_no_tick)
     proved require kept_ticks
 
-    only_adds_ticks = removed_ticks.all_changes(before.removed_ticks, (_, was, now) => {
+    only_adds_ticks = removed_sewing.all_changes(before.removed_sewing, (_, was, now) => {
       (earlier, later) = (was else [], now else [])
       earlier.size <= later.size and later[..earlier.size] == earlier
     })
@@ -228,7 +185,7 @@ pub State is saved_state.Stored {
       garments,
       visits,
       sewing_times: _,
-      removed_ticks: _,
+      removed_sewing: _,
       usual_times: _,
       own_times: _,
     } = after

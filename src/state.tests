@@ -1,6 +1,6 @@
 // These tests break each rule on purpose. The mutations never do, so nothing else would notice if
 // one were weakened.
-import ../share/steps { fitted_on, sketch, some_tick }
+import ../share/steps { StepMinutes, fitted_on, sketch, some_tick }
 
 // Rosa is the sewer, and Ann and Bo are wearers. Each account's id is its owner's name. Ann has a
 // skirt with no steps and another that's begun, and Bo has a visit.
@@ -16,7 +16,7 @@ fn sample_state() -> State {
 
 const saturday = Date { year: 2027, month: 3, day: 6 }
 
-const first_tick = Tick { step_id: 1, at: Moment.epoch(), minutes: 30, day: some_tick().day }
+const first_tick = Spent { step_id: 1, at: Moment.epoch(), minutes: 30, day: some_tick().day }
 
 fn skirt_for(wearer_id: Str, steps: Str = "") -> Private<Garment> {
   details = Details { title: "Skirt", kind: :skirt, color: :sage }
@@ -78,7 +78,7 @@ test "only the sewer can change her sewing time" {
   an_hour = SewingTime { minutes: 60, at: Moment.epoch() }
   expect is_allowed("rosa", db => db.sewing_times.put(saturday, an_hour))
   expect not is_allowed("bo", db => db.sewing_times.put(saturday, an_hour))
-  expect not is_allowed("bo", db => db.removed_ticks.put("kilt", [first_tick]))
+  expect not is_allowed("bo", db => db.removed_sewing.put("kilt", [first_tick]))
 }
 
 test "only the sewer can change her hours" {
@@ -94,12 +94,12 @@ test "a step that's removed leaves its tick behind, with its time, its day and i
 
   kept = each(
     first_tick,
-    Tick { ..first_tick, minutes: 29 },
-    Tick { ..first_tick, at: first_tick.at - 1h },
-    Tick { ..first_tick, day: saturday },
+    Spent { ..first_tick, minutes: 29 },
+    Spent { ..first_tick, at: first_tick.at - 1h },
+    Spent { ..first_tick, day: saturday },
   )
   is_removed = is_allowed("rosa", db => {
-    db.removed_ticks.put("begun", [kept])
+    db.removed_sewing.put("begun", [kept])
     db.garments.remove("begun")
   })
 
@@ -111,7 +111,7 @@ test "a step that's removed leaves each log's time behind too, and its tick has 
   before.garments.put("begun", skirt_for("ann-id", "x30-4-6"))
   kept: List<StepMinutes> = each([20, 4, 6], [30], [20, 4], [4, 6], [30, 4, 6])
   is_removed = is_allowed("rosa", db => {
-    db.removed_ticks.put("begun", kept.map(minutes => Tick { ..first_tick, minutes }))
+    db.removed_sewing.put("begun", kept.map(minutes => Spent { ..first_tick, minutes }))
     db.garments.remove("begun")
   }, before)
 
@@ -119,22 +119,22 @@ test "a step that's removed leaves each log's time behind too, and its tick has 
 }
 
 test "a tick that's left behind is never changed or lost" {
-  second_tick = Tick { ..first_tick, step_id: 2 }
+  second_tick = Spent { ..first_tick, step_id: 2 }
   var before = sample_state()
-  before.removed_ticks.put("gone", [first_tick])
-  expect is_allowed("rosa", db => db.removed_ticks.put("gone", [first_tick, second_tick]), before)
-  expect not is_allowed("rosa", db => db.removed_ticks.clear(), before)
-  expect not is_allowed("rosa", db => { db.removed_ticks = store.Table() }, before)
-  expect not is_allowed("rosa", db => db.removed_ticks.remove("gone"), before)
-  expect not is_allowed("rosa", db => db.removed_ticks.put("gone", []), before)
+  before.removed_sewing.put("gone", [first_tick])
+  expect is_allowed("rosa", db => db.removed_sewing.put("gone", [first_tick, second_tick]), before)
+  expect not is_allowed("rosa", db => db.removed_sewing.clear(), before)
+  expect not is_allowed("rosa", db => { db.removed_sewing = store.Table() }, before)
+  expect not is_allowed("rosa", db => db.removed_sewing.remove("gone"), before)
+  expect not is_allowed("rosa", db => db.removed_sewing.put("gone", []), before)
 
   altered = each(
     second_tick,
-    Tick { ..first_tick, minutes: 29 },
-    Tick { ..first_tick, at: first_tick.at - 1h },
-    Tick { ..first_tick, day: saturday },
+    Spent { ..first_tick, minutes: 29 },
+    Spent { ..first_tick, at: first_tick.at - 1h },
+    Spent { ..first_tick, day: saturday },
   )
-  expect not is_allowed("rosa", db => db.removed_ticks.put("gone", [altered]), before)
+  expect not is_allowed("rosa", db => db.removed_sewing.put("gone", [altered]), before)
 }
 
 // Says whether a garment whose fittings have these ids and days in March may be given those.

@@ -3,8 +3,9 @@
 import server/backend { User }
 import server/private_rows { Private }
 import ../share/steps { Step }
+import ../share/time_spent { spent_on_steps }
 import ./roles { Role }
-import ./state { Garment, State, ticks_in }
+import ./state { Garment, State }
 
 pub spec fn is_sewer(user: User) -> Bool { user.role >= Role.sewer.rank() }
 
@@ -45,11 +46,11 @@ pub spec fn changes_just_steps(before: State, after: State, id: Str, steps: [Ste
     and now.steps == steps
 }
 
-// These steps' ticks are kept once, after those that were kept already.
-pub spec fn keeps_ticks_of(before: State, after: State, id: Str, removed: [Step]) -> Bool {
-  after.removed_ticks.differs_only_at(before.removed_ticks, id)
-    and (after.removed_ticks.row(id) else [])
-      == (before.removed_ticks.row(id) else []) + ticks_in(removed)
+// These steps' ticks and logs are kept once, after those that were kept already.
+pub spec fn keeps_time_spent_on(before: State, after: State, id: Str, removed: [Step]) -> Bool {
+  after.removed_sewing.differs_only_at(before.removed_sewing, id)
+    and (after.removed_sewing.row(id) else [])
+      == (before.removed_sewing.row(id) else []) + spent_on_steps(removed)
 }
 
 pub spec fn replaced(steps: [Step], at: Int, step: Step) -> [Step] {

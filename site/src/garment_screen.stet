@@ -7,7 +7,8 @@ import time { Date }
 import widgets/dialog
 import widgets/menus { Menu, MenuItem }
 import widgets/toasts
-import ../../share/steps { held_steps, minutes_sewn, open_minutes, total_unlogged }
+import ../../share/steps { held_steps, open_minutes, total_unlogged }
+import ../../share/time_spent { minutes_sewn }
 import ../../src/account
 import ../../src/garments { Garment, Notes, WithNotes }
 import ../../src/today

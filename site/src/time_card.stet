@@ -1,6 +1,7 @@
 // The sewing time before a visit, and how the plan spends it.
 import time { Date }
-import ../../src/planning { Budget, Overview }
+import ../../src/countdown { Budget }
+import ../../src/planning { Overview }
 import ./layout { Field }
 import ./plan_work { total_work }
 import ./tape { Tape }

@@ -1,7 +1,8 @@
 // How times, days and progress are put into words.
 import locale
 import time { Date }
-import ../../share/steps { Step, minutes_sewn, open_minutes, stage }
+import ../../share/steps { Step, open_minutes, stage }
+import ../../share/time_spent { minutes_sewn }
 
 pub fn length(minutes: Int) -> Text {
   match (minutes / 60, minutes % 60) {

@@ -9,13 +9,15 @@ import server/scenarios { kill, start }
 import server/store
 import /share/details { Details }
 import /share/steps { Done, StepMinutes, Title }
+import /share/time_spent { Spent }
 import ../account { as_sewer }
+import ../countdown { Budget }
 import ../hours { give_week }
 import ../logbook { log_on }
 import ../main { march }
 import ../planning
 import ../progress { Place }
-import ../state { DayMinutes, Person, PersonIndexes, SewingTime, Tick, Visit, Weekday }
+import ../state { DayMinutes, Person, PersonIndexes, SewingTime, Visit, Weekday }
 import ./schedule { days }
 
 data OldStep { id: Int, title: Title, minutes: StepMinutes, is_fitting: Bool, done: Done? = none }
@@ -85,7 +87,7 @@ test "an old list opens with its entered times and its ticks, and with every wee
     () => {
       rosa = as_sewer()
       expect rosa.send(Server.planning.overview(march(6))).budget
-        == planning.Budget { entered: 120, sewn: 40, left: 80 }
+        == Budget { entered: 120, sewn: 40, left: 80 }
       tab = rosa.open_tab("/schedule")
       expect tab.texts(css(".week dd")) == List.filled(7, Text("0 min"))
       expect tab.texts(css(".outcome")) == ["Your hours won't get it that far within the year"]
@@ -106,7 +108,7 @@ type StateBeforeLogs {
   garments: store.Table<Text, Private<OldGarment>, store.InMemory, GarmentIndexes> = store.Table(),
   visits: store.Table<(Text, Date), Visit> = store.Table(),
   sewing_times: store.Table<Date, SewingTime> = store.Table(),
-  removed_ticks: store.Table<Text, List<Tick>> = store.Table(),
+  removed_ticks: store.Table<Text, List<Spent>> = store.Table(),
   usual_times: store.Table<Weekday, DayMinutes> = store.Table(),
   own_times: store.Table<Date, DayMinutes> = store.Table(),
 }
@@ -133,7 +135,7 @@ fn save_list_before_logs() {
       ]))
       db.visits.put(("maya", march(6)), Visit { note: "" })
       db.sewing_times.put(march(6), SewingTime { minutes: 120, at: tx.now })
-      db.removed_ticks.put("cape", [Tick { step_id: 3, at: tx.now, minutes: 5, day: march(1) }])
+      db.removed_ticks.put("cape", [Spent { step_id: 3, at: tx.now, minutes: 5, day: march(1) }])
       db.usual_times.put(1, 60)
       db.own_times.put(march(3), 45)
     })
