@@ -2,9 +2,10 @@ import calls { Edit, Seen }
 import server/access_test { Customer }
 import server/scenarios { TestClient, anonymous }
 import server/two_worlds
-import ../share/steps { Note, Title, log_of, some_tick }
+import ../share/steps { Note, Title }
 import ./account { as_sewer }
 import ./garments { add_skirt }
+import ./helpers/sketches { log_of, some_tick }
 import ./hours { week_of }
 import ./logbook
 import ./main { march, play }

@@ -1,29 +1,4 @@
-import ../share/details { Details }
-import ../share/steps { Title, sketch }
-
-const monday = Date { year: 2027, month: 3, day: 1 }
-
-pub fn date_of(day: Int) -> Date { monday.plus_days(day) else panic("that's no date") }
-
-// The days count from 0, here and in `days_with`.
-pub fn garment_for(wearer_id: Str, steps: Str, needed_by: Int? = none) -> Garment {
-  details = Details {
-    title: "Something",
-    kind: :other,
-    color: :sage,
-    needed_by: needed_by.map(date_of),
-  }
-
-  Garment { id: "", wearer_id, wearer: wearer_id, details, steps: sketch(steps) }
-}
-
-pub fn days_with(time: [Size], visits: [(Text, Int)]) -> List<Day> {
-  List.filled_by(time.size, day => Day {
-    date: date_of(day),
-    minutes: time[day],
-    visitors: visits.filter(visit => visit.1 == day).map(visit => copy visit.0),
-  })
-}
+import ./helpers/sketches { days_with, garment_for }
 
 // Lists each garment's bookings as "turn:due", with an hour on each of ten days.
 fn booked(garments: [Garment], visits: [(Text, Int)]) -> List<Text> {

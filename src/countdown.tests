@@ -3,20 +3,20 @@ import calls { Edit, Seen }
 import random
 import time
 import server/scenarios { TestClient, kill, move_clock, start }
-import ../share/steps { Done, StepMinutes, sketch, some_tick }
+import ../share/steps { Done, StepMinutes }
 import ./account { as_sewer }
-import ./booking { garment_for }
 import ./garments { add_skirt, remove_as_seen }
+import ./helpers/sketches { garment_for, sketch, some_tick }
 import ./hours { give_week }
 import ./logbook { log_on, take_back_last }
 import ./main { march, play }
 import ./outlines
+import ./people
 import ./planning
 import ./progress { Place, tick }
 import ./scheduling
 import ./step_changes { Outline }
 import ./visits { come }
-import ./people
 
 // There are two skirts, each with a wearer of its own and two seams before its fitting.
 type Seam = Int where 0 <= it <= 3

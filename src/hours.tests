@@ -1,10 +1,10 @@
 import tasks
 import zone
 import server/scenarios { TestClient, kill, move_clock, start, wait }
-import ../share/steps { Done, sketch, some_tick }
+import ../share/steps { Done }
 import ./account { as_sewer }
-import ./booking { garment_for }
 import ./garments { add_skirt, remove_as_seen }
+import ./helpers/sketches { garment_for, sketch, some_tick }
 import ./main { march, play, play_in_zone }
 import ./outlines
 import ./people { invited }

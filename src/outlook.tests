@@ -1,4 +1,5 @@
-import ./booking { date_of, days_with, garment_for }
+import ./booking
+import ./helpers/sketches { date_of, days_with, garment_for }
 
 // She has an hour on each of four days.
 fn outlooks(garments: [Garment], visits: [(Text, Int)] = []) -> List<Outlook> {

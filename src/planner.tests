@@ -1,22 +1,16 @@
-import ../share/details { Details }
-import ../share/steps { Step, sketch }
-
-fn garment(id: Str, wearer_id: Str, steps: List<Step>) -> Garment {
-  details = Details { title: "Something", kind: :other, color: :sage }
-  Garment { id, wearer_id, wearer: wearer_id, details, steps }
-}
+import ./helpers/sketches { garment_for }
 
 fn ids(garments: [Garment]) -> List<Text> { garments.map(garment => copy garment.id) }
 
 // The coat has the most left in all, but the least before its next fitting.
 fn work_list() -> List<Garment> {
   [
-    garment("dress", "ann", sketch("x60 s50 s40 f20 s10")),
-    garment("coat", "ann", sketch("x90 r30 s30 f20 s600")),
-    garment("skirt", "ann", sketch("s60 f15")),
-    garment("kilt", "bo", sketch("s5 f15 s70")),
-    garment("apron", "bo", sketch("x10 r5 s20")),
-    garment("scarf", "ann", sketch("x10")),
+    garment_for("ann", "x60 s50 s40 f20 s10", id: "dress"),
+    garment_for("ann", "x90 r30 s30 f20 s600", id: "coat"),
+    garment_for("ann", "s60 f15", id: "skirt"),
+    garment_for("bo", "s5 f15 s70", id: "kilt"),
+    garment_for("bo", "x10 r5 s20", id: "apron"),
+    garment_for("ann", "x10", id: "scarf"),
   ]
 }
 
@@ -39,12 +33,12 @@ test "finishing only gets the time that the fittings leave" {
 
 test "spare time finishes anyone's garments, shortest first, and the older of two equals first" {
   garments = [
-    garment("quilt", "ann", sketch("s50")),
-    garment("old", "bo", sketch("x5 r5 s10 s10")),
-    garment("finished", "ann", sketch("x5 r5")),
-    garment("new", "ann", sketch("s20 x90")),
-    garment("empty", "ann", sketch("")),
-    garment("bib", "bo", sketch("s1")),
+    garment_for("ann", "s50", id: "quilt"),
+    garment_for("bo", "x5 r5 s10 s10", id: "old"),
+    garment_for("ann", "x5 r5", id: "finished"),
+    garment_for("ann", "s20 x90", id: "new"),
+    garment_for("ann", "", id: "empty"),
+    garment_for("bo", "s1", id: "bib"),
   ]
   expect ids(plan(garments, ["ann"], 91).to_finish) == ["bib", "old", "new", "quilt"]
   expect ids(plan(garments, [], 40).to_finish) == ["bib", "old"]
@@ -52,18 +46,18 @@ test "spare time finishes anyone's garments, shortest first, and the older of tw
 }
 
 test "a garment that's ready needs no time, and the older of two equals goes first" {
-  twins = [garment("old", "ann", sketch("s30 f5")), garment("new", "ann", sketch("s30 f5"))]
+  twins = [garment_for("ann", "s30 f5", id: "old"), garment_for("ann", "s30 f5", id: "new")]
   expect ids(plan(twins, ["ann"], 59).to_fit) == ["old"]
-  expect ids(plan([garment("vest", "ann", sketch("x30 f45"))], ["ann"], 0).to_fit) == ["vest"]
+  expect ids(plan([garment_for("ann", "x30 f45", id: "vest")], ["ann"], 0).to_fit) == ["vest"]
   expect plan([], ["ann"], 60).to_fit.is_empty()
 }
 
 test "only what's left of a step counts, also in choosing the shortest" {
   garments = [
-    garment("skirt", "ann", sketch("s90 f15")),
-    garment("dress", "ann", sketch("s120-50 f15")),
-    garment("bib", "ann", sketch("s20")),
-    garment("quilt", "ann", sketch("s500-400-90")),
+    garment_for("ann", "s90 f15", id: "skirt"),
+    garment_for("ann", "s120-50 f15", id: "dress"),
+    garment_for("ann", "s20", id: "bib"),
+    garment_for("ann", "s500-400-90", id: "quilt"),
   ]
   expect ids(plan(garments, ["ann"], 70).to_fit) == ["dress"]
   expect ids(plan(garments, ["ann"], 160).to_fit) == ["dress", "skirt"]
@@ -86,6 +80,6 @@ test "no other choice would get more garments to a fitting" (lengths: List<Short
     if total <= minutes { most = max(most, count) }
   }
 
-  garments = few.map(length => garment("", "ann", sketch("s{length} f10 s5")))
+  garments = few.map(length => garment_for("ann", "s{length} f10 s5"))
   expect plan(garments, ["ann"], minutes).to_fit.size == most
 }

@@ -2,9 +2,10 @@
 // shares no code with the real one: it searches for arrangements, and holds fittings as booked.
 import random
 import time { Date }
-import ./booking { date_of, days_with, garment_for }
+import ./booking
+import ./helpers/arranging { Span, can_arrange }
+import ./helpers/sketches { date_of, days_with, garment_for }
 import ./outlook { Outcome }
-import ./room { Span, can_arrange }
 
 const day_count = 9
 

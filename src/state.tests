@@ -1,6 +1,7 @@
 // These tests break each rule on purpose. The mutations never do, so nothing else would notice if
 // one were weakened.
-import ../share/steps { StepMinutes, fitted_on, sketch, some_tick }
+import ../share/steps { StepMinutes }
+import ./helpers/sketches { fitted_on, sketch, some_tick }
 
 // Rosa is the sewer, and Ann and Bo are wearers. Each account's id is its owner's name. Ann has a
 // skirt with no steps and another that's begun, and Bo has a visit.

@@ -1,4 +1,5 @@
-import ../share/steps { fitted_on, sketch, some_tick }
+import ../share/steps
+import ./helpers/sketches { fitted_on, sketch, some_tick }
 
 fn steps_like(text: Str) -> Steps { Steps(sketch(text)) }
 fn ids(steps: [Step]) -> List<Int> { steps.map(step => step.id) }

@@ -1,4 +1,5 @@
-import ./booking { days_with, garment_for }
+import ./booking
+import ./helpers/sketches { days_with, garment_for }
 
 // Lists each day's slots. "a2:30" is 30 minutes of the first garment's second step.
 fn filled(garments: [Garment], time: [Size], visits: [(Text, Int)] = []) -> List<Text> {
