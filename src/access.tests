@@ -3,17 +3,18 @@ import server/access_test { Customer }
 import server/scenarios { TestClient, anonymous }
 import server/two_worlds
 import ../share/steps { Note, Title }
-import ./account { as_sewer }
-import ./garments { add_skirt }
+import ./garments
+import ./helpers/accounts { as_sewer, invited }
+import ./helpers/playing { march, play }
+import ./helpers/requests { add_skirt, come, details_of, week_of }
 import ./helpers/sketches { log_of, some_tick }
-import ./hours { week_of }
+import ./hours
 import ./logbook
-import ./main { march, play }
 import ./outlines
-import ./people { Name, invited }
+import ./people { Name }
 import ./progress { Fitting, Place }
 import ./step_changes { Outline }
-import ./visits { Arrangement, come }
+import ./visits { Arrangement }
 
 // This fails if a wearer can see or change what's another's, or use what's only for the sewer. It
 // finds each export by itself.
@@ -43,7 +44,7 @@ test "a wearer can't tell that someone else has a garment" with scenarios {
   two_worlds.run(play, worlds => {
     (rosa, ann, bo) = (as_sewer(), invited("Ann"), invited("Bo"))
     kilt = add_skirt(rosa, bo.id, "Kilt")
-    adding = Server.garments.add(ann.id, garments.details_of("Wedding dress"), :usual_steps)
+    adding = Server.garments.add(ann.id, details_of("Wedding dress"), :usual_steps)
     _ = worlds.secretly(
       owner: rosa,
       outsiders: [bo.client, anonymous()],

@@ -1,25 +1,7 @@
 import test_tabs { BrowserTab, open_tab }
-import server/scenarios { Checkpoint, TestClient, anonymous, as_user, becomes_true, last_as_reply }
-import ./main { play }
-import ./people { invited }
-
-pub fn address_of(name: Str) -> Text { "{name.lower_ascii()}@example.com" }
-
-// Returns the code in the newest mail to them, which starts with a link that ends in it.
-pub fn mailed_code(name: Str, since: Checkpoint) -> Text {
-  to_them: Text = "MAIL {address_of(name)}"
-  expect becomes_true(20s, () => not since.outgoing_calls(to_them).is_empty())
-  line = copy last_as_reply(since.outgoing_calls(to_them)).body.lines()[0]
-  Text(line.cut('#').1 else line)
-}
-
-pub fn signed_in(name: Str) -> TestClient {
-  signing_in = Server.account.sign_in(address_of(name), "a-password")
-  as_user(name).with_login(anonymous().post_call(signing_in))
-}
-
-// The settings in `play` make Rosa the sewer.
-pub fn as_sewer() -> TestClient { signed_in("Rosa") }
+import server/scenarios
+import ./helpers/accounts { address_of, invited }
+import ./helpers/playing { play }
 
 pub fn sign_in_by_form(tab: BrowserTab, name: Str, password: Str) {
   tab.type("Email", address_of(name))

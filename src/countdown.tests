@@ -4,19 +4,19 @@ import random
 import time
 import server/scenarios { TestClient, kill, move_clock, start }
 import ../share/steps { Done, StepMinutes }
-import ./account { as_sewer }
-import ./garments { add_skirt, remove_as_seen }
+import ./garments
+import ./helpers/accounts { as_sewer }
+import ./helpers/playing { march, play }
+import ./helpers/requests {
+  add_skirt, come, give_week, log_on, remove_as_seen, take_back_last, tick,
+}
 import ./helpers/sketches { garment_for, sketch, some_tick }
-import ./hours { give_week }
-import ./logbook { log_on, take_back_last }
-import ./main { march, play }
 import ./outlines
 import ./people
 import ./planning
-import ./progress { Place, tick }
+import ./progress { Place }
 import ./scheduling
 import ./step_changes { Outline }
-import ./visits { come }
 
 // There are two skirts, each with a wearer of its own and two seams before its fitting.
 type Seam = Int where 0 <= it <= 3

@@ -1,24 +1,8 @@
-import server/scenarios { TestClient, anonymous, kill, start }
-import ../share/details { Kind }
-import ../share/steps { Title }
-import ./account { as_sewer }
-import ./main { march, play }
-import ./people { invited }
-import ./progress { Fitting, Place, tick }
-
-pub fn details_of(title: Title, kind: Kind = :skirt) -> Details {
-  Details { title, kind, color: :sage }
-}
-
-// Adds a skirt whose steps take 30 and 40 minutes, then 15 for a fitting, and then 70 and 30.
-pub fn add_skirt(sewer: TestClient, wearer_id: Str, title: Title = "Linen skirt") -> Text {
-  sewer.send(Server.garments.add(wearer_id, details_of(title), :usual_steps))
-}
-
-// Removes a garment that the caller saw with no notes.
-pub fn remove_as_seen(client: TestClient, garment: Garment) {
-  client.send(Server.garments.remove(Seen.of(WithNotes { garment, notes: "" })))
-}
+import server/scenarios { anonymous, kill, start }
+import ./helpers/accounts { as_sewer, invited }
+import ./helpers/playing { march, play }
+import ./helpers/requests { add_skirt, details_of, remove_as_seen, tick }
+import ./progress { Fitting, Place }
 
 test "a wearer sees only their own garments, and the sewer sees them all" with scenarios {
   play(() => {

@@ -2,32 +2,18 @@ import tasks
 import zone
 import server/scenarios { TestClient, kill, move_clock, start, wait }
 import ../share/steps { Done }
-import ./account { as_sewer }
-import ./garments { add_skirt, remove_as_seen }
+import ./garments
+import ./helpers/accounts { as_sewer, invited }
+import ./helpers/playing { march, play, play_in_zone }
+import ./helpers/requests { add_skirt, come, give_week, record, remove_as_seen, tick, week_of }
 import ./helpers/sketches { garment_for, sketch, some_tick }
-import ./main { march, play, play_in_zone }
 import ./outlines
-import ./people { invited }
+import ./people
 import ./planning
-import ./progress { Place, record, tick }
+import ./progress { Place }
 import ./step_changes { Outline }
-import ./visits { come }
 
 with scenarios
-
-// Gives the weekdays these minutes, from Monday on.
-pub fn give_week(sewer: TestClient, minutes: [Minutes]) {
-  was = sewer.send(Server.hours.get()).week
-  _ = sewer.send(Server.hours.set_week(Edit.of(was, week_of(minutes))))
-}
-
-pub fn week_of(minutes: [Minutes]) -> List<UsualTime> {
-  List.filled_by(minutes.size, at => UsualTime {
-    weekday: at + 1,
-    hours: none,
-    minutes: minutes[at],
-  })
-}
 
 fn week_in_minutes(sewer: TestClient) -> List<Int> {
   sewer.send(Server.hours.get()).week

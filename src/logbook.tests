@@ -1,32 +1,21 @@
 import calls { Edit }
 import tasks
 import time { Date }
-import server/scenarios { TestClient }
+import server/scenarios
 import ../share/steps { StepMinutes }
-import ./account { as_sewer }
-import ./garments { details_of, remove_as_seen }
-import ./main { march, play, play_in_zone }
+import ./garments
+import ./helpers/accounts { as_sewer }
+import ./helpers/playing { march, play, play_in_zone }
+import ./helpers/requests {
+  add_garment, details_of, log_on, remove_as_seen, step_at, take_back_last, tick,
+}
 import ./outlines
 import ./planning
-import ./progress { tick }
-import ./scenes/schedule { add_garment, coming, on_weekdays }
+import ./scenes/schedule { coming, on_weekdays }
 import ./scheduling
 import ./step_changes { Outline }
 
 with scenarios
-
-pub fn log_on(sewer: TestClient, place: Place, minutes: Int) {
-  sewer.send(Server.logbook.add(place, minutes))
-}
-
-pub fn step_at(place: Place) -> Step {
-  steps = as_sewer().send(Server.garments.one(place.garment_id)).steps
-  steps.first_where(step => step.id == place.step_id) else panic("it hasn't been removed")
-}
-
-pub fn take_back_last(client: TestClient, place: Place) {
-  client.send(Server.logbook.take_back(place, Seen.of(step_at(place).logs)))
-}
 
 fn left_today() -> Int { as_sewer().send(Server.scheduling.get()).days[0].left }
 

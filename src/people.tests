@@ -1,20 +1,11 @@
 import tasks
 import test_tabs { becomes_true, css }
 import server/scenarios { TestClient, anonymous, as_user, checkpoint, start, wait }
-import ./account { address_of, as_sewer, mailed_code, signed_in }
-import ./main { play }
+import ./account
+import ./helpers/accounts { as_sewer, invited, mailed_code, signed_in }
+import ./helpers/playing { play }
 import ./people
 import ./reset
-
-pub data Wearer { id: Text, client: TestClient }
-
-// Has the sewer add and invite someone, who then signs in.
-pub fn invited(name: Name) -> Wearer {
-  (rosa, since) = (as_sewer(), checkpoint())
-  id = rosa.send(Server.people.add(name, address_of(name)))
-  anonymous().send(Server.reset.set_password(mailed_code(name, since), "a-password"))
-  Wearer { id, client: signed_in(name) }
-}
 
 test "the sewer adds someone, renames them, and invites them later" with scenarios, test_tabs {
   play(() => {

@@ -2,16 +2,16 @@ import calls { Edit, Seen }
 import tasks
 import server/scenarios { TestClient, kill, move_clock, start, wait }
 import ../share/steps { Step, StepMinutes }
-import ./account { as_sewer }
-import ./garments { Garment, add_skirt, details_of, remove_as_seen }
-import ./main { march, play }
+import ./garments { Garment }
+import ./helpers/accounts { as_sewer, invited }
+import ./helpers/playing { march, play }
+import ./helpers/requests { add_skirt, come, details_of, record, remove_as_seen, tick }
 import ./outlines
 import ./people
-import ./progress { Place, record, tick }
+import ./progress { Place }
 import ./scenes/family
 import ./scenes/family { Family }
 import ./step_changes { Outline }
-import ./visits { come }
 
 with scenarios
 
@@ -159,7 +159,7 @@ test "removing a garment doesn't give back the time that its steps took" {
 
 test "removing a person doesn't give back the time that their garment took" {
   play(() => {
-    (rosa, leo) = (as_sewer(), people.invited("Leo"))
+    (rosa, leo) = (as_sewer(), invited("Leo"))
     junie_id = rosa.send(Server.people.add("Junie", none))
     dress = rosa.send(Server.garments.add(junie_id, details_of("Sundress", :dress), :usual_steps))
     come(leo.client, leo.id, march(13))

@@ -2,21 +2,11 @@ import calls { Edit }
 import tasks
 import server/scenarios { TestClient }
 import ../share/steps { Step }
-import ./account { as_sewer }
-import ./garments { add_skirt, details_of }
-import ./main { march, play }
+import ./garments
+import ./helpers/accounts { as_sewer, invited }
+import ./helpers/playing { march, play }
+import ./helpers/requests { add_skirt, details_of, record, tick }
 import ./outlines
-import ./people { invited }
-
-pub fn tick(sewer: TestClient, garment_id: Str, step_ids: [Int]) {
-  for step_id in step_ids {
-    sewer.send(Server.progress.set_ticked(Place { garment_id, step_id }, true))
-  }
-}
-
-pub fn record(sewer: TestClient, garment_id: Str, step_id: Int, day: Date = march(1)) {
-  sewer.send(Server.progress.record_fitting(Place { garment_id, step_id }, Fitting { day }))
-}
 
 fn steps_of(client: TestClient, garment_id: Str) -> List<Step> {
   client.send(Server.garments.one(garment_id)).steps

@@ -1,13 +1,9 @@
 import tasks
 import server/scenarios { TestClient, wait }
-import ./account { as_sewer }
-import ./garments { add_skirt }
-import ./main { march, play, play_in_zone }
-import ./people { invited }
-
-pub fn come(client: TestClient, person_id: Str, day: Date, note: Note = "") {
-  client.send(Server.visits.add(person_id, Arrangement { day, note }))
-}
+import ./helpers/accounts { as_sewer, invited }
+import ./helpers/playing { march, play, play_in_zone }
+import ./helpers/requests { add_skirt, come }
+import ./people
 
 fn listed(client: TestClient) -> List<Text> {
   client.send(Server.visits.upcoming()).map(visit => "{visit.name} {visit.day.day}")

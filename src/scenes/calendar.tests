@@ -1,10 +1,11 @@
 import calls { Edit, Seen }
 import test_tabs { becomes_true, css, wait }
 import server/scenarios
-import ../account { as_sewer }
-import ../main { march, play }
-import ../people { invited }
-import ../visits { Arrangement, come }
+import ../helpers/accounts { as_sewer, invited }
+import ../helpers/playing { march, play }
+import ../helpers/requests { come }
+import ../people
+import ../visits { Arrangement }
 
 with scenarios, test_tabs
 

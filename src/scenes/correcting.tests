@@ -2,12 +2,12 @@
 import calls { Seen }
 import test_tabs { BrowserTab, css }
 import server/scenarios
-import ../account { as_sewer }
 import ../garments
-import ../logbook { log_on, step_at }
-import ../main { march, play }
-import ../progress { Fitting, Place, tick }
-import ./schedule { add_garment, coming }
+import ../helpers/accounts { as_sewer }
+import ../helpers/playing { march, play }
+import ../helpers/requests { add_garment, log_on, step_at, tick }
+import ../progress { Fitting, Place }
+import ./schedule { coming }
 
 with scenarios, test_tabs
 

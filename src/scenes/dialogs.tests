@@ -1,11 +1,12 @@
 // A dialog that has a form stays open until it's saved or canceled.
 import test_tabs { BrowserTab, becomes_true, css, role }
 import server/scenarios { stored_rows }
-import ../account { as_sewer }
 import ../garments
-import ../main { play }
+import ../helpers/accounts { as_sewer }
+import ../helpers/playing { play }
+import ../helpers/requests { add_garment }
 import ../people
-import ./schedule { add_garment, coming }
+import ./schedule { coming }
 
 with scenarios, test_tabs
 

@@ -3,11 +3,11 @@ import time { Date }
 import server/scenarios { TestClient }
 import /share/details { Color, Details, Kind }
 import /share/steps { Title }
-import ../account { as_sewer }
 import ../garments
-import ../main { march }
-import ../people { Wearer, invited }
-import ../progress { record, tick }
+import ../helpers/accounts { Wearer, as_sewer, invited }
+import ../helpers/playing { march }
+import ../helpers/requests { record, tick }
+import ../people
 
 pub data Family { rosa: TestClient, maya: Wearer, leo: Wearer, junie_id: Text, sundress: Text }
 

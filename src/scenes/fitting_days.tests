@@ -1,10 +1,9 @@
 import test_tabs { BrowserTab, css, wait }
 import server/scenarios
-import ../account { as_sewer }
-import ../garments { add_skirt }
-import ../main { play }
-import ../people { invited }
-import ../progress { tick }
+import ../garments
+import ../helpers/accounts { as_sewer, invited }
+import ../helpers/playing { play }
+import ../helpers/requests { add_skirt, tick }
 import ./step_editor { move_up }
 
 with scenarios, test_tabs

@@ -1,10 +1,10 @@
 import calls { Edit }
 import test_tabs { BrowserTab, becomes_true, css, wait }
 import server/scenarios
-import ../garments { details_of }
-import ../main { play }
+import ../garments
+import ../helpers/playing { play }
+import ../helpers/requests { details_of, record, tick }
 import ../outlines
-import ../progress { record, tick }
 import ../step_changes { Outline }
 import ./family
 import ./family { Family }

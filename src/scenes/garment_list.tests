@@ -1,13 +1,12 @@
 import test_tabs { becomes_true, css }
 import time { Date }
 import server/scenarios
-import ../account { as_sewer }
 import ../garments
-import ../main { play }
-import ../people { invited }
-import ../progress { tick }
+import ../helpers/accounts { as_sewer, invited }
+import ../helpers/playing { play }
+import ../helpers/requests { add_garment, tick }
 import ./family
-import ./schedule { add_garment, coming }
+import ./schedule { coming }
 
 with scenarios, test_tabs
 

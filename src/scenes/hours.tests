@@ -1,13 +1,13 @@
 import calls { Seen }
 import test_tabs { BrowserTab, becomes_true, css }
 import server/scenarios { kill, start, wait }
-import ../account { as_sewer }
 import ../garments
-import ../hours { give_week }
-import ../main { march, play }
+import ../helpers/accounts { as_sewer }
+import ../helpers/playing { march, play }
+import ../helpers/requests { add_garment, give_week }
 import ../outlines
 import ../planning
-import ./schedule { add_garment, coming, days, on_weekdays, outlooks }
+import ./schedule { coming, days, on_weekdays, outlooks }
 
 with scenarios, test_tabs
 

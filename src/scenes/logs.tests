@@ -1,12 +1,12 @@
 import test_tabs { BrowserTab, becomes_true, css }
 import server/scenarios { kill, start, wait }
-import ../account { as_sewer }
-import ../garments { remove_as_seen }
-import ../logbook { log_on, step_at, take_back_last }
-import ../main { march, play }
+import ../garments
+import ../helpers/accounts { as_sewer }
+import ../helpers/playing { march, play }
+import ../helpers/requests { add_garment, log_on, remove_as_seen, step_at, take_back_last }
 import ../progress { Place }
 import ./plan { enter_time }
-import ./schedule { add_garment, coming, days, on_weekdays, outlooks }
+import ./schedule { coming, days, on_weekdays, outlooks }
 
 with scenarios, test_tabs
 

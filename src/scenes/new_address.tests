@@ -3,13 +3,14 @@ import calls { Seen }
 import tasks
 import test_tabs { BrowserTab, css }
 import server/scenarios { TestClient, anonymous, checkpoint, kill, start, wait }
-import ../account { address_of, as_sewer, mailed_code, sign_in_by_form, signed_in }
-import ../garments { add_skirt, details_of }
-import ../main { march, play }
-import ../people { Person, invited }
-import ../progress { record, tick }
+import ../account { sign_in_by_form }
+import ../garments
+import ../helpers/accounts { address_of, as_sewer, invited, mailed_code, signed_in }
+import ../helpers/playing { march, play }
+import ../helpers/requests { add_skirt, come, details_of, record, tick }
+import ../people { Person }
 import ../reset
-import ../visits { come }
+import ../visits
 
 with scenarios
 

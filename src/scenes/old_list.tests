@@ -10,11 +10,11 @@ import server/store
 import /share/details { Details }
 import /share/steps { Done, StepMinutes, Title }
 import /share/time_spent { Spent }
-import ../account { as_sewer }
 import ../countdown { Budget }
-import ../hours { give_week }
-import ../logbook { log_on }
-import ../main { march }
+import ../helpers/accounts { as_sewer }
+import ../helpers/playing { march }
+import ../helpers/requests { give_week, log_on }
+import ../main
 import ../planning
 import ../progress { Place }
 import ../state { DayMinutes, Person, PersonIndexes, SewingTime, Visit, Weekday }

@@ -1,12 +1,12 @@
 // Unticking a step that was ticked on an earlier day.
 import test_tabs { BrowserTab, becomes_true, css, role }
 import server/scenarios { wait }
-import ../logbook { step_at }
-import ../main { march, play, play_in_zone }
+import ../helpers/playing { march, play, play_in_zone }
+import ../helpers/requests { add_garment, step_at, tick }
 import ../planning
-import ../progress { Place, tick }
+import ../progress { Place }
 import ./plan { enter_time }
-import ./schedule { add_garment, coming, days, on_weekdays, outlooks }
+import ./schedule { coming, days, on_weekdays, outlooks }
 
 with scenarios, test_tabs
 

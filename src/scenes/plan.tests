@@ -3,13 +3,13 @@ import test_tabs { BrowserTab, becomes_true, css }
 import time
 import server/scenarios
 import /share/details { Details }
-import ../account { as_sewer }
 import ../garments
-import ../hours { give_week }
-import ../main { march, play }
+import ../helpers/accounts { as_sewer }
+import ../helpers/playing { march, play }
+import ../helpers/requests { come, give_week }
 import ../planning { family_with_visits }
 import ../progress { Fitting, Place }
-import ../visits { come }
+import ../visits
 import ./family
 import ./family { Family }
 import ./schedule { coming, on_weekdays }

@@ -1,16 +1,16 @@
 // The questions before removing a step or a garment that has sewing on it.
 import test_tabs { BrowserTab, css }
 import server/scenarios { wait }
-import ../account { as_sewer }
 import ../garments
-import ../logbook { log_on }
-import ../main { march, play }
+import ../helpers/accounts { as_sewer }
+import ../helpers/playing { march, play }
+import ../helpers/requests { add_garment, log_on, record }
 import ../planning
-import ../progress { Place, record }
+import ../progress { Place }
 import ./garment { ask_to_remove }
 import ./logs { log_minutes }
 import ./plan { enter_time }
-import ./schedule { add_garment, coming, on_weekdays }
+import ./schedule { coming, on_weekdays }
 
 with scenarios, test_tabs
 

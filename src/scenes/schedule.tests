@@ -3,17 +3,16 @@ import test_tabs { BrowserTab, becomes_true, css }
 import time { Date }
 import server/scenarios { TestClient }
 import /share/details { Details }
-import /share/steps { StepMinutes, Title }
-import ../account { as_sewer }
 import ../garments
-import ../hours { give_week }
-import ../main { march, play }
+import ../helpers/accounts { Wearer, as_sewer, invited }
+import ../helpers/playing { march, play }
+import ../helpers/requests { add_garment, come, give_week, tick }
+import ../hours
 import ../outlines
-import ../people { Wearer, invited }
-import ../progress
+import ../people
 import ../scheduling
 import ../step_changes { Outline }
-import ../visits { come }
+import ../visits
 import ./plan { enter_time }
 
 with scenarios, test_tabs
@@ -29,24 +28,6 @@ pub fn coming(name: people.Name, days: [time.Day]) -> Wearer {
   wearer = invited(name)
   for day in days { come(wearer.client, wearer.id, march(day)) }
   wearer
-}
-
-// The steps are written as in "Cut 120, Fitting, Hem 30".
-pub fn add_garment(wearer: Wearer, title: Title, steps: Str, needed_by: Date? = none) -> Text {
-  (rosa, details) = (as_sewer(), Details { title, kind: :other, color: :sage, needed_by })
-  id = rosa.send(Server.garments.add(wearer.id, details, :no_steps))
-  for step in steps.split(',') {
-    (name, minutes) = step.trim().cut(' ')
-    if name.is_empty() { continue }
-    length = StepMinutes(minutes?.to_int() else 15)
-    rosa.send(Server.outlines.add(id, Outline {
-      title: Title(name),
-      minutes: length,
-      is_fitting: minutes is none,
-    }))
-  }
-
-  id
 }
 
 // Each day's whole card, starting with today's.
@@ -145,7 +126,7 @@ test "an open Schedule follows ticks, steps, dates and hours that are changed el
   play(() => {
     (rosa, (_, jacket)) = (on_weekdays(), skirt_and_jacket())
     tab = rosa.open_tab("/schedule")
-    progress.tick(rosa, jacket, [1])
+    tick(rosa, jacket, [1])
     expect becomes_true(15s, () => days(tab)[0].contains("0 min left of 1 h"))
 
     // The skirt now makes the first visit, so it's listed first unless the jacket is late.

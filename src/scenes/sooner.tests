@@ -4,13 +4,12 @@ import test_tabs { becomes_true }
 import time { Date }
 import server/scenarios
 import /share/details { Details }
-import ../account { as_sewer }
 import ../garments
+import ../helpers/accounts { Wearer, as_sewer }
+import ../helpers/playing { march, play }
+import ../helpers/requests { add_garment, come }
 import ../hours
-import ../main { march, play }
-import ../people { Wearer }
-import ../visits { come }
-import ./schedule { add_garment, coming, days, on_weekdays, outlooks }
+import ./schedule { coming, days, on_weekdays, outlooks }
 
 with scenarios, test_tabs
 

@@ -1,10 +1,11 @@
 import test_tabs { BrowserTab, css, wait }
 import server/scenarios
-import ../account { as_sewer }
-import ../garments { details_of }
-import ../main { play }
+import ../account
+import ../garments
+import ../helpers/accounts { as_sewer }
+import ../helpers/playing { play }
+import ../helpers/requests { details_of, tick }
 import ../outlines
-import ../progress { tick }
 import ../step_changes { Outline }
 
 with scenarios, test_tabs

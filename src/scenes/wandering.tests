@@ -1,6 +1,6 @@
 import test_tabs
 import server/scenarios
-import ../main { play }
+import ../helpers/playing { play }
 import ../planning { family_with_visits }
 
 test "no screen breaks while someone presses things at random" with scenarios, test_tabs {

@@ -1,8 +1,8 @@
 import test_tabs { becomes_true, css }
 import server/scenarios
-import ../main { play }
-import ../people { invited }
-import ../progress { record, tick }
+import ../helpers/accounts { invited }
+import ../helpers/playing { play }
+import ../helpers/requests { record, tick }
 import ./family
 
 with scenarios, test_tabs
