@@ -5,13 +5,13 @@ import server/scenarios
 import ../share/steps { StepMinutes }
 import ./garments
 import ./helpers/accounts { as_sewer }
+import ./helpers/households { coming, on_weekdays }
 import ./helpers/playing { march, play, play_in_zone }
 import ./helpers/requests {
   add_garment, details_of, log_on, remove_as_seen, step_at, take_back_last, tick,
 }
 import ./outlines
 import ./planning
-import ./scenes/schedule { coming, on_weekdays }
 import ./scheduling
 import ./step_changes { Outline }
 

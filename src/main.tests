@@ -1,7 +1,7 @@
 import test_tabs { css, open_tab }
 import server/scenarios
+import ./helpers/households { family_with_visits }  // so that stet eval has it
 import ./helpers/playing { play }
-import ./planning { family_with_visits }  // so that stet eval has it
 
 test "the server starts with no settings, and the page says what's missing"
     with scenarios, test_tabs {

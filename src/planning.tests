@@ -4,25 +4,15 @@ import server/scenarios { TestClient, kill, move_clock, start, wait }
 import ../share/steps { Step, StepMinutes }
 import ./garments { Garment }
 import ./helpers/accounts { as_sewer, invited }
+import ./helpers/households { Family, family_with_visits }
 import ./helpers/playing { march, play }
 import ./helpers/requests { add_skirt, come, details_of, record, remove_as_seen, tick }
 import ./outlines
 import ./people
 import ./progress { Place }
-import ./scenes/family
-import ./scenes/family { Family }
 import ./step_changes { Outline }
 
 with scenarios
-
-// Maya comes on the 6th, and she and Leo both come on the 13th.
-pub fn family_with_visits() -> Family {
-  home = family.set_up()
-  come(home.maya.client, home.maya.id, march(6), "After lunch")
-  come(home.maya.client, home.maya.id, march(13))
-  come(home.leo.client, home.leo.id, march(13), "Staying for dinner")
-  home
-}
 
 fn titles(garments: [Garment]) -> List<Text> { garments.map(it => Text(it.details.title)) }
 fn overview_of(rosa: TestClient, day: Date) -> Overview { rosa.send(Server.planning.overview(day)) }

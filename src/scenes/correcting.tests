@@ -4,10 +4,10 @@ import test_tabs { BrowserTab, css }
 import server/scenarios
 import ../garments
 import ../helpers/accounts { as_sewer }
+import ../helpers/households { coming }
 import ../helpers/playing { march, play }
 import ../helpers/requests { add_garment, log_on, step_at, tick }
 import ../progress { Fitting, Place }
-import ./schedule { coming }
 
 with scenarios, test_tabs
 

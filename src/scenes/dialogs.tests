@@ -3,10 +3,10 @@ import test_tabs { BrowserTab, becomes_true, css, role }
 import server/scenarios { stored_rows }
 import ../garments
 import ../helpers/accounts { as_sewer }
+import ../helpers/households { coming }
 import ../helpers/playing { play }
 import ../helpers/requests { add_garment }
 import ../people
-import ./schedule { coming }
 
 with scenarios, test_tabs
 

@@ -4,7 +4,7 @@ import ../garments
 import ../helpers/accounts { as_sewer, invited }
 import ../helpers/playing { play }
 import ../helpers/requests { add_skirt, tick }
-import ./step_editor { move_up }
+import ../helpers/screens { move_up }
 
 with scenarios, test_tabs
 

@@ -2,12 +2,12 @@ import calls { Edit }
 import test_tabs { BrowserTab, becomes_true, css, wait }
 import server/scenarios
 import ../garments
+import ../helpers/households { Family, family }
 import ../helpers/playing { play }
 import ../helpers/requests { details_of, record, tick }
+import ../helpers/screens { ask_to_remove }
 import ../outlines
 import ../step_changes { Outline }
-import ./family
-import ./family { Family }
 
 with scenarios, test_tabs
 
@@ -16,7 +16,7 @@ fn figures(tab: BrowserTab) -> List<Text> { tab.texts(css(".figures dd")) }
 
 test "the sewer ticks up to a fitting, records it, and gets the steps after it" {
   play(() => {
-    home = family.set_up()
+    home = family()
     tab = home.rosa.open_tab("/garments/{home.sundress}")
     expect figures(tab) == ["1 h", "2 h", "3 h"]
     expect tab.is_disabled("Sew and finish the seams, Linen sundress")
@@ -40,7 +40,7 @@ test "the sewer ticks up to a fitting, records it, and gets the steps after it" 
 
 test "a fitting adds its alterations and a second look, and the wearer reads what was said" {
   play(() => {
-    home = family.set_up()
+    home = family()
     tick(home.rosa, home.sundress, [2, 3])
     tab = home.rosa.open_tab("/garments/{home.sundress}")
     mayas = home.maya.client.open_tab("/garments/{home.sundress}")
@@ -65,7 +65,7 @@ test "a fitting adds its alterations and a second look, and the wearer reads wha
 
 test "a tick that arrives after its fitting was undone goes back, and says why" {
   play(() => {
-    home = family.set_up()
+    home = family()
     tick(home.rosa, home.sundress, [2, 3])
     record(home.rosa, home.sundress, 4)
     laptop = home.rosa.open_tab("/garments/{home.sundress}")
@@ -84,7 +84,7 @@ test "a tick that arrives after its fitting was undone goes back, and says why" 
 
 test "the sewer changes a garment's details, keeps notes on it, and removes it" {
   play(() => {
-    home = family.set_up()
+    home = family()
     tab = home.rosa.open_tab("/garments/{home.sundress}")
     tab.click("More for this garment")
     tab.click("Change its details")
@@ -104,14 +104,9 @@ test "the sewer changes a garment's details, keeps notes on it, and removes it" 
   })
 }
 
-pub fn ask_to_remove(tab: BrowserTab) {
-  tab.click("More for this garment")
-  tab.click("Remove this garment")
-}
-
 test "a garment isn't removed by someone who hasn't seen its new notes" {
   play(() => {
-    home = family.set_up()
+    home = family()
     tab = home.rosa.open_tab("/garments/{home.sundress}")
     ask_to_remove(tab)
     _ = home.rosa.send(Server.garments.change_notes(home.sundress, Edit.of("", "Waist 71 cm")))
@@ -138,7 +133,7 @@ fn change_sundress(home: Family, part: Part) {
 
 test "whatever has changed in a garment stops its removal once, even if the page hadn't heard" {
   play(() => {
-    home = family.set_up()
+    home = family()
     tab = home.rosa.open_tab("/garments/{home.sundress}")
     ask_to_remove(tab)
     has_heard = each(true, false)
@@ -162,7 +157,7 @@ test "whatever has changed in a garment stops its removal once, even if the page
 
 test "a link to someone else's garment shows nothing of it" {
   play(() => {
-    home = family.set_up()
+    home = family()
     tab = home.leo.client.open_tab("/garments/{home.sundress}")
     expect tab.is_visible("That garment isn't on the list.")
     expect not tab.received_text().contains("Linen sundress")

@@ -3,16 +3,15 @@ import time { Date }
 import server/scenarios
 import ../garments
 import ../helpers/accounts { as_sewer, invited }
+import ../helpers/households { coming, family }
 import ../helpers/playing { play }
 import ../helpers/requests { add_garment, tick }
-import ./family
-import ./schedule { coming }
 
 with scenarios, test_tabs
 
 test "the work list groups garments by what's next, with the minutes to get there" {
   play(() => {
-    tab = family.set_up().rosa.open_tab("/garments")
+    tab = family().rosa.open_tab("/garments")
     expect tab.texts(css("[data-stage=at_fitting] h3")) == ["Cord trousers", "Party pinafore"]
     expect tab.texts(css("[data-stage=before_fitting] .next")) == [
       "2 h to sew, then a fitting",
@@ -31,7 +30,7 @@ test "the work list groups garments by what's next, with the minutes to get ther
 
 test "the work list can be narrowed to one person" {
   play(() => {
-    tab = family.set_up().rosa.open_tab("/garments")
+    tab = family().rosa.open_tab("/garments")
     tab.type("Whose garments", "Leo")
     expect tab.texts(css("h3")) == ["Cord trousers", "Flannel shirt"]
     expect tab.is_visible("7 h 15 min of sewing left in all") and tab.is_visible("In progress (2)")
@@ -40,7 +39,7 @@ test "the work list can be narrowed to one person" {
 
 test "a garment's line of stitches has its steps in order, each as long as its minutes" {
   play(() => {
-    tab = family.set_up().rosa.open_tab("/garments")
+    tab = family().rosa.open_tab("/garments")
     seam = "[data-stage=finishing] .seam"
     expect tab.attribute(css(seam), "aria-label") == "4 of 5 steps done"
     expect tab.count(css("{seam} .done")) == 4
@@ -74,7 +73,7 @@ test "the sewer adds a garment once, even if the reply is lost" {
 
 test "a new garment can start from the steps of an earlier one" {
   play(() => {
-    tab = family.set_up().rosa.open_tab("/new-garment")
+    tab = family().rosa.open_tab("/new-garment")
     tab.type("Garment", "Second jacket")
     tab.type("Who it's for", "Leo")
     tab.type("Steps to start with", "Those of Wedding jacket (Maya)")

@@ -3,11 +3,12 @@ import test_tabs { BrowserTab, becomes_true, css }
 import server/scenarios { kill, start, wait }
 import ../garments
 import ../helpers/accounts { as_sewer }
+import ../helpers/households { coming, on_weekdays }
 import ../helpers/playing { march, play }
 import ../helpers/requests { add_garment, give_week }
+import ../helpers/screens { days, outlooks }
 import ../outlines
 import ../planning
-import ./schedule { coming, days, on_weekdays, outlooks }
 
 with scenarios, test_tabs
 

@@ -2,20 +2,13 @@ import test_tabs { BrowserTab, becomes_true, css }
 import server/scenarios { kill, start, wait }
 import ../garments
 import ../helpers/accounts { as_sewer }
+import ../helpers/households { coming, on_weekdays }
 import ../helpers/playing { march, play }
 import ../helpers/requests { add_garment, log_on, remove_as_seen, step_at, take_back_last }
+import ../helpers/screens { days, enter_time, log_minutes, outlooks }
 import ../progress { Place }
-import ./plan { enter_time }
-import ./schedule { coming, days, on_weekdays, outlooks }
 
 with scenarios, test_tabs
-
-// `step` is as in "Cut, Dress".
-pub fn log_minutes(tab: BrowserTab, step: Str, minutes: Str) {
-  tab.click("Log minutes on {step}")
-  tab.type("Minutes just sewn", minutes)
-  tab.click("Log it")
-}
 
 fn rows(tab: BrowserTab) -> List<Text> { tab.texts(css(".steps > li")) }
 

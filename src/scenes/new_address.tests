@@ -3,11 +3,12 @@ import calls { Seen }
 import tasks
 import test_tabs { BrowserTab, css }
 import server/scenarios { TestClient, anonymous, checkpoint, kill, start, wait }
-import ../account { sign_in_by_form }
+import ../account
 import ../garments
 import ../helpers/accounts { address_of, as_sewer, invited, mailed_code, signed_in }
 import ../helpers/playing { march, play }
 import ../helpers/requests { add_skirt, come, details_of, record, tick }
+import ../helpers/screens { sign_in_by_form }
 import ../people { Person }
 import ../reset
 import ../visits

@@ -14,11 +14,11 @@ import ../countdown { Budget }
 import ../helpers/accounts { as_sewer }
 import ../helpers/playing { march }
 import ../helpers/requests { give_week, log_on }
+import ../helpers/screens { days }
 import ../main
 import ../planning
 import ../progress { Place }
 import ../state { DayMinutes, Person, PersonIndexes, SewingTime, Visit, Weekday }
-import ./schedule { days }
 
 data OldStep { id: Int, title: Title, minutes: StepMinutes, is_fitting: Bool, done: Done? = none }
 data OldGarment { details: Details, steps: List<OldStep>, steps_added: Int, notes: Text = "" }

@@ -1,12 +1,12 @@
 // Unticking a step that was ticked on an earlier day.
 import test_tabs { BrowserTab, becomes_true, css, role }
 import server/scenarios { wait }
+import ../helpers/households { coming, on_weekdays }
 import ../helpers/playing { march, play, play_in_zone }
 import ../helpers/requests { add_garment, step_at, tick }
+import ../helpers/screens { days, enter_time, outlooks }
 import ../planning
 import ../progress { Place }
-import ./plan { enter_time }
-import ./schedule { coming, days, on_weekdays, outlooks }
 
 with scenarios, test_tabs
 

@@ -1,26 +1,19 @@
 import calls { Edit, Seen }
-import test_tabs { BrowserTab, becomes_true, css }
+import test_tabs { becomes_true, css }
 import time
 import server/scenarios
 import /share/details { Details }
 import ../garments
 import ../helpers/accounts { as_sewer }
+import ../helpers/households { Family, coming, family, family_with_visits, on_weekdays }
 import ../helpers/playing { march, play }
 import ../helpers/requests { come, give_week }
-import ../planning { family_with_visits }
+import ../helpers/screens { enter_time }
+import ../planning
 import ../progress { Fitting, Place }
 import ../visits
-import ./family
-import ./family { Family }
-import ./schedule { coming, on_weekdays }
 
 with scenarios, test_tabs
-
-pub fn enter_time(tab: BrowserTab, hours: Str, minutes: Str) {
-  tab.type("Hours", hours)
-  tab.type("Minutes", minutes)
-  tab.click("Make the plan")
-}
 
 test "the sewer picks a visit, enters her time, and sees what can be ready" {
   play(() => {
@@ -134,7 +127,7 @@ test "with no visits, everything that needs a fitting is stuck" {
   play(() => {
     tab = as_sewer().open_tab("/")
     expect tab.is_visible("A plan needs a visit") and tab.count(css(".stuck h3")) == 0
-    _ = family.set_up()
+    _ = family()
     expect becomes_true(15s, () => tab.count(css(".stuck h3")) == 6)
   })
 }

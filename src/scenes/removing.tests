@@ -3,14 +3,12 @@ import test_tabs { BrowserTab, css }
 import server/scenarios { wait }
 import ../garments
 import ../helpers/accounts { as_sewer }
+import ../helpers/households { coming, on_weekdays }
 import ../helpers/playing { march, play }
 import ../helpers/requests { add_garment, log_on, record }
+import ../helpers/screens { ask_to_remove, enter_time, log_minutes }
 import ../planning
 import ../progress { Place }
-import ./garment { ask_to_remove }
-import ./logs { log_minutes }
-import ./plan { enter_time }
-import ./schedule { coming, on_weekdays }
 
 with scenarios, test_tabs
 

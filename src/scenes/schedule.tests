@@ -1,39 +1,22 @@
 import calls { Edit, Seen }
-import test_tabs { BrowserTab, becomes_true, css }
+import test_tabs { becomes_true, css }
 import time { Date }
-import server/scenarios { TestClient }
+import server/scenarios
 import /share/details { Details }
 import ../garments
-import ../helpers/accounts { Wearer, as_sewer, invited }
+import ../helpers/accounts { Wearer, as_sewer }
+import ../helpers/households { coming, on_weekdays }
 import ../helpers/playing { march, play }
 import ../helpers/requests { add_garment, come, give_week, tick }
+import ../helpers/screens { days, enter_time, outlooks }
 import ../hours
 import ../outlines
 import ../people
 import ../scheduling
 import ../step_changes { Outline }
 import ../visits
-import ./plan { enter_time }
 
 with scenarios, test_tabs
-
-// Rosa sews for an hour on each day from Monday to Friday.
-pub fn on_weekdays() -> TestClient {
-  rosa = as_sewer()
-  give_week(rosa, [60, 60, 60, 60, 60, 0, 0])
-  rosa
-}
-
-pub fn coming(name: people.Name, days: [time.Day]) -> Wearer {
-  wearer = invited(name)
-  for day in days { come(wearer.client, wearer.id, march(day)) }
-  wearer
-}
-
-// Each day's whole card, starting with today's.
-pub fn days(tab: BrowserTab) -> List<Text> { tab.texts(css(".schedule article")) }
-
-pub fn outlooks(tab: BrowserTab) -> List<Text> { tab.texts(css(".outlooks .card")) }
 
 test "two visits share out the garments, and the Plan says what her hours come to" {
   play(() => {

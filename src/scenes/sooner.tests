@@ -6,10 +6,11 @@ import server/scenarios
 import /share/details { Details }
 import ../garments
 import ../helpers/accounts { Wearer, as_sewer }
+import ../helpers/households { coming, on_weekdays }
 import ../helpers/playing { march, play }
 import ../helpers/requests { add_garment, come }
+import ../helpers/screens { days, outlooks }
 import ../hours
-import ./schedule { coming, days, on_weekdays, outlooks }
 
 with scenarios, test_tabs
 

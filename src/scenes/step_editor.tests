@@ -5,6 +5,7 @@ import ../garments
 import ../helpers/accounts { as_sewer }
 import ../helpers/playing { play }
 import ../helpers/requests { details_of, tick }
+import ../helpers/screens { move_up }
 import ../outlines
 import ../step_changes { Outline }
 
@@ -35,12 +36,6 @@ fn listed(tab: BrowserTab) -> List<Text> { tab.texts(css(".steps :is(span.step-t
 fn added_to(id: Str) -> List<(Text, Int, Bool)> {
   steps = as_sewer().send(Server.garments.one(id)).steps
   steps[3..].map(step => (Text(step.title), Int(step.minutes), step.is_fitting))
-}
-
-// Moves the step in this row up by one, with the keyboard.
-pub fn move_up(tab: BrowserTab, row: Int) {
-  tab.focus(css(".editable-steps > li:nth-of-type({row}) > button"))
-  for key in ["space", "up", "space"] { tab.press(key) }
 }
 
 test "the sewer writes her own steps, and then corrects them" {

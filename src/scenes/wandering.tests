@@ -1,7 +1,7 @@
 import test_tabs
 import server/scenarios
+import ../helpers/households { family_with_visits }
 import ../helpers/playing { play }
-import ../planning { family_with_visits }
 
 test "no screen breaks while someone presses things at random" with scenarios, test_tabs {
   set_time_limit(5m)

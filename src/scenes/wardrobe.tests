@@ -1,15 +1,15 @@
 import test_tabs { becomes_true, css }
 import server/scenarios
 import ../helpers/accounts { invited }
+import ../helpers/households { family }
 import ../helpers/playing { play }
 import ../helpers/requests { record, tick }
-import ./family
 
 with scenarios, test_tabs
 
 test "a wearer is told that something's ready, and the day they give reaches the sewer's plan" {
   play(() => {
-    home = family.set_up()
+    home = family()
     (leos, rosas) = (home.leo.client.open_tab("/"), home.rosa.open_tab("/"))
     expect leos.texts(css(".urgent h2")) == ["Ready for you to try on: Cord trousers"]
     expect leos.texts(css("h3")) == ["Cord trousers", "Flannel shirt"]
@@ -29,7 +29,7 @@ test "a wearer is told that something's ready, and the day they give reaches the
 
 test "a wearer's screen follows the sewing as it happens" {
   play(() => {
-    home = family.set_up()
+    home = family()
     tab = home.maya.client.open_tab("/")
     expect tab.is_visible("3 garments will need trying on")
     tick(home.rosa, home.sundress, [2, 3])
