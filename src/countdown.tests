@@ -1,5 +1,4 @@
 // Checks the time that's left against a diary, which knows only the order that things were done in.
-import calls { Edit, Seen }
 import random
 import time
 import server/scenarios { TestClient, kill, move_clock, start }
@@ -8,15 +7,14 @@ import ./garments
 import ./helpers/accounts { as_sewer }
 import ./helpers/playing { march, play }
 import ./helpers/requests {
-  add_skirt, come, give_week, log_on, remove_as_seen, take_back_last, tick,
+  add_skirt, come, edit_step, give_week, left_on_plan, log_on, remove_as_seen, remove_step,
+  take_back_last, tick,
 }
 import ./helpers/sketches { garment_for, sketch, some_tick }
-import ./outlines
 import ./people
 import ./planning
 import ./progress { Place }
 import ./scheduling
-import ./step_changes { Outline }
 
 // There are two skirts, each with a wearer of its own and two seams before its fitting.
 type Seam = Int where 0 <= it <= 3
@@ -95,7 +93,7 @@ fn follow(actions: [Action]) {
       take_action(rosa, edit diary, action)
       for day in [time.Day(6), 7] {
         sewn = diary.sum(entry => entry.charge(day))
-        expect rosa.send(Server.planning.overview(march(day))).budget?.left == entered - sewn
+        expect left_on_plan(rosa, march(day)) == entered - sewn
       }
 
       // Nobody comes for these skirts' fittings, so only the seams are scheduled.
@@ -171,8 +169,6 @@ fn remove_garment(rosa: TestClient, edit diary: List<Entry>, seam: Seam) {
 
 fn change_step(rosa: TestClient, edit entry: Entry, action: Action) {
   Place { garment_id, step_id } = copy entry.place
-  step = rosa.send(Server.garments.one(garment_id)).steps.first_where(it => it.id == step_id)
-    else panic("it hasn't been removed")
   match action {
     :tick(_) => {
       tick(rosa, garment_id, [step_id])
@@ -202,12 +198,10 @@ fn change_step(rosa: TestClient, edit entry: Entry, action: Action) {
     }
     :lengthen(_) => {
       entry.minutes += 7
-      was = Outline.of_step(step)
-      longer = Outline { ..was, minutes: StepMinutes(entry.minutes) }
-      _ = rosa.send(Server.outlines.change(entry.place, Edit.of(was, longer)))
+      edit_step(entry.place, StepMinutes(entry.minutes))
     }
     else => {
-      rosa.send(Server.outlines.remove(garment_id, Seen.of(step)))
+      remove_step(entry.place)
       entry.is_removed = true
     }
   }

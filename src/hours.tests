@@ -5,13 +5,13 @@ import ../share/steps { Done }
 import ./garments
 import ./helpers/accounts { as_sewer, invited }
 import ./helpers/playing { march, play, play_in_zone }
-import ./helpers/requests { add_skirt, come, give_week, record, remove_as_seen, tick, week_of }
+import ./helpers/requests {
+  add_skirt, come, edit_step, give_week, record, remove_as_seen, tick, week_of,
+}
 import ./helpers/sketches { garment_for, sketch, some_tick }
-import ./outlines
 import ./people
 import ./planning
 import ./progress { Place }
-import ./step_changes { Outline }
 
 with scenarios
 
@@ -152,9 +152,7 @@ test "unticking gives today's time back, a tick counts for its minutes now, and 
     rosa.send(Server.progress.set_ticked(Place { garment_id: skirt, step_id: 2 }, false))
     expect hours_before(rosa) == 70 + 100
 
-    was = Outline.of_step(rosa.send(Server.garments.one(skirt)).steps[0])
-    longer = Edit.of(was, Outline { ..was, minutes: 45 })
-    _ = rosa.send(Server.outlines.change(Place { garment_id: skirt, step_id: 1 }, longer))
+    edit_step(Place { garment_id: skirt, step_id: 1 }, 45)
     expect hours_before(rosa) == 55 + 100
     remove_as_seen(rosa, rosa.send(Server.garments.one(skirt)))
     expect hours_before(rosa) == 55 + 100

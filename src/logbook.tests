@@ -1,19 +1,16 @@
-import calls { Edit }
 import tasks
 import time { Date }
 import server/scenarios
-import ../share/steps { StepMinutes }
 import ./garments
 import ./helpers/accounts { as_sewer }
 import ./helpers/households { coming, on_weekdays }
 import ./helpers/playing { march, play, play_in_zone }
 import ./helpers/requests {
-  add_garment, details_of, log_on, remove_as_seen, step_at, take_back_last, tick,
+  add_garment, details_of, edit_step, left_on_plan, log_on, remove_as_seen, remove_step, step_at,
+  take_back_last, tick,
 }
-import ./outlines
 import ./planning
 import ./scheduling
-import ./step_changes { Outline }
 
 with scenarios
 
@@ -28,14 +25,6 @@ fn begun_cape() -> Place {
   sew
 }
 
-fn left_on_plan() -> Int? { as_sewer().send(Server.planning.overview(none)).budget?.left }
-
-fn change_to(place: Place, minutes: StepMinutes, is_fitting: Bool = false) {
-  was = Outline.of_step(step_at(place))
-  typed = Edit.of(was, Outline { ..was, minutes, is_fitting })
-  _ = as_sewer().send(Server.outlines.change(place, typed))
-}
-
 test "wrong amounts and changes are refused, and a tick takes only what's left" {
   play(() => {
     (rosa, sew) = (as_sewer(), begun_cape())
@@ -47,14 +36,14 @@ test "wrong amounts and changes are refused, and a tick takes only what's left" 
 
     expect log_on(rosa, Place { ..sew, step_id: 2 }, 5) fails e
       and e.message == "That's a fitting, so record it instead."
-    expect change_to(sew, 45) fails e and e.message.starts_with("You've logged 45 minutes")
-    expect change_to(sew, 200, is_fitting: true) fails e and e.message.ends_with("be a fitting.")
+    expect edit_step(sew, 45) fails e and e.message.starts_with("You've logged 45 minutes")
+    expect edit_step(sew, 200, is_fitting: true) fails e and e.message.ends_with("be a fitting.")
     expect rosa.send(Server.scheduling.get()) == before
 
-    change_to(sew, 46)
+    edit_step(sew, 46)
     expect step_at(sew).unlogged() == 1 and left_today() == 15
     tick(rosa, sew.garment_id, [1])
-    expect left_today() == 14 and left_on_plan() == 254
+    expect left_today() == 14 and left_on_plan(rosa) == 254
     expect log_on(rosa, sew, 1) fails e and e.message == "That step is already ticked."
     expect take_back_last(rosa, sew) fails e and e.message == "Untick this step first."
     expect left_today() == 14 and step_at(sew).logged() == 45
@@ -66,13 +55,13 @@ test "removing a step or its garment takes the logs, but doesn't give their time
     (rosa, sew) = (as_sewer(), begun_cape())
     log_on(rosa, sew, 5)
     if each(true, false) {
-      rosa.send(Server.outlines.remove(sew.garment_id, Seen.of(step_at(sew))))
+      remove_step(sew)
     } else {
       remove_as_seen(rosa, rosa.send(Server.garments.one(sew.garment_id)))
     }
 
     expect rosa.send(Server.garments.list()).all(it => it.steps.all(step => step.logs.is_empty()))
-    expect left_today() == 10 and left_on_plan() == 250
+    expect left_today() == 10 and left_on_plan(rosa) == 250
   })
 }
 
@@ -100,7 +89,7 @@ test "when two devices each log most of what's left, just one of them counts" {
     simulate(only: [], () => {
       replies = tasks.map_index(2, _ => rosa.post_call(Server.logbook.add(sew, 100)))
       expect replies.count(reply => reply.status() == 200) == 1
-      expect step_at(sew).unlogged() == 55 and left_on_plan() == 155
+      expect step_at(sew).unlogged() == 55 and left_on_plan(rosa) == 155
     })
   })
 }
@@ -113,7 +102,7 @@ test "when two devices take back the same log, the one before it stays" {
     simulate(only: [], () => {
       replies = tasks.map_index(2, _ => rosa.post_call(taking_back))
       expect replies.count(reply => reply.status() == 200) == 1
-      expect step_at(sew).logged() == 45 and left_on_plan() == 255
+      expect step_at(sew).logged() == 45 and left_on_plan(rosa) == 255
     })
   })
 }

@@ -3,6 +3,9 @@ import server/scenarios
 import ./helpers/households { family_with_visits }  // so that stet eval has it
 import ./helpers/playing { play }
 
+// stet eval only looks in this file for the scene to run its lines in.
+fn with_server(scene: fn()) { play(scene) }
+
 test "the server starts with no settings, and the page says what's missing"
     with scenarios, test_tabs {
   scenarios.run(main, () => {
@@ -11,7 +14,7 @@ test "the server starts with no settings, and the page says what's missing"
 }
 
 test "once there's a sewer, the page only asks people to sign in" with scenarios, test_tabs {
-  play(() => {
+  with_server(() => {
     tab = open_tab("/")
     expect tab.is_visible("Sign in") and tab.count(css(".alert")) == 0
   })

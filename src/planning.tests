@@ -1,21 +1,23 @@
-import calls { Edit, Seen }
 import tasks
 import server/scenarios { TestClient, kill, move_clock, start, wait }
-import ../share/steps { Step, StepMinutes }
 import ./garments { Garment }
 import ./helpers/accounts { as_sewer, invited }
 import ./helpers/households { Family, family_with_visits }
 import ./helpers/playing { march, play }
-import ./helpers/requests { add_skirt, come, details_of, record, remove_as_seen, tick }
-import ./outlines
+import ./helpers/requests {
+  add_skirt, come, details_of, edit_step, left_on_plan, record, remove_as_seen, remove_step, tick,
+}
 import ./people
 import ./progress { Place }
-import ./step_changes { Outline }
 
 with scenarios
 
 fn titles(garments: [Garment]) -> List<Text> { garments.map(it => Text(it.details.title)) }
 fn overview_of(rosa: TestClient, day: Date) -> Overview { rosa.send(Server.planning.overview(day)) }
+
+// The sundress's first step, of 60 minutes, was ticked before any time was entered. Its next two
+// take 75 and 45.
+fn in_sundress(home: Family, step_id: Int) -> Place { Place { garment_id: home.sundress, step_id } }
 
 test "each day has its own visitors and its own time, and both last through a restart" {
   play(() => {
@@ -39,10 +41,8 @@ test "ticking a step uses up its minutes, and unticking it gives them back" {
     expect after_one.budget == Budget { entered: 120, sewn: 75, left: 45 }
     expect titles(after_one.plan.to_fit) == ["Linen sundress"]
 
-    home.rosa.send(
-      Server.progress.set_ticked(Place { garment_id: home.sundress, step_id: 2 }, false)
-    )
-    expect overview_of(home.rosa, march(6)).budget?.left == 120
+    home.rosa.send(Server.progress.set_ticked(in_sundress(home, 2), false))
+    expect left_on_plan(home.rosa, march(6)) == 120
   })
 }
 
@@ -93,37 +93,18 @@ test "ticking a step that's already ticked doesn't use her time again" {
     home = family_with_visits()
     home.rosa.send(Server.planning.set_time(march(6), 2, none))
     tick(home.rosa, home.sundress, [1])
-    expect overview_of(home.rosa, march(6)).budget?.left == 120
+    expect left_on_plan(home.rosa, march(6)) == 120
   })
 }
-
-// The sundress's first step, of 60 minutes, was ticked before any time was entered. Its next two
-// take 75 and 45.
-fn sundress_step(home: Family, id: Int) -> Step {
-  home.rosa.send(Server.garments.one(home.sundress)).steps.first_where(step => step.id == id)
-    else panic("it has no such step")
-}
-
-fn remove_step(home: Family, id: Int) {
-  home.rosa.send(Server.outlines.remove(home.sundress, Seen.of(sundress_step(home, id))))
-}
-
-fn set_minutes(home: Family, step_id: Int, minutes: StepMinutes) {
-  was = Outline.of_step(sundress_step(home, step_id))
-  place = Place { garment_id: home.sundress, step_id }
-  _ = home.rosa.send(Server.outlines.change(place, Edit.of(was, Outline { ..was, minutes })))
-}
-
-fn left_on(home: Family, day: time.Day) -> Int? { overview_of(home.rosa, march(day)).budget?.left }
 
 test "removing a ticked step doesn't give back the time that it took" {
   play(() => {
     home = family_with_visits()
     home.rosa.send(Server.planning.set_time(march(6), none, 130))
     tick(home.rosa, home.sundress, [2, 3])
-    remove_step(home, 1)
-    expect left_on(home, 6) == 10
-    remove_step(home, 2)
+    remove_step(in_sundress(home, 1))
+    expect left_on_plan(home.rosa, march(6)) == 10
+    remove_step(in_sundress(home, 2))
     after = overview_of(home.rosa, march(6))
     expect after.budget == Budget { entered: 130, sewn: 120, left: 10 }
     expect titles(after.plan.to_fit) == ["Linen sundress"]
@@ -139,11 +120,11 @@ test "removing a garment doesn't give back the time that its steps took" {
     remove_as_seen(home.rosa, sundress)
     kill()
     start([])
-    expect left_on(home, 6) == 10
+    expect left_on_plan(home.rosa, march(6)) == 10
     expect overview_of(home.rosa, march(6)).plan.to_fit.is_empty()
 
     home.rosa.send(Server.planning.set_time(march(6), none, 130))
-    expect left_on(home, 6) == 130
+    expect left_on_plan(home.rosa, march(6)) == 130
   })
 }
 
@@ -160,7 +141,7 @@ test "removing a person doesn't give back the time that their garment took" {
     expect overview_of(rosa, march(13)).budget == Budget { entered: 120, sewn: 60, left: 60 }
     kill()
     start([])
-    expect overview_of(rosa, march(13)).budget?.left == 60
+    expect left_on_plan(rosa, march(13)) == 60
   })
 }
 
@@ -169,13 +150,13 @@ test "a ticked step counts for the minutes that it has now" {
     home = family_with_visits()
     home.rosa.send(Server.planning.set_time(march(6), none, 130))
     tick(home.rosa, home.sundress, [2])
-    set_minutes(home, 1, 500)
-    set_minutes(home, 3, 40)
-    expect left_on(home, 6) == 55
-    set_minutes(home, 2, 20)
+    edit_step(in_sundress(home, 1), 500)
+    edit_step(in_sundress(home, 3), 40)
+    expect left_on_plan(home.rosa, march(6)) == 55
+    edit_step(in_sundress(home, 2), 20)
     expect titles(overview_of(home.rosa, march(6)).plan.to_fit) == ["Linen sundress", "Wool skirt"]
-    expect left_on(home, 6) == 110
-    set_minutes(home, 2, 131)
+    expect left_on_plan(home.rosa, march(6)) == 110
+    edit_step(in_sundress(home, 2), 131)
     overrun = overview_of(home.rosa, march(6))
     expect overrun.budget == Budget { entered: 130, sewn: 131, left: 0 }
     expect overrun.plan.to_fit.is_empty()
@@ -188,16 +169,14 @@ test "a tick comes off each day whose time was entered before it" {
     home.rosa.send(Server.planning.set_time(march(6), none, 200))
     tick(home.rosa, home.sundress, [2])
     home.rosa.send(Server.planning.set_time(march(13), none, 300))
-    expect left_on(home, 6) == 125 and left_on(home, 13) == 300
+    expect left_on_plan(home.rosa, march(6)) == 125 and left_on_plan(home.rosa, march(13)) == 300
     tick(home.rosa, home.sundress, [3])
-    expect left_on(home, 6) == 80 and left_on(home, 13) == 255
+    expect left_on_plan(home.rosa, march(6)) == 80 and left_on_plan(home.rosa, march(13)) == 255
 
     home.rosa.send(Server.planning.set_time(march(6), none, 90))
-    expect left_on(home, 6) == 90 and left_on(home, 13) == 255
-    home.rosa.send(
-      Server.progress.set_ticked(Place { garment_id: home.sundress, step_id: 3 }, false)
-    )
-    expect left_on(home, 6) == 90 and left_on(home, 13) == 300
+    expect left_on_plan(home.rosa, march(6)) == 90 and left_on_plan(home.rosa, march(13)) == 255
+    home.rosa.send(Server.progress.set_ticked(in_sundress(home, 3), false))
+    expect left_on_plan(home.rosa, march(6)) == 90 and left_on_plan(home.rosa, march(13)) == 300
   })
 }
 
@@ -207,7 +186,7 @@ test "a tick uses up her time even if the clock has been set back since she ente
     home.rosa.send(Server.planning.set_time(march(6), none, 130))
     move_clock(-1h)
     tick(home.rosa, home.sundress, [2, 3])
-    expect left_on(home, 6) == 10
+    expect left_on_plan(home.rosa, march(6)) == 10
   })
 }
 
@@ -217,7 +196,7 @@ test "entering her time starts afresh even if the clock has been set back since 
     tick(home.rosa, home.sundress, [2, 3])
     move_clock(-1h)
     home.rosa.send(Server.planning.set_time(march(6), none, 130))
-    expect left_on(home, 6) == 130
+    expect left_on_plan(home.rosa, march(6)) == 130
   })
 }
 
@@ -225,14 +204,12 @@ test "two devices that tick at once use up each step's minutes just once" {
   play(() => {
     home = family_with_visits()
     home.rosa.send(Server.planning.set_time(march(6), none, 200))
-    ticks = [2, 3, 2].map(step_id => {
-      Server.progress.set_ticked(Place { garment_id: home.sundress, step_id }, true)
-    })
+    ticks = [2, 3, 2].map(id => Server.progress.set_ticked(in_sundress(home, id), true))
 
     simulate(only: [], () => {
       replies = tasks.map_index(3, i => home.rosa.post_call(ticks[i]))
       expect replies.all(reply => reply.status() == 200)
-      expect left_on(home, 6) == 80
+      expect left_on_plan(home.rosa, march(6)) == 80
     })
   })
 }

@@ -8,6 +8,7 @@ import ../garments { Garment, WithNotes }
 import ../hours { Minutes, UsualTime }
 import ../logbook
 import ../outlines
+import ../planning
 import ../progress { Fitting, Place }
 import ../step_changes { Outline }
 import ../visits { Arrangement }
@@ -43,6 +44,12 @@ pub fn add_garment(wearer: Wearer, title: Title, steps: Str, needed_by: Date? = 
   id
 }
 
+pub fn set_needed_by(garment_id: Str, needed_by: Date?) {
+  rosa = as_sewer()
+  was = rosa.send(Server.garments.one(garment_id)).details
+  _ = rosa.send(Server.garments.change(garment_id, Edit.of(was, Details { ..was, needed_by })))
+}
+
 // Removes a garment that the caller saw with no notes.
 pub fn remove_as_seen(client: TestClient, garment: Garment) {
   client.send(Server.garments.remove(Seen.of(WithNotes { garment, notes: "" })))
@@ -53,6 +60,16 @@ pub fn remove_as_seen(client: TestClient, garment: Garment) {
 pub fn step_at(place: Place) -> Step {
   steps = as_sewer().send(Server.garments.one(place.garment_id)).steps
   steps.first_where(step => step.id == place.step_id) else panic("it hasn't been removed")
+}
+
+pub fn edit_step(place: Place, minutes: StepMinutes, is_fitting: Bool = false) {
+  was = Outline.of_step(step_at(place))
+  typed = Edit.of(was, Outline { ..was, minutes, is_fitting })
+  _ = as_sewer().send(Server.outlines.change(place, typed))
+}
+
+pub fn remove_step(place: Place) {
+  as_sewer().send(Server.outlines.remove(place.garment_id, Seen.of(step_at(place))))
 }
 
 pub fn tick(sewer: TestClient, garment_id: Str, step_ids: [Int]) {
@@ -77,6 +94,11 @@ pub fn take_back_last(client: TestClient, place: Place) {
 
 pub fn come(client: TestClient, person_id: Str, day: Date, note: Note = "") {
   client.send(Server.visits.add(person_id, Arrangement { day, note }))
+}
+
+// What's left of the time that she entered for that day, or else for the next visit.
+pub fn left_on_plan(sewer: TestClient, day: Date? = none) -> Int? {
+  sewer.send(Server.planning.overview(day)).budget?.left
 }
 
 // Gives the weekdays these minutes, from Monday on.

@@ -1,14 +1,12 @@
-import calls { Seen }
 import test_tabs { BrowserTab, becomes_true, css }
 import server/scenarios { kill, start, wait }
-import ../garments
 import ../helpers/accounts { as_sewer }
 import ../helpers/households { coming, on_weekdays }
 import ../helpers/playing { march, play }
-import ../helpers/requests { add_garment, give_week }
+import ../helpers/requests { add_garment, give_week, left_on_plan, remove_step }
 import ../helpers/screens { days, outlooks }
-import ../outlines
 import ../planning
+import ../progress { Place }
 
 with scenarios, test_tabs
 
@@ -74,7 +72,7 @@ test "a tick uses today's time through a change of hours and its removal, and on
     expect outlooks(tab) == ["Cape For Maya Finishes Fri, Mar 5"]
 
     tab.click("Clear Mon, Mar 1")
-    rosa.send(Server.outlines.remove(cape, Seen.of(rosa.send(Server.garments.one(cape)).steps[0])))
+    remove_step(Place { garment_id: cape, step_id: 1 })
     expect becomes_true(15s, () => days(tab)[0] == "{heading} {sew} Log")
 
     // The screen is still open when the day turns.
@@ -110,7 +108,7 @@ test "with no hours nothing is finished, until she gives Sunday all 24" {
     tab.reload()
     expect week(tab) == "{no_hours}, Sun 24 h" and tab.count(css(".own-times li")) == 0
     expect outlooks(tab) == ["Cape For Maya Finishes Sun, Mar 7"]
-    expect rosa.send(Server.planning.overview(march(6))).budget?.left == 120
+    expect left_on_plan(rosa, march(6)) == 120
   })
 }
 

@@ -13,7 +13,7 @@ import /share/time_spent { Spent }
 import ../countdown { Budget }
 import ../helpers/accounts { as_sewer }
 import ../helpers/playing { march }
-import ../helpers/requests { give_week, log_on }
+import ../helpers/requests { give_week, left_on_plan, log_on }
 import ../helpers/screens { days }
 import ../main
 import ../planning
@@ -156,7 +156,7 @@ test "a list from before logs opens with its ticks, its time left and its Schedu
     settings: ["ADMIN_EMAIL=rosa@example.com", "ADMIN_PASSWORD=a-password"],
     () => {
       rosa = as_sewer()
-      expect rosa.send(Server.planning.overview(march(6))).budget?.left == 90
+      expect left_on_plan(rosa, march(6)) == 90
       tab = rosa.open_tab("/schedule")
       expect tab.is_checked("Cut, Cape")
       expect days(tab) == [
@@ -165,7 +165,7 @@ test "a list from before logs opens with its ticks, its time left and its Schedu
       ]
 
       log_on(rosa, Place { garment_id: "cape", step_id: 2 }, 30)
-      expect rosa.send(Server.planning.overview(march(6))).budget?.left == 60
+      expect left_on_plan(rosa, march(6)) == 60
     },
   )
 }

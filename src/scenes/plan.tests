@@ -1,13 +1,12 @@
-import calls { Edit, Seen }
+import calls { Seen }
 import test_tabs { becomes_true, css }
 import time
 import server/scenarios
-import /share/details { Details }
 import ../garments
 import ../helpers/accounts { as_sewer }
-import ../helpers/households { Family, coming, family, family_with_visits, on_weekdays }
+import ../helpers/households { coming, family, family_with_visits, on_weekdays }
 import ../helpers/playing { march, play }
-import ../helpers/requests { come, give_week }
+import ../helpers/requests { come, give_week, set_needed_by }
 import ../helpers/screens { enter_time }
 import ../planning
 import ../progress { Fitting, Place }
@@ -143,16 +142,10 @@ test "the plan warns of a garment that's needed before its wearer comes" {
   })
 }
 
-fn need_sundress_by(home: Family, day: time.Day) {
-  was = home.rosa.send(Server.garments.one(home.sundress)).details
-  needed = Details { ..was, needed_by: march(day) }
-  _ = home.rosa.send(Server.garments.change(home.sundress, Edit.of(was, needed)))
-}
-
 test "a garment that's needed before the visit is warned of even if there's no time for it" {
   play(() => {
     home = family_with_visits()
-    need_sundress_by(home, 10)
+    set_needed_by(home.sundress, march(10))
     tab = home.rosa.open_tab("/plan?day=2027-03-13")
     enter_time(tab, "", "10")
     expect tab.texts(css(".out-of-reach .badge")) == ["Needed Mar 10, before the visit"]
@@ -162,7 +155,7 @@ test "a garment that's needed before the visit is warned of even if there's no t
 test "a garment that's needed after the visit isn't warned of before she has entered her time" {
   play(() => {
     home = family_with_visits()
-    need_sundress_by(home, 10)
+    set_needed_by(home.sundress, march(10))
     tab = home.rosa.open_tab("/plan?day=2027-03-06")
     expect tab.texts(css(".out-of-reach .badge")) == ["Needed Mar 10"]
   })
@@ -183,7 +176,7 @@ test "wherever a garment is in the plan, it's warned of just if its fitting can'
     soonest_fitting = if planned == 13 or (planned == 6 and minutes == 10) { 13 } else { 6 }
     tab = home.rosa.open_tab("/plan?day={march(planned)}")
     for needed in [time.Day(5), 6, 12, 13] {
-      need_sundress_by(home, needed)
+      set_needed_by(home.sundress, march(needed))
       warning = if needed < soonest_fitting { ", before the visit" } else { "" }
       expect becomes_true(15s, () => tab.texts(css(".badge")).has("Needed Mar {needed}{warning}"))
     }

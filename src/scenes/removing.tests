@@ -5,7 +5,7 @@ import ../garments
 import ../helpers/accounts { as_sewer }
 import ../helpers/households { coming, on_weekdays }
 import ../helpers/playing { march, play }
-import ../helpers/requests { add_garment, log_on, record }
+import ../helpers/requests { add_garment, left_on_plan, log_on, record }
 import ../helpers/screens { ask_to_remove, enter_time, log_minutes }
 import ../planning
 import ../progress { Place }
@@ -86,7 +86,7 @@ test "she's warned just if what she's removing has used some of her time" {
     is_warned = tab.screen().contains(warning)
     if tab.is_visible("Remove it") { tab.click("Remove it") }
     expect not is_on_the_list(toile)
-    expect is_warned == (rosa.send(Server.planning.overview(march(5))).budget?.left != 120)
+    expect is_warned == (left_on_plan(rosa, march(5)) != 120)
   })
 }
 

@@ -1,13 +1,12 @@
-import calls { Edit, Seen }
+import calls { Seen }
 import test_tabs { becomes_true, css }
 import time { Date }
 import server/scenarios
-import /share/details { Details }
 import ../garments
 import ../helpers/accounts { Wearer, as_sewer }
 import ../helpers/households { coming, on_weekdays }
 import ../helpers/playing { march, play }
-import ../helpers/requests { add_garment, come, give_week, tick }
+import ../helpers/requests { add_garment, come, give_week, set_needed_by, tick }
 import ../helpers/screens { days, enter_time, outlooks }
 import ../hours
 import ../outlines
@@ -120,12 +119,7 @@ test "an open Schedule follows ticks, steps, dates and hours that are changed el
     }))
 
     expect becomes_true(15s, () => outlooks(tab)[1].ends_with("Finishes Wed, Mar 10"))
-    was = rosa.send(Server.garments.one(jacket)).details
-    _ = rosa.send(Server.garments.change(jacket, Edit.of(was, Details {
-      ..was,
-      needed_by: march(9),
-    })))
-
+    set_needed_by(jacket, march(9))
     expect becomes_true(15s, () => outlooks(tab)[0].ends_with("Finishes Wed, Mar 10 1 day late"))
     rosa.send(Server.hours.set_own_time(march(9), none, 61))
     expect becomes_true(15s, () => outlooks(tab)[1].ends_with("Finishes Tue, Mar 9"))

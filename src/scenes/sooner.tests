@@ -1,14 +1,11 @@
 // The day that a garment could be tried on from, if it were sewn sooner.
-import calls { Edit }
 import test_tabs { becomes_true }
-import time { Date }
+import time
 import server/scenarios
-import /share/details { Details }
-import ../garments
 import ../helpers/accounts { Wearer, as_sewer }
 import ../helpers/households { coming, on_weekdays }
 import ../helpers/playing { march, play }
-import ../helpers/requests { add_garment, come }
+import ../helpers/requests { add_garment, come, set_needed_by }
 import ../helpers/screens { days, outlooks }
 import ../hours
 
@@ -23,12 +20,6 @@ fn add_dress(maya: Wearer) -> Text {
 
 fn add_quilt() {
   _ = add_garment(coming("Leo", []), "Quilt", "Sew 600", needed_by: march(31))
-}
-
-fn set_needed_by(id: Str, needed_by: Date?) {
-  rosa = as_sewer()
-  was = rosa.send(Server.garments.one(id)).details
-  _ = rosa.send(Server.garments.change(id, Edit.of(was, Details { ..was, needed_by })))
 }
 
 fn could_be_from(day: Str) -> Text { "Could be tried on from {day}, if it's sewn sooner" }
