@@ -5,9 +5,9 @@ import ../../share/steps { current_stretch, next_fitting, open_minutes }
 import ../../src/garments { Garment }
 import ../../src/planning { Overview }
 import ./drawings { Picture }
+import ./fitting_form { RecordButton }
 import ./garment_card { NeededBy }
 import ./sewing_step { SewingStep }
-import ./ticking { RecordButton }
 import ./words
 
 pub fn total_work(garments: [Garment]) -> Int { garments.sum(it => open_minutes(it.steps)) }

@@ -2,34 +2,49 @@
 import icons { Icon }
 import locale
 import time { Date }
-import ../../share/steps { holdup, next_fitting }
+import ../../share/steps { Step, holdup, next_fitting }
+import ../../share/time_spent { spent_on_step }
 import ../../src/garments { Garment }
 import ../../src/scheduling { Schedule }
 import ../../src/timetable { Slot }
-import ./sewing_step { SewingStep }
-import ./ticking { RecordButton, StepWords }
+import ./fitting_form { RecordButton }
+import ./sewing_step { SewingRow }
 import ./visit_list { DayTile }
 import ./words
+
+// Why a step is in today's list.
+type Reason =
+  | scheduled(minutes: Int)
+  | ticked(minutes: Int)  // These are all that she sewed of it today.
+  | logged_on
+
+// `garment` and `step` are positions in their lists, as a slot's are.
+data Listed { garment: Size, step: Size, reason: Reason }
 
 pub view Today(schedule: Schedule) {
   live today = schedule.days[0].date
   live slots = schedule.slots.filter(slot => slot.day == 0)
   live sewing = @slots.filter(slot => not slot.is_fitting)
+  live to_sew = @sewing.map(slot => Listed {
+    garment: slot.garment,
+    step: slot.step,
+    reason: :scheduled(slot.minutes),
+  })
+
+  live rows = already_sewn(@today, schedule.garments, @sewing) + @to_sew
 
   <div class="stack today">
     <h2>"Today"</h2>
     <article class="card job">
       <DayHeading schedule={schedule} day={0} slots={@slots}/>
       <ol class="steps">
-        // A step keeps its row when it's ticked or logged on, so that a slip can be undone.
-        for slot in sewn_on(@today, schedule.garments, @sewing) + @sewing key ids(schedule, slot) {
-          garment = schedule.garments[slot.garment]
-          <SewingStep
-            garment={garment}
-            step={garment.steps[slot.step]}
+        // It's one loop, so a step keeps its row and the focus when it's ticked or logged on.
+        for row in @rows key ids(schedule, row.garment, row.step) {
+          <TodaysStep
+            garment={schedule.garments[row.garment]}
+            at={row.step}
             today={@today}
-            is_held={holdup(garment.steps, slot.step) is not none}
-            scheduled={slot.minutes}
+            reason={row.reason}
           />
         }
         <Fittings schedule={schedule} slots={@slots}/>
@@ -39,28 +54,66 @@ pub view Today(schedule: Schedule) {
   </div>
 }
 
-fn ids(schedule: Schedule, slot: Slot) -> (Text, Int) {
-  garment = schedule.garments[slot.garment]
-  (garment.id, garment.steps[slot.step].id)
+fn ids(schedule: Schedule, garment: Size, step: Size) -> (Text, Int) {
+  (schedule.garments[garment].id, schedule.garments[garment].steps[step].id)
 }
 
 // Returns the steps that were ticked or logged on today, in the order that they were last sewn,
-// apart from those that are still in today's `sewing`.
-fn sewn_on(today: Date, garments: [Garment], sewing: [Slot]) -> List<Slot> {
-  var sewn = List<(Moment, Slot)>()
+// apart from those that are still in today's `sewing`. They're listed so that a slip can be undone.
+fn already_sewn(today: Date, garments: [Garment], sewing: [Slot]) -> List<Listed> {
+  var sewn = List<(Moment, Listed)>()
   for garment, it in garments {
     for at, step in it.steps {
-      if step.is_fitting { continue }
-      logs = step.logs.filter(log => log.day == today)
-      ticked_at = if step.done?.day == today { step.done?.at } else { none }
-      moment = ticked_at else logs.last()?.at else continue
+      var spent = spent_on_step(step)
+      spent.retain(part => part.day == today)
+      last = spent.last() else continue
       if sewing.any(slot => slot.garment == garment and slot.step == at) { continue }
-      minutes = if ticked_at is none { 0 } else { step.unlogged() + logs.sum(log => log.minutes) }
-      sewn.push((moment, Slot { day: 0, garment, step: at, minutes, is_fitting: false }))
+      minutes = spent.sum(part => part.minutes)
+      reason: Reason = if step.done?.day == today { :ticked(minutes) } else { :logged_on }
+      sewn.push((last.at, Listed { garment, step: at, reason }))
     }
   }
 
   sewn.sorted_by(entry => entry.0).map(entry => entry.1)
+}
+
+view TodaysStep(garment: Garment, at: Size, today: Date, reason: Reason) {
+  live step = garment.steps[at]
+  live is_held = holdup(garment.steps, at) is not none
+
+  <SewingRow
+    garment={garment}
+    step={@step}
+    today={today}
+    is_held={@is_held}
+    suggested={if reason is :scheduled(minutes) { minutes } else { none }}
+  >
+    <StepTitle garment={garment} step={@step}/>
+    match reason {
+      :scheduled(minutes) | :ticked(minutes) => <DaysShare step={@step} minutes={minutes}/>
+      :logged_on => {}
+    }
+    if @is_held { <Icon name={icons.lock}/> }
+  </SewingRow>
+}
+
+// A day mixes garments, so each step says whose it is.
+view StepTitle(garment: Garment, step: Step) {
+  <span class="step-title">
+    {step.title}
+    <small>"{garment.details.title}, for {garment.wearer}"</small>
+    if words.what_is_left(step) is some((left, of_whole)) { <small>"{left} {of_whole}"</small> }
+  </span>
+}
+
+// A day may have only some of a step's minutes. If it's part sewn, its title gives the whole.
+view DaysShare(step: Step, minutes: Int) {
+  <span class="minutes">
+    {words.length(minutes)}
+    if minutes < step.minutes and not step.is_part_sewn() {
+      <small>"of {words.length(step.minutes)}"</small>
+    }
+  </span>
 }
 
 pub view LaterDays(schedule: Schedule) {
@@ -75,15 +128,13 @@ pub view LaterDays(schedule: Schedule) {
       <article class="card job">
         <DayHeading schedule={schedule} day={day} slots={slots}/>
         <ol class="steps">
-          for slot in slots if not slot.is_fitting key ids(schedule, slot) {
+          for slot in slots if not slot.is_fitting key ids(schedule, slot.garment, slot.step) {
             garment = schedule.garments[slot.garment]
+            step = garment.steps[slot.step]
             <li class="step-line">
               <span class="mark swatch" style.--fabric={garment.details.color.css}></span>
-              <StepWords
-                garment={garment}
-                step={garment.steps[slot.step]}
-                scheduled={slot.minutes}
-              />
+              <StepTitle garment={garment} step={step}/>
+              <DaysShare step={step} minutes={slot.minutes}/>
             </li>
           }
           <Fittings schedule={schedule} slots={slots}/>
@@ -121,7 +172,7 @@ view DayHeading(schedule: Schedule, day: Size, slots: [Slot]) {
 }
 
 view Fittings(schedule: Schedule, slots: [Slot]) {
-  for slot in slots if slot.is_fitting key ids(schedule, slot) {
+  for slot in slots if slot.is_fitting key ids(schedule, slot.garment, slot.step) {
     garment = schedule.garments[slot.garment]
     step = garment.steps[slot.step]
     <li class="fitting-step" tabindex="-1">

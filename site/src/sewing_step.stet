@@ -1,30 +1,38 @@
 // A sewing step as the sewer works on it: she can tick it, log part of it, or take back a log.
 import calls
+import icons { Icon }
 import time { Date }
 import ../../share/steps { SewingLog, Step }
 import ../../src/garments { Garment }
 import ../../src/logbook
 import ../../src/progress { Place }
 import ./layout { DialogButtons, Field, FormDialog }
-import ./ticking { TickBox }
+import ./step_length { StepLength }
+import ./tick_box { TickBox }
 import ./words
 
-// On the Schedule, `scheduled` has the step's minutes for today, which may be 0.
-pub view SewingStep(
+// A step among its own garment's.
+pub view SewingStep(garment: Garment, step: Step, today: Date, is_held: Bool = false) {
+  <SewingRow garment={garment} step={step} today={today} is_held={is_held}>
+    <span class="step-title">{step.title}</span>
+    if is_held { <Icon name={icons.lock}/> }
+    <StepLength step={step}/>
+  </SewingRow>
+}
+
+// The controls around a step's words. `suggested` is the minutes that the log's form starts with.
+pub view SewingRow(
   garment: Garment,
   step: Step,
   today: Date,
-  is_held: Bool = false,
-  scheduled: Int? = none,
+  is_held: Bool,
+  children: view(),
+  suggested: Int? = none,
 ) {
   <li class="sewing-step" tabindex="-1">
-    <TickBox garment={garment} step={step} today={today} is_held={is_held} scheduled={scheduled}/>
+    <TickBox garment={garment} step={step} today={today} is_held={is_held}>children()</TickBox>
     if not step.is_done() {
-      <LogButton
-        garment={garment}
-        step={step}
-        suggested={if scheduled == 0 { none } else { scheduled }}
-      />
+      <LogButton garment={garment} step={step} suggested={suggested}/>
       if step.logs.last() is some(log) { <LastLog garment={garment} step={step} log={log}/> }
     }
   </li>

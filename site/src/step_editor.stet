@@ -10,7 +10,7 @@ import ../../src/outlines
 import ../../src/progress { Place }
 import ../../src/step_changes { Outline }
 import ./layout { DialogButtons, Field, FormDialog }
-import ./ticking { StepLength }
+import ./step_length { StepLength }
 import ./words
 
 // To leave the editor, set `is_closing` and submit new-step-form. It sends `on.close` once nothing

@@ -7,8 +7,9 @@ import widgets/dialog
 import ../../share/steps { Done, Step, dependent, holdup }
 import ../../src/garments { Garment }
 import ../../src/progress { Place }
+import ./fitting_form { RecordButton }
 import ./sewing_step { SewingStep }
-import ./ticking { RecordButton, StepLength }
+import ./step_length { StepLength }
 import ./words
 
 pub view StepList(garment: Garment, today: Date, may_change: Bool) {

@@ -38,6 +38,12 @@ pub fn how_soon(day: Date, today: Date) -> Text {
   }
 }
 
+// Gives "20 min left" and "of 1 h", which a row may put on two lines, if the step is part sewn.
+pub fn what_is_left(step: Step) -> (Text, Text)? {
+  if not step.is_part_sewn() { return none }
+  ("{length(step.unlogged())} left", "of {length(step.minutes)}")
+}
+
 // Says what has to happen to a garment next.
 pub fn status(steps: [Step]) -> Text {
   to_sew = length(open_minutes(steps))
