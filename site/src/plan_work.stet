@@ -1,11 +1,10 @@
 // The work that a plan suggests, with its steps to tick.
-import icons { Icon }
 import time { Date }
 import ../../share/steps { current_stretch, next_fitting, open_minutes }
 import ../../src/garments { Garment }
 import ../../src/planning { Overview }
 import ./drawings { Picture }
-import ./fitting_form { RecordButton }
+import ./fitting_row { FittingRow }
 import ./garment_card { NeededBy }
 import ./sewing_step { SewingStep }
 import ./words
@@ -74,13 +73,7 @@ view Job(garment: Garment, today: Date, fitting_day: Date? = none) {
         <SewingStep garment={garment} step={step} today={today}/>
       }
       if next_fitting(garment.steps) is some(fitting) {
-        <li class="fitting-step" tabindex="-1">
-          <span class="mark"><Icon name={icons.ruler}/></span>
-          <strong class="step-title">{fitting.title}</strong>
-          if @minutes == 0 {
-            <RecordButton key={fitting.id} garment={garment} step={fitting} today={today}/>
-          }
-        </li>
+        <FittingRow garment={garment} step={fitting} today={today} can_record={@minutes == 0}/>
       }
     </ol>
   </article>

@@ -7,7 +7,7 @@ import ../../share/time_spent { spent_on_step }
 import ../../src/garments { Garment }
 import ../../src/scheduling { Schedule }
 import ../../src/timetable { Slot }
-import ./fitting_form { RecordButton }
+import ./fitting_row { FittingRow }
 import ./sewing_step { SewingRow }
 import ./visit_list { DayTile }
 import ./words
@@ -175,15 +175,12 @@ view Fittings(schedule: Schedule, slots: [Slot]) {
   for slot in slots if slot.is_fitting key ids(schedule, slot.garment, slot.step) {
     garment = schedule.garments[slot.garment]
     step = garment.steps[slot.step]
-    <li class="fitting-step" tabindex="-1">
-      <span class="mark"><Icon name={icons.ruler}/></span>
-      <div class="step-title">
-        <strong>{step.title}</strong>
-        <small>"{garment.details.title}, a fitting with {garment.wearer}"</small>
-      </div>
-      if slot.day == 0 and next_fitting(garment.steps)?.id == step.id {
-        <RecordButton garment={garment} step={step} today={schedule.days[0].date}/>
-      }
-    </li>
+    <FittingRow
+      garment={garment}
+      step={step}
+      today={schedule.days[0].date}
+      can_record={slot.day == 0 and next_fitting(garment.steps)?.id == step.id}
+      detail="{garment.details.title}, a fitting with {garment.wearer}"
+    />
   }
 }

@@ -1,13 +1,12 @@
 // A garment's steps in order. The sewer can work through them, and a wearer can read them.
 import calls
 import icons { Icon }
-import locale
 import time { Date }
 import widgets/dialog
 import ../../share/steps { Done, Step, dependent, holdup }
 import ../../src/garments { Garment }
 import ../../src/progress { Place }
-import ./fitting_form { RecordButton }
+import ./fitting_row { FittingRow }
 import ./sewing_step { SewingStep }
 import ./step_length { StepLength }
 import ./words
@@ -17,16 +16,18 @@ pub view StepList(garment: Garment, today: Date, may_change: Bool) {
     for at, step in garment.steps {
       is_held = holdup(garment.steps, at) is not none
       if step.is_fitting {
-        <li class="fitting-step" class.recorded={step.is_done()} tabindex="-1">
-          <FittingLine step={step} wearer={garment.wearer}/>
+        <FittingRow
+          garment={garment}
+          step={step}
+          today={today}
+          can_record={may_change and not step.is_done() and not is_held}
+          detail="A fitting with {garment.wearer}"
+        >
           if may_change and step.done is some(done) and dependent(garment.steps, at) is none {
             <UndoButton garment={garment} step={step} done={done}/>
           }
-          if may_change and not step.is_done() and not is_held {
-            <RecordButton garment={garment} step={step} today={today}/>
-          }
           <span class="minutes">{words.length(step.minutes)}</span>
-        </li>
+        </FittingRow>
       } else if may_change {
         <SewingStep garment={garment} step={step} today={today} is_held={is_held}/>
       } else {
@@ -43,21 +44,6 @@ view PlainLine(step: Step) {
     </span>
     <span class="step-title">{step.title}</span>
     <StepLength step={step}/>
-  </div>
-}
-
-view FittingLine(step: Step, wearer: Str) {
-  <span class="mark">
-    if step.is_done() { <Icon name={icons.check}/> } else { <Icon name={icons.ruler}/> }
-  </span>
-  <div class="step-title">
-    <strong>{step.title}</strong>
-    if step.done is some(done) {
-      <small>"Fitted on {locale.date(done.day)}"</small>
-      if not done.note.is_blank() { <q>{done.note}</q> }
-    } else {
-      <small>"A fitting with {wearer}"</small>
-    }
   </div>
 }
 
