@@ -85,11 +85,16 @@ pub fn next_fitting(steps: [Step]) -> Step? {
 
 fn is_fitting_to_come(step: Step) -> Bool { step.is_fitting and not step.is_done() }
 
-// The position of the next fitting, or the end if there's none.
-fn reach(steps: [Step]) -> Size { steps.find_where(is_fitting_to_come) else steps.size }
+// A stretch is the steps up to an unrecorded fitting, or else up to the garment's end. This returns
+// the position at which the one that starts at `from` ends.
+pub fn stretch_end(steps: [Step], from: Size = 0) -> Size {
+  require from <= steps.size
+
+  from + (steps[from..].find_where(is_fitting_to_come) else steps.size - from)
+}
 
 // The sewing that can be done before the wearer has to come.
-pub fn open_steps(steps: [Step]) -> List<Step> { sewing_left(steps[..reach(steps)]) }
+pub fn open_steps(steps: [Step]) -> List<Step> { sewing_left(steps[..stretch_end(steps)]) }
 
 pub fn open_minutes(steps: [Step]) -> Int {
   // This counts what's left of the unticked sewing up to the first unrecorded fitting, and no more.
@@ -103,12 +108,12 @@ pub fn open_minutes(steps: [Step]) -> Int {
 
 // The sewing from the last recorded fitting to the next one, whether or not it's ticked.
 pub fn current_stretch(steps: [Step]) -> List<Step> {
-  so_far = steps[..reach(steps)]
+  so_far = steps[..stretch_end(steps)]
   so_far[(so_far.find_last_where(step => step.is_fitting) else -1) + 1..]
 }
 
 // The sewing that can't be done until the wearer has come.
-pub fn held_steps(steps: [Step]) -> List<Step> { sewing_left(steps[reach(steps)..]) }
+pub fn held_steps(steps: [Step]) -> List<Step> { sewing_left(steps[stretch_end(steps)..]) }
 
 pub fn sewing_left(steps: [Step]) -> List<Step> {
   steps.filter(step => not step.is_fitting and not step.is_done())

@@ -9,6 +9,7 @@ test "sewing may be done in any order, but not across a fitting" {
 test "the open steps are the unticked ones before the next fitting" {
   steps = sketch("x10 r15 s20 x40 s80 f15 s160 f15 s320")
   expect next_fitting(steps)?.id == 6
+  expect [Size(0), 5, 6, 8, 9].map(from => stretch_end(steps, from)) == [5, 5, 7, 9, 9]
   expect total_unlogged(open_steps(steps)) == 100
   expect current_stretch(steps).map(step => step.id) == [3, 4, 5]
   expect total_unlogged(held_steps(steps)) == 480

@@ -71,11 +71,25 @@ fn day_after(day: Date) -> Date {
   day.plus_days(1) else panic("no clock is set to the year 9999")
 }
 
-fn rank(outlook: Outlook, needed_by: Date?) -> (Int, Int) {
-  if outlook.is_at_risk and needed_by is some(day) { return (0, day.day_number()) }
+// These are in the order that they're listed.
+type Group = at_risk | shows_a_day | shows_no_day
+
+// The least comes first. A variant can't be compared, so `group` is a Group's position.
+data Rank { group: Int, day: Int = 0 }
+
+Rank is Ordered
+
+fn rank(outlook: Outlook, needed_by: Date?) -> Rank {
+  if outlook.is_at_risk and needed_by is some(day) {
+    return Rank { group: Int(Group.at_risk), day: day.day_number() }
+  }
+
   match outlook.outcome {
-    :finishes(day, _) | :needs_visit(day) => (1, day.day_number())
-    :out_of_hours => (2, 0)
+    :finishes(day, _) | :needs_visit(day) => Rank {
+      group: Int(Group.shows_a_day),
+      day: day.day_number(),
+    }
+    :out_of_hours => Rank { group: Int(Group.shows_no_day) }
   }
 }
 

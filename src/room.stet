@@ -28,9 +28,8 @@ pub fn Room.allows(self, first: Int, last: Int, work: Int) -> Bool {
   first <= last and work <= @spans[first][last]
 }
 
-// Books the work within those days, or returns false if that isn't possible.
-pub fn Room.book(edit self, first: Int, last: Int, work: Int) -> Bool {
-  if not @allows(first, last, work) { return false }
+pub fn Room.book(edit self, first: Int, last: Int, work: Int) {
+  require @allows(first, last, work)
 
   // A span that includes these days loses the work. Any other has no more room than the shortest
   // one that includes it and them, and this order comes to that one first.
@@ -43,6 +42,4 @@ pub fn Room.book(edit self, first: Int, last: Int, work: Int) -> Bool {
       }
     }
   }
-
-  true
 }

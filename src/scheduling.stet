@@ -85,11 +85,11 @@ export query get(sewer: Staff, now: Now, zone: ServerZone, db: State) -> Schedul
 }
 
 fn with_visitors(day: hours.Day, upcoming: [Visit]) -> booking.Day {
-  claim result.date == day.date and result.minutes == day.left
+  claim result.date == day.date and result.left == day.left
   claim every id in result.visitors {
     any visit in upcoming { visit.person_id == id and visit.day == day.date }
   }
 
   visitors = upcoming.filter(visit => visit.day == day.date).map(visit => copy visit.person_id)
-  booking.Day { date: day.date, minutes: day.left, visitors }
+  booking.Day { date: day.date, left: day.left, visitors }
 }

@@ -3,7 +3,7 @@
 // The bookings only say which sewing goes first. A fitting is held at the first visit that its
 // garment is ready for, which is the booked one: taking the soonest due first meets every booking,
 // and an earlier visit would have been booked if it were possible.
-import ../share/steps { Step }
+import ../share/steps { Step, stretch_end }
 import ./booking { Booked, Booking, Day }
 import ./garments { Garment }
 
@@ -11,15 +11,15 @@ import ./garments { Garment }
 // positions in their lists.
 pub data Slot { day: Size, garment: Size, step: Size, minutes: Int, is_fitting: Bool }
 
-// `left` has the minutes of each of a garment's steps that aren't sewn or on any day yet.
-data Progress { left: List<Int>, fitted_on: Size? = none }
+// `minutes` has those of each of a garment's steps that aren't sewn or on any day yet.
+data Remaining { minutes: List<Int>, fitted_on: Size? = none }
 
 // Its methods take `days` only for their claims.
-type Timetable { slots: List<Slot>, progress: List<Progress> }
+type Timetable { slots: List<Slot>, remaining: List<Remaining> }
 
 // Returns the slots by day, with each day's sewing in the order that it's to be done.
 pub fn fill(garments: [Garment], days: [Day], booked: [Booked]) -> List<Slot> {
-  claim every day in 0..days.size { sewing_on(result, day) <= days[day].minutes }
+  claim every day in 0..days.size { sewing_on(result, day) <= days[day].left }
   claim every slot in result {
     slot.day < days.size
       and is_part_of_a_step(slot, garments)
@@ -34,13 +34,13 @@ pub fn fill(garments: [Garment], days: [Day], booked: [Booked]) -> List<Slot> {
   claim skips_nothing(result, garments)
   claim keeps_order(result)
 
-  progress = garments.map(garment => Progress { left: garment.steps.map(to_do) })
-  var table = Timetable { slots: [], progress }
+  remaining = garments.map(garment => Remaining { minutes: garment.steps.map(to_do) })
+  var table = Timetable { slots: [], remaining }
   for day in 0..days.size {
     invariant table.is_sound(garments, days)
     invariant every slot in table.slots { slot.day < day }
     invariant every it in 0..days.size {
-      sewing_on(table.slots, it) <= if it < day { days[it].minutes } else { 0 }
+      sewing_on(table.slots, it) <= if it < day { days[it].left } else { 0 }
     }
 
     // Fittings come first, so that their sewing has ended by the day before.
@@ -53,12 +53,12 @@ pub fn fill(garments: [Garment], days: [Day], booked: [Booked]) -> List<Slot> {
       if days[day].visitors.has(garment.wearer_id) { table.fit(garments, days, at, day) }
     }
 
-    var spare = days[day].minutes
-    for at in in_turn(garments, table.progress, booked) {
+    var spare = days[day].left
+    for at in in_turn(garments, table.remaining, booked) {
       invariant table.is_sound(garments, days) and table.has_come_to(day)
       invariant every it: Int {
         sewing_on(table.slots, it)
-          == sewing_on(before, it) + if it == day { days[day].minutes - spare } else { 0 }
+          == sewing_on(before, it) + if it == day { days[day].left - spare } else { 0 }
       }
 
       spare = table.sew(garments, days, at, day, spare)
@@ -75,7 +75,7 @@ pub fn to_do(step: Step) -> Int {
   if step.is_done() { 0 } else { step.unlogged() }
 }
 
-fn Progress.next_step(self) -> Size? { @left.find_where(minutes => minutes > 0) }
+fn Remaining.next_step(self) -> Size? { @minutes.find_where(minutes => minutes > 0) }
 
 // Holds each fitting that the garment is ready for.
 fn Timetable.fit(edit self, garments: [Garment], days: [Day], at: Size, day: Size) {
@@ -88,12 +88,12 @@ fn Timetable.fit(edit self, garments: [Garment], days: [Day], at: Size, day: Siz
   claim every slot in @slots { slot.is_fitting or slot.day < day }
   claim every it: Int { sewing_on(@slots, it) == sewing_on(old @slots, it) }
 
-  while @progress[at].next_step() is some(step) and garments[at].steps[step].is_fitting {
+  while @remaining[at].next_step() is some(step) and garments[at].steps[step].is_fitting {
     invariant @is_sound(garments, days) and @has_come_to(day)
     invariant every slot in @slots { slot.is_fitting or slot.day < day }
     invariant every it: Int { sewing_on(@slots, it) == sewing_on(old @slots, it) }
 
-    @add(Slot { day, garment: at, step, minutes: @progress[at].left[step], is_fitting: true })
+    @add(Slot { day, garment: at, step, minutes: @remaining[at].minutes[step], is_fitting: true })
   }
 }
 
@@ -112,17 +112,17 @@ fn Timetable.sew(
     sewing_on(@slots, it) == sewing_on(old @slots, it) + if it == day { time - result } else { 0 }
   }
 
-  if @progress[at].fitted_on == day { return time }
+  if @remaining[at].fitted_on == day { return time }
   var spare = time
   while spare > 0
-      and @progress[at].next_step() is some(step)
+      and @remaining[at].next_step() is some(step)
       and not garments[at].steps[step].is_fitting {
-    invariant @is_sound(garments, days) and @has_come_to(day) and @progress[at].fitted_on != day
+    invariant @is_sound(garments, days) and @has_come_to(day) and @remaining[at].fitted_on != day
     invariant every it: Int {
       sewing_on(@slots, it) == sewing_on(old @slots, it) + if it == day { time - spare } else { 0 }
     }
 
-    minutes = min(spare, @progress[at].left[step])
+    minutes = min(spare, @remaining[at].minutes[step])
     @add(Slot { day, garment: at, step, minutes, is_fitting: false })
     spare -= minutes
   }
@@ -131,39 +131,39 @@ fn Timetable.sew(
 }
 
 fn Timetable.add(edit self, slot: Slot) {
-  @progress[slot.garment].left[slot.step] -= slot.minutes
-  if slot.is_fitting { @progress[slot.garment].fitted_on = slot.day }
+  @remaining[slot.garment].minutes[slot.step] -= slot.minutes
+  if slot.is_fitting { @remaining[slot.garment].fitted_on = slot.day }
   @slots.push(slot)
 }
 
 // Returns the positions of the unfinished garments, in the order that they get a day's time.
-fn in_turn(garments: [Garment], progress: [Progress], booked: [Booked]) -> List<Size> {
-  var queue = List<((Int, Int, Int), Size)>()
+fn in_turn(garments: [Garment], remaining: [Remaining], booked: [Booked]) -> List<Size> {
+  var queue = List<(Urgency, Size)>()
   for at, garment in garments {
-    step = progress[at].next_step() else continue
-    queue.push((urgency(garment, progress[at], booked[at].bookings, step), at))
+    step = remaining[at].next_step() else continue
+    queue.push((urgency(garment, remaining[at], booked[at].bookings, step), at))
   }
 
   queue.sorted().map(entry => entry.1)
 }
 
-// The least goes first: booked sewing, then the rest of the dated garments', and then the others'.
-fn urgency(
-  garment: Garment,
-  progress: Progress,
-  bookings: [Booking],
-  step: Size,
-) -> (Int, Int, Int) {
+// These are in the order that they get a day's time.
+type Priority = booked | dated | undated
+
+// The least goes first. A variant can't be compared, so `priority` is a Priority's position.
+data Urgency { priority: Int, day: Int = 0, tie_break: Int }
+
+Urgency is Ordered
+
+fn urgency(garment: Garment, remaining: Remaining, bookings: [Booking], step: Size) -> Urgency {
   if bookings.first_where(it => step < it.end) is some(booked) {
-    return (0, booked.due, booked.turn)
+    return Urgency { priority: Int(Priority.booked), day: booked.due, tie_break: booked.turn }
   }
 
-  ahead = garment.steps[step..]
-  length = ahead.find_where(it => it.is_fitting and not it.is_done()) else ahead.size
-  work = progress.left[step..step + length].sum()
+  work = remaining.minutes[step..stretch_end(garment.steps, step)].sum()
   match garment.details.needed_by {
-    some(day) => (1, day.day_number(), work)
-    none => (2, 0, work)
+    some(day) => Urgency { priority: Int(Priority.dated), day: day.day_number(), tie_break: work }
+    none => Urgency { priority: Int(Priority.undated), tie_break: work }
   }
 }
 
@@ -219,12 +219,12 @@ pub spec fn keeps_order(slots: [Slot]) -> Bool {
 
 // This holds after each slot is added.
 spec fn Timetable.is_sound(self, garments: [Garment], days: [Day]) -> Bool {
-  @progress.size == garments.size
+  @remaining.size == garments.size
     and (every at in 0..garments.size {
-      @progress[at].left.size == garments[at].steps.size
+      @remaining[at].minutes.size == garments[at].steps.size
         and every step in 0..garments[at].steps.size {
-          @progress[at].left[step] >= 0
-            and @progress[at].left[step] + scheduled(@slots, at, step)
+          @remaining[at].minutes[step] >= 0
+            and @remaining[at].minutes[step] + scheduled(@slots, at, step)
               == to_do(garments[at].steps[step])
         }
     })
@@ -232,7 +232,7 @@ spec fn Timetable.is_sound(self, garments: [Garment], days: [Day]) -> Bool {
       slot.day < days.size
         and is_part_of_a_step(slot, garments)
         and (not slot.is_fitting or days[slot.day].visitors.has(garments[slot.garment].wearer_id))
-        and every above in 0..slot.step { @progress[slot.garment].left[above] == 0 }
+        and every above in 0..slot.step { @remaining[slot.garment].minutes[above] == 0 }
     })
     and keeps_order(@slots)
 }
@@ -241,6 +241,6 @@ spec fn Timetable.is_sound(self, garments: [Garment], days: [Day]) -> Bool {
 spec fn Timetable.has_come_to(self, day: Int) -> Bool {
   every slot in @slots {
     slot.day < day
-      or (slot.day == day and (not slot.is_fitting or @progress[slot.garment].fitted_on == day))
+      or (slot.day == day and (not slot.is_fitting or @remaining[slot.garment].fitted_on == day))
   }
 }

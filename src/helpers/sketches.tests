@@ -59,7 +59,7 @@ pub fn garment_for(wearer_id: Str, steps: Str, needed_by: Int? = none, id: Str =
 pub fn days_with(time: [Size], visits: [(Text, Int)]) -> List<Day> {
   List.filled_by(time.size, day => Day {
     date: date_of(day),
-    minutes: time[day],
+    left: time[day],
     visitors: visits.filter(visit => visit.1 == day).map(visit => copy visit.0),
   })
 }
