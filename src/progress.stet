@@ -5,11 +5,10 @@ import server/backend { Now, ServerZone, Staff }
 import ../share/steps { Done, Note, Step, StepMinutes }
 import ./access
 import ./countdown
+import ./dates { in_words }
 import ./roles { Role }
 import ./state { Garment, State }
-import ./step_changes {
-  Outline, in_words, keeps_turns, none_after, position, with_done, with_undone,
-}
+import ./step_changes { Outline, keeps_turns, none_after, position, with_done, with_undone }
 import ./terms { changes_just_steps, replaced, saved_steps }
 import ./today
 

@@ -6,6 +6,7 @@ import time { Date }
 import ../share/steps {
   Done, SewingLog, Step, StepMinutes, Steps, Title, dependent, holdup, is_in_order,
 }
+import ./dates { in_words }
 
 const max_steps = 60
 
@@ -245,8 +246,6 @@ fn fitted_day(step: Step) -> Date? {
 fn latest_fitting(steps: [Step]) -> (Title, Date)? {
   steps.filter_map(step => (copy step.title, try fitted_day(step))).max_by(fitting => fitting.1)
 }
-
-pub fn in_words(day: Date) -> Text { "{time.month_names[day.month - 1]} {day.day}, {day.year}" }
 
 fn checked(take steps: List<Step>) -> Steps {
   claim succeeds == keeps_turns(old steps)

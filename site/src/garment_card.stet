@@ -40,3 +40,15 @@ pub view NeededBy(garment: Garment, today: Date, fitting_day: Date? = none) {
     }
   }
 }
+
+// A garment's picture and name, which go inside an element that has the class `brief`.
+pub view Brief(garment: Garment, today: Date, fitting_day: Date?, detail: Str) {
+  <Picture kind={garment.details.kind} color={garment.details.color}/>
+  <div>
+    <h3><a href="/garments/{garment.id}">{garment.details.title}</a></h3>
+    <p class="row muted">
+      <span class="detail">{detail}</span>
+      <NeededBy garment={garment} today={today} fitting_day={fitting_day}/>
+    </p>
+  </div>
+}

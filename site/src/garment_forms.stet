@@ -6,7 +6,7 @@ import ../../src/garments { Garment, Start }
 import ../../src/people
 import ./drawings { Picture }
 import ./layout { DialogButtons, Field, FormDialog, Shell }
-import ./people_screen { PersonSelect }
+import ./person_select { PersonSelect }
 
 view NewGarmentScreen() at "/new-garment" in Shell {
   live everyone = await Server.people.list()

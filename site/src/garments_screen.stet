@@ -8,7 +8,7 @@ import ../../src/people
 import ../../src/today
 import ./garment_card { GarmentCard }
 import ./layout { Shell }
-import ./people_screen { by_name }
+import ./person_select { by_name }
 import ./words
 
 table Shelf   | label: Str {

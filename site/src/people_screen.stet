@@ -3,12 +3,12 @@ import avatar { Avatar }
 import calls { Seen }
 import editing { Draft }
 import icons { Icon }
-import locale
 import widgets/dialog
 import widgets/menus { Menu, MenuItem }
 import widgets/toasts
 import ../../src/people { Account, Person }
 import ./layout { DialogButtons, Field, FormDialog, Shell }
+import ./person_select { by_name }
 
 view PeopleScreen() at "/people" in Shell {
   live everyone = await Server.people.list()
@@ -25,24 +25,6 @@ view PeopleScreen() at "/people" in Shell {
       for person in by_name(@everyone) { <PersonRow person={person}/> }
     </ul>
     <NewPersonForm/>
-  </div>
-}
-
-pub fn by_name(everyone: [Person]) -> List<Person> {
-  var sorted: List<Person> = copy everyone
-  locale.sort_by(edit sorted, person => person.name)
-  sorted
-}
-
-pub view PersonSelect(label: Str, everyone: [Person], ...select) {
-  <div>
-    <label>
-      {label}
-      <select required ...>
-        <option value="">"Choose someone"</option>
-        for person in by_name(everyone) { <option value={person.id}>{person.name}</option> }
-      </select>
-    </label>
   </div>
 }
 

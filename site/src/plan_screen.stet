@@ -3,11 +3,11 @@ import locale
 import time { Date }
 import ../../src/planning { Overview }
 import ../../src/visits { Visit }
+import ./day_tile { DayTile }
 import ./layout { Shell }
 import ./plan_waiting { OutOfReach, Stuck }
 import ./plan_work { ToFinish, ToFit }
 import ./time_card { TimeCard }
-import ./visit_list { DayTile }
 import ./words
 
 view PlanScreen(day: Date? = none) at "/plan" in Shell {

@@ -4,7 +4,8 @@ import time { Date }
 import ../../share/steps { Step, held_steps, open_minutes, total_unlogged }
 import ../../src/planning { Overview }
 import ../../src/visits { Visit }
-import ./plan_work { Brief, total_work }
+import ./garment_card { Brief }
+import ./plan_work { total_work }
 import ./words
 
 pub view OutOfReach(day: Date, overview: Overview) {

@@ -3,9 +3,8 @@ import time { Date }
 import ../../share/steps { current_stretch, next_fitting, open_minutes }
 import ../../src/garments { Garment }
 import ../../src/planning { Overview }
-import ./drawings { Picture }
 import ./fitting_row { FittingRow }
-import ./garment_card { NeededBy }
+import ./garment_card { Brief }
 import ./sewing_step { SewingStep }
 import ./words
 
@@ -77,15 +76,4 @@ view Job(garment: Garment, today: Date, fitting_day: Date? = none) {
       }
     </ol>
   </article>
-}
-
-pub view Brief(garment: Garment, today: Date, fitting_day: Date?, detail: Str) {
-  <Picture kind={garment.details.kind} color={garment.details.color}/>
-  <div>
-    <h3><a href="/garments/{garment.id}">{garment.details.title}</a></h3>
-    <p class="row muted">
-      <span class="detail">{detail}</span>
-      <NeededBy garment={garment} today={today} fitting_day={fitting_day}/>
-    </p>
-  </div>
 }

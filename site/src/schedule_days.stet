@@ -7,9 +7,9 @@ import ../../share/time_spent { spent_on_step }
 import ../../src/garments { Garment }
 import ../../src/scheduling { Schedule }
 import ../../src/timetable { Slot }
+import ./day_tile { DayTile }
 import ./fitting_row { FittingRow }
 import ./sewing_step { SewingRow }
-import ./visit_list { DayTile }
 import ./words
 
 // Why a step is in today's list.

@@ -4,7 +4,7 @@ import time { Date }
 import ../../src/garments { Garment }
 import ../../src/outlook { Outlook }
 import ../../src/scheduling { Schedule }
-import ./plan_work { Brief }
+import ./garment_card { Brief }
 import ./words
 
 pub view Outlooks(schedule: Schedule) {

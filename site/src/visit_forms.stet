@@ -5,7 +5,7 @@ import ../../src/account { Me }
 import ../../src/people
 import ../../src/visits { Arrangement, Visit }
 import ./layout { DialogButtons, Field, FormDialog }
-import ./people_screen { PersonSelect }
+import ./person_select { PersonSelect }
 
 // A wearer's visit is their own, and the sewer says whose she is adding.
 pub view NewVisitDialog(me: Me, day: Date? = none, on.close) {

@@ -6,6 +6,7 @@ import time { Date }
 import widgets/dialog
 import widgets/menus { Menu, MenuItem, MenuLink }
 import ../../src/visits { Visit }
+import ./day_tile { DayTile }
 import ./visit_forms { ChangeVisitDialog }
 import ./words
 
@@ -67,9 +68,4 @@ view VisitRow(visit: Visit, today: Date, is_sewer: Bool) {
       <ChangeVisitDialog visit={visit} on.close={@is_editing = false}/>
     }
   </li>
-}
-
-// A page from a tear-off calendar.
-pub view DayTile(day: Date) {
-  <span class="day-tile"><span>{locale.date(day, :short_month)}</span> <b>"{day.day}"</b></span>
 }
