@@ -18,8 +18,8 @@ pub type Standing = invited | active | locked_out
 pub data Account { email: Text, role: Role, standing: Standing, is_mine: Bool }
 pub data Person { key id: Text, name: Name, account: Account? }
 
-// If the role went to whoever came first, a stranger could take over a new server. If no sewer can
-// sign in, a new ADMIN_EMAIL adds another.
+// If the role went to whoever came first, a stranger could take over a new server. Any new
+// ADMIN_EMAIL adds a sewer, even while another can sign in, and the earlier one keeps her account.
 pub fn add_first_sewer() {
   members.add_admin_from_env_with(
     "ADMIN_EMAIL",

@@ -81,7 +81,7 @@ view WeekDialog(week: List<UsualTime>, today: Date, on.close) {
       key={"week"}
       on.submit={
         await Server.hours.set_week(form)
-        await on.close()
+        on.close()
       }
     >
       <hgroup><h2>"My usual week"</h2><p>"How long do you sew on each day?"</p></hgroup>

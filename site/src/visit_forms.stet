@@ -51,7 +51,7 @@ pub view ChangeVisitDialog(visit: Visit, on.close) {
       key={(visit.person_id, visit.day)}
       on.submit={
         await Server.visits.change(visit.person_id, visit.day, form)
-        await on.close()
+        on.close()
       }
     >
       <h2>"Change this visit"</h2>

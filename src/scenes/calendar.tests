@@ -2,6 +2,7 @@ import calls { Edit, Seen }
 import test_tabs { becomes_true, css, wait }
 import server/scenarios
 import ../helpers/accounts { as_sewer, invited }
+import ../helpers/households { coming }
 import ../helpers/playing { march, play }
 import ../helpers/requests { come }
 import ../people
@@ -134,6 +135,20 @@ test "however a visit's form is opened, it ends with the visit, and opens again 
     expect not tab.is_visible("Change this visit")
     for target in clicks { tab.click(target) }
     expect tab.is_visible("Change this visit")
+  })
+}
+
+test "a visit that's moved closes its own form and no other, even if the reply is slow" {
+  play(() => {
+    tab = coming("Ann", [6, 13]).client.open_tab("/visits")
+    tab.click("Saturday, Mar 6: Ann")
+    tab.type("Day", "2027-03-07")
+    tab.set_network(each(:late_reply(20s), :lost_reply(3)), only: "/_calls/visits/change")
+    tab.click("Save")
+    expect becomes_true(30s, () => tab.count(css("dialog")) == 0)
+    tab.click("Saturday, Mar 13: Ann")
+    wait(1m)
+    expect tab.value("Day") == "2027-03-13"
   })
 }
 
