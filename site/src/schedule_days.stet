@@ -9,7 +9,8 @@ import ../../src/scheduling { Schedule }
 import ../../src/timetable { Slot }
 import ./day_tile { DayTile }
 import ./fitting_row { FittingRow }
-import ./sewing_step { SewingRow }
+import ./log_controls { LogControls }
+import ./tick_box { TickBox }
 import ./words
 
 // Why a step is in today's list.
@@ -78,23 +79,23 @@ fn already_sewn(today: Date, garments: [Garment], sewing: [Slot]) -> List<Listed
 }
 
 view TodaysStep(garment: Garment, at: Size, today: Date, reason: Reason) {
-  live step = garment.steps[at]
-  live is_held = holdup(garment.steps, at) is not none
+  step = garment.steps[at]
+  is_held = holdup(garment.steps, at) is not none
 
-  <SewingRow
-    garment={garment}
-    step={@step}
-    today={today}
-    is_held={@is_held}
-    suggested={if reason is :scheduled(minutes) { minutes } else { none }}
-  >
-    <StepTitle garment={garment} step={@step}/>
-    match reason {
-      :scheduled(minutes) | :ticked(minutes) => <DaysShare step={@step} minutes={minutes}/>
-      :logged_on => {}
+  <li class="sewing-step" tabindex="-1">
+    <TickBox garment={garment} step={step} today={today} is_held={is_held}>
+      <StepTitle garment={garment} step={step}/>
+      match reason {
+        :scheduled(minutes) | :ticked(minutes) => <DaysShare step={step} minutes={minutes}/>
+        :logged_on => {}
+      }
+      if is_held { <Icon name={icons.lock}/> }
+    </TickBox>
+    if not step.is_done() {
+      suggested = if reason is :scheduled(minutes) { some(minutes) } else { none }
+      <LogControls garment={garment} step={step} suggested={suggested}/>
     }
-    if @is_held { <Icon name={icons.lock}/> }
-  </SewingRow>
+  </li>
 }
 
 // A day mixes garments, so each step says whose it is.
