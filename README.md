@@ -66,10 +66,11 @@ A garment that needs another visit can show two days on the Schedule:
 - A fitting is on a day that its wearer comes, after the sewing above it and before any below it.
 - A garment is only given a finishing day if all its steps are scheduled by then. One with a "needed by" date is marked just if it's late or has no finishing day.
 
-**Wearers**
+**People**
 - A wearer's lists have all of their own garments and upcoming visits, and nobody else's.
 - The replies to a wearer's requests about their name, garments and visits don't depend on the sewer's notes, her time or anyone else's data.
 - A wearer can't change someone else's visits, or any garment, person, sewing time or hours.
+- No change gives someone another person's name, or leaves a garment or a visit whose person isn't on the list.
 
 ### Only tested
 - **That the Schedule makes good use of her time.** One that scheduled nothing would meet the proved rules too. So its days, its fittings, its days late and both "tried on" days are compared with a slow model, on 3,000 small, crowded work lists.
